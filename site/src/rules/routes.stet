@@ -1,0 +1,175 @@
+// The court's plan for reaching one province. The search proposes it, and it's checked here.
+import ./network { Network, Site, capital }
+import ./search
+
+pub const wanted = 3
+
+// The relay houses that an edict passes, from the capital outward.
+pub type Route = List<Site>
+
+pub type Plan {
+  pub readonly seat: Site,
+  pub readonly routes: List<Route>,
+  pub readonly bottleneck: List<Site>,
+}
+  claim @routes.size <= wanted and are_independent(@routes)
+  // Each route that's short of three is explained by a bottleneck with one house for each route.
+  claim @bottleneck.size == (if @routes.size < wanted { @routes.size } else { 0 })
+
+// Whether no two of the routes share a relay house.
+pub spec fn are_independent(routes: [Route]) -> Bool {
+  every later in 0..routes.size {
+    every earlier in 0..later {
+      every house in routes[earlier] { not routes[later].has(house) }
+    }
+  }
+}
+
+// Whether a rider can go by road from the capital to the seat, through just these relay houses.
+pub spec fn leads_to(network: Network, route: [Site], seat: Site) -> Bool {
+  route.size > 0
+    and network.joins(capital, route[0])
+    and network.joins(route[route.size - 1], seat)
+    and (every house in route { network.is_house(house) })
+    and (every step in 1..route.size { network.joins(route[step - 1], route[step]) })
+}
+
+// Whether every way from the capital to the seat goes through one of these houses.
+pub spec fn cuts_off(network: Network, houses: [Site], seat: Site) -> Bool {
+  every way: Route {
+    if leads_to(network, way, seat) {
+      any house in houses { way.has(house) }
+    }
+  }
+}
+
+pub fn Plan.new(network: Network, seat: Site) -> Plan {
+  require network.is_seat(seat)
+  claim result.seat == seat
+  claim every route in result.routes { leads_to(network, route, seat) }
+  claim if result.routes.size < wanted { cuts_off(network, result.bottleneck, seat) }
+
+  search.Proposal { routes, bottleneck, is_near } =
+    search.propose(network.kinds, network.roads, seat, wanted)
+  if routes.size > wanted or share_a_house(routes) { panic("the routes aren't independent") }
+  if not routes.all(route => can_ride(network, route, seat)) { panic("a route leaves the road") }
+  if routes.size == wanted { return Plan { seat, routes, bottleneck: [] } }
+
+  if bottleneck.size != routes.size or not is_sealed(network, is_near, bottleneck, seat) {
+    panic("there's a way round the bottleneck")
+  }
+
+  prove every way: Route {
+    if leads_to(network, way, seat) {
+      any house in bottleneck { way.has(house) }
+    }
+  } by {
+    meets_the_bottleneck(network, is_near, bottleneck, seat, way)
+  }
+
+  Plan { seat, routes, bottleneck }
+}
+
+// The court misses nothing. Up to three, it has as many routes as anyone could find.
+pub proof fn finds_all_there_are(network: Network, seat: Site, rival: [Route]) {
+  require network.is_seat(seat) and rival.size <= wanted and are_independent(rival)
+  require every route in rival { leads_to(network, route, seat) }
+  claim if Plan(network, seat) returns plan { plan.routes.size >= rival.size }
+
+  if Plan(network, seat) returns plan and plan.routes.size < rival.size {
+    prove every route in rival {
+      any house in plan.bottleneck { route.has(house) }
+    }
+
+    needs_a_house_each(rival, plan.bottleneck)
+  }
+}
+
+// Independent routes can't get through the same house of a bottleneck.
+proof fn needs_a_house_each(routes: [Route], bottleneck: [Site]) {
+  require routes.size <= wanted and are_independent(routes)
+  require every route in routes {
+    any house in bottleneck { route.has(house) }
+  }
+
+  claim routes.size <= bottleneck.size
+
+  if routes.size > 0 {
+    prove any house in bottleneck { routes[0].has(house) }
+  }
+
+  if routes.size > 1 {
+    prove any house in bottleneck { routes[1].has(house) }
+  }
+
+  if routes.size > 2 {
+    prove any house in bottleneck { routes[2].has(house) }
+  }
+}
+
+fn share_a_house(routes: [Route]) -> Bool {
+  claim result == not are_independent(routes)
+
+  for later in 0..routes.size {
+    for earlier in 0..later {
+      if routes[earlier].any(house => routes[later].has(house)) { return true }
+    }
+  }
+
+  false
+}
+
+fn can_ride(network: Network, route: [Site], seat: Site) -> Bool {
+  claim result == leads_to(network, route, seat)
+
+  if route.is_empty() or not route.all(house => network.is_house(house)) { return false }
+  for step in 1..route.size {
+    if not network.joins(route[step - 1], route[step]) { return false }
+  }
+
+  network.joins(capital, route[0]) and network.joins(route[route.size - 1], seat)
+}
+
+// Whether the near sites include the capital but not the seat, and every road out of them ends at
+// the bottleneck or at some other province's seat.
+fn is_sealed(network: Network, is_near: [Bool], bottleneck: [Site], seat: Site) -> Bool {
+  is_near.size == network.kinds.size
+    and is_near[capital]
+    and not is_near[seat]
+    and bottleneck.all(house => network.is_house(house))
+    and network.roads.all(
+      road => not leaks(network, is_near, bottleneck, seat, road.a, road.b)
+        and not leaks(network, is_near, bottleneck, seat, road.b, road.a)
+    )
+}
+
+fn leaks(
+  network: Network,
+  is_near: [Bool],
+  bottleneck: [Site],
+  seat: Site,
+  from: Site,
+  to: Site,
+) -> Bool {
+  is_near[from]
+    and not is_near[to]
+    and (to == seat or (network.is_house(to) and not bottleneck.has(to)))
+}
+
+// A way that avoided the bottleneck would stay among the near sites, and so never reach the seat.
+proof fn meets_the_bottleneck(
+  network: Network,
+  is_near: [Bool],
+  bottleneck: [Site],
+  seat: Site,
+  way: Route,
+) {
+  require network.is_seat(seat)
+    and is_sealed(network, is_near, bottleneck, seat)
+    and leads_to(network, way, seat)
+  claim any house in bottleneck { way.has(house) }
+
+  if not bottleneck.any(house => way.has(house)) {
+    prove every step in 0..way.size { is_near[way[step]] }
+  }
+}

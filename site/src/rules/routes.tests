@@ -1,0 +1,69 @@
+import random
+import ./network { Kind, Road }
+
+// Site 0 is the capital, sites 1 and 2 are seats, and the rest are houses.
+const site_count = 10
+const seat = 1
+
+fn network_of(pairs: [(Site, Site)], lengths: [u16] = []) -> Network {
+  var network = Network([Kind.seat, Kind.seat] + List.filled(site_count - 3, Kind.house), stone: 0)
+  for index, (a, b) in pairs {
+    if a == b { continue }
+    road = Road { a: min(a, b), b: max(a, b), length: lengths.get(index) else 1, cost: 0 }
+    if network.can_build(road) { network.build(road) }
+  }
+
+  network
+}
+
+test "three routes need no bottleneck" {
+  plan = Plan(network_of([(0, 3), (0, 4), (0, 5), (3, 1), (4, 1), (5, 6), (6, 1)]), seat)
+  expect plan.routes == [[3], [4], [5, 6]] and plan.bottleneck.is_empty()
+}
+
+test "a province that no road reaches has no routes, and no house is to blame" {
+  plan = Plan(network_of([(0, 3), (4, 1)]), seat)
+  expect plan.routes.is_empty() and plan.bottleneck.is_empty()
+}
+
+test "a route can't go through another province's seat" {
+  plan = Plan(network_of([(0, 3), (3, 1), (0, 4), (4, 2), (2, 5), (5, 1)]), seat)
+  expect plan.routes == [[3]] and plan.bottleneck == [3]
+}
+
+// Whether the seat can be reached once the houses whose bits are set in `closed` are shut.
+fn is_reachable(network: Network, closed: Int) -> Bool {
+  var reached: List<Site> = [capital]
+  for _ in 0..site_count {
+    for site in 3..site_count {
+      is_open = (closed >> site) & 1 == 0
+      if is_open and not reached.has(site) and reached.any(from => network.joins(from, site)) {
+        reached.push(site)
+      }
+    }
+  }
+
+  reached.any(from => network.joins(from, seat))
+}
+
+// By Menger's theorem, this is also the most routes that share no house.
+fn fewest_houses_that_cut_off(network: Network) -> Int {
+  var fewest = wanted
+  for closed in 0..(1 << site_count) by 8 {
+    if closed.count_ones() < fewest and not is_reachable(network, closed) {
+      fewest = closed.count_ones()
+    }
+  }
+
+  fewest
+}
+
+test "on any roads, the search passes its check and agrees with trying every set of houses" (
+  seed: u32,
+) {
+  var rng = random.new(seed)
+  pairs =
+    List.filled_by(rng.below(70), _ => (Site(rng.below(site_count)), Site(rng.below(site_count))))
+  network = network_of(pairs, List.filled_by(pairs.size, _ => u16(rng.below(20))))
+  expect Plan(network, seat).routes.size == fewest_houses_that_cut_off(network)
+}
