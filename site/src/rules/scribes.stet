@@ -1,0 +1,108 @@
+// How an edict is recopied along its routes, and what a province makes of the copies.
+import ./mosaic { Glaze, Mosaic, tile_count }
+import ./network { Site }
+import ./routes { Plan }
+
+// What a faulty house does to each copy. It lays these glazes, and copies the other tiles truly.
+pub data Fault { marks: [Glaze?; tile_count] }
+
+pub type Faults = Map<Site, Fault>
+
+fn Fault.recopy(self, original: Mosaic) -> Mosaic {
+  var spoiled = original
+  for tile, mark in @marks {
+    if mark is some(glaze) { spoiled.tiles[tile] = glaze }
+  }
+
+  spoiled
+}
+
+// The copy that leaves the last of these houses.
+pub fn copy_along(edict: Mosaic, houses: [Site], faults: Faults) -> Mosaic {
+  claim if is_clean(houses, faults) { result == edict }
+
+  var carried = edict
+  for house in houses {
+    if faults.get(house) is some(fault) { carried = fault.recopy(carried) }
+  }
+
+  carried
+}
+
+spec fn is_clean(houses: [Site], faults: Faults) -> Bool {
+  every house in houses { not faults.has(house) }
+}
+
+// One edict as a province received it: a copy for each route, and what the governor rebuilt.
+pub type Report {
+  pub readonly edict: Mosaic,
+  pub readonly copies: List<Mosaic>,
+  pub readonly belief: Mosaic,
+}
+
+pub fn deliver(edict: Mosaic, plan: Plan, faults: Faults) -> Report {
+  spec route_count = plan.routes.size
+  claim result.edict == edict and result.copies.size == route_count
+
+  // Three routes outvote one faulty house, whichever it is and whatever it does.
+  claim if route_count == 3 and faults.size <= 1 { result.belief == edict }
+
+  // They also outvote any number of faulty houses, so long as two of the routes avoid them all.
+  claim if plan.routes.count(route => is_clean(route, faults)) >= 2 { result.belief == edict }
+
+  // With two routes, one faulty house can leave a tile bare, but can't pass off a false one.
+  claim if route_count == 2 and faults.size <= 1 {
+    every tile in 0..tile_count {
+      result.belief.tiles[tile] == edict.tiles[tile] or result.belief.tiles[tile] == :bare
+    }
+  }
+
+  // One route is enough while all of its houses are careful.
+  claim if route_count == 1 and is_clean(plan.routes[0], faults) { result.belief == edict }
+
+  copies = plan.routes.map(route => copy_along(edict, route, faults))
+  proof one_house_spoils_one_route(plan, faults)
+  proof true_copies_win(edict, copies)
+  Report { edict, copies, belief: mosaic.rebuild(copies) }
+}
+
+proof fn one_house_spoils_one_route(plan: Plan, faults: Faults) {
+  claim if faults.size <= 1 {
+    every later in 0..plan.routes.size {
+      every earlier in 0..later {
+        is_clean(plan.routes[earlier], faults) or is_clean(plan.routes[later], faults)
+      }
+    }
+  }
+}
+
+proof fn true_copies_win(edict: Mosaic, copies: [Mosaic]) {
+  require copies.size <= 3
+  claim if copies.count(one => one == edict) >= 2 { mosaic.rebuild(copies) == edict }
+
+  if copies.count(one => one == edict) >= 2 {
+    prove every tile in 0..tile_count { mosaic.has_majority(copies, tile, edict.tiles[tile]) }
+  }
+}
+
+// A province is `misled` if it believes any false tile, and `unsure` if it only has gaps.
+pub type Verdict = exact | unsure | misled | cut_off
+
+pub fn Report.verdict(self) -> Verdict {
+  claim (result == :exact) == (@copies.size > 0 and @belief == @edict)
+
+  if @copies.is_empty() { return :cut_off }
+  if @belief == @edict { return :exact }
+  if @false_tiles() > 0 { :misled } else { :unsure }
+}
+
+pub fn Report.bare_tiles(self) -> Int { @belief.tiles.count(glaze => glaze == :bare) }
+
+pub fn Report.false_tiles(self) -> Int {
+  var count = 0
+  for tile, glaze in @belief.tiles {
+    if glaze != :bare and glaze != @edict.tiles[tile] { count += 1 }
+  }
+
+  count
+}
