@@ -1,0 +1,41 @@
+// These tests open the page on a GPU, and look for each kind of thing in the picture.
+import shading { Vec2 }
+import test_tabs { BrowserTab, TestColor, css, open_blank_tab, open_tab, wait }
+import ./land/terrain { Terrain }
+
+with test_tabs
+
+fn open_world() -> BrowserTab {
+  tab = open_blank_tab()
+  tab.add_gpu()
+  tab.resize(1120, 800)
+  tab.visit("/")
+  wait(50ms)
+  tab
+}
+
+fn on_canvas(tab: BrowserTab, on_map: Vec2) -> (F64, F64) {
+  box = tab.bounding_box(css("canvas"))
+  at = Lens { canvas_size: vec2(F32(box.width), F32(box.height)) }.to_canvas(on_map)
+  (at.x, at.y)
+}
+
+fn color_at(tab: BrowserTab, on_map: Vec2) -> TestColor {
+  (x, y) = on_canvas(tab, on_map)
+  tab.color_at(css("canvas"), x, y)
+}
+
+fn is_water(color: TestColor) -> Bool { color.b > color.r + 15 and color.g > color.r + 15 }
+
+fn river_at(land: Terrain, y: F32) -> Vec2 { vec2(-land.across_river(vec2(0, y)), y) }
+
+test "the sea and the river are painted where the terrain has them" {
+  tab = open_world()
+  land = founding.found(1).0.terrain
+  expect is_water(color_at(tab, vec2(1150, 960))) and is_water(color_at(tab, river_at(land, 20)))
+  expect not is_water(color_at(tab, river_at(land, 20) + vec2(25, 0)))
+}
+
+test "a browser with no GPU is told so" {
+  expect open_tab("/").is_visible("This page needs WebGPU.")
+}

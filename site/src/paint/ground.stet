@@ -1,0 +1,113 @@
+// The ground: silk washed with each province's color, the fields, the river and the sea.
+import shading {
+  Rgb, Vec2, floor, fract, noise, random, rgb, saturate, sin, smoothstep, srgb, vec2,
+}
+import ../land/atlas { Atlas }
+import ../land/terrain { Region, Terrain }
+import ./brush { Brush, Easel, coverage, mottle }
+import ./palette
+
+// The land that's ruled from one town.
+pub data Domain { town: Vec2, region: Region, tint: Rgb }
+
+const tints: [Rgb; _] = [
+  srgb(0xf5c451), srgb(0xa9c48a), srgb(0xe8b58c), srgb(0x9cc7a8), srgb(0xd9cf7a), srgb(0x9fc5b8),
+  srgb(0xeab49b), srgb(0xb4cc86), srgb(0xcfd08a), srgb(0xa3c9a0), srgb(0xebbd8e),
+]
+
+pub fn Domain.of(atlas: Atlas, site: Size) -> Domain {
+  Domain { town: atlas.at(site), region: atlas.terrain.region(atlas.at(site)), tint: tints[site] }
+}
+
+pub fn color_at(at: Vec2, land: Terrain, domains: [Domain], easel: Easel) -> Rgb {
+  var brush = easel.brush()
+  grain = mottle(at / 90 + land.offset)
+  brush.wash(palette.silk.mix(palette.old_silk, smoothstep(0.3, 0.8, grain)), 1)
+  lushness = noise(at / 210 + land.offset) + smoothstep(110, 0, land.across_river(at).abs()) * 0.3
+  brush.wash(palette.meadow, smoothstep(0.55, 1.15, lushness + grain * 0.3) * 0.6)
+
+  (domain, to_border) = domain_at(at, land, domains)
+  paint_domain(edit brush, at, domain, to_border)
+  paint_fields(edit brush, at, domain.town)
+  paint_water(edit brush, at, land, grain, easel.time)
+
+  weave = noise(at * vec2(0.9, 0.07)) + noise(at * vec2(0.07, 0.9))
+  brush.paint.rgb() * (0.96 + weave * 0.04)
+}
+
+// A point belongs to the nearest town on its own side of the mountains. Also gives how far it is
+// from the border.
+fn domain_at(at: Vec2, land: Terrain, domains: [Domain]) -> (Domain, F32) {
+  region = land.region(at)
+  wandering = at + (vec2(noise(at / 75), noise(at / 75 + 40)) - 0.5) * 46
+  var owner = domains[0], nearest: F32 = 1e6, second: F32 = 1e6
+  for domain in domains {
+    if domain.region != region { continue }
+    distance = (wandering - domain.town).length()
+    second = min(second, max(nearest, distance))
+    if distance < nearest { (owner, nearest) = (domain, distance) }
+  }
+
+  (owner, min((second - nearest) / 2, land.distance_to_ridge(at)))
+}
+
+// A wash gathers at its edge as it dries, which is what marks the borders.
+fn paint_domain(edit brush: Brush, at: Vec2, domain: Domain, to_border: F32) {
+  brush.wash(domain.tint, 0.2 + smoothstep(30, 0, to_border) * 0.38)
+  dashes = smoothstep(-0.3, 0.1, sin(at.x * 0.55) + sin(at.y * 0.55))
+  brush.fill(to_border - 0.6, palette.timber, dashes * 0.5)
+}
+
+// A patchwork of plots, which thins out with the distance from the town.
+fn paint_fields(edit brush: Brush, at: Vec2, town: Vec2) {
+  from_town = (at - town) * vec2(1, 1.5)
+  if from_town.length() > 170 { return }
+  bent = from_town.rotate(vec2(0.94, 0.34)) + vec2(sin(at.y / 23), sin(at.x / 31)) * 4
+  plot = (bent / 19).map(floor)
+  luck = random((plot.x * 57 + plot.y * 1031 + town.x).to_int_clamped())
+  if (plot + 0.5).length() > 2.4 + luck * 4.6 { return }
+
+  inside = (bent / 19).map(fract)
+  edge = (max((inside.x - 0.5).abs(), (inside.y - 0.5).abs()) - 0.44) * 15
+  crop = palette.malachite.mix(palette.gilt, 0.15 + fract(luck * 37) * 0.7)
+  brush.fill(edge, crop, 0.3 + sin(inside.x * 25) * 0.06)
+}
+
+fn paint_water(edit brush: Brush, at: Vec2, land: Terrain, grain: F32, time: F32) {
+  offshore = -land.distance_to_coast(at)
+  across = land.across_river(at)
+  river_width = 6 + max(at.y, 0) * 0.006 + smoothstep(-90, 0, offshore) * 9
+  to_bank = min(-offshore, across.abs() - river_width)
+  brush.wash(palette.mist, smoothstep(13, 2, to_bank) * 0.4)
+  brush.fill(to_bank - 0.9, palette.slate, 0.55)
+  if to_bank > 2 { return }
+
+  var water = palette.shallows.mix(
+    palette.deeps,
+    saturate(smoothstep(-25, 150, offshore) + (grain - 0.5) * 0.3),
+  )
+  current = smoothstep(0.62, 0.8, noise(vec2(across * 0.45, at.y * 0.045 - time * 0.7)))
+  surf = smoothstep(0.8, 0.98, sin(offshore * 0.42 + time * 1.1 + grain * 5))
+    * smoothstep(42, 0, offshore)
+  foam = if offshore < 0 {
+    current * 0.5
+  } else {
+    surf * 0.55 + swell(at, time) * smoothstep(25, 70, offshore) * 0.2
+  }
+
+  brush.fill(to_bank, water.mix(palette.mist, foam))
+}
+
+// Rows of overlapping arcs, as waves are drawn on a scroll. Each row rocks from side to side.
+fn swell(at: Vec2, time: F32) -> F32 {
+  (width, row_height): (F32, F32) = (46, 12)
+  var line: F32 = 0
+  for behind in 0..3 {
+    row = floor(at.y / row_height) + F32(behind)
+    x = (fract((at.x + sin(time * 0.6 + row * 0.9) * 4) / width + row * 0.5) - 0.5) * width
+    radius = vec2(x, at.y - (row + 1.3) * row_height).length()
+    if radius < 29 { line = smoothstep(0.55, 0.95, sin(radius * 1.2)) }
+  }
+
+  line
+}
