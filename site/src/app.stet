@@ -26,7 +26,7 @@ task find_gpu {
 task play {
   run while @has_gpu == true and @screen is some(canvas)
 
-  (atlas, _) = founding.found(1)
+  (atlas, network) = founding.found(1)
   loop {
     now = await Window.next_frame()
     graphics.resize_to_display(canvas)
@@ -34,7 +34,7 @@ task play {
       canvas_size: vec2(F32(max(canvas.client_width, 1)), F32(max(canvas.client_height, 1))),
     }
 
-    scene.draw(canvas, atlas, lens.camera(), F32(now / 1000.0))
+    scene.draw(canvas, atlas, network, lens.camera(), F32(now / 1000.0))
   }
 }
 

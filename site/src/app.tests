@@ -1,6 +1,8 @@
 // These tests open the page on a GPU, and look for each kind of thing in the picture.
 import shading { Vec2 }
 import test_tabs { BrowserTab, TestColor, css, open_blank_tab, open_tab, wait }
+import ./land/course { Course }
+import ./land/sites { Place }
 import ./land/terrain { Terrain }
 
 with test_tabs
@@ -34,6 +36,37 @@ test "the sea and the river are painted where the terrain has them" {
   land = founding.found(1).0.terrain
   expect is_water(color_at(tab, vec2(1150, 960))) and is_water(color_at(tab, river_at(land, 20)))
   expect not is_water(color_at(tab, river_at(land, 20) + vec2(25, 0)))
+}
+
+fn is_paving(color: TestColor) -> Bool { color.r > 235 and color.g > 220 and color.b > 190 }
+
+fn is_slate(color: TestColor) -> Bool {
+  color.r < 90 and color.b > color.r + 15 and color.g > color.r
+}
+
+fn is_red(color: TestColor) -> Bool { color.r > 170 and color.g < 95 and color.b < 70 }
+
+fn is_gold(color: TestColor) -> Bool { color.r > 210 and 150 < color.g < 215 and color.b < 90 }
+
+fn roof_of(place: Place) -> Vec2 {
+  place.at - vec2(0, match place.kind {
+    :house => if place.is_pass { 15 } else { 5 }
+    :seat => 15
+    :capital => 16
+  })
+}
+
+test "each site has its own kind of roof, and each road is paved" {
+  tab = open_world()
+  (atlas, network) = founding.found(1)
+  expect is_gold(color_at(tab, roof_of(atlas.places[0])))
+  expect is_red(color_at(tab, roof_of(atlas.places[4])))
+  expect is_slate(color_at(tab, roof_of(atlas.places[11])))
+  expect is_slate(color_at(tab, roof_of(atlas.places[60])))
+  for road in network.roads[..8] {
+    if atlas.crosses_river(road.a, road.b) { continue }
+    expect is_paving(color_at(tab, Course.between(atlas, road.a, road.b).point(0.5)))
+  }
 }
 
 test "a browser with no GPU is told so" {
