@@ -5,7 +5,7 @@ import graphics
 import shading { vec2 }
 import ./land/founding
 import ./lens { Lens }
-import ./paint/scene
+import ./paint/scene { Scene }
 
 var screen: HTMLCanvasElement? = none
 var has_gpu: Bool? = none
@@ -27,6 +27,7 @@ task play {
   run while @has_gpu == true and @screen is some(canvas)
 
   (atlas, network) = founding.found(1)
+  var picture = Scene(atlas)
   loop {
     now = await Window.next_frame()
     graphics.resize_to_display(canvas)
@@ -34,7 +35,7 @@ task play {
       canvas_size: vec2(F32(max(canvas.client_width, 1)), F32(max(canvas.client_height, 1))),
     }
 
-    scene.draw(canvas, atlas, network, lens.camera(), F32(now / 1000.0))
+    picture.draw(canvas, atlas, network, lens.camera(), F32(now / 1000.0))
   }
 }
 

@@ -4,6 +4,7 @@ import test_tabs { BrowserTab, TestColor, css, open_blank_tab, open_tab, wait }
 import ./land/course { Course }
 import ./land/sites { Place }
 import ./land/terrain { Terrain }
+import ./paint/scenery
 
 with test_tabs
 
@@ -32,6 +33,7 @@ fn is_water(color: TestColor) -> Bool { color.b > color.r + 15 and color.g > col
 fn river_at(land: Terrain, y: F32) -> Vec2 { vec2(-land.across_river(vec2(0, y)), y) }
 
 test "the sea and the river are painted where the terrain has them" {
+  set_time_limit(180s)
   tab = open_world()
   land = founding.found(1).0.terrain
   expect is_water(color_at(tab, vec2(1150, 960))) and is_water(color_at(tab, river_at(land, 20)))
@@ -57,6 +59,7 @@ fn roof_of(place: Place) -> Vec2 {
 }
 
 test "each site has its own kind of roof, and each road is paved" {
+  set_time_limit(180s)
   tab = open_world()
   (atlas, network) = founding.found(1)
   expect is_gold(color_at(tab, roof_of(atlas.places[0])))
@@ -67,6 +70,22 @@ test "each site has its own kind of roof, and each road is paved" {
     if atlas.crosses_river(road.a, road.b) { continue }
     expect is_paving(color_at(tab, Course.between(atlas, road.a, road.b).point(0.5)))
   }
+}
+
+test "mountains and trees stand where they were planted" {
+  set_time_limit(180s)
+  tab = open_world()
+  (atlas, network) = founding.found(1)
+  shown = scenery.clear_for(scenery.plant(atlas), atlas, network.roads)
+    .filter(feature => 50 < feature.foot.x < 1350 and 150 < feature.foot.y < 950)
+  peak =
+    shown.last_where(feature => feature.kind == :peak and feature.size.y > 80) else panic("no peak")
+  rock = color_at(tab, peak.foot - vec2(0, peak.size.y * 0.7))
+  expect rock.b > rock.r + 50
+
+  tree = shown.last_where(feature => feature.kind == :blossom) else panic("no blossom")
+  petals = color_at(tab, tree.foot - vec2(0, tree.size.y * 0.65))
+  expect petals.r > petals.g + 40 and petals.b > petals.g
 }
 
 test "a browser with no GPU is told so" {

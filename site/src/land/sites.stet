@@ -8,6 +8,15 @@ import ./terrain { Terrain, map_size }
 
 pub data Place { at: Vec2, kind: Kind, name: Text, is_pass: Bool = false }
 
+// About how far its buildings spread.
+pub fn Place.radius(self) -> F32 {
+  match @kind {
+    :house => 18
+    :seat => 40
+    :capital => 60
+  }
+}
+
 // The seats come straight after the capital, and then the pass into the marches.
 pub const province_count = 10
 pub const great_pass = province_count + 1

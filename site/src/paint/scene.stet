@@ -6,20 +6,35 @@ import shading { Camera2d }
 import ../land/atlas { Atlas }
 import ../land/course { Course }
 import ../land/sites { province_count }
-import ../rules/network { Network }
+import ../rules/network { Network, Road }
 import ./brush { Easel }
 import ./buildings { Building }
 import ./ground { Domain }
 import ./palette
 import ./roads
+import ./scenery { Feature }
 
-pub fn draw(
+// What's kept from frame to frame. `standing` is the scenery that's clear of the `cleared` roads.
+pub type Scene { planted: List<Feature>, standing: gpu.Buffer<Feature>, cleared: List<Road> = [] }
+
+pub fn Scene.new(atlas: Atlas) -> Scene {
+  planted = scenery.plant(atlas)
+  Scene { planted, standing: gpu.Buffer.of(planted) }
+}
+
+pub fn Scene.draw(
+  edit self,
   canvas: HTMLCanvasElement,
   atlas: Atlas,
   network: Network,
   camera: Camera2d,
   time: F32,
 ) {
+  if @cleared != network.roads {
+    @standing = gpu.Buffer.of(scenery.clear_for(@planted, atlas, network.roads))
+    @cleared = network.roads
+  }
+
   frame = Frame.new(canvas)
   easel = Easel { pixel: camera.size.y / F32(frame.height), time }
   land = atlas.terrain
@@ -32,6 +47,12 @@ pub fn draw(
       :premultiplied,
       course => roads.quad(course),
       (pixel, course) => roads.color_at(pixel.position_2d(), course, land, easel),
+    )
+    pass.draw_quads(
+      @standing,
+      :premultiplied,
+      feature => feature.quad(),
+      (pixel, feature) => feature.color_at(pixel.position_2d(), easel),
     )
     pass.draw_quads(
       gpu.Buffer.of(atlas.places.map(place => Building.of(place))),
