@@ -1,0 +1,13 @@
+test "no edict has ink or a gap in it, so either is always a mistake" {
+  for one in all {
+    expect not one.picture.tiles.has(:ink) and not one.picture.tiles.has(:bare)
+  }
+}
+
+test "a smudge is big enough to see, and leaves at least half of the picture" {
+  marks = fault_of(Size(each(0..100)), :smudge).marks
+  expect 8 <= marks.count(mark => mark == some(:ink)) <= 32
+}
+
+expect fault_of(12, :forgery) == fault_of(40, :forgery)
+expect fault_of(12, :smudge) != fault_of(40, :smudge)

@@ -1,0 +1,83 @@
+// An edict on its way to one province, with a rider on each route.
+import ../land/atlas { Atlas }
+import ../rules/mosaic { Mosaic }
+import ../rules/network { Network, Road, Site, capital }
+import ../rules/routes { Plan }
+import ../rules/scribes { Faults, Report }
+
+// In the map's units for each second.
+const riding_speed = 80.0
+
+// `faults` are always the empire's as they stood at one moment. Otherwise a single smudge that was
+// moved from house to house could spoil two copies of one edict.
+pub type Dispatch {
+  pub readonly plan: Plan,
+  pub readonly sent_at: F64,
+  edict: Mosaic,
+  faults: Faults,
+  roads: List<List<Road>>,
+}
+
+// `progress` runs from 0 to 1 along the road that he's on, and `picture` is the copy in his hand.
+pub data Rider { from: Site, to: Site, progress: F32, picture: Mosaic, is_true: Bool }
+
+pub fn Dispatch.new(atlas: Atlas, plan: Plan, edict: Mosaic, faults: Faults, now: F64) -> Dispatch {
+  roads = plan.routes.map(route => atlas.trails_along(route, plan.seat))
+  Dispatch { plan, sent_at: now, edict, faults, roads }
+}
+
+// How many houses a route's rider has passed, and how far he is along the next road. It's none
+// once he has arrived.
+fn Dispatch.whereabouts(self, route: Size, now: F64) -> (Size, F32)? {
+  var ridden = (now - @sent_at) * riding_speed
+  for passed, road in @roads[route] {
+    if ridden < F64(road.length) { return (passed, F32(ridden / F64(road.length))) }
+    ridden -= F64(road.length)
+  }
+
+  none
+}
+
+pub fn Dispatch.riders(self, now: F64) -> List<Rider> {
+  var riders = List<Rider>()
+  for index, houses in @plan.routes {
+    (passed, progress) = @whereabouts(index, now) else continue
+    picture = scribes.copy_along(@edict, houses[..passed], @faults)
+    riders.push(Rider {
+      from: if passed == 0 { capital } else { houses[passed - 1] },
+      to: if passed == houses.size { @plan.seat } else { houses[passed] },
+      progress,
+      picture,
+      is_true: picture == @edict,
+    })
+  }
+
+  riders
+}
+
+// The governor waits for the last rider before he compares the copies.
+pub fn Dispatch.has_arrived(self, now: F64) -> Bool {
+  for route in 0..@roads.size {
+    if @whereabouts(route, now) is not none { return false }
+  }
+
+  true
+}
+
+pub fn Dispatch.report(self) -> Report { scribes.deliver(@edict, @plan, @faults) }
+
+// Takes up the faults as they now stand, unless that would change a copy that's already been made.
+pub fn Dispatch.meet(edit self, faults: Faults, now: F64) {
+  claim identical(@faults, faults) or identical(@faults, old @faults)
+
+  for index, houses in @plan.routes {
+    passed = @whereabouts(index, now)?.0 else houses.size
+    if houses[..passed].any(house => faults.get(house) != @faults.get(house)) { return }
+  }
+
+  @faults = faults
+}
+
+pub fn Dispatch.has_its_roads(self, network: Network) -> Bool {
+  @roads.all(route => route.all(road => network.joins(road.a, road.b)))
+}
