@@ -77,20 +77,15 @@ pub proof fn finds_all_there_are(network: Network, seat: Site, rival: [Route]) {
   claim if Plan(network, seat) returns plan { plan.routes.size >= rival.size }
 
   if Plan(network, seat) returns plan and plan.routes.size < rival.size {
-    prove every route in rival {
-      any house in plan.bottleneck { route.has(house) }
-    }
-
-    needs_a_house_each(rival, plan.bottleneck)
+    needs_a_house_each(network, seat, rival, plan.bottleneck)
   }
 }
 
 // Independent routes can't get through the same house of a bottleneck.
-proof fn needs_a_house_each(routes: [Route], bottleneck: [Site]) {
+proof fn needs_a_house_each(network: Network, seat: Site, routes: [Route], bottleneck: [Site]) {
   require routes.size <= wanted and are_independent(routes)
-  require every route in routes {
-    any house in bottleneck { route.has(house) }
-  }
+  require every route in routes { leads_to(network, route, seat) }
+  require cuts_off(network, bottleneck, seat)
 
   claim routes.size <= bottleneck.size
 

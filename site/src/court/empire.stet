@@ -1,0 +1,135 @@
+// The empire as it runs: edicts set out, riders arrive, and the player changes roads and houses.
+import ../land/atlas { Atlas }
+import ../land/founding
+import ../land/sites { province_count }
+import ../rules/network { Network, Road, Site }
+import ../rules/routes { Plan }
+import ../rules/scribes { Faults, Report }
+import ./edicts { Edict, Mischief }
+import ./post { Dispatch, Rider }
+
+// The player can only bribe a few houses at once.
+pub const most_faulty = 5
+
+// The court sends riders to one province at a time, and changes its edict after some full rounds.
+const seconds_between_dispatches = 0.55
+const dispatches_per_edict = 6 * province_count
+
+// `report` is what the province flies. Its riders left the capital at `sent_at`.
+pub data Province { plan: Plan, report: Report, sent_at: F64 = 0.0 }
+
+// The provinces are in the order of their seats, which are sites 1 and up.
+pub type Empire {
+  pub readonly atlas: Atlas,
+  pub readonly network: Network,
+  pub readonly provinces: List<Province>,
+  pub readonly mischief: Map<Site, Mischief> = Map(),
+  pub readonly edict: Edict,
+  pub readonly time: F64 = 0.0,
+  dispatches: List<Dispatch> = [],
+  sent_count: Int = 0,
+}
+  claim @mischief.size <= most_faulty
+
+pub fn Empire.new(seed: u32) -> Empire {
+  (atlas, network) = founding.found(seed)
+  edict = edicts.all[0]
+  provinces = founding.plans_for(network)
+    .map(plan => Province { plan, report: scribes.deliver(edict.picture, plan, Faults()) })
+  Empire { atlas, network, provinces, edict }
+}
+
+pub fn Empire.province(self, seat: Site) -> read Province { @provinces[seat - 1] }
+
+pub fn Empire.riders(self) -> List<Rider> {
+  @dispatches.flat_map(dispatch => dispatch.riders(@time))
+}
+
+// ## Time
+
+pub fn Empire.step(edit self, seconds: F64) {
+  @time += seconds
+  while F64(@sent_count) * seconds_between_dispatches <= @time { @send_next() }
+
+  for dispatch in @dispatches {
+    edit province = @provinces[dispatch.plan.seat - 1]
+
+    // An edict can be overtaken by a later one, if a new road has shortened the way.
+    if dispatch.has_arrived(@time) and dispatch.sent_at >= province.sent_at {
+      (province.report, province.sent_at) = (dispatch.report(), dispatch.sent_at)
+    }
+  }
+
+  now = @time
+  @dispatches.retain(dispatch => not dispatch.has_arrived(now))
+}
+
+fn Empire.send_next(edit self) {
+  @edict = edicts.all[@sent_count / dispatches_per_edict % edicts.all.size]
+
+  // Neighbors have neighboring numbers, so going in threes sends each party a different way.
+  @send(@provinces[@sent_count * 3 % province_count].plan)
+  @sent_count += 1
+}
+
+fn Empire.send(edit self, take plan: Plan) {
+  @dispatches.push(Dispatch(@atlas, plan, @edict.picture, @faults(), @time))
+}
+
+// ## Faulty houses
+
+fn Empire.faults(self) -> Faults {
+  claim result.size == @mischief.size
+
+  var faults = Faults()
+  for house, mischief in @mischief {
+    invariant faults.size + _rest.size() == @mischief.size
+    invariant every site, _ in faults { not _rest.has(site) }
+
+    faults[house] = edicts.fault_of(house, mischief)
+  }
+
+  faults
+}
+
+pub fn Empire.can_corrupt(self, house: Site) -> Bool {
+  @network.is_house(house) and (@mischief.has(house) or @mischief.size < most_faulty)
+}
+
+// Makes a house faulty, or careful again if `mischief` is none. It's secret, so no route changes.
+pub fn Empire.set_mischief(edit self, house: Site, mischief: Mischief?) {
+  require mischief is none or @can_corrupt(house)
+  claim identical(@provinces, old @provinces)
+
+  if mischief is some(kind) { @mischief[house] = kind } else { _ = @mischief.swap_remove(house) }
+  (faults, now) = (@faults(), @time)
+  for edit dispatch in @dispatches { dispatch.meet(faults, now) }
+}
+
+// ## Roads
+
+pub fn Empire.build(edit self, road: Road) {
+  require @network.can_build(road) and @atlas.trails.has(road)
+
+  @network.build(road)
+  @plan_again()
+}
+
+pub fn Empire.demolish(edit self, road: Road) {
+  @network.demolish(road.a, road.b)
+  @plan_again()
+}
+
+// Riders are called back if they've lost a road, or if their province now has more routes or
+// fewer. A fresh party sets out in their place.
+fn Empire.plan_again(edit self) {
+  for index, plan in founding.plans_for(@network) {
+    had = replace(edit @provinces[index].plan, plan)
+    network = @network
+    @dispatches.retain(
+      dispatch => dispatch.plan.seat != plan.seat
+        or (dispatch.plan.routes.size == plan.routes.size and dispatch.has_its_roads(network))
+    )
+    if had.routes != plan.routes { @send(plan) }
+  }
+}

@@ -1,0 +1,82 @@
+import random
+import ../land/sites { great_pass }
+import ../land/surveyor
+import ../rules/scribes { Verdict }
+
+fn run(edit empire: Empire, seconds: Int) {
+  for _ in 0..seconds * 4 { empire.step(0.25) }
+}
+
+fn verdicts(empire: Empire) -> List<Verdict> {
+  empire.provinces.map(province => province.report.verdict())
+}
+
+fn finish_roads(edit empire: Empire) {
+  for _ in 0..province_count {
+    for road in surveyor.next_works(empire.atlas, empire.network) { empire.build(road) }
+  }
+}
+
+test "one smudge at the pass misleads all of the marches, until it's cleaned" {
+  var empire = Empire(1)
+  empire.set_mischief(great_pass, :smudge)
+  run(edit empire, 25)
+  expect verdicts(empire) == List.filled(3, Verdict.misled) + List.filled(7, :exact)
+
+  empire.set_mischief(great_pass, none)
+  run(edit empire, 25)
+  expect verdicts(empire) == List.filled(10, :exact)
+}
+
+test "a new edict reaches every province" {
+  var empire = Empire(1)
+  run(edit empire, 32)
+  expect empire.edict == edicts.all[0]
+  run(edit empire, 25)
+  expect empire.edict == edicts.all[1]
+  expect empire.provinces.all(province => province.report.belief == edicts.all[1].picture)
+}
+
+test "tearing up the roads to the pass cuts the marches off, and calls their riders back" {
+  var empire = Empire(1)
+  run(edit empire, 10)
+  for road in empire.network.roads.filter(
+    road => road.joins(great_pass, road.a) or road.joins(great_pass, road.b)
+  ) {
+    empire.demolish(road)
+    expect empire.riders().all(rider => empire.network.joins(rider.from, rider.to))
+  }
+
+  empire.step(0.01)
+  expect verdicts(empire)[..3] == [:cut_off, :cut_off, :cut_off]
+}
+
+test "with three roads everywhere, one forger fools nobody, however he's moved about" (seed: u8) {
+  var empire = Empire(u32(seed % 4)), rng = random.new(seed), house = Site(great_pass)
+  finish_roads(edit empire)
+  for _ in 0..60 {
+    empire.set_mischief(house, none)
+    rider = rng.choice(empire.riders()) else panic("nobody is riding")
+    if empire.network.is_house(rider.to) { house = rider.to }
+    empire.set_mischief(house, :forgery)
+    empire.step(rng.float())
+    expect verdicts(empire) == List.filled(10, :exact)
+  }
+}
+
+test "two forgers on different routes fool a province that has three" {
+  var empire = Empire(1)
+  plan = empire.provinces.map(province => province.plan).first_where(one => one.routes.size == 3)
+    else panic("no such plan")
+  empire.set_mischief(plan.routes[0][0], :forgery)
+  empire.set_mischief(plan.routes[2][0], :forgery)
+  run(edit empire, 20)
+  expect empire.province(plan.seat).report.verdict() == :misled
+}
+
+test "only relay houses can be corrupted, and only five at once" {
+  var empire = Empire(1)
+  expect not empire.can_corrupt(0) and not empire.can_corrupt(3)
+  for house in 20..25 { empire.set_mischief(house, :smudge) }
+  expect empire.can_corrupt(24) and not empire.can_corrupt(25)
+}
