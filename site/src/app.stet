@@ -3,8 +3,7 @@ import browser
 import gpu
 import graphics
 import shading { vec2 }
-import ./land/founding
-import ./lens { Lens }
+import ./game
 import ./paint/scene { Scene }
 
 var screen: HTMLCanvasElement? = none
@@ -26,16 +25,19 @@ task find_gpu {
 task play {
   run while @has_gpu == true and @screen is some(canvas)
 
-  (atlas, network) = founding.found(1)
-  var picture = Scene(atlas)
+  var picture = Scene(game.realm)
+  var last_frame = await Window.next_frame()
   loop {
     now = await Window.next_frame()
-    graphics.resize_to_display(canvas)
-    lens = Lens {
-      canvas_size: vec2(F32(max(canvas.client_width, 1)), F32(max(canvas.client_height, 1))),
-    }
 
-    picture.draw(canvas, atlas, network, lens.camera(), F32(now / 1000.0))
+    // A hidden tab gets no frames, so the gap is limited.
+    seconds = min((now - last_frame) / 1000.0, 0.25)
+    last_frame = now
+    graphics.resize_to_display(canvas)
+    game.fit_to(vec2(F32(max(canvas.client_width, 1)), F32(max(canvas.client_height, 1))))
+    game.advance(seconds)
+    picture.follow(game.realm, F32(seconds))
+    picture.draw(canvas, game.realm, game.lens.camera())
   }
 }
 

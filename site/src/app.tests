@@ -1,82 +1,28 @@
 // These tests open the page on a GPU, and look for each kind of thing in the picture.
 import shading { Vec2 }
-import test_tabs { BrowserTab, TestColor, css, open_blank_tab, open_tab, wait }
+import test_tabs { open_tab }
 import ./land/course { Course }
-import ./land/sites { Place }
 import ./land/terrain { Terrain }
+import ./paint/flags
+import ./paint/riders { Horseman }
 import ./paint/scenery
+import ./viewer {
+  color_at, glaze_at, is_gold, is_paving, is_red, is_slate, is_water, mosaic_at, open_world,
+}
 
 with test_tabs
 
-fn open_world() -> BrowserTab {
-  tab = open_blank_tab()
-  tab.add_gpu()
-  tab.resize(1120, 800)
-  tab.visit("/")
-  wait(50ms)
-  tab
-}
-
-fn on_canvas(tab: BrowserTab, on_map: Vec2) -> (F64, F64) {
-  box = tab.bounding_box(css("canvas"))
-  at = Lens { canvas_size: vec2(F32(box.width), F32(box.height)) }.to_canvas(on_map)
-  (at.x, at.y)
-}
-
-fn color_at(tab: BrowserTab, on_map: Vec2) -> TestColor {
-  (x, y) = on_canvas(tab, on_map)
-  tab.color_at(css("canvas"), x, y)
-}
-
-fn is_water(color: TestColor) -> Bool { color.b > color.r + 15 and color.g > color.r + 15 }
-
 fn river_at(land: Terrain, y: F32) -> Vec2 { vec2(-land.across_river(vec2(0, y)), y) }
 
-test "the sea and the river are painted where the terrain has them" {
+test "the sea, the river, the mountains and the trees are painted where they lie" {
   set_time_limit(180s)
   tab = open_world()
-  land = founding.found(1).0.terrain
+  empire = game.opening(1)
+  land = empire.atlas.terrain
   expect is_water(color_at(tab, vec2(1150, 960))) and is_water(color_at(tab, river_at(land, 20)))
   expect not is_water(color_at(tab, river_at(land, 20) + vec2(25, 0)))
-}
 
-fn is_paving(color: TestColor) -> Bool { color.r > 235 and color.g > 220 and color.b > 190 }
-
-fn is_slate(color: TestColor) -> Bool {
-  color.r < 90 and color.b > color.r + 15 and color.g > color.r
-}
-
-fn is_red(color: TestColor) -> Bool { color.r > 170 and color.g < 95 and color.b < 70 }
-
-fn is_gold(color: TestColor) -> Bool { color.r > 210 and 150 < color.g < 215 and color.b < 90 }
-
-fn roof_of(place: Place) -> Vec2 {
-  place.at - vec2(0, match place.kind {
-    :house => if place.is_pass { 15 } else { 5 }
-    :seat => 15
-    :capital => 16
-  })
-}
-
-test "each site has its own kind of roof, and each road is paved" {
-  set_time_limit(180s)
-  tab = open_world()
-  (atlas, network) = founding.found(1)
-  expect is_gold(color_at(tab, roof_of(atlas.places[0])))
-  expect is_red(color_at(tab, roof_of(atlas.places[4])))
-  expect is_slate(color_at(tab, roof_of(atlas.places[11])))
-  expect is_slate(color_at(tab, roof_of(atlas.places[60])))
-  for road in network.roads[..8] {
-    if atlas.crosses_river(road.a, road.b) { continue }
-    expect is_paving(color_at(tab, Course.between(atlas, road.a, road.b).point(0.5)))
-  }
-}
-
-test "mountains and trees stand where they were planted" {
-  set_time_limit(180s)
-  tab = open_world()
-  (atlas, network) = founding.found(1)
-  shown = scenery.clear_for(scenery.plant(atlas), atlas, network.roads)
+  shown = scenery.clear_for(scenery.plant(empire.atlas), empire.atlas, empire.network.roads)
     .filter(feature => 50 < feature.foot.x < 1350 and 150 < feature.foot.y < 950)
   peak =
     shown.last_where(feature => feature.kind == :peak and feature.size.y > 80) else panic("no peak")
@@ -86,6 +32,54 @@ test "mountains and trees stand where they were planted" {
   tree = shown.last_where(feature => feature.kind == :blossom) else panic("no blossom")
   petals = color_at(tab, tree.foot - vec2(0, tree.size.y * 0.65))
   expect petals.r > petals.g + 40 and petals.b > petals.g
+}
+
+test "each site has its own kind of roof, and the roads are paved" {
+  set_time_limit(180s)
+  tab = open_world()
+  empire = game.opening(1)
+  atlas = empire.atlas
+  expect is_gold(color_at(tab, atlas.at(0) - vec2(0, 16)))
+  expect is_red(color_at(tab, atlas.at(4) - vec2(0, 15)))
+  expect is_slate(color_at(tab, atlas.at(12) - vec2(0, 15)))
+  expect is_slate(color_at(tab, atlas.at(60) - vec2(0, 5)))
+
+  // The roads along the top of the map are the ones that no rider is on.
+  quiet = empire.network.roads.filter(
+    road => max(atlas.at(road.a).y, atlas.at(road.b).y) < 110
+      and not atlas.crosses_river(road.a, road.b)
+  )
+  expect quiet.size > 0
+  for road in quiet {
+    expect is_paving(color_at(tab, Course.between(atlas, road.a, road.b).point(0.5)))
+  }
+}
+
+test "towns fly the edict, over one small copy for each route" {
+  set_time_limit(180s)
+  tab = open_world()
+  empire = game.opening(1)
+  expect mosaic_at(tab, empire.atlas.places[0].flag()) == empire.edict.picture
+  expect mosaic_at(tab, empire.atlas.places[4].flag()) == empire.edict.picture
+
+  // Each copy has the carp's red in its middle, and the highlands have only two.
+  slots = flags.slots_under(empire.atlas.places[4].flag(), [])
+  expect slots.map(slot => glaze_at(tab, slot.center - vec2(1, 3)) == :vermilion)
+    == [true, true, false]
+}
+
+test "riders carry the edict along the roads" {
+  set_time_limit(180s)
+  tab = open_world()
+  var empire = game.opening(1)
+  empire.step(2.0 / 60.0)  // The page has drawn two frames.
+  in_the_open = empire.riders()
+    .filter(rider => 0.3 < rider.progress < 0.7)
+    .map(rider => Horseman.of(rider, empire.atlas))
+  seen = in_the_open.count(horseman => glaze_at(tab, horseman.middle_of_banner()) == :vermilion)
+
+  // One or two may be behind a flag or another rider.
+  expect seen >= max(in_the_open.size - 2, 4)
 }
 
 test "a browser with no GPU is told so" {

@@ -29,33 +29,29 @@ fn edict(title: Str, rows: Str) -> Edict { Edict { title, picture: picture(rows)
 
 pub const all: List<Edict> = [
   edict(
-    "Rise with the sun",
-    "giiggiig iivvvvii ivvggvvi gvggggvg gvggggvg ivvggvvi iivvvvii giiggiig",
-  ),
-  edict(
     "Spare the carp",
-    "ssssssss sssvvsss svvvvvsv vvkvgvvv vvvvgvvv svvvvvsv sssvvsss llllllll",
+    "ssssssss ssvvssss svvvvssv vkvvvvvv vvvvvvvv sggvvssv sssgssss llllllll",
   ),
+  edict("Honor the cat", "gkggggkg gkkggkkg gkkkkkkg gkjkkjkg gkkkkkkg gkkiikkg ggkkkkgg ggvvvvgg"),
   edict(
     "Plant peach trees",
     "iiijjiii iijjjjii ijjvjjji ijjjjvji jjvjjjjj ijjkkjji iiikkiii ggkkkkgg",
   ),
-  edict("Honor the cat", "gkggggkg gkkggkkg gkkkkkkg gkjkkjkg gkkkkkkg gkkiikkg ggkkkkgg ggvvvvgg"),
   edict(
     "Launch the fleet",
     "ssskvsss ssikvvss siikvvvs iiikvvvv ssskssss kkkkkkkk lkkkkkkl llllllll",
   ),
   edict("Be kind", "iiiiiiii ivviivvi vvvvvvvv vgvvvvvv vvvvvvvv ivvvvvvi iivvvvii iiivviii"),
-  edict("Build a tower", "sssggsss ssvvvvss sssiisss svvvvvvs ssiiiiss vvvvvvvv siikkiis jjjkkjjj"),
   edict(
     "Light the lanterns",
     "jjjkkjjj jjggggjj jvvvvvvj jvviivvj jvviivvj jvvvvvvj jjggggjj jjjggjjj",
   ),
-  edict(
-    "Climb a mountain",
-    "ssssssgg sssissgg ssiiisss sslilsss sllllsjs slllljjj lllljjjj llljjjjj",
-  ),
+  edict("Build a tower", "sssggsss ssvvvvss sssiisss svvvvvvs ssiiiiss vvvvvvvv siikkiis jjjkkjjj"),
   edict("Stop for tea", "ggigiggg gggigigg gggggggg llllllll liiiilgl llllllll gllllggg kkkkkkkg"),
+  edict(
+    "Rise with the sun",
+    "giiggiig iiiiiiii iiivviii givvvvig iivvvvii llllllll lsllslll lllsllsl",
+  ),
 ]
 
 // A smudge spoils a part of the picture, and a forger replaces all of it.

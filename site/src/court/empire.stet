@@ -12,8 +12,8 @@ import ./post { Dispatch, Rider }
 pub const most_faulty = 5
 
 // The court sends riders to one province at a time, and changes its edict after some full rounds.
-const seconds_between_dispatches = 0.55
-const dispatches_per_edict = 6 * province_count
+const seconds_between_dispatches = 0.4
+const dispatches_per_edict = 8 * province_count
 
 // `report` is what the province flies. Its riders left the capital at `sent_at`.
 pub data Province { plan: Plan, report: Report, sent_at: F64 = 0.0 }

@@ -17,6 +17,11 @@ pub fn Place.radius(self) -> F32 {
   }
 }
 
+// The middle of the flag that flies over a town.
+pub fn Place.flag(self) -> Vec2 {
+  @at - vec2(0, if @kind == :capital { 88 } else { 80 })
+}
+
 // The seats come straight after the capital, and then the pass into the marches.
 pub const province_count = 10
 pub const great_pass = province_count + 1
@@ -27,9 +32,6 @@ const seat_spots: [Vec2; province_count] = [
   vec2(150, 190), vec2(120, 520), vec2(170, 850), vec2(1110, 150), vec2(1300, 310),
   vec2(530, 230), vec2(770, 160), vec2(550, 820), vec2(930, 720), vec2(1260, 710),
 ]
-
-// From a seat to the middle of the flag that flies over it.
-pub const to_flag = vec2(0, -74)
 
 const house_spacing: F32 = 88
 const most_places = 100
@@ -89,10 +91,6 @@ fn Settlers.elbow_room(self, at: Vec2) -> F32 {
 }
 
 fn is_crowded_by(place: Place, at: Vec2) -> Bool {
-  distance = (place.at - at).length()
-  match place.kind {
-    :house => distance < house_spacing
-    :seat => distance < house_spacing or (place.at + to_flag - at).length() < 72
-    :capital => distance < 118
-  }
+  spacing: F32 = if place.kind == :capital { 118 } else { house_spacing }
+  (place.at - at).length() < spacing or (place.kind != :house and (place.flag() - at).length() < 68)
 }

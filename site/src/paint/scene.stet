@@ -1,64 +1,123 @@
 // Paints the whole picture, from the ground up.
 import browser
 import gpu
-import graphics { Frame }
+import graphics { Frame, RenderPass }
 import shading { Camera2d }
-import ../land/atlas { Atlas }
+import ../court/empire { Empire }
 import ../land/course { Course }
 import ../land/sites { province_count }
-import ../rules/network { Network, Road }
+import ../rules/mosaic { Mosaic }
+import ../rules/network { Road, Site, capital }
 import ./brush { Easel }
 import ./buildings { Building }
+import ./flags { Flag }
 import ./ground { Domain }
 import ./palette
+import ./riders { Horseman }
 import ./roads
 import ./scenery { Feature }
 
 // What's kept from frame to frame. `standing` is the scenery that's clear of the `cleared` roads.
-pub type Scene { planted: List<Feature>, standing: gpu.Buffer<Feature>, cleared: List<Road> = [] }
-
-pub fn Scene.new(atlas: Atlas) -> Scene {
-  planted = scenery.plant(atlas)
-  Scene { planted, standing: gpu.Buffer.of(planted) }
+// The capital and each seat have a domain and a flag, in the order of their sites.
+pub type Scene {
+  planted: List<Feature>,
+  standing: gpu.Buffer<Feature>,
+  cleared: List<Road>,
+  domains: List<Domain>,
+  flags: List<Flag>,
 }
 
-pub fn Scene.draw(
-  edit self,
-  canvas: HTMLCanvasElement,
-  atlas: Atlas,
-  network: Network,
-  camera: Camera2d,
-  time: F32,
-) {
-  if @cleared != network.roads {
-    @standing = gpu.Buffer.of(scenery.clear_for(@planted, atlas, network.roads))
-    @cleared = network.roads
+pub fn Scene.new(empire: Empire) -> Scene {
+  atlas = empire.atlas
+  planted = scenery.plant(atlas)
+  Scene {
+    standing: gpu.Buffer.of(scenery.clear_for(planted, atlas, empire.network.roads)),
+    planted,
+    cleared: empire.network.roads,
+    domains: List.filled_by(province_count + 1, town => Domain.of(atlas, town)),
+    flags: List.filled_by(
+      province_count + 1,
+      town => Flag(atlas.places[town].flag(), flown_at(empire, town)),
+    ),
+  }
+}
+
+fn flown_at(empire: Empire, town: Site) -> Mosaic {
+  if town == capital { empire.edict.picture } else { empire.province(town).report.belief }
+}
+
+// Moves the picture toward the empire as it now is.
+pub fn Scene.follow(edit self, empire: Empire, seconds: F32) {
+  if @cleared != empire.network.roads {
+    @cleared = empire.network.roads
+    @standing = gpu.Buffer.of(scenery.clear_for(@planted, empire.atlas, @cleared))
   }
 
+  for town, edit flag in @flags { flag.fly(flown_at(empire, town), seconds) }
+}
+
+pub fn Scene.draw(self, canvas: HTMLCanvasElement, empire: Empire, camera: Camera2d) {
   frame = Frame.new(canvas)
-  easel = Easel { pixel: camera.size.y / F32(frame.height), time }
-  land = atlas.terrain
-  domains = gpu.Buffer.of(List.filled_by(province_count + 1, site => Domain.of(atlas, site)))
+  easel = Easel { pixel: camera.size.y / F32(frame.height), time: F32(empire.time % 3600.0) }
   frame.render_to_screen(palette.silk, (edit pass) => {
     pass.camera = camera
-    pass.fill(pixel => ground.color_at(pixel.position_2d(), land, domains.items(), easel))
-    pass.draw_quads(
-      gpu.Buffer.of(network.roads.map(road => Course.between(atlas, road.a, road.b))),
-      :premultiplied,
-      course => roads.quad(course),
-      (pixel, course) => roads.color_at(pixel.position_2d(), course, land, easel),
-    )
-    pass.draw_quads(
-      @standing,
-      :premultiplied,
-      feature => feature.quad(),
-      (pixel, feature) => feature.color_at(pixel.position_2d(), easel),
-    )
-    pass.draw_quads(
-      gpu.Buffer.of(atlas.places.map(place => Building.of(place))),
-      :premultiplied,
-      building => building.quad(),
-      (pixel, building) => building.color_at(pixel.position_2d(), easel),
-    )
+    @draw_land(edit pass, empire, easel)
+    draw_riders(edit pass, empire, easel)
+    draw_buildings(edit pass, empire, easel)
+    @draw_flags(edit pass, empire, easel)
   })
+}
+
+fn Scene.draw_land(self, edit pass: RenderPass, empire: Empire, easel: Easel) {
+  (land, domains) = (empire.atlas.terrain, gpu.Buffer.of(@domains))
+  pass.fill(pixel => ground.color_at(pixel.position_2d(), land, domains.items(), easel))
+  pass.draw_quads(
+    gpu.Buffer.of(empire.network.roads.map(road => Course.between(empire.atlas, road.a, road.b))),
+    :premultiplied,
+    course => roads.quad(course),
+    (pixel, course) => roads.color_at(pixel.position_2d(), course, land, easel),
+  )
+  pass.draw_quads(
+    @standing,
+    :premultiplied,
+    feature => feature.quad(),
+    (pixel, feature) => feature.color_at(pixel.position_2d(), easel),
+  )
+}
+
+fn draw_buildings(edit pass: RenderPass, empire: Empire, easel: Easel) {
+  pass.draw_quads(
+    gpu.Buffer.of(empire.atlas.places.map(place => Building.of(place))),
+    :premultiplied,
+    building => building.quad(),
+    (pixel, building) => building.color_at(pixel.position_2d(), easel),
+  )
+}
+
+fn draw_riders(edit pass: RenderPass, empire: Empire, easel: Easel) {
+  pass.draw_quads(
+    gpu.Buffer.of(empire.riders().map(rider => Horseman.of(rider, empire.atlas))),
+    :premultiplied,
+    horseman => horseman.quad(),
+    (pixel, horseman) => horseman.color_at(pixel.position_2d(), easel),
+  )
+}
+
+fn Scene.draw_flags(self, edit pass: RenderPass, empire: Empire, easel: Easel) {
+  pass.draw_quads(
+    gpu.Buffer.of(@flags),
+    :premultiplied,
+    flag => flag.quad(),
+    (pixel, flag) => flag.color_at(pixel.position_2d(), easel),
+  )
+
+  slots = empire.provinces.flat_map(
+    province => flags.slots_under(@flags[province.plan.seat].center, province.report.copies)
+  )
+  pass.draw_quads(
+    gpu.Buffer.of(slots),
+    :premultiplied,
+    slot => slot.quad(),
+    (pixel, slot) => slot.color_at(pixel.position_2d(), easel),
+  )
 }

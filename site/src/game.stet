@@ -1,0 +1,20 @@
+// The page's state, and all of the ways in which it changes.
+import shading { Vec2 }
+import ./court/empire { Empire }
+import ./lens { Lens }
+
+pub var realm = opening(1)
+pub var lens = Lens {}
+
+// An empire that has run for a while, so that the first picture has riders on every road.
+pub fn opening(seed: u32) -> Empire {
+  var empire = Empire(seed)
+  for _ in 0..60 { empire.step(0.25) }
+  empire
+}
+
+pub fn advance(seconds: F64) { @realm.step(seconds) }
+
+pub fn fit_to(canvas_size: Vec2) {
+  if @lens.canvas_size != canvas_size { @lens.canvas_size = canvas_size }
+}

@@ -1,0 +1,62 @@
+// Helpers for tests that open the page on a GPU and look at its picture.
+import shading { Vec2, vec2 }
+import test_tabs { BrowserTab, TestColor, css, open_blank_tab, wait }
+import ./lens { Lens }
+import ./paint/tiles
+import ./rules/mosaic { Glaze, Mosaic, side }
+
+pub fn open_world() -> BrowserTab {
+  tab = open_blank_tab()
+  tab.add_gpu()
+  tab.resize(1280, 720)
+  tab.visit("/")
+  wait(50ms)
+  tab
+}
+
+pub fn on_canvas(tab: BrowserTab, on_map: Vec2) -> (F64, F64) {
+  box = tab.bounding_box(css("canvas"))
+  at = Lens { canvas_size: vec2(F32(box.width), F32(box.height)) }.to_canvas(on_map)
+  (at.x, at.y)
+}
+
+pub fn color_at(tab: BrowserTab, on_map: Vec2) -> TestColor {
+  (x, y) = on_canvas(tab, on_map)
+  tab.color_at(css("canvas"), x, y)
+}
+
+// The glaze whose color is nearest to what's painted there.
+pub fn glaze_at(tab: BrowserTab, on_map: Vec2) -> Glaze {
+  seen = color_at(tab, on_map)
+  nearest = Glaze.all.min_by(glaze => {
+    code = Int(tiles.color_code(glaze))
+    ((code >> 16) - seen.r).abs()
+      + (((code >> 8) & 255) - seen.g).abs()
+      + ((code & 255) - seen.b).abs()
+  })
+
+  nearest else panic("there are no glazes")
+}
+
+// Reads a whole mosaic back from the picture.
+pub fn mosaic_at(tab: BrowserTab, center: Vec2, width: F32 = 64) -> Mosaic {
+  var read = Mosaic.plain(:bare)
+  for tile in 0..side * side {
+    from_middle = vec2(F32(tile % side), F32(tile / side)) - 3.5
+    read.tiles[tile] = glaze_at(tab, center + from_middle * (width / side))
+  }
+
+  read
+}
+
+pub fn is_water(color: TestColor) -> Bool { color.b > color.r + 15 and color.g > color.r + 15 }
+
+pub fn is_paving(color: TestColor) -> Bool { color.r > 235 and color.g > 220 and color.b > 190 }
+
+pub fn is_slate(color: TestColor) -> Bool {
+  color.r < 90 and color.b > color.r + 15 and color.g > color.r
+}
+
+pub fn is_red(color: TestColor) -> Bool { color.r > 170 and color.g < 95 and color.b < 70 }
+
+pub fn is_gold(color: TestColor) -> Bool { color.r > 210 and 150 < color.g < 215 and color.b < 90 }
