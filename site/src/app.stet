@@ -5,6 +5,7 @@ import graphics
 import shading { vec2 }
 import ./game
 import ./paint/scene { Scene }
+import ./pointer
 
 var screen: HTMLCanvasElement? = none
 var has_gpu: Bool? = none
@@ -43,7 +44,15 @@ task play {
 
 view Page() {
   <main>
-    <canvas role="img" aria-label="A map of the empire" on.mount={@screen = element}></canvas>
+    <canvas
+      role="img"
+      aria-label="A map of the empire"
+      on.mount={@screen = element}
+      on.pointerdown={pointer.press(event)}
+      on.pointermove={pointer.move(event)}
+      on.pointerup={pointer.lift(event)}
+      on.pointercancel={pointer.cancel(event)}
+    ></canvas>
     if @has_gpu == false { <p>"This page needs WebGPU."</p> }
   </main>
 }

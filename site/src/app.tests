@@ -1,13 +1,16 @@
 // These tests open the page on a GPU, and look for each kind of thing in the picture.
 import shading { Vec2 }
 import test_tabs { open_tab }
+import ./court/edicts
+import ./land/sites { great_pass }
 import ./land/course { Course }
 import ./land/terrain { Terrain }
 import ./paint/flags
 import ./paint/riders { Horseman }
 import ./paint/scenery
 import ./viewer {
-  color_at, glaze_at, is_gold, is_paving, is_red, is_slate, is_water, mosaic_at, open_world,
+  click_on, skip_ahead, is_gray, is_purple, color_at, glaze_at, is_gold, is_paving, is_red,
+  is_slate, is_water, mosaic_at, open_world,
 }
 
 with test_tabs
@@ -80,6 +83,30 @@ test "riders carry the edict along the roads" {
 
   // One or two may be behind a flag or another rider.
   expect seen >= max(in_the_open.size - 2, 4)
+}
+
+test "a smudge at the only pass stains a region, and one at either of two leaves gaps" {
+  set_time_limit(180s)
+  tab = open_world()
+  atlas = game.opening(1).atlas
+  (marches, highlands) = (atlas.at(2) + vec2(0, 40), atlas.at(5) + vec2(0, 40))
+  expect not is_purple(color_at(tab, marches)) and not is_gray(color_at(tab, highlands))
+
+  click_on(tab, atlas.at(great_pass))
+  click_on(tab, atlas.at(great_pass + 1))
+  skip_ahead(tab, 16s)
+  expect is_purple(color_at(tab, atlas.at(great_pass) + vec2(0, 15)))
+  expect is_purple(color_at(tab, marches)) and is_gray(color_at(tab, highlands))
+
+  edict = edicts.all[0].picture
+  blot = edicts.fault_of(great_pass, :smudge).marks
+  flown = mosaic_at(tab, atlas.places[2].flag())
+  for tile, glaze in flown.tiles { expect glaze == (blot[tile] else edict.tiles[tile]) }
+
+  other_blot = edicts.fault_of(great_pass + 1, :smudge).marks
+  for tile, glaze in mosaic_at(tab, atlas.places[5].flag()).tiles {
+    expect glaze == (if other_blot[tile] is none { edict.tiles[tile] } else { :bare })
+  }
 }
 
 test "a browser with no GPU is told so" {

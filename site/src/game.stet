@@ -2,6 +2,7 @@
 import shading { Vec2 }
 import ./court/empire { Empire }
 import ./lens { Lens }
+import ./rules/network { Site }
 
 pub var realm = opening(1)
 pub var lens = Lens {}
@@ -14,6 +15,15 @@ pub fn opening(seed: u32) -> Empire {
 }
 
 pub fn advance(seconds: F64) { @realm.step(seconds) }
+
+// Corrupts a careful house, or makes a faulty one careful again.
+pub fn toggle_mischief(house: Site) {
+  if @realm.mischief.has(house) {
+    @realm.set_mischief(house, none)
+  } else if @realm.can_corrupt(house) {
+    @realm.set_mischief(house, :smudge)
+  }
+}
 
 pub fn fit_to(canvas_size: Vec2) {
   if @lens.canvas_size != canvas_size { @lens.canvas_size = canvas_size }

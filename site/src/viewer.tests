@@ -60,3 +60,29 @@ pub fn is_slate(color: TestColor) -> Bool {
 pub fn is_red(color: TestColor) -> Bool { color.r > 170 and color.g < 95 and color.b < 70 }
 
 pub fn is_gold(color: TestColor) -> Bool { color.r > 210 and 150 < color.g < 215 and color.b < 90 }
+
+pub fn is_purple(color: TestColor) -> Bool { color.b > color.g + 25 and color.r > color.g + 15 }
+
+pub fn is_gray(color: TestColor) -> Bool {
+  (color.r - color.b).abs() < 22 and (color.r - color.g).abs() < 12
+}
+
+pub fn point_to(tab: BrowserTab, on_map: Vec2) {
+  (x, y) = on_canvas(tab, on_map)
+  tab.point_at(css("canvas"), x, y)
+}
+
+pub fn click_on(tab: BrowserTab, on_map: Vec2) {
+  point_to(tab, on_map)
+  tab.pointer_down()
+  tab.pointer_up()
+}
+
+// Lets time pass without drawing, which is much quicker, and then draws.
+pub fn skip_ahead(tab: BrowserTab, time: Duration) {
+  tab.set_gpu_drawing(false)
+  tab.set_frame_rate(4)
+  wait(time)
+  tab.set_gpu_drawing(true)
+  wait(300ms)
+}

@@ -1,5 +1,5 @@
 // All that never changes about one empire: its land, its sites, and where a road could go.
-import shading { Vec2, saturate }
+import shading { Vec2, saturate, vec2 }
 import ../rules/network { Road, Site, capital }
 import ./sites { Place }
 import ./terrain { Terrain }
@@ -35,6 +35,17 @@ pub fn Atlas.new(seed: Int) -> Atlas {
 }
 
 pub fn Atlas.at(self, site: Site) -> Vec2 { @places[site].at }
+
+// The site that a pointer is on, if it's within `slack` of one.
+pub fn Atlas.site_near(self, at: Vec2, slack: F32) -> Site? {
+  var nearest: Site? = none, least = slack
+  for site, place in @places {
+    gap = (place.at - vec2(0, 4) - at).length() - place.radius()
+    if gap < least { (nearest, least) = (site, gap) }
+  }
+
+  nearest
+}
 
 pub fn Atlas.trail_between(self, one: Site, other: Site) -> Road? {
   @trails.first_where(trail => trail.joins(one, other))

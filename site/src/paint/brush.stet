@@ -51,3 +51,8 @@ pub fn mottle(at: Vec2) -> F32 {
     + noise(at.rotate(vec2(1.7, 1.2))) * 0.29
     + noise(at.rotate(vec2(2.3, 4.1))) * 0.14
 }
+
+// Moves a level from 0 to 1 a step up or a step down.
+pub fn approach(level: F32, is_rising: Bool, step: F32) -> F32 {
+  saturate(if is_rising { level + step } else { level - step })
+}

@@ -1,12 +1,14 @@
 // Relay houses, towns and the palace. Each is written with (0, 0) at the middle of its doorstep.
-import shading { Quad, Rgb, Rgba, Vec2, fract, mix, saturate, sin, smoothstep, sqrt, vec2 }
+import shading { Quad, Rgb, Rgba, Vec2, fract, mix, noise, saturate, sin, smoothstep, sqrt, vec2 }
+import ../court/edicts { Mischief }
 import ../land/sites { Place }
-import ./brush { Brush, Easel, block, disc, oval }
+import ./brush { Brush, Easel, approach, block, disc, oval }
 import ./palette
 
 pub type Style = house | gatehouse | town | palace
 
-pub data Building { at: Vec2, style: Style }
+// `ink` grows from 0 to 1 when a house turns faulty.
+pub data Building { at: Vec2, style: Style, ink: F32 = 0, has_forger: Bool = false }
 
 // A building stands a little below its site, so that the roads meet behind its door.
 const to_doorstep = vec2(0, 7)
@@ -21,6 +23,11 @@ pub fn Building.of(place: Place) -> Building {
   Building { at: place.at, style }
 }
 
+pub fn Building.show(edit self, mischief: Mischief?, seconds: F32) {
+  @ink = approach(@ink, mischief is not none, seconds * 4)
+  @has_forger = mischief == :forgery
+}
+
 pub fn Building.quad(self) -> Quad {
   Quad.square(@at + vec2(0, -10), if @style == :palace { 74 } else { 46 })
 }
@@ -28,14 +35,43 @@ pub fn Building.quad(self) -> Quad {
 pub fn Building.color_at(self, on_map: Vec2, easel: Easel) -> Rgba {
   var brush = easel.brush()
   at = on_map - @at - to_doorstep
+  if @ink > 0 { @paint_blot(edit brush, at) }
+  roof = palette.slate.mix(palette.spilled_ink * 1.5, @ink)
   match @style {
-    :house => paint_house(edit brush, at, palette.slate)
-    :gatehouse => paint_gatehouse(edit brush, at, palette.slate)
+    :house => paint_house(edit brush, at, roof)
+    :gatehouse => paint_gatehouse(edit brush, at, roof)
     :town => paint_town(edit brush, at - vec2(0, 4))
     :palace => paint_palace(edit brush, at - vec2(0, 14))
   }
 
+  if @has_forger {
+    height: F32 = if @style == :gatehouse { 41 } else { 30 }
+    paint_skull(edit brush, at + vec2(0, height + sin(easel.time * 3) * 1.5))
+  }
+
   brush.paint
+}
+
+// A splash with fingers, and a few drops beyond them.
+fn Building.paint_blot(self, edit brush: Brush, at: Vec2) {
+  flat = (at + vec2(0, 3)) * vec2(1, 1.25) / sqrt(@ink)
+  fingers = noise(flat.normalize_or_zero() * 3.2 + @at).powi(2)
+  splash = flat.length() - 21 - fingers * 14
+  drops = max((0.83 - noise(flat / 4 + @at)) * 12, flat.length() - 38)
+  brush.fill(min(splash, drops) - 1.2, palette.mist, 0.8)
+  brush.fill(min(splash, drops), palette.spilled_ink * (0.2 + saturate(flat.length() / 35) * 0.5))
+}
+
+fn paint_skull(edit brush: Brush, at: Vec2) {
+  brush.shape(
+    min(disc(at, Vec2.zero(), 6.5), block(at, vec2(0, 5), vec2(3.6, 3.6))),
+    palette.plaster,
+  )
+  mirrored = vec2(at.x.abs(), at.y)
+  brush.fill(
+    min(disc(mirrored, vec2(2.7, 0.4), 1.9), block(mirrored, vec2(1.2, 7), vec2(0.4, 1.6))),
+    palette.outline,
+  )
 }
 
 fn paint_house(edit brush: Brush, at: Vec2, roof: Rgb) {

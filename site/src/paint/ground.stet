@@ -4,11 +4,13 @@ import shading {
 }
 import ../land/atlas { Atlas }
 import ../land/terrain { Region, Terrain }
-import ./brush { Brush, Easel, coverage, mottle }
+import ../rules/scribes { Verdict }
+import ./brush { Brush, Easel, approach, coverage, mottle }
 import ./palette
 
-// The land that's ruled from one town.
-pub data Domain { town: Vec2, region: Region, tint: Rgb }
+// The land that's ruled from one town. Ink spreads over it while it's misled, and fog while its
+// flag has gaps. `ink` and `fog` run from 0 to 1.
+pub data Domain { town: Vec2, region: Region, tint: Rgb, ink: F32 = 0, fog: F32 = 0 }
 
 const tints: [Rgb; _] = [
   srgb(0xf5c451), srgb(0xa9c48a), srgb(0xe8b58c), srgb(0x9cc7a8), srgb(0xd9cf7a), srgb(0x9fc5b8),
@@ -17,6 +19,11 @@ const tints: [Rgb; _] = [
 
 pub fn Domain.of(atlas: Atlas, site: Size) -> Domain {
   Domain { town: atlas.at(site), region: atlas.terrain.region(atlas.at(site)), tint: tints[site] }
+}
+
+pub fn Domain.show(edit self, verdict: Verdict, seconds: F32) {
+  @ink = approach(@ink, verdict == :misled, seconds / 2.5)
+  @fog = approach(@fog, verdict is :unsure | :cut_off, seconds / 2.5)
 }
 
 pub fn color_at(at: Vec2, land: Terrain, domains: [Domain], easel: Easel) -> Rgb {
@@ -29,6 +36,7 @@ pub fn color_at(at: Vec2, land: Terrain, domains: [Domain], easel: Easel) -> Rgb
   (domain, to_border) = domain_at(at, land, domains)
   paint_domain(edit brush, at, domain, to_border)
   paint_fields(edit brush, at, domain.town)
+  paint_belief(edit brush, at, domain, to_border, easel.time)
   paint_water(edit brush, at, land, grain, easel.time)
 
   weave = noise(at * vec2(0.9, 0.07)) + noise(at * vec2(0.07, 0.9))
@@ -56,6 +64,20 @@ fn paint_domain(edit brush: Brush, at: Vec2, domain: Domain, to_border: F32) {
   brush.wash(domain.tint, 0.2 + smoothstep(30, 0, to_border) * 0.38)
   dashes = smoothstep(-0.3, 0.1, sin(at.x * 0.55) + sin(at.y * 0.55))
   brush.fill(to_border - 0.6, palette.timber, dashes * 0.5)
+}
+
+// Both ink and fog creep outward from the town, with a ragged front.
+fn paint_belief(edit brush: Brush, at: Vec2, domain: Domain, to_border: F32, time: F32) {
+  if domain.ink + domain.fog == 0 { return }
+  swirl = mottle(at / 60 + vec2(noise(at / 110 + time * 0.08) * 2, time * 0.03))
+  from_town = (at - domain.town).length() + swirl * 130
+  inside = min(domain.ink * 470 - from_town, to_border * 2 - swirl * 9)
+  pooling = smoothstep(30, 0, inside) * 0.35 + smoothstep(0.25, 0.8, swirl) * 0.55
+  brush.wash(palette.thin_ink.mix(palette.spilled_ink, pooling), smoothstep(0, 3, inside) * 0.88)
+
+  fog = smoothstep(0, 60, domain.fog * 520 - from_town) * smoothstep(0, 4, to_border)
+  hatching = smoothstep(0.5, 0.9, sin((at.x + at.y) * 0.5 + swirl * 5))
+  brush.wash(palette.fog.mix(palette.mist, hatching * 0.4), fog * (0.74 + swirl * 0.2))
 }
 
 // A patchwork of plots, which thins out with the distance from the town.

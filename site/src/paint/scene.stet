@@ -25,6 +25,7 @@ pub type Scene {
   cleared: List<Road>,
   domains: List<Domain>,
   flags: List<Flag>,
+  buildings: List<Building>,
 }
 
 pub fn Scene.new(empire: Empire) -> Scene {
@@ -34,6 +35,7 @@ pub fn Scene.new(empire: Empire) -> Scene {
     standing: gpu.Buffer.of(scenery.clear_for(planted, atlas, empire.network.roads)),
     planted,
     cleared: empire.network.roads,
+    buildings: atlas.places.map(place => Building.of(place)),
     domains: List.filled_by(province_count + 1, town => Domain.of(atlas, town)),
     flags: List.filled_by(
       province_count + 1,
@@ -54,6 +56,10 @@ pub fn Scene.follow(edit self, empire: Empire, seconds: F32) {
   }
 
   for town, edit flag in @flags { flag.fly(flown_at(empire, town), seconds) }
+  for site, edit building in @buildings { building.show(empire.mischief.get(site), seconds) }
+  for province in empire.provinces {
+    @domains[province.plan.seat].show(province.report.verdict(), seconds)
+  }
 }
 
 pub fn Scene.draw(self, canvas: HTMLCanvasElement, empire: Empire, camera: Camera2d) {
@@ -63,7 +69,7 @@ pub fn Scene.draw(self, canvas: HTMLCanvasElement, empire: Empire, camera: Camer
     pass.camera = camera
     @draw_land(edit pass, empire, easel)
     draw_riders(edit pass, empire, easel)
-    draw_buildings(edit pass, empire, easel)
+    @draw_buildings(edit pass, easel)
     @draw_flags(edit pass, empire, easel)
   })
 }
@@ -85,9 +91,9 @@ fn Scene.draw_land(self, edit pass: RenderPass, empire: Empire, easel: Easel) {
   )
 }
 
-fn draw_buildings(edit pass: RenderPass, empire: Empire, easel: Easel) {
+fn Scene.draw_buildings(self, edit pass: RenderPass, easel: Easel) {
   pass.draw_quads(
-    gpu.Buffer.of(empire.atlas.places.map(place => Building.of(place))),
+    gpu.Buffer.of(@buildings),
     :premultiplied,
     building => building.quad(),
     (pixel, building) => building.color_at(pixel.position_2d(), easel),
