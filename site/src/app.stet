@@ -4,6 +4,7 @@ import gpu
 import graphics
 import shading { vec2 }
 import ./game
+import ./labels { Labels }
 import ./paint/scene { Scene }
 import ./pointer
 
@@ -38,21 +39,24 @@ task play {
     game.fit_to(vec2(F32(max(canvas.client_width, 1)), F32(max(canvas.client_height, 1))))
     game.advance(seconds)
     picture.follow(game.realm, F32(seconds))
-    picture.draw(canvas, game.realm, game.lens.camera())
+    picture.draw(canvas, game.realm, game.chosen_seat, game.lens.camera())
   }
 }
 
 view Page() {
-  <main>
-    <canvas
-      role="img"
-      aria-label="A map of the empire"
-      on.mount={@screen = element}
-      on.pointerdown={pointer.press(event)}
-      on.pointermove={pointer.move(event)}
-      on.pointerup={pointer.lift(event)}
-      on.pointercancel={pointer.cancel(event)}
-    ></canvas>
-    if @has_gpu == false { <p>"This page needs WebGPU."</p> }
+  <main class="dark">
+    <div class="map">
+      <canvas
+        role="img"
+        aria-label="A map of the empire, with riders carrying the edict from the capital to ten provinces"
+        on.mount={@screen = element}
+        on.pointerdown={pointer.press(event)}
+        on.pointermove={pointer.move(event)}
+        on.pointerup={pointer.lift(event)}
+        on.pointercancel={pointer.cancel(event)}
+      ></canvas>
+      if @has_gpu == true { <Labels/> }
+      if @has_gpu == false { <p class="no-gpu">"This page needs WebGPU."</p> }
+    </div>
   </main>
 }

@@ -1,16 +1,17 @@
 // These tests open the page on a GPU, and look for each kind of thing in the picture.
-import shading { Vec2 }
-import test_tabs { open_tab }
+import shading { Vec2, direction }
+import test_tabs { BrowserTab, open_tab, wait }
 import ./court/edicts
 import ./land/sites { great_pass }
 import ./land/course { Course }
 import ./land/terrain { Terrain }
 import ./paint/flags
+import ./paint/marks
 import ./paint/riders { Horseman }
 import ./paint/scenery
 import ./viewer {
   click_on, skip_ahead, is_gray, is_purple, color_at, glaze_at, is_gold, is_paving, is_red,
-  is_slate, is_water, mosaic_at, open_world,
+  is_slate, is_water, mosaic_at, open_world, route_color,
 }
 
 with test_tabs
@@ -106,6 +107,41 @@ test "a smudge at the only pass stains a region, and one at either of two leaves
   other_blot = edicts.fault_of(great_pass + 1, :smudge).marks
   for tile, glaze in mosaic_at(tab, atlas.places[5].flag()).tiles {
     expect glaze == (if other_blot[tile] is none { edict.tiles[tile] } else { :bare })
+  }
+}
+
+// Whether any of several points along a road has this route's color. A rider may hide some.
+fn has_ribbon(tab: BrowserTab, course: Course, route: Size) -> Bool {
+  [3, 4, 5, 6, 7].any(tenths => route_color(color_at(tab, course.point(F32(tenths) / 10))) == route)
+}
+
+fn has_bold_ring(tab: BrowserTab, house: Vec2) -> Bool {
+  List
+    .filled_by(12, turn => house - vec2(0, 5) + direction(F32(turn) * 0.52) * marks.ring_radius)
+    .all(at => is_red(color_at(tab, at)))
+}
+
+test "choosing a province colors each of its routes, and rings its bottleneck" {
+  set_time_limit(180s)
+  tab = open_world()
+  empire = game.opening(1)
+  atlas = empire.atlas
+  expect has_bold_ring(tab, atlas.at(great_pass))
+
+  // The highlands are chosen by their land, and a province with three routes by its name.
+  click_on(tab, atlas.at(4) + vec2(-45, 10))
+  wait(20ms)
+  expect not has_bold_ring(tab, atlas.at(great_pass))
+  expect empire.province(4).plan.bottleneck.map(house => has_bold_ring(tab, atlas.at(house)))
+    == [true, true]
+
+  tab.click(atlas.places[8].name)
+  wait(20ms)
+  routes = empire.province(8).plan.routes
+  expect routes.size == 3
+  for index, houses in routes {
+    expect has_ribbon(tab, Course.between(atlas, houses[0], houses[1]), index)
+    expect has_ribbon(tab, Course.between(atlas, houses[houses.size - 1], 8), index)
   }
 }
 

@@ -7,6 +7,9 @@ import ./rules/network { Site }
 pub var realm = opening(1)
 pub var lens = Lens {}
 
+// The province whose routes are shown. At first it's one beyond the great pass.
+pub var chosen_seat: Site = 2
+
 // An empire that has run for a while, so that the first picture has riders on every road.
 pub fn opening(seed: u32) -> Empire {
   var empire = Empire(seed)
@@ -15,6 +18,10 @@ pub fn opening(seed: u32) -> Empire {
 }
 
 pub fn advance(seconds: F64) { @realm.step(seconds) }
+
+pub fn choose(town: Site) {
+  if @realm.network.is_seat(town) { @chosen_seat = town }
+}
 
 // Corrupts a careful house, or makes a faulty one careful again.
 pub fn toggle_mischief(house: Site) {

@@ -22,7 +22,11 @@ pub fn press(event: PointerEvent) {
 pub fn move(event: PointerEvent) { _ = @pointers.move(event) }
 
 pub fn lift(event: PointerEvent) {
-  if @pointers.lift(event) and site_under(event) is some(site) { game.toggle_mischief(site) }
+  if not @pointers.lift(event) { return }
+  match site_under(event) {
+    some(site) if game.realm.network.is_house(site) => game.toggle_mischief(site)
+    else => game.choose(game.realm.atlas.town_ruling(on_map(event)))
+  }
 }
 
 pub fn cancel(event: PointerEvent) { @pointers.cancel(event) }

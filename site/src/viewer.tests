@@ -2,6 +2,7 @@
 import shading { Vec2, vec2 }
 import test_tabs { BrowserTab, TestColor, css, open_blank_tab, wait }
 import ./lens { Lens }
+import ./paint/marks
 import ./paint/tiles
 import ./rules/mosaic { Glaze, Mosaic, side }
 
@@ -28,14 +29,14 @@ pub fn color_at(tab: BrowserTab, on_map: Vec2) -> TestColor {
 // The glaze whose color is nearest to what's painted there.
 pub fn glaze_at(tab: BrowserTab, on_map: Vec2) -> Glaze {
   seen = color_at(tab, on_map)
-  nearest = Glaze.all.min_by(glaze => {
-    code = Int(tiles.color_code(glaze))
-    ((code >> 16) - seen.r).abs()
-      + (((code >> 8) & 255) - seen.g).abs()
-      + ((code & 255) - seen.b).abs()
-  })
+  Glaze.all.min_by(glaze => difference(seen, tiles.color_code(glaze)))
+    else panic("there are no glazes")
+}
 
-  nearest else panic("there are no glazes")
+fn difference(color: TestColor, code: Int) -> Int {
+  ((code >> 16) - color.r).abs()
+    + (((code >> 8) & 255) - color.g).abs()
+    + ((code & 255) - color.b).abs()
 }
 
 // Reads a whole mosaic back from the picture.
@@ -85,4 +86,9 @@ pub fn skip_ahead(tab: BrowserTab, time: Duration) {
   wait(time)
   tab.set_gpu_drawing(true)
   wait(300ms)
+}
+
+// Which of the three routes' colors this is, if it's any.
+pub fn route_color(color: TestColor) -> Size? {
+  marks.route_color_codes.find_where(code => difference(color, code) < 30)
 }

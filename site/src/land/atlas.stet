@@ -1,7 +1,7 @@
 // All that never changes about one empire: its land, its sites, and where a road could go.
 import shading { Vec2, saturate, vec2 }
 import ../rules/network { Road, Site, capital }
-import ./sites { Place }
+import ./sites { Place, province_count }
 import ./terrain { Terrain }
 
 // No road between two sites is longer than this.
@@ -45,6 +45,16 @@ pub fn Atlas.site_near(self, at: Vec2, slack: F32) -> Site? {
   }
 
   nearest
+}
+
+// The capital or the seat whose land this is: the nearest on the same side of the mountains.
+pub fn Atlas.town_ruling(self, at: Vec2) -> Site {
+  towns = List
+    .filled_by(province_count + 1, town => Site(town))
+    .filter(town => @terrain.region(@at(town)) == @terrain.region(at))
+  nearest =
+    towns.min_by(town => (@at(town) - terrain.meander(at)).length_squared().to_int_clamped())
+  nearest else panic("a region has no town")
 }
 
 pub fn Atlas.trail_between(self, one: Site, other: Site) -> Road? {

@@ -40,6 +40,9 @@ pub fn Terrain.region(self, at: Vec2) -> Region {
   if @beyond(lesser_range, at) > 0 { :highlands } else { :heartland }
 }
 
+// Borders are measured from here in place of the point itself, so that they meander.
+pub fn meander(at: Vec2) -> Vec2 { at + (vec2(noise(at / 75), noise(at / 75 + 40)) - 0.5) * 46 }
+
 pub fn Terrain.distance_to_ridge(self, at: Vec2) -> F32 {
   min(@beyond(great_range, at).abs(), @beyond(lesser_range, at).abs())
 }

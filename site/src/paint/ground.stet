@@ -47,7 +47,7 @@ pub fn color_at(at: Vec2, land: Terrain, domains: [Domain], easel: Easel) -> Rgb
 // from the border.
 fn domain_at(at: Vec2, land: Terrain, domains: [Domain]) -> (Domain, F32) {
   region = land.region(at)
-  wandering = at + (vec2(noise(at / 75), noise(at / 75 + 40)) - 0.5) * 46
+  wandering = terrain.meander(at)
   var owner = domains[0], nearest: F32 = 1e6, second: F32 = 1e6
   for domain in domains {
     if domain.region != region { continue }

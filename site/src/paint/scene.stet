@@ -12,6 +12,7 @@ import ./brush { Easel }
 import ./buildings { Building }
 import ./flags { Flag }
 import ./ground { Domain }
+import ./marks { Ribbon, Ring }
 import ./palette
 import ./riders { Horseman }
 import ./roads
@@ -62,15 +63,25 @@ pub fn Scene.follow(edit self, empire: Empire, seconds: F32) {
   }
 }
 
-pub fn Scene.draw(self, canvas: HTMLCanvasElement, empire: Empire, camera: Camera2d) {
+pub fn Scene.draw(
+  self,
+  canvas: HTMLCanvasElement,
+  empire: Empire,
+  chosen_seat: Site,
+  camera: Camera2d,
+) {
   frame = Frame.new(canvas)
   easel = Easel { pixel: camera.size.y / F32(frame.height), time: F32(empire.time % 3600.0) }
+  (plans, chosen) =
+    (empire.provinces.map(province => province.plan), empire.province(chosen_seat).plan)
   frame.render_to_screen(palette.silk, (edit pass) => {
     pass.camera = camera
     @draw_land(edit pass, empire, easel)
+    draw_ribbons(edit pass, marks.ribbons_for(chosen, empire.atlas), easel)
     draw_riders(edit pass, empire, easel)
     @draw_buildings(edit pass, easel)
     @draw_flags(edit pass, empire, easel)
+    draw_rings(edit pass, marks.rings_for(plans, chosen, empire.atlas), easel)
   })
 }
 
@@ -125,5 +136,23 @@ fn Scene.draw_flags(self, edit pass: RenderPass, empire: Empire, easel: Easel) {
     :premultiplied,
     slot => slot.quad(),
     (pixel, slot) => slot.color_at(pixel.position_2d(), easel),
+  )
+}
+
+fn draw_ribbons(edit pass: RenderPass, ribbons: [Ribbon], easel: Easel) {
+  pass.draw_quads(
+    gpu.Buffer.of(ribbons),
+    :premultiplied,
+    ribbon => ribbon.quad(),
+    (pixel, ribbon) => ribbon.color_at(pixel.position_2d(), easel),
+  )
+}
+
+fn draw_rings(edit pass: RenderPass, rings: [Ring], easel: Easel) {
+  pass.draw_quads(
+    gpu.Buffer.of(rings),
+    :premultiplied,
+    ring => ring.quad(),
+    (pixel, ring) => ring.color_at(pixel.position_2d(), easel),
   )
 }
