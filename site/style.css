@@ -5,7 +5,7 @@
 :root { --radius: 4px; --font-size: 14px; --font-sans: "Iowan Old Style", Palatino, Georgia, serif; --font-heading: var(--font-sans); }
 
 html, body { height: 100%; margin: 0; overflow: hidden; }
-main { position: fixed; inset: 0; display: grid; }
+main { position: fixed; inset: 0; display: grid; grid-template: minmax(0, 1fr) / minmax(0, 1fr) 320px; }
 
 .map { position: relative; overflow: hidden; background: #e9d8ab; }
 .map canvas { position: absolute; inset: 0; width: 100%; height: 100%; touch-action: none; }
@@ -18,3 +18,34 @@ main { position: fixed; inset: 0; display: grid; }
 .label[aria-pressed="true"] { background: #33271f; color: #ffd873; }
 
 .no-gpu { position: absolute; inset: 0; display: grid; place-content: center; color: #33271f; font-size: 1.3rem; }
+
+aside { display: flex; flex-direction: column; gap: 11px; padding: 14px 16px; overflow-y: auto; background: #211a17; color: #f1e6cc; border-left: 3px double #b98c34; }
+aside h1 { margin: 0; font-size: 1.2rem; line-height: 1.2; color: #f2c14e; }
+aside h2 { margin: 0; font-size: 1.1rem; line-height: 1.25; }
+aside p { margin: 0; line-height: 1.35; }
+aside b { color: #f2c14e; }
+aside section, aside footer { padding-top: 11px; border-top: 1px solid #f1e6cc26; }
+aside section { display: grid; gap: 7px; align-content: start; }
+aside footer { margin-top: auto; }
+aside .row { --gap: 6px; }
+.stock { color: #cbbd9f; }
+
+.picture { display: block; width: 100%; stroke: #211a17; stroke-width: 0.06; }
+aside .edict { grid-template-columns: 76px 1fr; gap: 12px; align-items: center; }
+
+/* It's as tall as its longest report, so that the controls below it stay still. */
+.province { min-height: 236px; }
+.vote { display: grid; grid-template-columns: 1fr 1fr 1fr auto 1.4fr; gap: 6px; align-items: center; }
+.copy { padding-bottom: 3px; border-bottom: 4px solid; }
+.copy.missing { display: grid; place-content: center; aspect-ratio: 1; margin-bottom: 7px; padding: 0; border: 1px dashed #cbbd9f80; color: #cbbd9f; font-size: 11px; text-align: center; }
+.belief.exact { color: #8fdcab; }
+.belief.misled { color: #dcaaff; }
+.belief.unsure, .belief.cut_off { color: #c5cedb; }
+.bottleneck button { border: 1px solid #ef6a4d; }
+.bottleneck button[aria-pressed="true"] { background: #7a1fa8; color: white; }
+
+@media (max-width: 760px) {
+  main { grid-template: minmax(0, 5fr) minmax(0, 4fr) / minmax(0, 1fr); }
+  aside { border-left: 0; border-top: 3px double #b98c34; }
+  .label { font-size: 9px; line-height: 12px; padding: 0 3px; }
+}

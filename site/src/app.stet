@@ -6,6 +6,7 @@ import shading { vec2 }
 import ./game
 import ./labels { Labels }
 import ./paint/scene { Scene }
+import ./panel/panel { Panel }
 import ./pointer
 
 var screen: HTMLCanvasElement? = none
@@ -58,5 +59,6 @@ view Page() {
       if @has_gpu == true { <Labels/> }
       if @has_gpu == false { <p class="no-gpu">"This page needs WebGPU."</p> }
     </div>
+    <Panel/>
   </main>
 }

@@ -1,6 +1,6 @@
 // These tests open the page on a GPU, and look for each kind of thing in the picture.
 import shading { Vec2, direction }
-import test_tabs { BrowserTab, open_tab, wait }
+import test_tabs { BrowserTab, css, open_tab, wait }
 import ./court/edicts
 import ./land/sites { great_pass }
 import ./land/course { Course }
@@ -143,6 +143,32 @@ test "choosing a province colors each of its routes, and rings its bottleneck" {
     expect has_ribbon(tab, Course.between(atlas, houses[0], houses[1]), index)
     expect has_ribbon(tab, Course.between(atlas, houses[houses.size - 1], 8), index)
   }
+}
+
+test "the panel reports on the empire and the chosen province, as a forger does his work" {
+  set_time_limit(180s)
+  tab = open_world()
+  atlas = game.opening(1).atlas
+  expect tab.texts(css("h2")) == ["“Spare the carp”", atlas.places[2].name]
+  expect tab.texts(css(".tally")) == ["10 of 10 fly a true edict", "4 of 10 have three roads"]
+  expect tab.texts(css(".province p"))
+    == ["It flies the exact edict.", "Only one route. It's at the mercy of"]
+  expect tab.count(css(".copy.missing")) == 2
+
+  tab.click("Forge")
+  tab.click(atlas.places[great_pass].name)
+  tab.click("Pause")
+  skip_ahead(tab, 12s)
+  expect tab.texts(css(".bribes")) == ["4 bribes left"]
+  expect tab.texts(css(".belief")) == ["It flies the exact edict."]
+  expect glaze_at(tab, atlas.at(great_pass) - vec2(0, 51)) == :ivory  // This is the forger's skull.
+
+  tab.click("Fast")
+  skip_ahead(tab, 4s)
+  expect tab.texts(css(".tally"))[0] == "7 of 10 fly a true edict"
+  expect tab.texts(css(".belief")) == ["It believes 63 false tiles."]
+  expect tab.attribute(css(".vote > svg rect:first-child"), "fill") == "rgb(148 39 208)"
+  expect tab.attribute(css(".edict rect:first-child"), "fill") == "rgb(165 219 232)"
 }
 
 test "a browser with no GPU is told so" {

@@ -1,11 +1,20 @@
 // The page's state, and all of the ways in which it changes.
 import shading { Vec2 }
+import ./court/edicts { Mischief }
 import ./court/empire { Empire }
 import ./lens { Lens }
 import ./rules/network { Site }
 
+pub table Pace | label: Str | speed: F64 {
+  paused       | "Pause"    | 0.0
+  steady       | "Play"     | 1.0
+  fast         | "Fast"     | 3.0
+}
+
 pub var realm = opening(1)
 pub var lens = Lens {}
+pub var pace = Pace.steady
+pub var chosen_mischief = Mischief.smudge
 
 // The province whose routes are shown. At first it's one beyond the great pass.
 pub var chosen_seat: Site = 2
@@ -17,7 +26,11 @@ pub fn opening(seed: u32) -> Empire {
   empire
 }
 
-pub fn advance(seconds: F64) { @realm.step(seconds) }
+pub fn advance(seconds: F64) { @realm.step(seconds * @pace.speed) }
+
+pub fn set_pace(wanted: Pace) { @pace = wanted }
+
+pub fn choose_mischief(wanted: Mischief) { @chosen_mischief = wanted }
 
 pub fn choose(town: Site) {
   if @realm.network.is_seat(town) { @chosen_seat = town }
@@ -28,7 +41,7 @@ pub fn toggle_mischief(house: Site) {
   if @realm.mischief.has(house) {
     @realm.set_mischief(house, none)
   } else if @realm.can_corrupt(house) {
-    @realm.set_mischief(house, :smudge)
+    @realm.set_mischief(house, @chosen_mischief)
   }
 }
 

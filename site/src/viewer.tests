@@ -9,7 +9,7 @@ import ./rules/mosaic { Glaze, Mosaic, side }
 pub fn open_world() -> BrowserTab {
   tab = open_blank_tab()
   tab.add_gpu()
-  tab.resize(1280, 720)
+  tab.resize(1328, 720)
   tab.visit("/")
   wait(50ms)
   tab

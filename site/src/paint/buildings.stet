@@ -29,7 +29,7 @@ pub fn Building.show(edit self, mischief: Mischief?, seconds: F32) {
 }
 
 pub fn Building.quad(self) -> Quad {
-  Quad.square(@at + vec2(0, -10), if @style == :palace { 74 } else { 46 })
+  Quad.square(@at + vec2(0, -10), if @style == :palace { 74 } else { 50 })
 }
 
 pub fn Building.color_at(self, on_map: Vec2, easel: Easel) -> Rgba {
@@ -45,7 +45,7 @@ pub fn Building.color_at(self, on_map: Vec2, easel: Easel) -> Rgba {
   }
 
   if @has_forger {
-    height: F32 = if @style == :gatehouse { 41 } else { 30 }
+    height: F32 = if @style == :gatehouse { 55 } else { 30 }
     paint_skull(edit brush, at + vec2(0, height + sin(easel.time * 3) * 1.5))
   }
 

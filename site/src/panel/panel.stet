@@ -1,0 +1,66 @@
+// The panel beside the map.
+import ../court/edicts { Mischief }
+import ../court/empire { most_faulty }
+import ../game { Pace }
+import ../land/sites { province_count }
+import ../rules/routes
+import ./picture { Picture }
+import ./province { ProvinceReport }
+
+pub view Panel() {
+  <aside>
+    <h1>"Three Roads to Every Province"</h1>
+    <EdictCard/>
+    <ProvinceReport/>
+    <Scribes/>
+    <Timekeeping/>
+  </aside>
+}
+
+view EdictCard() {
+  live edict = game.realm.edict
+  live safe = game.realm.provinces.count(province => province.plan.routes.size == routes.wanted)
+  live loyal = game.realm.provinces.count(province => province.report.verdict() == :exact)
+
+  <section class="edict" aria-label="The edict">
+    <Picture picture={@edict.picture} label="The emperor's edict"/>
+    <div>
+      <h2>"“{@edict.title}”"</h2>
+      <p class="tally"><b>"{@loyal} of {province_count}"</b>" fly a true edict"</p>
+      <p class="tally"><b>"{@safe} of {province_count}"</b>" have three roads"</p>
+    </div>
+  </section>
+}
+
+view Scribes() {
+  live bribes_left = most_faulty - game.realm.mischief.size
+
+  <section aria-label="Mischief">
+    <p><b>"Click a house"</b>" to spoil its copies in secret."</p>
+    <div class="row">
+      <div class="segmented" role="group" aria-label="Kind of mischief">
+        for mischief in Mischief.all {
+          <button
+            aria-pressed={game.chosen_mischief == mischief}
+            on.click={game.choose_mischief(mischief)}
+          >
+            if mischief == :smudge { "Smudge" } else { "Forge" }
+          </button>
+        }
+      </div>
+      <span class="stock bribes end">"{@bribes_left.with_noun("bribe", "bribes")} left"</span>
+    </div>
+  </section>
+}
+
+view Timekeeping() {
+  <footer class="row">
+    <div class="segmented" role="group" aria-label="Pace">
+      for pace in Pace.all {
+        <button aria-pressed={game.pace == pace} on.click={game.set_pace(pace)}>
+          {pace.label}
+        </button>
+      }
+    </div>
+  </footer>
+}

@@ -1,0 +1,43 @@
+// The chosen province: its routes, the copies that it last compared, and what it made of them.
+import ../game
+import ../paint/marks
+import ../rules/routes
+import ./picture { Picture, channels }
+import ./wording
+
+pub view ProvinceReport() {
+  live name = game.realm.atlas.places[game.chosen_seat].name
+  live plan = game.realm.province(game.chosen_seat).plan
+  live report = game.realm.province(game.chosen_seat).report
+
+  <section class="province" aria-label="Chosen province">
+    <h2>{@name}</h2>
+    <div class="vote">
+      for route in 0..routes.wanted {
+        (red, green, blue) = channels(marks.route_color_codes[route])
+        if @report.copies.get(route) is some(received) {
+          <div class="copy" style.border-color="rgb({red} {green} {blue})">
+            <Picture picture={received} label="Copy {route + 1}"/>
+          </div>
+        } else {
+          <div class="copy missing">"no route"</div>
+        }
+      }
+      <span aria-hidden="true">"→"</span>
+      <Picture picture={@report.belief} label="What {@name} believes"/>
+    </div>
+    <p class="belief {@report.verdict().name}">{wording.about_belief(@report)}</p>
+    <p class="routes">{wording.about_routes(@plan)}</p>
+    <div class="row bottleneck">
+      for house in @plan.bottleneck {
+        <button
+          class="small"
+          aria-pressed={game.realm.mischief.has(house)}
+          on.click={game.toggle_mischief(house)}
+        >
+          {game.realm.atlas.places[house].name}
+        </button>
+      }
+    </div>
+  </section>
+}

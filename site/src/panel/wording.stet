@@ -1,0 +1,28 @@
+// The sentences that the page shows about a province.
+import ../rules/routes { Plan }
+import ../rules/scribes { Report }
+
+// Where there's a bottleneck, its houses are listed straight after this.
+pub fn about_routes(plan: Plan) -> Text {
+  match plan.routes.size {
+    0 => "No road reaches it."
+    1 => "Only one route. It's at the mercy of"
+    2 => "Only two independent routes. Every way there goes through one of"
+    else => "Three independent routes, so no single house can mislead it."
+  }
+}
+
+pub fn about_belief(report: Report) -> Text {
+  bad_copies = report.copies.count(one => one != report.edict)
+  bare = report.bare_tiles().with_noun("tile", "tiles")
+  wrong = report.false_tiles().with_noun("false tile", "false tiles")
+  match report.verdict() {
+    :cut_off => "It has no edict to fly."
+    :unsure => "The copies disagree, which leaves {bare} bare."
+    :misled if report.bare_tiles() > 0 => "It believes {wrong}, and has {bare} bare."
+    :misled => "It believes {wrong}."
+    :exact if bad_copies > 0 =>
+      "It flies the exact edict, in spite of {bad_copies.with_noun("bad copy", "bad copies")}."
+    :exact => "It flies the exact edict."
+  }
+}

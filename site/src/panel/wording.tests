@@ -1,0 +1,24 @@
+import ../court/edicts
+import ../land/founding
+import ../rules/mosaic { tile_count }
+import ../rules/scribes { Fault, Faults }
+
+// What's said of this seat when the first house on each of its first routes inks these tiles.
+fn said_of(seat: Size, spills: [List<Int>]) -> Text {
+  plan = Plan(founding.found(1).1, seat)
+  var faults = Faults()
+  for route, tiles in spills {
+    var fault = Fault { marks: [none; tile_count] }
+    for tile in tiles { fault.marks[tile] = :ink }
+    faults[plan.routes[route][0]] = fault
+  }
+
+  about_belief(scribes.deliver(edicts.all[0].picture, plan, faults))
+}
+
+expect said_of(1, []) == "It flies the exact edict."
+expect said_of(1, [[3]]) == "It believes 1 false tile."
+expect said_of(4, [[3, 4]]) == "The copies disagree, which leaves 2 tiles bare."
+expect said_of(4, [[3, 4, 5], [3, 4]]) == "It believes 2 false tiles, and has 1 tile bare."
+expect said_of(8, [[3]]) == "It flies the exact edict, in spite of 1 bad copy."
+expect said_of(8, [[3], [4], [5]]) == "It flies the exact edict, in spite of 3 bad copies."
