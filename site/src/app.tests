@@ -48,9 +48,9 @@ test "each site has its own kind of roof, and the roads are paved" {
   expect is_slate(color_at(tab, atlas.at(12) - vec2(0, 15)))
   expect is_slate(color_at(tab, atlas.at(60) - vec2(0, 5)))
 
-  // The roads along the top of the map are the ones that no rider is on.
+  // The roads along the bottom of the map are the ones that no rider is on.
   quiet = empire.network.roads.filter(
-    road => max(atlas.at(road.a).y, atlas.at(road.b).y) < 110
+    road => min(atlas.at(road.a).y, atlas.at(road.b).y) > 860
       and not atlas.crosses_river(road.a, road.b)
   )
   expect quiet.size > 0
@@ -135,13 +135,13 @@ test "choosing a province colors each of its routes, and rings its bottleneck" {
   expect empire.province(4).plan.bottleneck.map(house => has_bold_ring(tab, atlas.at(house)))
     == [true, true]
 
-  tab.click(atlas.places[8].name)
+  tab.click(atlas.places[9].name)
   wait(20ms)
-  routes = empire.province(8).plan.routes
+  routes = empire.province(9).plan.routes
   expect routes.size == 3
   for index, houses in routes {
     expect has_ribbon(tab, Course.between(atlas, houses[0], houses[1]), index)
-    expect has_ribbon(tab, Course.between(atlas, houses[houses.size - 1], 8), index)
+    expect has_ribbon(tab, Course.between(atlas, houses[houses.size - 1], 9), index)
   }
 }
 
@@ -150,7 +150,7 @@ test "the panel reports on the empire and the chosen province, as a forger does 
   tab = open_world()
   atlas = game.opening(1).atlas
   expect tab.texts(css("h2")) == ["“Spare the carp”", atlas.places[2].name]
-  expect tab.texts(css(".tally")) == ["10 of 10 fly a true edict", "4 of 10 have three roads"]
+  expect tab.texts(css(".tally")) == ["10 of 10 fly a true edict", "3 of 10 have three roads"]
   expect tab.texts(css(".province p"))
     == ["It flies the exact edict.", "Only one route. It's at the mercy of"]
   expect tab.count(css(".copy.missing")) == 2

@@ -80,9 +80,9 @@ pub fn Atlas.obstacle(self, a: Site, b: Site) -> Obstacle? {
 
   for site, place in @places {
     clearance: F32 = if place.kind == :house { 30 } else { 50 }
-    if site != a and site != b and distance_to_line(place.at, from, to) < clearance {
-      return :site_in_the_way
-    }
+    is_on_site = site != a and site != b and distance_to_line(place.at, from, to) < clearance
+    is_behind_flag = place.kind != :house and distance_to_line(place.flag(), from, to) < 36
+    if is_on_site or is_behind_flag { return :site_in_the_way }
   }
 
   none

@@ -11,7 +11,8 @@ test "a road is stopped by distance, the sea, another site, or the lack of a rel
     (:capital, 800, 400), (:seat, 800, 600), (:house, 900, 400), (:house, 1000, 400),
     (:house, 1100, 950), (:house, 1200, 950),
   ])
-  expect atlas.obstacle(0, 2) is none and atlas.obstacle(1, 2) is none
+  expect atlas.obstacle(0, 2) is none and atlas.obstacle(2, 3) is none
+  expect atlas.obstacle(1, 2) == :site_in_the_way  // It would run behind the seat's flag.
   expect atlas.obstacle(0, 1) == :no_house
   expect atlas.obstacle(1, 3) == :too_far
   expect atlas.obstacle(0, 3) == :site_in_the_way

@@ -9,9 +9,9 @@ import ./surveyor
 // The store holds this much more than the surveyor would need to finish the empire.
 const spare_stone = 12
 
-// It tries one land after another, until one makes a good game.
+// It tries one land after another, until one makes a good game. About one in five does.
 pub fn found(seed: u32) -> (Atlas, Network) {
-  for attempt in 0..100 {
+  for attempt in 0..200 {
     atlas = Atlas(Int(seed) + attempt * 1001)
     roads = old_roads(atlas)
     if not has_a_story(atlas, paved(atlas, roads, 0)) { continue }
@@ -34,13 +34,14 @@ pub fn plans_for(network: Network) -> List<Plan> {
   List.filled_by(province_count, province => Plan(network, province + 1))
 }
 
-// Every province is reached, some by three routes, and the marches hang on their one pass.
+// Every province is reached, some by three routes, and the mountains' passes are the bottlenecks.
 fn has_a_story(atlas: Atlas, network: Network) -> Bool {
   plans = plans_for(network)
   plans.count(plan => plan.routes.size == routes.wanted) >= 3 and plans.all(plan => {
     match atlas.terrain.region(atlas.at(plan.seat)) {
       :marches => plan.bottleneck == [great_pass]
-      else => plan.routes.size >= 2
+      :highlands => plan.bottleneck == [great_pass + 1, great_pass + 2]
+      :heartland => plan.routes.size >= 2
     }
   })
 }

@@ -20,5 +20,5 @@ expect said_of(1, []) == "It flies the exact edict."
 expect said_of(1, [[3]]) == "It believes 1 false tile."
 expect said_of(4, [[3, 4]]) == "The copies disagree, which leaves 2 tiles bare."
 expect said_of(4, [[3, 4, 5], [3, 4]]) == "It believes 2 false tiles, and has 1 tile bare."
-expect said_of(8, [[3]]) == "It flies the exact edict, in spite of 1 bad copy."
-expect said_of(8, [[3], [4], [5]]) == "It flies the exact edict, in spite of 3 bad copies."
+expect said_of(9, [[3]]) == "It flies the exact edict, in spite of 1 bad copy."
+expect said_of(9, [[3], [4], [5]]) == "It flies the exact edict, in spite of 3 bad copies."
