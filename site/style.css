@@ -9,6 +9,7 @@ main { position: fixed; inset: 0; display: grid; grid-template: minmax(0, 1fr) /
 
 .map { position: relative; overflow: hidden; background: #e9d8ab; }
 .map canvas { position: absolute; inset: 0; width: 100%; height: 100%; touch-action: none; }
+.map canvas.on-site { cursor: pointer; }
 
 .label {
   position: absolute; translate: -50% 0; width: auto; min-height: 0; padding: 0 6px;

@@ -5,7 +5,7 @@ import graphics
 import shading { vec2 }
 import ./game
 import ./labels { Labels }
-import ./paint/scene { Scene }
+import ./paint/scene { Focus, Scene }
 import ./panel/panel { Panel }
 import ./pointer
 
@@ -40,7 +40,8 @@ task play {
     game.fit_to(vec2(F32(max(canvas.client_width, 1)), F32(max(canvas.client_height, 1))))
     game.advance(seconds)
     picture.follow(game.realm, F32(seconds))
-    picture.draw(canvas, game.realm, game.chosen_seat, game.lens.camera())
+    focus = Focus { chosen_seat: game.chosen_seat, drag: pointer.drag }
+    picture.draw(canvas, game.realm, focus, game.lens.camera())
   }
 }
 
@@ -54,6 +55,8 @@ view Page() {
         on.pointerdown={pointer.press(event)}
         on.pointermove={pointer.move(event)}
         on.pointerup={pointer.lift(event)}
+        on.pointerleave={pointer.leave()}
+        class.on-site={pointer.hovered is not none}
         on.pointercancel={pointer.cancel(event)}
       ></canvas>
       if @has_gpu == true { <Labels/> }

@@ -1,9 +1,10 @@
 // These tests open the page on a GPU, and look for each kind of thing in the picture.
 import shading { Vec2, direction }
-import test_tabs { BrowserTab, css, open_tab, wait }
+import test_tabs { BrowserTab, TestColor, css, open_tab, wait }
 import ./court/edicts
 import ./land/sites { great_pass }
 import ./land/course { Course }
+import ./land/surveyor
 import ./land/terrain { Terrain }
 import ./paint/flags
 import ./paint/marks
@@ -11,7 +12,7 @@ import ./paint/riders { Horseman }
 import ./paint/scenery
 import ./viewer {
   click_on, skip_ahead, is_gray, is_purple, color_at, glaze_at, is_gold, is_paving, is_red,
-  is_slate, is_water, mosaic_at, open_world, route_color,
+  is_slate, is_water, mosaic_at, open_world, drag_to, route_color,
 }
 
 with test_tabs
@@ -169,6 +170,53 @@ test "the panel reports on the empire and the chosen province, as a forger does 
   expect tab.texts(css(".belief")) == ["It believes 63 false tiles."]
   expect tab.attribute(css(".vote > svg rect:first-child"), "fill") == "rgb(148 39 208)"
   expect tab.attribute(css(".edict rect:first-child"), "fill") == "rgb(165 219 232)"
+}
+
+fn colors_along(tab: BrowserTab, course: Course) -> List<TestColor> {
+  List.filled_by(9, step => color_at(tab, course.point(0.42 + F32(step) * 0.02)))
+}
+
+test "a drag sketches a road over the mountains, builds it, and tears it up" {
+  set_time_limit(180s)
+  tab = open_world()
+  empire = game.opening(1)
+  (atlas, stone) = (empire.atlas, empire.network.stone)
+  trail =
+    atlas.trails.first_where(one => atlas.crosses_mountains(one.a, one.b)) else panic("no trail")
+  course = Course.between(atlas, trail.a, trail.b)
+  expect colors_along(tab, course).count(color => is_paving(color) or is_gold(color)) == 0
+
+  drag_to(tab, course.from, course.to)
+  expect colors_along(tab, course).count(is_gold) >= 4
+  tab.pointer_up()
+  tab.click("Pause")
+  skip_ahead(tab, 5s)
+  expect colors_along(tab, course).count(is_paving) >= 7
+  expect tab.texts(css(".stock")) == ["5 bribes left", "{stone - trail.cost} in store"]
+
+  drag_to(tab, course.to, course.from)
+  expect colors_along(tab, course).count(is_red) >= 4
+  tab.pointer_up()
+  wait(300ms)
+  expect colors_along(tab, course).count(is_paving) == 0
+  expect tab.texts(css(".stone")) == ["{stone} in store"]
+}
+
+test "the surveyor's roads free a province from the smudged pass" {
+  set_time_limit(180s)
+  tab = open_world()
+  empire = game.opening(1)
+  click_on(tab, empire.atlas.at(great_pass))
+  cost = surveyor.cost_of(surveyor.roads_needed(empire.atlas, empire.network, 2) else [])
+  tab.click("Surveyor's roads: {cost} stone")
+  skip_ahead(tab, 16s)
+  expect tab.texts(css(".province p")) == [
+    "It flies the exact edict, in spite of 1 bad copy.",
+    "Three independent routes, so no single house can mislead it.",
+  ]
+  expect mosaic_at(tab, empire.atlas.places[2].flag()) == empire.edict.picture
+  expect tab.texts(css(".stone")) == ["{empire.network.stone - cost} in store"]
+  expect tab.is_disabled("No roads to survey")
 }
 
 test "a browser with no GPU is told so" {

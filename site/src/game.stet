@@ -2,8 +2,9 @@
 import shading { Vec2 }
 import ./court/edicts { Mischief }
 import ./court/empire { Empire }
+import ./court/works
 import ./lens { Lens }
-import ./rules/network { Site }
+import ./rules/network { Road, Site }
 
 pub table Pace | label: Str | speed: F64 {
   paused       | "Pause"    | 0.0
@@ -18,6 +19,10 @@ pub var chosen_mischief = Mischief.smudge
 
 // The province whose routes are shown. At first it's one beyond the great pass.
 pub var chosen_seat: Site = 2
+
+// The realm changes on every frame, and these seldom do, so slow formulas should follow these.
+pub live atlas = @realm.atlas
+pub live network = @realm.network
 
 // An empire that has run for a while, so that the first picture has riders on every road.
 pub fn opening(seed: u32) -> Empire {
@@ -44,6 +49,12 @@ pub fn toggle_mischief(house: Site) {
     @realm.set_mischief(house, @chosen_mischief)
   }
 }
+
+pub fn work_between(one: Site, other: Site) {
+  works.between(@realm, one, other).carry_out(edit @realm)
+}
+
+pub fn build(roads: [Road]) { @realm.build(roads) }
 
 pub fn fit_to(canvas_size: Vec2) {
   if @lens.canvas_size != canvas_size { @lens.canvas_size = canvas_size }

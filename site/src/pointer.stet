@@ -2,12 +2,18 @@
 import shading { Vec2, vec2 }
 import extra/gestures
 import ./game
+import ./paint/sketches { Drag }
 import ./rules/network { Site }
 
 // How far outside a site, in pixels on the canvas, a press still counts as on it.
 const slack: F32 = 9
 
 var pointers = gestures.Pointers.new()
+
+// The site that a press began on. It becomes a drag once the pointer has moved.
+var pressed: Site? = none
+pub var drag: Drag? = none
+pub var hovered: Site? = none
 
 fn on_map(event: PointerEvent) -> Vec2 { game.lens.to_map(vec2(F32(event.x), F32(event.y))) }
 
@@ -16,17 +22,39 @@ fn site_under(event: PointerEvent) -> Site? {
 }
 
 pub fn press(event: PointerEvent) {
-  if event.button == 0 { @pointers.press(event) }
+  if event.button != 0 { return }
+  @pointers.press(event)
+  @pressed = if @pointers.count() == 1 { site_under(event) } else { none }
+  @drag = none
 }
 
-pub fn move(event: PointerEvent) { _ = @pointers.move(event) }
+pub fn move(event: PointerEvent) {
+  @hovered = site_under(event)
+  if @pointers.move(event) is not none and @pressed is some(from) {
+    @drag = Drag {
+      from,
+      to: if @hovered == from { none } else { @hovered },
+      pointer: on_map(event),
+    }
+  }
+}
 
 pub fn lift(event: PointerEvent) {
-  if not @pointers.lift(event) { return }
+  if @pointers.lift(event) { tap(event) }
+  if @drag is some(held) and held.to is some(to) { game.work_between(held.from, to) }
+  (@pressed, @drag) = (none, none)
+}
+
+fn tap(event: PointerEvent) {
   match site_under(event) {
     some(site) if game.realm.network.is_house(site) => game.toggle_mischief(site)
     else => game.choose(game.realm.atlas.town_ruling(on_map(event)))
   }
 }
 
-pub fn cancel(event: PointerEvent) { @pointers.cancel(event) }
+pub fn cancel(event: PointerEvent) {
+  @pointers.cancel(event)
+  (@pressed, @drag) = (none, none)
+}
+
+pub fn leave() { @hovered = none }

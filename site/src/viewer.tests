@@ -92,3 +92,12 @@ pub fn skip_ahead(tab: BrowserTab, time: Duration) {
 pub fn route_color(color: TestColor) -> Size? {
   marks.route_color_codes.find_where(code => difference(color, code) < 30)
 }
+
+// Drags from one point to another, and keeps the button down.
+pub fn drag_to(tab: BrowserTab, from: Vec2, to: Vec2) {
+  point_to(tab, from)
+  tab.pointer_down()
+  point_to(tab, from.mix(to, 0.5))
+  point_to(tab, to)
+  wait(20ms)
+}

@@ -108,10 +108,10 @@ pub fn Empire.set_mischief(edit self, house: Site, mischief: Mischief?) {
 
 // ## Roads
 
-pub fn Empire.build(edit self, road: Road) {
-  require @network.can_build(road) and @atlas.trails.has(road)
+pub fn Empire.build(edit self, roads: [Road]) {
+  require roads.all(road => @atlas.trails.has(road))
 
-  @network.build(road)
+  for road in roads { @network.build(road) }
   @plan_again()
 }
 

@@ -13,7 +13,7 @@ fn verdicts(empire: Empire) -> List<Verdict> {
 
 fn finish_roads(edit empire: Empire) {
   for _ in 0..province_count {
-    for road in surveyor.next_works(empire.atlas, empire.network) { empire.build(road) }
+    empire.build(surveyor.next_works(empire.atlas, empire.network))
   }
 }
 

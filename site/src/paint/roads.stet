@@ -5,13 +5,17 @@ import ../land/terrain { Terrain }
 import ./brush { Easel }
 import ./palette
 
-pub fn quad(course: Course) -> Quad { course.quad(7) }
+// `age` is the seconds since the road was built. A new one unrolls, and then glows for a while.
+pub data Paving { course: Course, age: F32 }
 
-pub fn color_at(at: Vec2, course: Course, land: Terrain, easel: Easel) -> Rgba? {
-  (along, distance) = course.locate(at)
-  if distance > 7 { return none }
+pub fn Paving.quad(self) -> Quad { @course.quad(9) }
+
+pub fn Paving.color_at(self, at: Vec2, land: Terrain, easel: Easel) -> Rgba? {
+  (along, distance) = @course.locate(at)
+  if distance > 9 or along > @age * 400 { return none }
 
   var brush = easel.brush()
+  brush.wash(palette.gilt, smoothstep(9, 6, distance) * smoothstep(4, 2, @age))
   half_width = 2.1 + noise(at / 9) * 0.7
   brush.fill(distance - half_width - 1.1, palette.timber, 0.8)
   brush.fill(distance - half_width, palette.plaster.mix(palette.old_silk, 0.25))

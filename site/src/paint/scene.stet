@@ -15,15 +15,19 @@ import ./ground { Domain }
 import ./marks { Ribbon, Ring }
 import ./palette
 import ./riders { Horseman }
-import ./roads
+import ./roads { Paving }
 import ./scenery { Feature }
+import ./sketches { Drag, Sketch }
 
-// What's kept from frame to frame. `standing` is the scenery that's clear of the `cleared` roads.
+// What the player is attending to.
+pub data Focus { chosen_seat: Site, drag: Drag? }
+
+// What's kept from frame to frame. `standing` is the scenery that's clear of the `paved` roads.
 // The capital and each seat have a domain and a flag, in the order of their sites.
 pub type Scene {
   planted: List<Feature>,
   standing: gpu.Buffer<Feature>,
-  cleared: List<Road>,
+  paved: Map<Road, Paving>,
   domains: List<Domain>,
   flags: List<Flag>,
   buildings: List<Building>,
@@ -35,7 +39,7 @@ pub fn Scene.new(empire: Empire) -> Scene {
   Scene {
     standing: gpu.Buffer.of(scenery.clear_for(planted, atlas, empire.network.roads)),
     planted,
-    cleared: empire.network.roads,
+    paved: Map.of(empire.network.roads, road => (road, paving_of(empire, road, age: 10))),
     buildings: atlas.places.map(place => Building.of(place)),
     domains: List.filled_by(province_count + 1, town => Domain.of(atlas, town)),
     flags: List.filled_by(
@@ -45,17 +49,23 @@ pub fn Scene.new(empire: Empire) -> Scene {
   }
 }
 
+fn paving_of(empire: Empire, road: Road, age: F32) -> Paving {
+  Paving { course: Course.between(empire.atlas, road.a, road.b), age }
+}
+
 fn flown_at(empire: Empire, town: Site) -> Mosaic {
   if town == capital { empire.edict.picture } else { empire.province(town).report.belief }
 }
 
 // Moves the picture toward the empire as it now is.
 pub fn Scene.follow(edit self, empire: Empire, seconds: F32) {
-  if @cleared != empire.network.roads {
-    @cleared = empire.network.roads
-    @standing = gpu.Buffer.of(scenery.clear_for(@planted, empire.atlas, @cleared))
+  roads = empire.network.roads
+  if @paved.keys() != roads {
+    @paved = Map.of(roads, road => (road, @paved.get(road) else paving_of(empire, road, age: 0)))
+    @standing = gpu.Buffer.of(scenery.clear_for(@planted, empire.atlas, roads))
   }
 
+  for _, edit paving in @paved { paving.age += seconds }
   for town, edit flag in @flags { flag.fly(flown_at(empire, town), seconds) }
   for site, edit building in @buildings { building.show(empire.mischief.get(site), seconds) }
   for province in empire.provinces {
@@ -63,22 +73,17 @@ pub fn Scene.follow(edit self, empire: Empire, seconds: F32) {
   }
 }
 
-pub fn Scene.draw(
-  self,
-  canvas: HTMLCanvasElement,
-  empire: Empire,
-  chosen_seat: Site,
-  camera: Camera2d,
-) {
+pub fn Scene.draw(self, canvas: HTMLCanvasElement, empire: Empire, focus: Focus, camera: Camera2d) {
   frame = Frame.new(canvas)
   easel = Easel { pixel: camera.size.y / F32(frame.height), time: F32(empire.time % 3600.0) }
   (plans, chosen) =
-    (empire.provinces.map(province => province.plan), empire.province(chosen_seat).plan)
+    (empire.provinces.map(province => province.plan), empire.province(focus.chosen_seat).plan)
   frame.render_to_screen(palette.silk, (edit pass) => {
     pass.camera = camera
     @draw_land(edit pass, empire, easel)
     draw_ribbons(edit pass, marks.ribbons_for(chosen, empire.atlas), easel)
     draw_riders(edit pass, empire, easel)
+    draw_sketches(edit pass, focus.drag?.sketches(empire) else [], easel)
     @draw_buildings(edit pass, easel)
     @draw_flags(edit pass, empire, easel)
     draw_rings(edit pass, marks.rings_for(plans, chosen, empire.atlas), easel)
@@ -89,10 +94,10 @@ fn Scene.draw_land(self, edit pass: RenderPass, empire: Empire, easel: Easel) {
   (land, domains) = (empire.atlas.terrain, gpu.Buffer.of(@domains))
   pass.fill(pixel => ground.color_at(pixel.position_2d(), land, domains.items(), easel))
   pass.draw_quads(
-    gpu.Buffer.of(empire.network.roads.map(road => Course.between(empire.atlas, road.a, road.b))),
+    gpu.Buffer.of(@paved.values()),
     :premultiplied,
-    course => roads.quad(course),
-    (pixel, course) => roads.color_at(pixel.position_2d(), course, land, easel),
+    paving => paving.quad(),
+    (pixel, paving) => paving.color_at(pixel.position_2d(), land, easel),
   )
   pass.draw_quads(
     @standing,
@@ -154,5 +159,14 @@ fn draw_rings(edit pass: RenderPass, rings: [Ring], easel: Easel) {
     :premultiplied,
     ring => ring.quad(),
     (pixel, ring) => ring.color_at(pixel.position_2d(), easel),
+  )
+}
+
+fn draw_sketches(edit pass: RenderPass, sketches: [Sketch], easel: Easel) {
+  pass.draw_quads(
+    gpu.Buffer.of(sketches),
+    :premultiplied,
+    sketch => sketch.quad(),
+    (pixel, sketch) => sketch.color_at(pixel.position_2d(), easel),
   )
 }

@@ -3,6 +3,7 @@ import ../court/edicts { Mischief }
 import ../court/empire { most_faulty }
 import ../game { Pace }
 import ../land/sites { province_count }
+import ../land/surveyor
 import ../rules/routes
 import ./picture { Picture }
 import ./province { ProvinceReport }
@@ -13,6 +14,7 @@ pub view Panel() {
     <EdictCard/>
     <ProvinceReport/>
     <Scribes/>
+    <Roadworks/>
     <Timekeeping/>
   </aside>
 }
@@ -49,6 +51,26 @@ view Scribes() {
         }
       </div>
       <span class="stock bribes end">"{@bribes_left.with_noun("bribe", "bribes")} left"</span>
+    </div>
+  </section>
+}
+
+view Roadworks() {
+  live stone = game.realm.network.stone
+  live needed = surveyor.roads_needed(game.atlas, game.network, game.chosen_seat)
+  live cost = surveyor.cost_of(@needed else [])
+
+  <section aria-label="Roads">
+    <p><b>"Drag between two sites"</b>" to build a road, or to tear one up for its stone."</p>
+    <div class="row">
+      <button
+        class="primary"
+        disabled={not 0 < @cost <= @stone}
+        on.click={game.build(@needed else [])}
+      >
+        if @cost > 0 { "Surveyor's roads: {@cost} stone" } else { "No roads to survey" }
+      </button>
+      <span class="stock stone end">"{@stone} in store"</span>
     </div>
   </section>
 }

@@ -1,0 +1,49 @@
+// Dotted lines for roads that aren't built yet: the one that's being dragged, and the others that
+// could start from the same site.
+import shading { Quad, Rgb, Rgba, Vec2, fract, vec2 }
+import ../court/empire { Empire }
+import ../court/works
+import ../land/course { Course }
+import ../rules/network { Site }
+import ./brush { Easel }
+import ./palette
+
+// A drag from a site. `to` is the other site that the pointer is on, if there is one.
+pub data Drag { from: Site, to: Site?, pointer: Vec2 }
+
+pub data Sketch { course: Course, color: Rgb, dot_radius: F32 }
+
+pub fn Drag.sketches(self, empire: Empire) -> List<Sketch> {
+  var sketches = List<Sketch>()
+  for trail in empire.atlas.trails {
+    if (trail.a == @from or trail.b == @from) and empire.network.can_build(trail) {
+      course = Course.between(empire.atlas, @from, trail.a + trail.b - @from)
+      sketches.push(Sketch { course, color: palette.timber, dot_radius: 1.8 })
+    }
+  }
+
+  sketches.push(@held(empire))
+  sketches
+}
+
+fn Drag.held(self, empire: Empire) -> Sketch {
+  loose = Course { from: empire.atlas.at(@from), to: @pointer }
+  to = @to else return Sketch { course: loose, color: palette.outline, dot_radius: 3 }
+  color = match works.between(empire, @from, to) {
+    :build(_) => palette.gilt
+    :demolish(_) => palette.cinnabar
+    :too_dear(_) | :blocked(_) => palette.fog
+  }
+
+  Sketch { course: Course.between(empire.atlas, @from, to), color, dot_radius: 4.4 }
+}
+
+pub fn Sketch.quad(self) -> Quad { @course.quad(7) }
+
+pub fn Sketch.color_at(self, at: Vec2, easel: Easel) -> Rgba {
+  var brush = easel.brush()
+  (along, distance) = @course.locate(at)
+  dot = vec2((fract(along / 11) - 0.5) * 11, distance).length() - @dot_radius
+  brush.shape(dot, @color)
+  brush.paint
+}
