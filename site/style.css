@@ -18,6 +18,11 @@ main { position: fixed; inset: 0; display: grid; grid-template: minmax(0, 1fr) /
 }
 .label[aria-pressed="true"] { background: #33271f; color: #ffd873; }
 
+.hint {
+  position: absolute; bottom: 10px; left: 50%; translate: -50% 0; width: max-content; max-width: 94%; margin: 0; padding: 4px 14px;
+  border-radius: 4px; background: #211a17e0; color: #f1e6cc; text-align: center; pointer-events: none;
+}
+
 .no-gpu { position: absolute; inset: 0; display: grid; place-content: center; color: #33271f; font-size: 1.3rem; }
 
 aside { display: flex; flex-direction: column; gap: 11px; padding: 14px 16px; overflow-y: auto; background: #211a17; color: #f1e6cc; border-left: 3px double #b98c34; }
@@ -48,5 +53,6 @@ aside .edict { grid-template-columns: 76px 1fr; gap: 12px; align-items: center; 
 @media (max-width: 760px) {
   main { grid-template: minmax(0, 5fr) minmax(0, 4fr) / minmax(0, 1fr); }
   aside { border-left: 0; border-top: 3px double #b98c34; }
+  .hint { bottom: 3px; padding: 1px 8px; font-size: 11px; }
   .label { font-size: 9px; line-height: 12px; padding: 0 3px; }
 }

@@ -4,7 +4,7 @@ import gpu
 import graphics
 import shading { vec2 }
 import ./game
-import ./labels { Labels }
+import ./labels { Hint, Labels }
 import ./paint/scene { Focus, Scene }
 import ./panel/panel { Panel }
 import ./pointer
@@ -59,7 +59,10 @@ view Page() {
         class.on-site={pointer.hovered is not none}
         on.pointercancel={pointer.cancel(event)}
       ></canvas>
-      if @has_gpu == true { <Labels/> }
+      if @has_gpu == true {
+        <Labels/>
+        <Hint/>
+      }
       if @has_gpu == false { <p class="no-gpu">"This page needs WebGPU."</p> }
     </div>
     <Panel/>

@@ -188,6 +188,7 @@ test "a drag sketches a road over the mountains, builds it, and tears it up" {
 
   drag_to(tab, course.from, course.to)
   expect colors_along(tab, course).count(is_gold) >= 4
+  expect tab.texts(css(".hint")) == ["Let go to build this road, for {trail.cost} stone."]
   tab.pointer_up()
   tab.click("Pause")
   skip_ahead(tab, 5s)
@@ -207,6 +208,7 @@ test "the surveyor's roads free a province from the smudged pass" {
   tab = open_world()
   empire = game.opening(1)
   click_on(tab, empire.atlas.at(great_pass))
+  expect tab.has_text(css(".hint"), "at its mercy. Click to clean it.")
   cost = surveyor.cost_of(surveyor.roads_needed(empire.atlas, empire.network, 2) else [])
   tab.click("Surveyor's roads: {cost} stone")
   skip_ahead(tab, 16s)

@@ -1,7 +1,10 @@
-// The provinces' names, which are buttons laid over the canvas.
+// The words that lie over the canvas: the provinces' names, which are buttons, and a hint.
 import shading { vec2 }
 import ./game
 import ./land/sites { province_count }
+import ./court/works
+import ./panel/hints
+import ./pointer
 import ./rules/network { Site }
 
 pub view Labels() {
@@ -21,4 +24,17 @@ view Label(seat: Site) {
   >
     {@name}
   </button>
+}
+
+pub view Hint() {
+  live text = match (pointer.drag, pointer.hovered) {
+    (some(drag), _) => match drag.to {
+      some(to) => hints.about_works(works.between(game.realm, drag.from, to))
+      none => "Drag to the end of a dotted line to build a road."
+    }
+    (none, some(site)) => hints.about_site(game.realm, site, game.chosen_mischief)
+    (none, none) => hints.about_empire(game.realm)
+  }
+
+  <p class="hint" role="status">{@text}</p>
 }

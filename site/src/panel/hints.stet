@@ -1,0 +1,61 @@
+// The line under the map, which says what a click or a drag would do.
+import ../court/edicts { Mischief }
+import ../court/empire { Empire }
+import ../court/works { Works }
+import ../land/sites { province_count }
+import ../rules/network { Site }
+import ../rules/routes
+
+pub fn about_empire(empire: Empire) -> Text {
+  if empire.provinces.all(province => province.plan.routes.size == routes.wanted) {
+    "Three roads to every province! No single house can change a flag now. Can two?"
+  } else {
+    "Red rings mark the bottlenecks. Smudge one, or build a road round it."
+  }
+}
+
+pub fn about_site(empire: Empire, site: Site, mischief: Mischief) -> Text {
+  place = empire.atlas.places[site]
+  match place.kind {
+    :capital => "The capital, where every edict begins."
+    :seat => "{place.name}. Click to see its routes."
+    :house => "{place.name} {duties_of(empire, site)}. {what_a_click_does(empire, site, mischief)}"
+  }
+}
+
+fn duties_of(empire: Empire, house: Site) -> Text {
+  served = empire.provinces
+    .map(province => province.plan)
+    .filter(plan => plan.routes.any(route => route.has(house)))
+  at_its_mercy =
+    served.filter(plan => plan.routes.size == 1).map(plan => empire.atlas.places[plan.seat].name)
+  if not at_its_mercy.is_empty() { return "has {listed(at_its_mercy)} at its mercy" }
+  if served.is_empty() { return "is on no route" }
+  "copies for {served.size.with_noun("province", "provinces")}"
+}
+
+fn listed(names: [Text]) -> Text {
+  last = names.size - 1
+  if last == 0 { names[0] } else { "{names[..last].join(", ")} and {names[last]}" }
+}
+
+fn what_a_click_does(empire: Empire, house: Site, mischief: Mischief) -> Text {
+  if empire.mischief.has(house) { return "Click to clean it." }
+  if not empire.can_corrupt(house) {
+    return "You've no bribes left, so clean another house first."
+  }
+
+  if mischief == :smudge { "Click to smudge it." } else { "Click to hire a forger." }
+}
+
+pub fn about_works(plan: Works) -> Text {
+  match plan {
+    :build(road) => "Let go to build this road, for {road.cost} stone."
+    :demolish(road) => "Let go to tear up this road, and get {road.cost} stone back."
+    :too_dear(road) => "This road needs {road.cost} stone. Tear up one that no rider uses."
+    :blocked(:too_far) => "That's too far for one horse."
+    :blocked(:no_house) => "A road needs a relay house at one end."
+    :blocked(:sea) => "Horses can't cross the sea."
+    :blocked(:site_in_the_way) => "Something stands in the way."
+  }
+}

@@ -1,0 +1,24 @@
+import ../land/sites { great_pass }
+import ../land/surveyor
+
+test "a house's hint says who depends on it, and what a click would do" {
+  var empire = Empire(1)
+  expect about_site(empire, great_pass, :smudge)
+    == "Thunder Pass has Cinnabar, Longmillet and Goldreed at its mercy. Click to smudge it."
+  expect about_site(empire, great_pass + 1, :forgery)
+    .ends_with("Pass copies for 2 provinces. Click to hire a forger.")
+
+  for house in 20..25 { empire.set_mischief(house, :smudge) }
+  expect about_site(empire, 20, :smudge).ends_with("Click to clean it.")
+  expect about_site(empire, 25, :smudge).ends_with("clean another house first.")
+}
+
+test "the player is told when every province has three roads, and not before" {
+  var empire = Empire(1)
+  loop {
+    roads = surveyor.next_works(empire.atlas, empire.network)
+    expect about_empire(empire).starts_with("Three roads") == roads.is_empty()
+    if roads.is_empty() { break }
+    empire.build(roads)
+  }
+}
