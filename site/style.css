@@ -7,7 +7,7 @@
 html, body { height: 100%; margin: 0; overflow: hidden; }
 main { position: fixed; inset: 0; display: grid; grid-template: minmax(0, 1fr) / minmax(0, 1fr) 320px; }
 
-.map { position: relative; overflow: hidden; background: #e9d8ab; }
+.map { position: relative; overflow: clip; background: #e9d8ab; }
 .map canvas { position: absolute; inset: 0; width: 100%; height: 100%; touch-action: none; }
 .map canvas.on-site { cursor: pointer; }
 

@@ -3,6 +3,7 @@ import browser
 import gpu
 import graphics
 import shading { vec2 }
+import extra/gestures
 import ./game
 import ./labels { Hint, Labels }
 import ./paint/scene { Focus, Scene }
@@ -45,9 +46,14 @@ task play {
   }
 }
 
+fn steer(event: KeyEvent) {
+  size = game.lens.canvas_size
+  if gestures.key(event, size.x, size.y) is some(motion) { game.move_lens(motion) }
+}
+
 view Page() {
-  <main class="dark">
-    <div class="map">
+  <main class="dark" on.keydown={steer(event)}>
+    <div class="map" on.wheel.prevent={game.move_lens(gestures.wheel(event, always_zooms: true))}>
       <canvas
         role="img"
         aria-label="A map of the empire, with riders carrying the edict from the capital to ten provinces"

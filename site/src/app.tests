@@ -12,7 +12,7 @@ import ./paint/riders { Horseman }
 import ./paint/scenery
 import ./viewer {
   click_on, skip_ahead, is_gray, is_purple, color_at, glaze_at, is_gold, is_paving, is_red,
-  is_slate, is_water, mosaic_at, open_world, drag_to, route_color,
+  is_slate, is_water, mosaic_at, open_world, point_to, drag_to, route_color,
 }
 
 with test_tabs
@@ -219,6 +219,31 @@ test "the surveyor's roads free a province from the smudged pass" {
   expect mosaic_at(tab, empire.atlas.places[2].flag()) == empire.edict.picture
   expect tab.texts(css(".stone")) == ["{empire.network.stone - cost} in store"]
   expect tab.is_disabled("No roads to survey")
+}
+
+test "the wheel zooms in, a drag on open land pans, and 0 shows the whole map again" {
+  set_time_limit(180s)
+  tab = open_world()
+  empire = game.opening(1)
+  (flag, name) = (empire.atlas.places[9].flag(), empire.atlas.places[9].name)
+  before = tab.bounding_box(name)
+  point_to(tab, flag)
+  tab.scroll_by(css("canvas"), 0.0, -400.0)
+  zoomed = tab.bounding_box(name)
+  expect zoomed.y > before.y + 20.0
+
+  tab.point_at(css("canvas"), 900.0, 700.0)
+  tab.pointer_down()
+  tab.point_at(css("canvas"), 850.0, 670.0)
+  tab.pointer_up()
+  wait(20ms)
+  panned = tab.bounding_box(name)
+  expect (panned.x - zoomed.x + 50.0).abs() < 1.0 and (panned.y - zoomed.y + 30.0).abs() < 1.0
+  expect mosaic_at(tab, flag) != empire.edict.picture
+
+  tab.press("0")
+  wait(20ms)
+  expect tab.bounding_box(name) == before and mosaic_at(tab, flag) == empire.edict.picture
 }
 
 test "a browser with no GPU is told so" {

@@ -1,5 +1,6 @@
 // The page's state, and all of the ways in which it changes.
 import shading { Vec2 }
+import extra/gestures { Motion }
 import ./court/edicts { Mischief }
 import ./court/empire { Empire }
 import ./court/works
@@ -57,5 +58,7 @@ pub fn work_between(one: Site, other: Site) {
 pub fn build(roads: [Road]) { @realm.build(roads) }
 
 pub fn fit_to(canvas_size: Vec2) {
-  if @lens.canvas_size != canvas_size { @lens.canvas_size = canvas_size }
+  if @lens.canvas_size != canvas_size { @lens.resize(canvas_size) }
 }
+
+pub fn move_lens(motion: Motion) { @lens.follow(motion) }

@@ -1,6 +1,9 @@
 // Which part of the map the canvas shows. Positions on the canvas are in CSS pixels.
-import shading { Camera2d, Vec2, vec2 }
+import shading { Camera2d, Vec2, clamp, vec2 }
+import extra/gestures { Motion }
 import ./land/terrain { map_size }
+
+const most_zoom: F32 = 4
 
 // At a `zoom` of 1 the whole map just fits the canvas.
 pub data Lens { canvas_size: Vec2 = vec2(1, 1), center: Vec2 = map_size / 2, zoom: F32 = 1 }
@@ -18,3 +21,22 @@ pub fn Lens.camera(self) -> Camera2d {
 pub fn Lens.to_map(self, on_canvas: Vec2) -> Vec2 { @camera().top_left + on_canvas / @scale() }
 
 pub fn Lens.to_canvas(self, on_map: Vec2) -> Vec2 { (on_map - @camera().top_left) * @scale() }
+
+// Pans and zooms so that what was under the gesture stays under it, until the map's edge stops it.
+pub fn Lens.follow(edit self, motion: Motion) {
+  pointer = vec2(F32(motion.x), F32(motion.y))
+  held = @to_map(pointer - vec2(F32(motion.dx), F32(motion.dy)))
+  @zoom = clamp(@zoom * F32(motion.scale), 1, most_zoom)
+  @center += held - @to_map(pointer)
+  @stay_on_map()
+}
+
+pub fn Lens.resize(edit self, canvas_size: Vec2) {
+  @canvas_size = canvas_size
+  @stay_on_map()
+}
+
+fn Lens.stay_on_map(edit self) {
+  half_view = (@camera().size / 2).min(map_size / 2)
+  @center = @center.max(half_view).min(map_size - half_view)
+}

@@ -28,14 +28,18 @@ pub fn press(event: PointerEvent) {
   @drag = none
 }
 
+// A drag from a site lays a road, and any other drag or a pinch moves the map.
 pub fn move(event: PointerEvent) {
   @hovered = site_under(event)
-  if @pointers.move(event) is not none and @pressed is some(from) {
+  motion = @pointers.move(event) else return
+  if @pressed is some(from) {
     @drag = Drag {
       from,
       to: if @hovered == from { none } else { @hovered },
       pointer: on_map(event),
     }
+  } else {
+    game.move_lens(motion)
   }
 }
 
