@@ -42,7 +42,7 @@ task play {
     game.advance(seconds)
     picture.follow(game.realm, F32(seconds))
     focus = Focus { chosen_seat: game.chosen_seat, drag: pointer.drag }
-    picture.draw(canvas, game.realm, focus, game.lens.camera())
+    picture.draw(canvas, game.state, focus, game.lens.camera())
   }
 }
 

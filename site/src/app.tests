@@ -3,6 +3,7 @@ import shading { Vec2, direction }
 import test_tabs { BrowserTab, TestColor, css, open_tab, wait }
 import ./court/edicts
 import ./land/sites { great_pass }
+import ./court/world { World }
 import ./land/course { Course }
 import ./land/surveyor
 import ./land/terrain { Terrain }
@@ -12,7 +13,7 @@ import ./paint/riders { Horseman }
 import ./paint/scenery
 import ./viewer {
   click_on, skip_ahead, is_gray, is_purple, color_at, glaze_at, is_gold, is_paving, is_red,
-  is_slate, is_water, mosaic_at, open_world, point_to, drag_to, route_color,
+  is_slate, is_water, mosaic_at, open_world, is_orange, point_to, drag_to, route_color,
 }
 
 with test_tabs
@@ -22,9 +23,12 @@ fn river_at(land: Terrain, y: F32) -> Vec2 { vec2(-land.across_river(vec2(0, y))
 test "the sea, the river, the mountains and the trees are painted where they lie" {
   set_time_limit(180s)
   tab = open_world()
-  empire = game.opening(1)
+  empire = World(1).empire
   land = empire.atlas.terrain
-  expect is_water(color_at(tab, vec2(1150, 960))) and is_water(color_at(tab, river_at(land, 20)))
+  expect is_water(color_at(tab, vec2(1150, 960)))
+
+  // A streak of foam may cover one point of the river.
+  expect [20, 60, 100].count(y => is_water(color_at(tab, river_at(land, F32(y))))) >= 2
   expect not is_water(color_at(tab, river_at(land, 20) + vec2(25, 0)))
 
   shown = scenery.clear_for(scenery.plant(empire.atlas), empire.atlas, empire.network.roads)
@@ -42,7 +46,7 @@ test "the sea, the river, the mountains and the trees are painted where they lie
 test "each site has its own kind of roof, and the roads are paved" {
   set_time_limit(180s)
   tab = open_world()
-  empire = game.opening(1)
+  empire = World(1).empire
   atlas = empire.atlas
   expect is_gold(color_at(tab, atlas.at(0) - vec2(0, 16)))
   expect is_red(color_at(tab, atlas.at(4) - vec2(0, 15)))
@@ -63,7 +67,7 @@ test "each site has its own kind of roof, and the roads are paved" {
 test "towns fly the edict, over one small copy for each route" {
   set_time_limit(180s)
   tab = open_world()
-  empire = game.opening(1)
+  empire = World(1).empire
   expect mosaic_at(tab, empire.atlas.places[0].flag()) == empire.edict.picture
   expect mosaic_at(tab, empire.atlas.places[4].flag()) == empire.edict.picture
 
@@ -76,26 +80,49 @@ test "towns fly the edict, over one small copy for each route" {
 test "riders carry the edict along the roads" {
   set_time_limit(180s)
   tab = open_world()
-  var empire = game.opening(1)
+  var empire = World(1).empire
   empire.step(2.0 / 60.0)  // The page has drawn two frames.
   in_the_open = empire.riders()
     .filter(rider => 0.3 < rider.progress < 0.7)
     .map(rider => Horseman.of(rider, empire.atlas))
-  seen = in_the_open.count(horseman => glaze_at(tab, horseman.middle_of_banner()) == :vermilion)
+
+  // The fox's blot covers the carp's belly.
+  seen = in_the_open.filter(horseman => {
+    belly = glaze_at(tab, horseman.middle_of_banner() + vec2(0, 2))
+    belly == (if horseman.is_true { :vermilion } else { :ink })
+  })
 
   // One or two may be behind a flag or another rider.
-  expect seen >= max(in_the_open.size - 2, 4)
+  expect seen.size >= max(in_the_open.size - 2, 4) and seen.any(horseman => not horseman.is_true)
+}
+
+test "the fox sits by the house that she has smudged, until she's sent away" {
+  set_time_limit(180s)
+  tab = open_world()
+  world = World(1)
+  fur = (world.fox else panic("there's no fox")).at + vec2(-3, -9)
+  (blot, marches) =
+    (world.empire.atlas.at(great_pass) + vec2(0, 15), world.empire.atlas.at(2) + vec2(0, 40))
+  skip_ahead(tab, 2s)
+  expect is_orange(color_at(tab, fur))
+  expect is_purple(color_at(tab, blot)) and is_purple(color_at(tab, marches))
+
+  tab.click("Let the fox do the smudging")
+  skip_ahead(tab, 14s)
+  expect not is_orange(color_at(tab, fur))
+  expect not is_purple(color_at(tab, blot)) and not is_purple(color_at(tab, marches))
 }
 
 test "a smudge at the only pass stains a region, and one at either of two leaves gaps" {
   set_time_limit(180s)
   tab = open_world()
-  atlas = game.opening(1).atlas
+  atlas = World(1).empire.atlas
   (marches, highlands) = (atlas.at(2) + vec2(0, 40), atlas.at(5) + vec2(0, 40))
-  expect not is_purple(color_at(tab, marches)) and not is_gray(color_at(tab, highlands))
+  expect not is_gray(color_at(tab, highlands))
 
-  click_on(tab, atlas.at(great_pass))
+  // The first click sends the fox away, and cleans the great pass.
   click_on(tab, atlas.at(great_pass + 1))
+  click_on(tab, atlas.at(great_pass))
   skip_ahead(tab, 16s)
   expect is_purple(color_at(tab, atlas.at(great_pass) + vec2(0, 15)))
   expect is_purple(color_at(tab, marches)) and is_gray(color_at(tab, highlands))
@@ -125,7 +152,7 @@ fn has_bold_ring(tab: BrowserTab, house: Vec2) -> Bool {
 test "choosing a province colors each of its routes, and rings its bottleneck" {
   set_time_limit(180s)
   tab = open_world()
-  empire = game.opening(1)
+  empire = World(1).empire
   atlas = empire.atlas
   expect has_bold_ring(tab, atlas.at(great_pass))
 
@@ -149,24 +176,25 @@ test "choosing a province colors each of its routes, and rings its bottleneck" {
 test "the panel reports on the empire and the chosen province, as a forger does his work" {
   set_time_limit(180s)
   tab = open_world()
-  atlas = game.opening(1).atlas
+  atlas = World(1).empire.atlas
   expect tab.texts(css("h2")) == ["“Spare the carp”", atlas.places[2].name]
-  expect tab.texts(css(".tally")) == ["10 of 10 fly a true edict", "3 of 10 have three roads"]
+  expect tab.texts(css(".tally")) == ["7 of 10 fly a true edict", "3 of 10 have three roads"]
   expect tab.texts(css(".province p"))
-    == ["It flies the exact edict.", "Only one route. It's at the mercy of"]
+    == ["It believes 17 false tiles.", "Only one route. It's at the mercy of"]
   expect tab.count(css(".copy.missing")) == 2
 
+  tab.click(atlas.places[great_pass].name)
+  expect tab.texts(css(".faulty")) == ["0 of 5 faulty"]
   tab.click("Forge")
   tab.click(atlas.places[great_pass].name)
   tab.click("Pause")
   skip_ahead(tab, 12s)
-  expect tab.texts(css(".bribes")) == ["4 bribes left"]
-  expect tab.texts(css(".belief")) == ["It flies the exact edict."]
+  expect tab.texts(css(".faulty")) == ["1 of 5 faulty"]
+  expect tab.texts(css(".belief")) == ["It believes 17 false tiles."]
   expect glaze_at(tab, atlas.at(great_pass) - vec2(0, 51)) == :ivory  // This is the forger's skull.
 
   tab.click("Fast")
   skip_ahead(tab, 4s)
-  expect tab.texts(css(".tally"))[0] == "7 of 10 fly a true edict"
   expect tab.texts(css(".belief")) == ["It believes 63 false tiles."]
   expect tab.attribute(css(".vote > svg rect:first-child"), "fill") == "rgb(148 39 208)"
   expect tab.attribute(css(".edict rect:first-child"), "fill") == "rgb(165 219 232)"
@@ -179,7 +207,7 @@ fn colors_along(tab: BrowserTab, course: Course) -> List<TestColor> {
 test "a drag sketches a road over the mountains, builds it, and tears it up" {
   set_time_limit(180s)
   tab = open_world()
-  empire = game.opening(1)
+  empire = World(1).empire
   (atlas, stone) = (empire.atlas, empire.network.stone)
   trail =
     atlas.trails.first_where(one => atlas.crosses_mountains(one.a, one.b)) else panic("no trail")
@@ -193,7 +221,7 @@ test "a drag sketches a road over the mountains, builds it, and tears it up" {
   tab.click("Pause")
   skip_ahead(tab, 5s)
   expect colors_along(tab, course).count(is_paving) >= 7
-  expect tab.texts(css(".stock")) == ["5 bribes left", "{stone - trail.cost} in store"]
+  expect tab.texts(css(".stock")) == ["1 of 5 faulty", "{stone - trail.cost} in store"]
 
   drag_to(tab, course.to, course.from)
   expect colors_along(tab, course).count(is_red) >= 4
@@ -206,7 +234,8 @@ test "a drag sketches a road over the mountains, builds it, and tears it up" {
 test "the surveyor's roads free a province from the smudged pass" {
   set_time_limit(180s)
   tab = open_world()
-  empire = game.opening(1)
+  empire = World(1).empire
+  tab.click("Let the fox do the smudging")
   click_on(tab, empire.atlas.at(great_pass))
   expect tab.has_text(css(".hint"), "at its mercy. Click to clean it.")
   cost = surveyor.cost_of(surveyor.roads_needed(empire.atlas, empire.network, 2) else [])
@@ -224,7 +253,7 @@ test "the surveyor's roads free a province from the smudged pass" {
 test "the wheel zooms in, a drag on open land pans, and 0 shows the whole map again" {
   set_time_limit(180s)
   tab = open_world()
-  empire = game.opening(1)
+  empire = World(1).empire
   (flag, name) = (empire.atlas.places[9].flag(), empire.atlas.places[9].name)
   before = tab.bounding_box(name)
   point_to(tab, flag)

@@ -60,6 +60,10 @@ pub fn is_slate(color: TestColor) -> Bool {
 
 pub fn is_red(color: TestColor) -> Bool { color.r > 170 and color.g < 95 and color.b < 70 }
 
+pub fn is_orange(color: TestColor) -> Bool {
+  color.r > 210 and 100 < color.g < 145 and color.b < 70
+}
+
 pub fn is_gold(color: TestColor) -> Bool { color.r > 210 and 150 < color.g < 215 and color.b < 90 }
 
 pub fn is_purple(color: TestColor) -> Bool { color.b > color.g + 25 and color.r > color.g + 15 }

@@ -8,12 +8,12 @@ import ../rules/scribes { Faults, Report }
 import ./edicts { Edict, Mischief }
 import ./post { Dispatch, Rider }
 
-// The player can only bribe a few houses at once.
+// Only a few houses can be faulty at once.
 pub const most_faulty = 5
 
 // The court sends riders to one province at a time, and changes its edict after some full rounds.
 const seconds_between_dispatches = 0.4
-const dispatches_per_edict = 8 * province_count
+const dispatches_per_edict = 10 * province_count
 
 // `report` is what the province flies. Its riders left the capital at `sent_at`.
 pub data Province { plan: Plan, report: Report, sent_at: F64 = 0.0 }

@@ -30,7 +30,7 @@ test "one smudge at the pass misleads all of the marches, until it's cleaned" {
 
 test "a new edict reaches every province" {
   var empire = Empire(1)
-  run(edit empire, 31)
+  run(edit empire, 39)
   expect empire.edict == edicts.all[0]
   run(edit empire, 25)
   expect empire.edict == edicts.all[1]

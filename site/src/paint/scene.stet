@@ -4,6 +4,7 @@ import gpu
 import graphics { Frame, RenderPass }
 import shading { Camera2d }
 import ../court/empire { Empire }
+import ../court/world { World }
 import ../land/course { Course }
 import ../land/sites { province_count }
 import ../rules/mosaic { Mosaic }
@@ -18,6 +19,7 @@ import ./riders { Horseman }
 import ./roads { Paving }
 import ./scenery { Feature }
 import ./sketches { Drag, Sketch }
+import ./vixen { Vixen }
 
 // What the player is attending to.
 pub data Focus { chosen_seat: Site, drag: Drag? }
@@ -73,7 +75,8 @@ pub fn Scene.follow(edit self, empire: Empire, seconds: F32) {
   }
 }
 
-pub fn Scene.draw(self, canvas: HTMLCanvasElement, empire: Empire, focus: Focus, camera: Camera2d) {
+pub fn Scene.draw(self, canvas: HTMLCanvasElement, world: World, focus: Focus, camera: Camera2d) {
+  empire = world.empire
   frame = Frame.new(canvas)
   easel = Easel { pixel: camera.size.y / F32(frame.height), time: F32(empire.time % 3600.0) }
   (plans, chosen) =
@@ -87,6 +90,7 @@ pub fn Scene.draw(self, canvas: HTMLCanvasElement, empire: Empire, focus: Focus,
     @draw_buildings(edit pass, easel)
     @draw_flags(edit pass, empire, easel)
     draw_rings(edit pass, marks.rings_for(plans, chosen, empire.atlas), easel)
+    if world.fox is some(fox) { draw_fox(edit pass, Vixen.of(fox, empire), easel) }
   })
 }
 
@@ -168,5 +172,14 @@ fn draw_sketches(edit pass: RenderPass, sketches: [Sketch], easel: Easel) {
     :premultiplied,
     sketch => sketch.quad(),
     (pixel, sketch) => sketch.color_at(pixel.position_2d(), easel),
+  )
+}
+
+fn draw_fox(edit pass: RenderPass, fox: Vixen, easel: Easel) {
+  pass.draw_quads(
+    gpu.Buffer.of([fox]),
+    :premultiplied,
+    vixen => vixen.quad(),
+    (pixel, vixen) => vixen.color_at(pixel.position_2d(), easel),
   )
 }

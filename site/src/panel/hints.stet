@@ -41,9 +41,7 @@ fn listed(names: [Text]) -> Text {
 
 fn what_a_click_does(empire: Empire, house: Site, mischief: Mischief) -> Text {
   if empire.mischief.has(house) { return "Click to clean it." }
-  if not empire.can_corrupt(house) {
-    return "You've no bribes left, so clean another house first."
-  }
+  if not empire.can_corrupt(house) { return "To spoil it, clean another house first." }
 
   if mischief == :smudge { "Click to smudge it." } else { "Click to hire a forger." }
 }

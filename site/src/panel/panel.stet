@@ -35,8 +35,6 @@ view EdictCard() {
 }
 
 view Scribes() {
-  live bribes_left = most_faulty - game.realm.mischief.size
-
   <section aria-label="Mischief">
     <p><b>"Click a house"</b>" to spoil its copies in secret."</p>
     <div class="row">
@@ -50,8 +48,17 @@ view Scribes() {
           </button>
         }
       </div>
-      <span class="stock bribes end">"{@bribes_left.with_noun("bribe", "bribes")} left"</span>
+      <span class="stock faulty end">"{game.realm.mischief.size} of {most_faulty} faulty"</span>
     </div>
+    <label>
+      <input
+        type="checkbox"
+        role="switch"
+        checked={game.state.fox is not none}
+        on.change={game.set_fox_loose(checked)}
+      />
+      "Let the fox do the smudging"
+    </label>
   </section>
 }
 
