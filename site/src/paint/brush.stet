@@ -1,10 +1,16 @@
 // What every shader paints with. A shape is given by a pixel's distance from its edge, which is
 // negative inside it.
-import shading { Rgb, Rgba, Vec2, noise, saturate, transparent, vec2 }
+import shading { Quad, Rgb, Rgba, Vec2, noise, saturate, transparent, vec2 }
 import ./palette
 
 // `pixel` is the size of one pixel on the map, and `time` is in seconds.
 pub data Easel { pixel: F32, time: F32 }
+
+// A thing that's painted inside a quad. Its color is premultiplied.
+pub trait Figure {
+  quad(self) -> Quad
+  color_at(self, on_map: Vec2, easel: Easel) -> Rgba
+}
 
 // Builds up one pixel's color, from back to front. `paint` is premultiplied.
 pub data Brush { pixel: F32, paint: Rgba = transparent }

@@ -2,7 +2,7 @@
 import shading { Quad, Rgb, Rgba, Vec2, fract, mix, noise, saturate, sin, smoothstep, sqrt, vec2 }
 import ../court/edicts { Mischief }
 import ../land/sites { Place }
-import ./brush { Brush, Easel, approach, block, disc, oval }
+import ./brush { Brush, Easel, Figure, approach, block, disc, oval }
 import ./palette
 
 pub type Style = house | gatehouse | town | palace
@@ -28,28 +28,30 @@ pub fn Building.show(edit self, mischief: Mischief?, seconds: F32) {
   @has_forger = mischief == :forgery
 }
 
-pub fn Building.quad(self) -> Quad {
-  Quad.square(@at + vec2(0, -10), if @style == :palace { 74 } else { 50 })
-}
-
-pub fn Building.color_at(self, on_map: Vec2, easel: Easel) -> Rgba {
-  var brush = easel.brush()
-  at = on_map - @at - to_doorstep
-  if @ink > 0 { @paint_blot(edit brush, at) }
-  roof = palette.slate.mix(palette.spilled_ink * 1.5, @ink)
-  match @style {
-    :house => paint_house(edit brush, at, roof)
-    :gatehouse => paint_gatehouse(edit brush, at, roof)
-    :town => paint_town(edit brush, at - vec2(0, 4))
-    :palace => paint_palace(edit brush, at - vec2(0, 14))
+pub Building is Figure {
+  fn quad(self) -> Quad {
+    Quad.square(@at + vec2(0, -10), if @style == :palace { 74 } else { 50 })
   }
 
-  if @has_forger {
-    height: F32 = if @style == :gatehouse { 55 } else { 30 }
-    paint_skull(edit brush, at + vec2(0, height + sin(easel.time * 3) * 1.5))
-  }
+  fn color_at(self, on_map: Vec2, easel: Easel) -> Rgba {
+    var brush = easel.brush()
+    at = on_map - @at - to_doorstep
+    if @ink > 0 { @paint_blot(edit brush, at) }
+    roof = palette.slate.mix(palette.spilled_ink * 1.5, @ink)
+    match @style {
+      :house => paint_house(edit brush, at, roof)
+      :gatehouse => paint_gatehouse(edit brush, at, roof)
+      :town => paint_town(edit brush, at - vec2(0, 4))
+      :palace => paint_palace(edit brush, at - vec2(0, 14))
+    }
 
-  brush.paint
+    if @has_forger {
+      height: F32 = if @style == :gatehouse { 55 } else { 30 }
+      paint_skull(edit brush, at + vec2(0, height + sin(easel.time * 3) * 1.5))
+    }
+
+    brush.paint
+  }
 }
 
 // A splash with fingers, and a few drops beyond them.

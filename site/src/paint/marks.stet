@@ -5,7 +5,7 @@ import ../land/atlas { Atlas }
 import ../land/course { Course }
 import ../rules/network { capital }
 import ../rules/routes { Plan }
-import ./brush { Easel }
+import ./brush { Easel, Figure }
 import ./palette
 
 // The panel shows each route's copy in the same color.
@@ -28,17 +28,19 @@ pub fn ribbons_for(plan: Plan, atlas: Atlas) -> List<Ribbon> {
   ribbons
 }
 
-pub fn Ribbon.quad(self) -> Quad { @course.quad(8) }
+pub Ribbon is Figure {
+  fn quad(self) -> Quad { @course.quad(8) }
 
-// Arrowheads run along it, away from the capital.
-pub fn Ribbon.color_at(self, at: Vec2, easel: Easel) -> Rgba {
-  var brush = easel.brush()
-  (along, distance) = @course.locate(at)
-  arrow = (fract((along + distance * 1.2 - easel.time * 24) / 20) - 0.5).abs() * 20 - 1.3
-  brush.fill(distance - 5.8, palette.plaster)
-  brush.fill(distance - 4.4, @color)
-  brush.fill(max(arrow, distance - 3.2), palette.plaster, 0.45)
-  brush.paint
+  // Arrowheads run along it, away from the capital.
+  fn color_at(self, at: Vec2, easel: Easel) -> Rgba {
+    var brush = easel.brush()
+    (along, distance) = @course.locate(at)
+    arrow = (fract((along + distance * 1.2 - easel.time * 24) / 20) - 0.5).abs() * 20 - 1.3
+    brush.fill(distance - 5.8, palette.plaster)
+    brush.fill(distance - 4.4, @color)
+    brush.fill(max(arrow, distance - 3.2), palette.plaster, 0.45)
+    brush.paint
+  }
 }
 
 // The chosen province's bottleneck is bold, and other provinces' are faint.
@@ -55,22 +57,24 @@ pub fn rings_for(plans: [Plan], chosen: Plan, atlas: Atlas) -> List<Ring> {
 
 pub const ring_radius: F32 = 31
 
-pub fn Ring.quad(self) -> Quad { Quad.square(@center, ring_radius + 28) }
+pub Ring is Figure {
+  fn quad(self) -> Quad { Quad.square(@center, ring_radius + 28) }
 
-pub fn Ring.color_at(self, on_map: Vec2, easel: Easel) -> Rgba {
-  var brush = easel.brush()
-  at = on_map - @center
-  outside = at.length() - ring_radius
-  if @is_bold {
-    ripple = fract(easel.time * 0.6)
-    brush.fill((outside - ripple * 25).abs() - 1.2, palette.cinnabar, 1 - ripple)
-    brush.fill(outside.abs() - 4.2, palette.plaster)
-    brush.fill(outside.abs() - 2.8, palette.cinnabar)
-  } else {
-    dashes = smoothstep(-0.5, -0.2, sin(at.y.atan2(at.x + 0.001) * 14))
-    brush.fill(outside.abs() - 2.4, palette.plaster, 0.7)
-    brush.fill(outside.abs() - 1.6, palette.cinnabar, dashes)
+  fn color_at(self, on_map: Vec2, easel: Easel) -> Rgba {
+    var brush = easel.brush()
+    at = on_map - @center
+    outside = at.length() - ring_radius
+    if @is_bold {
+      ripple = fract(easel.time * 0.6)
+      brush.fill((outside - ripple * 25).abs() - 1.2, palette.cinnabar, 1 - ripple)
+      brush.fill(outside.abs() - 4.2, palette.plaster)
+      brush.fill(outside.abs() - 2.8, palette.cinnabar)
+    } else {
+      dashes = smoothstep(-0.5, -0.2, sin(at.y.atan2(at.x + 0.001) * 14))
+      brush.fill(outside.abs() - 2.4, palette.plaster, 0.7)
+      brush.fill(outside.abs() - 1.6, palette.cinnabar, dashes)
+    }
+
+    brush.paint
   }
-
-  brush.paint
 }

@@ -3,7 +3,7 @@ import shading { Quad, Rgb, Rgba, Vec2, cos, direction, fract, random, sin, smoo
 import ../court/post { Rider }
 import ../land/atlas { Atlas }
 import ../land/course { Course }
-import ./brush { Brush, Easel, block, disc, stroke }
+import ./brush { Brush, Easel, Figure, block, disc, stroke }
 import ./palette
 import ./tiles { Tiles }
 
@@ -37,32 +37,34 @@ pub fn Horseman.of(rider: Rider, atlas: Atlas) -> Horseman {
 
 pub fn Horseman.middle_of_banner(self) -> Vec2 { @at + vec2(-9 * @facing, -27) * @scale }
 
-pub fn Horseman.quad(self) -> Quad {
-  Quad.square(@at + vec2(-7 * @facing, -16) * @scale, 26 * @scale)
-}
+pub Horseman is Figure {
+  fn quad(self) -> Quad {
+    Quad.square(@at + vec2(-7 * @facing, -16) * @scale, 26 * @scale)
+  }
 
-pub fn Horseman.color_at(self, on_map: Vec2, easel: Easel) -> Rgba {
-  var brush = easel.brush(@scale)
-  on_road = (on_map - @at) / @scale * vec2(@facing, 1)
-  @paint_dust(edit brush, on_road)
+  fn color_at(self, on_map: Vec2, easel: Easel) -> Rgba {
+    var brush = easel.brush(@scale)
+    on_road = (on_map - @at) / @scale * vec2(@facing, 1)
+    @paint_dust(edit brush, on_road)
 
-  at = on_road + vec2(0, sin(@stride) * 0.9)
-  brush.fill(horse(at, @stride), @coat)
-  brush.fill(stroke(at, vec2(-1, -10), vec2(-0.5, -35), 0.5), palette.outline)
-  robe = min(
-    stroke(at, vec2(-0.5, -9), vec2(1.5, -14), 1.9),
-    stroke(at, vec2(0, -9), vec2(1.5, -5.5), 1),
-  )
-  brush.fill(robe, if @is_true { palette.cinnabar } else { palette.spilled_ink })
-  brush.shape(disc(at, vec2(2.6, -17), 1.4), palette.plaster)
+    at = on_road + vec2(0, sin(@stride) * 0.9)
+    brush.fill(horse(at, @stride), @coat)
+    brush.fill(stroke(at, vec2(-1, -10), vec2(-0.5, -35), 0.5), palette.outline)
+    robe = min(
+      stroke(at, vec2(-0.5, -9), vec2(1.5, -14), 1.9),
+      stroke(at, vec2(0, -9), vec2(1.5, -5.5), 1),
+    )
+    brush.fill(robe, if @is_true { palette.cinnabar } else { palette.spilled_ink })
+    brush.shape(disc(at, vec2(2.6, -17), 1.4), palette.plaster)
 
-  // The picture reads the same way round whichever way he's riding.
-  on_banner = at - vec2(-9, -27 + sin(at.x * 0.3 + @stride) * at.x * 0.05)
-  brush.shape(
-    block(on_banner, Vec2.zero(), vec2(8, 8)),
-    @banner.glaze_at(on_banner * vec2(@facing, 1) / 16 + 0.5),
-  )
-  brush.paint
+    // The picture reads the same way round whichever way he's riding.
+    on_banner = at - vec2(-9, -27 + sin(at.x * 0.3 + @stride) * at.x * 0.05)
+    brush.shape(
+      block(on_banner, Vec2.zero(), vec2(8, 8)),
+      @banner.glaze_at(on_banner * vec2(@facing, 1) / 16 + 0.5),
+    )
+    brush.paint
+  }
 }
 
 // A rider with a spoiled copy leaves ink behind him, where the others leave dust.

@@ -9,7 +9,7 @@ import ../land/course { Course }
 import ../land/sites { province_count }
 import ../rules/mosaic { Mosaic }
 import ../rules/network { Road, Site, capital }
-import ./brush { Easel }
+import ./brush { Easel, Figure }
 import ./buildings { Building }
 import ./flags { Flag }
 import ./ground { Domain }
@@ -52,7 +52,7 @@ pub fn Scene.new(empire: Empire) -> Scene {
 }
 
 fn paving_of(empire: Empire, road: Road, age: F32) -> Paving {
-  Paving { course: Course.between(empire.atlas, road.a, road.b), age }
+  Paving { course: Course.between(empire.atlas, road.a, road.b), land: empire.atlas.terrain, age }
 }
 
 fn flown_at(empire: Empire, town: Site) -> Mosaic {
@@ -76,110 +76,59 @@ pub fn Scene.follow(edit self, empire: Empire, seconds: F32) {
 }
 
 pub fn Scene.draw(self, canvas: HTMLCanvasElement, world: World, focus: Focus, camera: Camera2d) {
-  empire = world.empire
   frame = Frame.new(canvas)
-  easel = Easel { pixel: camera.size.y / F32(frame.height), time: F32(empire.time % 3600.0) }
-  (plans, chosen) =
-    (empire.provinces.map(province => province.plan), empire.province(focus.chosen_seat).plan)
+  easel = Easel { pixel: camera.size.y / F32(frame.height), time: F32(world.empire.time % 3600.0) }
   frame.render_to_screen(palette.silk, (edit pass) => {
     pass.camera = camera
-    @draw_land(edit pass, empire, easel)
-    draw_ribbons(edit pass, marks.ribbons_for(chosen, empire.atlas), easel)
-    draw_riders(edit pass, empire, easel)
-    draw_sketches(edit pass, focus.drag?.sketches(empire) else [], easel)
-    @draw_buildings(edit pass, easel)
-    @draw_flags(edit pass, empire, easel)
-    draw_rings(edit pass, marks.rings_for(plans, chosen, empire.atlas), easel)
-    if world.fox is some(fox) { draw_fox(edit pass, Vixen.of(fox, empire), easel) }
+    @draw_land(edit pass, world.empire, easel)
+    @draw_traffic(edit pass, world.empire, focus, easel)
+    @draw_signs(edit pass, world, focus, easel)
   })
 }
 
 fn Scene.draw_land(self, edit pass: RenderPass, empire: Empire, easel: Easel) {
   (land, domains) = (empire.atlas.terrain, gpu.Buffer.of(@domains))
   pass.fill(pixel => ground.color_at(pixel.position_2d(), land, domains.items(), easel))
-  pass.draw_quads(
-    gpu.Buffer.of(@paved.values()),
-    :premultiplied,
-    paving => paving.quad(),
-    (pixel, paving) => paving.color_at(pixel.position_2d(), land, easel),
-  )
-  pass.draw_quads(
-    @standing,
-    :premultiplied,
-    feature => feature.quad(),
-    (pixel, feature) => feature.color_at(pixel.position_2d(), easel),
-  )
+  draw_all(edit pass, @paved.values(), easel)
+  draw_kept(edit pass, @standing, easel)
 }
 
-fn Scene.draw_buildings(self, edit pass: RenderPass, easel: Easel) {
-  pass.draw_quads(
-    gpu.Buffer.of(@buildings),
-    :premultiplied,
-    building => building.quad(),
-    (pixel, building) => building.color_at(pixel.position_2d(), easel),
+fn Scene.draw_traffic(self, edit pass: RenderPass, empire: Empire, focus: Focus, easel: Easel) {
+  draw_all(
+    edit pass,
+    marks.ribbons_for(empire.province(focus.chosen_seat).plan, empire.atlas),
+    easel,
   )
+  draw_all(edit pass, empire.riders().map(rider => Horseman.of(rider, empire.atlas)), easel)
+  draw_all(edit pass, focus.drag?.sketches(empire) else [], easel)
+  draw_all(edit pass, @buildings, easel)
 }
 
-fn draw_riders(edit pass: RenderPass, empire: Empire, easel: Easel) {
-  pass.draw_quads(
-    gpu.Buffer.of(empire.riders().map(rider => Horseman.of(rider, empire.atlas))),
-    :premultiplied,
-    horseman => horseman.quad(),
-    (pixel, horseman) => horseman.color_at(pixel.position_2d(), easel),
-  )
-}
-
-fn Scene.draw_flags(self, edit pass: RenderPass, empire: Empire, easel: Easel) {
-  pass.draw_quads(
-    gpu.Buffer.of(@flags),
-    :premultiplied,
-    flag => flag.quad(),
-    (pixel, flag) => flag.color_at(pixel.position_2d(), easel),
-  )
-
+fn Scene.draw_signs(self, edit pass: RenderPass, world: World, focus: Focus, easel: Easel) {
+  empire = world.empire
   slots = empire.provinces.flat_map(
     province => flags.slots_under(@flags[province.plan.seat].center, province.report.copies)
   )
-  pass.draw_quads(
-    gpu.Buffer.of(slots),
-    :premultiplied,
-    slot => slot.quad(),
-    (pixel, slot) => slot.color_at(pixel.position_2d(), easel),
+  plans = empire.provinces.map(province => province.plan)
+  draw_all(edit pass, @flags, easel)
+  draw_all(edit pass, slots, easel)
+  draw_all(
+    edit pass,
+    marks.rings_for(plans, empire.province(focus.chosen_seat).plan, empire.atlas),
+    easel,
   )
+  if world.fox is some(fox) { draw_all(edit pass, [Vixen.of(fox, empire)], easel) }
 }
 
-fn draw_ribbons(edit pass: RenderPass, ribbons: [Ribbon], easel: Easel) {
-  pass.draw_quads(
-    gpu.Buffer.of(ribbons),
-    :premultiplied,
-    ribbon => ribbon.quad(),
-    (pixel, ribbon) => ribbon.color_at(pixel.position_2d(), easel),
-  )
+fn draw_all<T: Figure + Plain>(edit pass: RenderPass, figures: [T], easel: Easel) {
+  draw_kept(edit pass, gpu.Buffer.of(figures), easel)
 }
 
-fn draw_rings(edit pass: RenderPass, rings: [Ring], easel: Easel) {
+fn draw_kept<T: Figure + Plain>(edit pass: RenderPass, figures: gpu.Buffer<T>, easel: Easel) {
   pass.draw_quads(
-    gpu.Buffer.of(rings),
+    figures,
     :premultiplied,
-    ring => ring.quad(),
-    (pixel, ring) => ring.color_at(pixel.position_2d(), easel),
-  )
-}
-
-fn draw_sketches(edit pass: RenderPass, sketches: [Sketch], easel: Easel) {
-  pass.draw_quads(
-    gpu.Buffer.of(sketches),
-    :premultiplied,
-    sketch => sketch.quad(),
-    (pixel, sketch) => sketch.color_at(pixel.position_2d(), easel),
-  )
-}
-
-fn draw_fox(edit pass: RenderPass, fox: Vixen, easel: Easel) {
-  pass.draw_quads(
-    gpu.Buffer.of([fox]),
-    :premultiplied,
-    vixen => vixen.quad(),
-    (pixel, vixen) => vixen.color_at(pixel.position_2d(), easel),
+    figure => figure.quad(),
+    (pixel, figure) => figure.color_at(pixel.position_2d(), easel),
   )
 }

@@ -5,7 +5,7 @@ import shading { Quad, Rgba, Vec2, fract, noise, saturate, sin, smoothstep, srgb
 import ../land/atlas { Atlas, distance_to_line }
 import ../land/terrain { map_size }
 import ../rules/network { Road }
-import ./brush { Brush, Easel, disc, stroke }
+import ./brush { Brush, Easel, Figure, disc, stroke }
 import ./palette
 
 pub type Kind = peak | pine | broadleaf | blossom
@@ -87,20 +87,22 @@ fn is_free(atlas: Atlas, roads: [Road], at: Vec2, radius: F32) -> Bool {
     and roads.all(road => distance_to_line(at, atlas.at(road.a), atlas.at(road.b)) > radius + 7)
 }
 
-pub fn Feature.quad(self) -> Quad {
-  Quad.rectangle(@foot - vec2(0, @size.y * 0.48), vec2(@size.x * 2.2, @size.y * 1.16), 0)
-}
+pub Feature is Figure {
+  fn quad(self) -> Quad {
+    Quad.rectangle(@foot - vec2(0, @size.y * 0.48), vec2(@size.x * 2.2, @size.y * 1.16), 0)
+  }
 
-pub fn Feature.color_at(self, on_map: Vec2, easel: Easel) -> Rgba {
-  if @kind == :peak { return @peak_color(on_map - @foot, easel) }
+  fn color_at(self, on_map: Vec2, easel: Easel) -> Rgba {
+    if @kind == :peak { return @peak_color(on_map - @foot, easel) }
 
-  // A tree is written as if it were 20 high.
-  var brush = easel.brush(@size.y / 20)
-  upright = (on_map - @foot) * (20 / @size.y)
-  at = upright + vec2(sin(easel.time * 1.3 + @foot.x * 0.02) * upright.y * 0.04, 0)
-  brush.fill(stroke(at, Vec2.zero(), vec2(0, -9), 0.9), palette.timber)
-  if @kind == :pine { paint_pine(edit brush, at) } else { @paint_crown(edit brush, at) }
-  brush.paint
+    // A tree is written as if it were 20 high.
+    var brush = easel.brush(@size.y / 20)
+    upright = (on_map - @foot) * (20 / @size.y)
+    at = upright + vec2(sin(easel.time * 1.3 + @foot.x * 0.02) * upright.y * 0.04, 0)
+    brush.fill(stroke(at, Vec2.zero(), vec2(0, -9), 0.9), palette.timber)
+    if @kind == :pine { paint_pine(edit brush, at) } else { @paint_crown(edit brush, at) }
+    brush.paint
+  }
 }
 
 fn paint_pine(edit brush: Brush, at: Vec2) {

@@ -5,7 +5,7 @@ import ../court/empire { Empire }
 import ../court/works
 import ../land/course { Course }
 import ../rules/network { Site }
-import ./brush { Easel }
+import ./brush { Easel, Figure }
 import ./palette
 
 // A drag from a site. `to` is the other site that the pointer is on, if there is one.
@@ -38,12 +38,14 @@ fn Drag.held(self, empire: Empire) -> Sketch {
   Sketch { course: Course.between(empire.atlas, @from, to), color, dot_radius: 4.4 }
 }
 
-pub fn Sketch.quad(self) -> Quad { @course.quad(7) }
+pub Sketch is Figure {
+  fn quad(self) -> Quad { @course.quad(7) }
 
-pub fn Sketch.color_at(self, at: Vec2, easel: Easel) -> Rgba {
-  var brush = easel.brush()
-  (along, distance) = @course.locate(at)
-  dot = vec2((fract(along / 11) - 0.5) * 11, distance).length() - @dot_radius
-  brush.shape(dot, @color)
-  brush.paint
+  fn color_at(self, at: Vec2, easel: Easel) -> Rgba {
+    var brush = easel.brush()
+    (along, distance) = @course.locate(at)
+    dot = vec2((fract(along / 11) - 0.5) * 11, distance).length() - @dot_radius
+    brush.shape(dot, @color)
+    brush.paint
+  }
 }

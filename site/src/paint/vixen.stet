@@ -2,7 +2,7 @@
 import shading { Quad, Rgba, Vec2, direction, sin, smoothstep, srgb, vec2 }
 import ../court/empire { Empire }
 import ../court/fox { Fox }
-import ./brush { Brush, Easel, disc, stroke }
+import ./brush { Brush, Easel, Figure, disc, stroke }
 import ./palette
 
 const fur = srgb(0xf07a1c)
@@ -16,28 +16,30 @@ pub fn Vixen.of(fox: Fox, empire: Empire) -> Vixen {
   Vixen { at: fox.at, facing, is_sitting: fox.seconds_sat > 0.0 }
 }
 
-pub fn Vixen.quad(self) -> Quad { Quad.square(@at - vec2(0, 12), 27 * scale) }
+pub Vixen is Figure {
+  fn quad(self) -> Quad { Quad.square(@at - vec2(0, 12), 27 * scale) }
 
-pub fn Vixen.color_at(self, on_map: Vec2, easel: Easel) -> Rgba {
-  var brush = easel.brush(scale)
-  at = (on_map - @at) * vec2(@facing, 1) / scale
-  (rump, chest) = if @is_sitting {
-    (vec2(-3, -3.5), vec2(2, -9))
-  } else {
-    (vec2(-5, -8), vec2(4, -8))
+  fn color_at(self, on_map: Vec2, easel: Easel) -> Rgba {
+    var brush = easel.brush(scale)
+    at = (on_map - @at) * vec2(@facing, 1) / scale
+    (rump, chest) = if @is_sitting {
+      (vec2(-3, -3.5), vec2(2, -9))
+    } else {
+      (vec2(-5, -8), vec2(4, -8))
+    }
+
+    wag = sin(easel.time * 4) * 0.3 + (if @is_sitting { 3.9 } else { 3.4 })
+    brush.wash(palette.mist, smoothstep(20, 9, (at + vec2(2, 8)).length()) * 0.6)
+    paint_tail(edit brush, at, rump, direction(wag))
+
+    swing = if @is_sitting { 0 } else { sin(easel.time * 14) * 4 }
+    brush.fill(stroke(at, chest, vec2(chest.x + 1 + swing, 0), 0.9), palette.outline)
+    brush.fill(stroke(at, rump, vec2(rump.x + 1 - swing, 0), 0.9), palette.outline)
+    brush.shape(stroke(at, rump, chest, 3.3), fur)
+    brush.fill(disc(at, chest + vec2(1.4, 0.6), 1.9), palette.plaster)
+    paint_head(edit brush, at - chest - vec2(3, -4.5))
+    brush.paint
   }
-
-  wag = sin(easel.time * 4) * 0.3 + (if @is_sitting { 3.9 } else { 3.4 })
-  brush.wash(palette.mist, smoothstep(20, 9, (at + vec2(2, 8)).length()) * 0.6)
-  paint_tail(edit brush, at, rump, direction(wag))
-
-  swing = if @is_sitting { 0 } else { sin(easel.time * 14) * 4 }
-  brush.fill(stroke(at, chest, vec2(chest.x + 1 + swing, 0), 0.9), palette.outline)
-  brush.fill(stroke(at, rump, vec2(rump.x + 1 - swing, 0), 0.9), palette.outline)
-  brush.shape(stroke(at, rump, chest, 3.3), fur)
-  brush.fill(disc(at, chest + vec2(1.4, 0.6), 1.9), palette.plaster)
-  paint_head(edit brush, at - chest - vec2(3, -4.5))
-  brush.paint
 }
 
 fn paint_tail(edit brush: Brush, at: Vec2, root: Vec2, toward: Vec2) {
