@@ -40,7 +40,9 @@ task play {
     graphics.resize_to_display(canvas)
     game.fit_to(vec2(F32(max(canvas.client_width, 1)), F32(max(canvas.client_height, 1))))
     game.advance(seconds)
-    picture.follow(game.realm, F32(seconds))
+
+    // The picture keeps up with a fast game, and still answers a click in a paused one.
+    picture.follow(game.realm, F32(seconds * max(game.pace.speed, 1.0)))
     focus = Focus { chosen_seat: game.chosen_seat, drag: pointer.drag }
     picture.draw(canvas, game.state, focus, game.lens.camera())
   }

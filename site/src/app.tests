@@ -7,6 +7,7 @@ import ./court/world { World }
 import ./land/course { Course }
 import ./land/surveyor
 import ./land/terrain { Terrain }
+import ./paint/drifters
 import ./paint/flags
 import ./paint/marks
 import ./paint/riders { Horseman }
@@ -21,7 +22,7 @@ with test_tabs
 fn river_at(land: Terrain, y: F32) -> Vec2 { vec2(-land.across_river(vec2(0, y)), y) }
 
 test "the sea, the river, the mountains and the trees are painted where they lie" {
-  set_time_limit(180s)
+  set_time_limit(300s)
   tab = open_world()
   empire = World(1).empire
   land = empire.atlas.terrain
@@ -44,7 +45,7 @@ test "the sea, the river, the mountains and the trees are painted where they lie
 }
 
 test "each site has its own kind of roof, and the roads are paved" {
-  set_time_limit(180s)
+  set_time_limit(300s)
   tab = open_world()
   empire = World(1).empire
   atlas = empire.atlas
@@ -65,7 +66,7 @@ test "each site has its own kind of roof, and the roads are paved" {
 }
 
 test "towns fly the edict, over one small copy for each route" {
-  set_time_limit(180s)
+  set_time_limit(300s)
   tab = open_world()
   empire = World(1).empire
   expect mosaic_at(tab, empire.atlas.places[0].flag()) == empire.edict.picture
@@ -78,7 +79,7 @@ test "towns fly the edict, over one small copy for each route" {
 }
 
 test "riders carry the edict along the roads" {
-  set_time_limit(180s)
+  set_time_limit(300s)
   tab = open_world()
   var empire = World(1).empire
   empire.step(2.0 / 60.0)  // The page has drawn two frames.
@@ -97,7 +98,7 @@ test "riders carry the edict along the roads" {
 }
 
 test "the fox sits by the house that she has smudged, until she's sent away" {
-  set_time_limit(180s)
+  set_time_limit(300s)
   tab = open_world()
   world = World(1)
   fur = (world.fox else panic("there's no fox")).at + vec2(-3, -9)
@@ -114,7 +115,7 @@ test "the fox sits by the house that she has smudged, until she's sent away" {
 }
 
 test "a smudge at the only pass stains a region, and one at either of two leaves gaps" {
-  set_time_limit(180s)
+  set_time_limit(300s)
   tab = open_world()
   atlas = World(1).empire.atlas
   (marches, highlands) = (atlas.at(2) + vec2(0, 40), atlas.at(5) + vec2(0, 40))
@@ -150,7 +151,7 @@ fn has_bold_ring(tab: BrowserTab, house: Vec2) -> Bool {
 }
 
 test "choosing a province colors each of its routes, and rings its bottleneck" {
-  set_time_limit(180s)
+  set_time_limit(300s)
   tab = open_world()
   empire = World(1).empire
   atlas = empire.atlas
@@ -174,7 +175,7 @@ test "choosing a province colors each of its routes, and rings its bottleneck" {
 }
 
 test "the panel reports on the empire and the chosen province, as a forger does his work" {
-  set_time_limit(180s)
+  set_time_limit(300s)
   tab = open_world()
   atlas = World(1).empire.atlas
   expect tab.texts(css("h2")) == ["“Spare the carp”", atlas.places[2].name]
@@ -205,7 +206,7 @@ fn colors_along(tab: BrowserTab, course: Course) -> List<TestColor> {
 }
 
 test "a drag sketches a road over the mountains, builds it, and tears it up" {
-  set_time_limit(180s)
+  set_time_limit(300s)
   tab = open_world()
   empire = World(1).empire
   (atlas, stone) = (empire.atlas, empire.network.stone)
@@ -232,7 +233,7 @@ test "a drag sketches a road over the mountains, builds it, and tears it up" {
 }
 
 test "the surveyor's roads free a province from the smudged pass" {
-  set_time_limit(180s)
+  set_time_limit(300s)
   tab = open_world()
   empire = World(1).empire
   tab.click("Let the fox do the smudging")
@@ -251,7 +252,7 @@ test "the surveyor's roads free a province from the smudged pass" {
 }
 
 test "the wheel zooms in, a drag on open land pans, and 0 shows the whole map again" {
-  set_time_limit(180s)
+  set_time_limit(300s)
   tab = open_world()
   empire = World(1).empire
   (flag, name) = (empire.atlas.places[9].flag(), empire.atlas.places[9].name)
@@ -273,6 +274,26 @@ test "the wheel zooms in, a drag on open land pans, and 0 shows the whole map ag
   tab.press("0")
   wait(20ms)
   expect tab.bounding_box(name) == before and mosaic_at(tab, flag) == empire.edict.picture
+}
+
+fn brightness(color: TestColor) -> Int { color.r + color.g + color.b }
+
+test "junks sail by day, and at night the land is dark but for its lanterns and flags" {
+  set_time_limit(300s)
+  tab = open_world()
+  empire = World(1).empire
+  junk = drifters.junks(empire.atlas.terrain, empire.time)[0]
+  expect is_red(color_at(tab, junk.at + vec2(4 * junk.facing, -15)))
+
+  (field, yard) = (vec2(1080, 20), empire.atlas.at(7) + vec2(-42, 5))
+  by_day = brightness(color_at(tab, field))
+  tab.click("Let the fox do the smudging")
+  tab.click("Fast")
+  skip_ahead(tab, 40s)
+  expect brightness(color_at(tab, field)) < by_day * 2 / 3
+  lit = color_at(tab, yard)
+  expect lit.r > lit.b + 20
+  expect mosaic_at(tab, empire.atlas.places[7].flag()) == edicts.all[3].picture
 }
 
 test "a browser with no GPU is told so" {

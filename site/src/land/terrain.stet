@@ -14,6 +14,9 @@ data Range { center: Vec2, radius: F32 }
 const great_range = Range { center: vec2(-900, 470), radius: 1290 }
 const lesser_range = Range { center: vec2(1430, -30), radius: 570 }
 
+const sea_center = vec2(1170, 1640)
+const sea_radius: F32 = 835
+
 // Every empire has the same outline. It's bent by the noise at `offset`, and may be mirrored.
 pub data Terrain { offset: Vec2, is_mirrored: Bool }
 
@@ -49,7 +52,12 @@ pub fn Terrain.distance_to_ridge(self, at: Vec2) -> F32 {
 
 // It's negative at sea.
 pub fn Terrain.distance_to_coast(self, at: Vec2) -> F32 {
-  (@mirror(at) - vec2(1170, 1640)).length() - 835 + @wobble(at, 170) * 85 + @wobble(at, 50) * 22
+  (@mirror(at) - sea_center).length() - sea_radius + @wobble(at, 170) * 85 + @wobble(at, 50) * 22
+}
+
+// A point about this far offshore, at an angle along the coast from its middle.
+pub fn Terrain.at_sea(self, angle: F32, offshore: F32) -> Vec2 {
+  @mirror(sea_center + vec2(0, offshore - sea_radius).rotate(direction(angle)))
 }
 
 // How far a point is to one side of the middle of the river. It's negative on the other side.

@@ -11,8 +11,10 @@ import ../rules/mosaic { Mosaic }
 import ../rules/network { Road, Site, capital }
 import ./brush { Easel, Figure }
 import ./buildings { Building }
+import ./drifters
 import ./flags { Flag }
 import ./ground { Domain }
+import ./light
 import ./marks { Ribbon, Ring }
 import ./palette
 import ./riders { Horseman }
@@ -76,12 +78,31 @@ pub fn Scene.follow(edit self, empire: Empire, seconds: F32) {
 }
 
 pub fn Scene.draw(self, canvas: HTMLCanvasElement, world: World, focus: Focus, camera: Camera2d) {
-  frame = Frame.new(canvas)
-  easel = Easel { pixel: camera.size.y / F32(frame.height), time: F32(world.empire.time % 3600.0) }
+  var frame = Frame.new(canvas)
+  empire = world.empire
+  easel = Easel { pixel: camera.size.y / F32(frame.height), time: F32(empire.time % 3600.0) }
+  horsemen = empire.riders().map(rider => Horseman.of(rider, empire.atlas))
+  lighting = frame.render_to_texture(
+    400,
+    300,
+    light.daylight(empire.time).opaque(),
+    (edit pass) => {
+      pass.camera = camera
+      draw_all(edit pass, light.lanterns(@buildings, horsemen, light.darkness(empire.time)), easel)
+    },
+  )
+
   frame.render_to_screen(palette.silk, (edit pass) => {
     pass.camera = camera
-    @draw_land(edit pass, world.empire, easel)
-    @draw_traffic(edit pass, world.empire, focus, easel)
+    @draw_land(edit pass, empire, easel)
+    draw_all(
+      edit pass,
+      marks.ribbons_for(empire.province(focus.chosen_seat).plan, empire.atlas),
+      easel,
+    )
+    draw_all(edit pass, horsemen, easel)
+    draw_all(edit pass, @buildings, easel)
+    pass.fill_with_alpha(:multiply, pixel => pixel.sample(lighting, pixel.uv))
     @draw_signs(edit pass, world, focus, easel)
   })
 }
@@ -91,25 +112,18 @@ fn Scene.draw_land(self, edit pass: RenderPass, empire: Empire, easel: Easel) {
   pass.fill(pixel => ground.color_at(pixel.position_2d(), land, domains.items(), easel))
   draw_all(edit pass, @paved.values(), easel)
   draw_kept(edit pass, @standing, easel)
+  draw_all(edit pass, drifters.junks(land, empire.time), easel)
+  draw_all(edit pass, drifters.mists(empire.time), easel)
 }
 
-fn Scene.draw_traffic(self, edit pass: RenderPass, empire: Empire, focus: Focus, easel: Easel) {
-  draw_all(
-    edit pass,
-    marks.ribbons_for(empire.province(focus.chosen_seat).plan, empire.atlas),
-    easel,
-  )
-  draw_all(edit pass, empire.riders().map(rider => Horseman.of(rider, empire.atlas)), easel)
-  draw_all(edit pass, focus.drag?.sketches(empire) else [], easel)
-  draw_all(edit pass, @buildings, easel)
-}
-
+// These are drawn after the night's shade, so that they can be read at any hour.
 fn Scene.draw_signs(self, edit pass: RenderPass, world: World, focus: Focus, easel: Easel) {
   empire = world.empire
   slots = empire.provinces.flat_map(
     province => flags.slots_under(@flags[province.plan.seat].center, province.report.copies)
   )
   plans = empire.provinces.map(province => province.plan)
+  draw_all(edit pass, focus.drag?.sketches(empire) else [], easel)
   draw_all(edit pass, @flags, easel)
   draw_all(edit pass, slots, easel)
   draw_all(
