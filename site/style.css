@@ -50,6 +50,14 @@ aside .edict { grid-template-columns: 76px 1fr; gap: 12px; align-items: center; 
 .bottleneck button { border: 1px solid #ef6a4d; }
 .bottleneck button[aria-pressed="true"] { background: #7a1fa8; color: white; }
 
+.workshop { width: min(380px, 94vw); }
+.workshop h2 { margin-bottom: 10px; }
+.glazes, .draft { display: grid; gap: 2px; margin-bottom: 12px; }
+.glazes { grid-template-columns: repeat(7, 1fr); gap: 8px; }
+.draft { grid-template-columns: repeat(8, 1fr); }
+.swatch { min-width: 0; min-height: 0; padding: 0; aspect-ratio: 1; border-radius: 2px; box-shadow: inset 0 0 0 1px #ffffff30; }
+.swatch[aria-pressed="true"] { outline: 2px solid #f1e6cc; outline-offset: 2px; }
+
 @media (max-width: 760px) {
   main { grid-template: minmax(0, 5fr) minmax(0, 4fr) / minmax(0, 1fr); }
   aside { border-left: 0; border-top: 3px double #b98c34; }

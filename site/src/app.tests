@@ -12,6 +12,7 @@ import ./paint/flags
 import ./paint/marks
 import ./paint/riders { Horseman }
 import ./paint/scenery
+import ./rules/mosaic { Mosaic }
 import ./viewer {
   click_on, skip_ahead, is_gray, is_purple, color_at, glaze_at, is_gold, is_paving, is_red,
   is_slate, is_water, mosaic_at, open_world, is_orange, point_to, drag_to, route_color,
@@ -294,6 +295,27 @@ test "junks sail by day, and at night the land is dark but for its lanterns and 
   lit = color_at(tab, yard)
   expect lit.r > lit.b + 20
   expect mosaic_at(tab, empire.atlas.places[7].flag()) == edicts.all[3].picture
+}
+
+test "an edict that the player lays is flown by the capital, and then by the provinces" {
+  set_time_limit(300s)
+  tab = open_world()
+  places = World(1).empire.atlas.places
+  tab.set_gpu_drawing(false)
+  for step in ["Lay your own edict", "jade", "Fill", "gold", "Row 2, column 3", "Send"] {
+    tab.click(step)
+  }
+
+  var laid = Mosaic.plain(:jade)
+  laid.tiles[10] = :gold
+
+  skip_ahead(tab, 1s)
+  expect tab.texts(css(".edict h2")) == ["“Do as I say”"]
+  expect tab.has_text(css(".belief"), "A newer one is on its way.")
+  expect mosaic_at(tab, places[0].flag()) == laid and mosaic_at(tab, places[9].flag()) != laid
+
+  skip_ahead(tab, 14s)
+  expect mosaic_at(tab, places[9].flag()) == laid
 }
 
 test "a browser with no GPU is told so" {

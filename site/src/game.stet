@@ -5,6 +5,7 @@ import ./court/edicts { Mischief }
 import ./court/works
 import ./court/world { World }
 import ./lens { Lens }
+import ./rules/mosaic { Mosaic }
 import ./rules/network { Road, Site }
 
 pub table Pace | label: Str | speed: F64 {
@@ -34,6 +35,8 @@ pub fn advance(seconds: F64) {
 }
 
 pub fn toggle_mischief(house: Site) { @state.toggle_mischief(house, @chosen_mischief) }
+
+pub fn decree(picture: Mosaic?) { @state.empire.decree(picture) }
 
 pub fn set_fox_loose(is_loose: Bool) {
   if is_loose { @state.let_fox_loose() } else { @state.send_fox_away() }

@@ -2,6 +2,7 @@
 import ../land/atlas { Atlas }
 import ../land/founding
 import ../land/sites { province_count }
+import ../rules/mosaic { Mosaic }
 import ../rules/network { Network, Road, Site }
 import ../rules/routes { Plan }
 import ../rules/scribes { Faults, Report }
@@ -26,6 +27,7 @@ pub type Empire {
   pub readonly mischief: Map<Site, Mischief> = Map(),
   pub readonly edict: Edict,
   pub readonly time: F64 = 0.0,
+  own_edict: Mosaic? = none,
   dispatches: List<Dispatch> = [],
   sent_count: Int = 0,
 }
@@ -65,11 +67,22 @@ pub fn Empire.step(edit self, seconds: F64) {
 }
 
 fn Empire.send_next(edit self) {
-  @edict = edicts.all[@sent_count / dispatches_per_edict % edicts.all.size]
+  @edict = @edict_of_the_day()
 
   // Neighbors have neighboring numbers, so going in threes sends each party a different way.
   @send(@provinces[@sent_count * 3 % province_count].plan)
   @sent_count += 1
+}
+
+fn Empire.edict_of_the_day(self) -> Edict {
+  if @own_edict is some(picture) { return Edict { title: "Do as I say", picture } }
+  edicts.all[@sent_count / dispatches_per_edict % edicts.all.size]
+}
+
+// Sends the player's own picture from now on, or goes back to the emperor's if it's none.
+pub fn Empire.decree(edit self, take picture: Mosaic?) {
+  @own_edict = picture
+  @edict = @edict_of_the_day()
 }
 
 fn Empire.send(edit self, take plan: Plan) {

@@ -37,6 +37,16 @@ test "a new edict reaches every province" {
   expect empire.provinces.all(province => province.report.belief == edicts.all[1].picture)
 }
 
+test "the player's own edict stands until it's withdrawn" {
+  var empire = Empire(1)
+  empire.decree(Mosaic.plain(:jade))
+  run(edit empire, 50)
+  expect empire.provinces.all(province => province.report.belief == Mosaic.plain(:jade))
+
+  empire.decree(none)
+  expect empire.edict == edicts.all[1]
+}
+
 test "tearing up the roads to the pass cuts the marches off, and calls their riders back" {
   var empire = Empire(1)
   run(edit empire, 10)

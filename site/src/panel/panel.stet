@@ -7,6 +7,7 @@ import ../land/surveyor
 import ../rules/routes
 import ./picture { Picture }
 import ./province { ProvinceReport }
+import ./workshop { Workshop }
 
 pub view Panel() {
   <aside>
@@ -20,6 +21,7 @@ pub view Panel() {
 }
 
 view EdictCard() {
+  var is_laying = false
   live edict = game.realm.edict
   live safe = game.realm.provinces.count(province => province.plan.routes.size == routes.wanted)
   live loyal = game.realm.provinces.count(province => province.report.verdict() == :exact)
@@ -30,8 +32,12 @@ view EdictCard() {
       <h2>"“{@edict.title}”"</h2>
       <p class="tally"><b>"{@loyal} of {province_count}"</b>" fly a true edict"</p>
       <p class="tally"><b>"{@safe} of {province_count}"</b>" have three roads"</p>
+      <button class="link" on.click={@is_laying = true}>"Lay your own edict"</button>
     </div>
   </section>
+  if @is_laying {
+    <Workshop start={@edict.picture} on.close={@is_laying = false}/>
+  }
 }
 
 view Scribes() {

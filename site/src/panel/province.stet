@@ -26,7 +26,12 @@ pub view ProvinceReport() {
       <span aria-hidden="true">"→"</span>
       <Picture picture={@report.belief} label="What {@name} believes"/>
     </div>
-    <p class="belief {@report.verdict().name}">{wording.about_belief(@report)}</p>
+    <p class="belief {@report.verdict().name}">
+      {wording.about_belief(@report)}
+      if not @report.copies.is_empty() and @report.edict != game.realm.edict.picture {
+        " A newer one is on its way."
+      }
+    </p>
     <p class="routes">{wording.about_routes(@plan)}</p>
     <div class="row bottleneck">
       for house in @plan.bottleneck {

@@ -1,0 +1,63 @@
+// A dialog in which the player lays the tiles of an edict of their own.
+import widgets/dialog
+import ../game
+import ../paint/tiles
+import ../rules/mosaic { Glaze, Mosaic, side }
+import ./picture { channels }
+
+// Ink and gaps are left out, so that they always mean a mistake.
+const glazes: List<Glaze> = Glaze.all.filter(glaze => glaze is not :ink | :bare)
+
+pub view Workshop(start: Mosaic, on.close) {
+  var draft = start
+  var held = Glaze.vermilion
+
+  <dialog.Dialog aria-label="Lay an edict" class="workshop" on.close={on.close()}>
+    <h2>"Lay an edict of your own"</h2>
+    <div class="glazes" role="group" aria-label="Glaze">
+      for glaze in glazes {
+        <Swatch
+          glaze={glaze}
+          aria-label={glaze.name}
+          aria-pressed={@held == glaze}
+          on.click={@held = glaze}
+        />
+      }
+    </div>
+    <div class="draft">
+      for tile, glaze in @draft.tiles key tile {
+        <Swatch
+          glaze={glaze}
+          aria-label="Row {tile / side + 1}, column {tile % side + 1}"
+          on.click={@draft.tiles[tile] = @held}
+        />
+      }
+    </div>
+    <footer class="row">
+      <button class="ghost" on.click={@draft = Mosaic.plain(@held)}>"Fill"</button>
+      <button
+        class="end"
+        on.click={
+          game.decree(none)
+          on.close()
+        }
+      >
+        "Leave it to the emperor"
+      </button>
+      <button
+        class="primary"
+        on.click={
+          game.decree(@draft)
+          on.close()
+        }
+      >
+        "Send"
+      </button>
+    </footer>
+  </dialog.Dialog>
+}
+
+view Swatch(glaze: Glaze, ...button) {
+  (red, green, blue) = channels(tiles.color_code(glaze))
+  <button class="swatch plain" style.background-color="rgb({red} {green} {blue})" ...></button>
+}
