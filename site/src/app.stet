@@ -28,6 +28,7 @@ task find_gpu {
 
 task play {
   run while @has_gpu == true and @screen is some(canvas)
+  restart on game.seed
 
   var picture = Scene(game.realm)
   var last_frame = await Window.next_frame()

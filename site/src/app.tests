@@ -8,6 +8,7 @@ import ./land/course { Course }
 import ./land/surveyor
 import ./land/terrain { Terrain }
 import ./paint/drifters
+import ./paint/fireworks
 import ./paint/flags
 import ./paint/marks
 import ./paint/riders { Horseman }
@@ -316,6 +317,48 @@ test "an edict that the player lays is flown by the capital, and then by the pro
 
   skip_ahead(tab, 14s)
   expect mosaic_at(tab, places[9].flag()) == laid
+}
+
+test "finishing every province sets off fireworks, and a new empire starts over" {
+  set_time_limit(300s)
+  tab = open_world()
+  places = World(1).empire.atlas.places
+  tab.set_gpu_drawing(false)
+  for seat in 1..=10 {
+    tab.click(places[seat].name)
+    if tab.is_enabled(css("button.primary")) { tab.click(css("button.primary")) }
+  }
+
+  skip_ahead(tab, 1s)
+  expect tab.texts(css(".tally"))[1] == "10 of 10 have three roads"
+  expect tab.has_text(css(".hint"), "Three roads to every province!")
+
+  // The first burst is red, and one of its rays points straight to the right.
+  burst = fireworks.bursts([places[0].flag()], 1.25)[0]
+  expect List
+      .filled_by(12, step => burst.center + vec2(36 + F32(step) * 2, 4))
+      .count(at => is_red(color_at(tab, at)))
+    >= 4
+
+  names = tab.texts(css(".label"))
+  tab.click("New empire")
+  skip_ahead(tab, 1s)
+  expect tab.texts(css(".label")) != names and tab.has_text(css(".hint"), "Red rings")
+
+  // The picture has moved with the names, each of which is just below its town's red roofs.
+  for label in tab.bounding_boxes(css(".label")) {
+    expect is_red(tab.color_at(css("canvas"), label.x + label.width / 2.0, label.y - 30.0 * 0.72))
+  }
+}
+
+test "the player's work outlasts a lost GPU" {
+  set_time_limit(300s)
+  tab = open_world()
+  house = World(1).empire.atlas.at(60)
+  click_on(tab, house)
+  tab.lose_gpu(missing_for: 1s)
+  skip_ahead(tab, 5s)
+  expect is_purple(color_at(tab, house + vec2(0, 15)))
 }
 
 test "a browser with no GPU is told so" {

@@ -14,6 +14,7 @@ pub table Pace | label: Str | speed: F64 {
   fast         | "Fast"     | 3.0
 }
 
+pub var seed: u32 = 1
 pub var state = World(1)
 pub var lens = Lens {}
 pub var pace = Pace.steady
@@ -29,6 +30,12 @@ pub live atlas = @realm.atlas
 pub live network = @realm.network
 
 // ## The world
+
+pub fn found_new_empire() {
+  @seed = u32(Random.below(1_000_000))
+  @state = World(@seed)
+  @lens = Lens { canvas_size: @lens.canvas_size }
+}
 
 pub fn advance(seconds: F64) {
   if @pace != :paused { @state.step(seconds * @pace.speed) }

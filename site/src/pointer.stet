@@ -62,3 +62,6 @@ pub fn cancel(event: PointerEvent) {
 }
 
 pub fn leave() { @hovered = none }
+
+// Another empire has other sites, so none of this one's may be remembered.
+pub fn forget() { (@pressed, @drag, @hovered) = (none, none, none) }

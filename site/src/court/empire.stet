@@ -43,6 +43,11 @@ pub fn Empire.new(seed: u32) -> Empire {
 
 pub fn Empire.province(self, seat: Site) -> read Province { @provinces[seat - 1] }
 
+// How many provinces have all three of their routes.
+pub fn Empire.safe_count(self) -> Int {
+  @provinces.count(province => province.plan.routes.size == routes.wanted)
+}
+
 pub fn Empire.riders(self) -> List<Rider> {
   @dispatches.flat_map(dispatch => dispatch.riders(@time))
 }

@@ -12,6 +12,7 @@ import ../rules/network { Road, Site, capital }
 import ./brush { Easel, Figure }
 import ./buildings { Building }
 import ./drifters
+import ./fireworks
 import ./flags { Flag }
 import ./ground { Domain }
 import ./light
@@ -35,6 +36,7 @@ pub type Scene {
   domains: List<Domain>,
   flags: List<Flag>,
   buildings: List<Building>,
+  seconds_finished: F32 = 0,
 }
 
 pub fn Scene.new(empire: Empire) -> Scene {
@@ -70,6 +72,12 @@ pub fn Scene.follow(edit self, empire: Empire, seconds: F32) {
   }
 
   for _, edit paving in @paved { paving.age += seconds }
+  @seconds_finished = if empire.safe_count() == province_count {
+    @seconds_finished + seconds
+  } else {
+    0
+  }
+
   for town, edit flag in @flags { flag.fly(flown_at(empire, town), seconds) }
   for site, edit building in @buildings { building.show(empire.mischief.get(site), seconds) }
   for province in empire.provinces {
@@ -132,6 +140,7 @@ fn Scene.draw_signs(self, edit pass: RenderPass, world: World, focus: Focus, eas
     easel,
   )
   if world.fox is some(fox) { draw_all(edit pass, [Vixen.of(fox, empire)], easel) }
+  draw_all(edit pass, fireworks.bursts(@flags.map(flag => flag.center), @seconds_finished), easel)
 }
 
 fn draw_all<T: Figure + Plain>(edit pass: RenderPass, figures: [T], easel: Easel) {

@@ -3,11 +3,12 @@ import ../court/edicts { Mischief }
 import ../court/empire { Empire }
 import ../court/works { Works }
 import ../land/sites { province_count }
+import ../land/sites { province_count }
 import ../rules/network { Site }
 import ../rules/routes
 
 pub fn about_empire(empire: Empire) -> Text {
-  if empire.provinces.all(province => province.plan.routes.size == routes.wanted) {
+  if empire.safe_count() == province_count {
     "Three roads to every province! No single house can change a flag now. Can two?"
   } else {
     "Red rings mark the bottlenecks. Smudge one, or build a road round it."

@@ -5,6 +5,7 @@ import ../game { Pace }
 import ../land/sites { province_count }
 import ../land/surveyor
 import ../rules/routes
+import ../pointer
 import ./picture { Picture }
 import ./province { ProvinceReport }
 import ./workshop { Workshop }
@@ -23,7 +24,7 @@ pub view Panel() {
 view EdictCard() {
   var is_laying = false
   live edict = game.realm.edict
-  live safe = game.realm.provinces.count(province => province.plan.routes.size == routes.wanted)
+  live safe = game.realm.safe_count()
   live loyal = game.realm.provinces.count(province => province.report.verdict() == :exact)
 
   <section class="edict" aria-label="The edict">
@@ -97,5 +98,14 @@ view Timekeeping() {
         </button>
       }
     </div>
+    <button
+      class="end"
+      on.click={
+        pointer.forget()
+        game.found_new_empire()
+      }
+    >
+      "New empire"
+    </button>
   </footer>
 }

@@ -20,7 +20,9 @@ pub view ProvinceReport() {
             <Picture picture={received} label="Copy {route + 1}"/>
           </div>
         } else {
-          <div class="copy missing">"no route"</div>
+          <div class="copy missing">
+            if route < @plan.routes.size { "on its way" } else { "no route" }
+          </div>
         }
       }
       <span aria-hidden="true">"→"</span>
