@@ -14,7 +14,7 @@ main { position: fixed; inset: 0; display: grid; grid-template: minmax(0, 1fr) /
 .label {
   position: absolute; translate: -50% 0; width: auto; min-height: 0; padding: 0 6px;
   border: 1px solid #33271f80; border-radius: 3px; background: #fbf3dfe6; color: #33271f;
-  font-size: 12px; font-weight: 600; line-height: 16px; white-space: nowrap; user-select: none;
+  font-size: 12px; font-weight: 600; line-height: 16px; white-space: nowrap; user-select: none; touch-action: none;
 }
 .label[aria-pressed="true"] { background: #33271f; color: #ffd873; }
 

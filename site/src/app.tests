@@ -56,6 +56,19 @@ test "each site has its own kind of roof, and the roads are paved" {
   expect is_slate(color_at(tab, atlas.at(12) - vec2(0, 15)))
   expect is_slate(color_at(tab, atlas.at(60) - vec2(0, 5)))
 
+  // The bridge nearest the sea has planks where the river would be.
+  bridged = empire.network.roads
+      .filter(road => atlas.crosses_river(road.a, road.b))
+      .map(road => Course.between(atlas, road.a, road.b))
+      .max_by(course => course.point(0.5).y.to_int_clamped())
+    else panic("there's no bridge")
+  midstream = List
+      .filled_by(100, step => bridged.point(F32(step) / 100))
+      .first_where(at => atlas.terrain.across_river(at).abs() < 2)
+    else panic("it misses the river")
+  planks = color_at(tab, midstream)
+  expect planks.r > planks.b + 60 and not is_paving(planks)
+
   // The roads along the bottom of the map are the ones that no rider is on.
   quiet = empire.network.roads.filter(
     road => min(atlas.at(road.a).y, atlas.at(road.b).y) > 860
@@ -146,11 +159,14 @@ fn has_ribbon(tab: BrowserTab, course: Course, route: Size) -> Bool {
   [3, 4, 5, 6, 7].any(tenths => route_color(color_at(tab, course.point(F32(tenths) / 10))) == route)
 }
 
-fn has_bold_ring(tab: BrowserTab, house: Vec2) -> Bool {
+// How many of 24 points on a house's ring are red.
+fn red_points_round(tab: BrowserTab, house: Vec2) -> Int {
   List
-    .filled_by(12, turn => house - vec2(0, 5) + direction(F32(turn) * 0.52) * marks.ring_radius)
-    .all(at => is_red(color_at(tab, at)))
+    .filled_by(24, turn => house - vec2(0, 5) + direction(F32(turn) * 0.26) * marks.ring_radius)
+    .count(at => is_red(color_at(tab, at)))
 }
+
+fn has_bold_ring(tab: BrowserTab, house: Vec2) -> Bool { red_points_round(tab, house) == 24 }
 
 test "choosing a province colors each of its routes, and rings its bottleneck" {
   set_time_limit(300s)
@@ -163,6 +179,7 @@ test "choosing a province colors each of its routes, and rings its bottleneck" {
   click_on(tab, atlas.at(4) + vec2(-45, 10))
   wait(20ms)
   expect not has_bold_ring(tab, atlas.at(great_pass))
+  expect red_points_round(tab, atlas.at(great_pass)) >= 4  // It keeps a dashed ring.
   expect empire.province(4).plan.bottleneck.map(house => has_bold_ring(tab, atlas.at(house)))
     == [true, true]
 

@@ -12,8 +12,8 @@ pub view Labels() {
 }
 
 view Label(seat: Site) {
-  live name = game.realm.atlas.places[seat].name
-  live at = game.lens.to_canvas(game.realm.atlas.at(seat) + vec2(0, 15))
+  live name = game.atlas.places[seat].name
+  live at = game.lens.to_canvas(game.atlas.at(seat) + vec2(0, 15))
 
   <button
     class="label plain"

@@ -18,7 +18,7 @@ pub var hovered: Site? = none
 fn on_map(event: PointerEvent) -> Vec2 { game.lens.to_map(vec2(F32(event.x), F32(event.y))) }
 
 fn site_under(event: PointerEvent) -> Site? {
-  game.realm.atlas.site_near(on_map(event), slack / game.lens.scale())
+  game.atlas.site_near(on_map(event), slack / game.lens.scale())
 }
 
 pub fn press(event: PointerEvent) {
@@ -51,8 +51,8 @@ pub fn lift(event: PointerEvent) {
 
 fn tap(event: PointerEvent) {
   match site_under(event) {
-    some(site) if game.realm.network.is_house(site) => game.toggle_mischief(site)
-    else => game.choose(game.realm.atlas.town_ruling(on_map(event)))
+    some(site) if game.network.is_house(site) => game.toggle_mischief(site)
+    else => game.choose(game.atlas.town_ruling(on_map(event)))
   }
 }
 

@@ -90,3 +90,41 @@ test "only relay houses can be corrupted, and only five at once" {
   for house in 20..25 { empire.set_mischief(house, :smudge) }
   expect empire.can_corrupt(24) and not empire.can_corrupt(25)
 }
+
+// Builds or tears up a road, or moves the one forger to a house on some route.
+fn meddle(edit empire: Empire, edit rng: random.Rng) {
+  used = empire.provinces.flat_map(
+    province => province.plan.routes.flat_map(
+      route => empire.atlas.trails_along(route, province.plan.seat)
+    )
+  )
+  match rng.below(4) {
+    0 => if rng.choice(used) is some(road) { empire.demolish(road) }
+    1 => if rng.choice(used) is some(road) and empire.network.is_house(road.b) {
+      for house in empire.mischief.keys() { empire.set_mischief(house, none) }
+      empire.set_mischief(road.b, :forgery)
+    }
+    else => if rng.choice(empire.atlas.trails) is some(road) and empire.network.can_build(road) {
+      empire.build([road])
+    }
+  }
+}
+
+test "however roads change under the riders, plans are fresh and three routes beat one forger" {
+  set_time_limit(120s)
+  seed = each(0..6)
+  var empire = Empire(u32(seed)), rng = random.new(seed)
+  for _ in 0..150 {
+    meddle(edit empire, edit rng)
+    before = empire.provinces.map(province => province.sent_at)
+    empire.step(rng.float() * 2.0)
+    expect empire.provinces.map(province => province.plan) == founding.plans_for(empire.network)
+    expect empire.riders().all(rider => empire.network.joins(rider.from, rider.to))
+    for index, province in empire.provinces {
+      expect province.sent_at >= before[index]
+      if province.sent_at > before[index] and province.plan.routes.size == 3 {
+        expect province.report.verdict() == :exact
+      }
+    }
+  }
+}

@@ -6,7 +6,7 @@ import ./picture { Picture, channels }
 import ./wording
 
 pub view ProvinceReport() {
-  live name = game.realm.atlas.places[game.chosen_seat].name
+  live name = game.atlas.places[game.chosen_seat].name
   live plan = game.realm.province(game.chosen_seat).plan
   live report = game.realm.province(game.chosen_seat).report
 
@@ -42,7 +42,7 @@ pub view ProvinceReport() {
           aria-pressed={game.realm.mischief.has(house)}
           on.click={game.toggle_mischief(house)}
         >
-          {game.realm.atlas.places[house].name}
+          {game.atlas.places[house].name}
         </button>
       }
     </div>

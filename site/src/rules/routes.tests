@@ -67,3 +67,22 @@ test "on any roads, the search passes its check and agrees with trying every set
   network = network_of(pairs, List.filled_by(pairs.size, _ => u16(rng.below(20))))
   expect Plan(network, seat).routes.size == fewest_houses_that_cut_off(network)
 }
+
+test "the same holds of all 16,384 ways to join four houses to the capital, the seat and each other" {
+  set_time_limit(120s)
+  var possible = List<(Site, Site)>()
+  for house in 3..7 {
+    possible.extend([(capital, house), (seat, house)])
+    for other in 3..house { possible.push((other, house)) }
+  }
+
+  for chosen in 0..(1 << possible.size) {
+    var pairs = List<(Site, Site)>()
+    for bit, pair in possible {
+      if (chosen >> bit) & 1 == 1 { pairs.push(pair) }
+    }
+
+    network = network_of(pairs)
+    expect Plan(network, seat).routes.size == fewest_houses_that_cut_off(network)
+  }
+}
