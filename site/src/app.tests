@@ -152,6 +152,11 @@ test "a smudge at the only pass stains a region, and one at either of two leaves
   for tile, glaze in mosaic_at(tab, atlas.places[5].flag()).tiles {
     expect glaze == (if other_blot[tile] is none { edict.tiles[tile] } else { :bare })
   }
+
+  // Under that flag hang the two copies that disagreed, and just one of them has ink on it.
+  inked = flags.slots_under(atlas.places[5].flag(), [])[..2]
+    .count(slot => mosaic_at(tab, slot.center, width: 16).tiles.count(glaze => glaze == :ink) >= 5)
+  expect inked == 1
 }
 
 // Whether any of several points along a road has this route's color. A rider may hide some.
