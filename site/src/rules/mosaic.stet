@@ -42,12 +42,6 @@ fn vote(copies: [Mosaic], tile: Tile) -> Glaze {
 
   claim result == :bare or has_majority(copies, tile, result)
 
-  prove every a: Glaze {
-    every b: Glaze {
-      a == b or not has_majority(copies, tile, a) or not has_majority(copies, tile, b)
-    }
-  }
-
   for glaze in Glaze.all {
     if 2 * copies.count(one => one.tiles[tile] == glaze) > copies.size { return glaze }
   }

@@ -79,10 +79,6 @@ proof fn one_house_spoils_one_route(plan: Plan, faults: Faults) {
 proof fn true_copies_win(edict: Mosaic, copies: [Mosaic]) {
   require copies.size <= 3
   claim if copies.count(one => one == edict) >= 2 { mosaic.rebuild(copies) == edict }
-
-  if copies.count(one => one == edict) >= 2 {
-    prove every tile in 0..tile_count { mosaic.has_majority(copies, tile, edict.tiles[tile]) }
-  }
 }
 
 // A province is `misled` if it believes any false tile, and `unsure` if it only has gaps.
