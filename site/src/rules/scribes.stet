@@ -44,6 +44,8 @@ pub fn deliver(edict: Mosaic, plan: Plan, faults: Faults) -> Report {
   spec route_count = plan.routes.size
   claim result.edict == edict and result.copies.size == route_count
 
+  claim result.belief == mosaic.rebuild(result.copies)
+
   // Three routes outvote one faulty house, whichever it is and whatever it does.
   claim if route_count == 3 and faults.size <= 1 { result.belief == edict }
 
