@@ -27,7 +27,7 @@ The first two are **checked on every call**. The search for routes isn't proved.
 - That a faulty house does spoil the copies that pass through it.
 - That the running empire feeds the proved rules properly: routes are planned again after each change of roads, riders keep to the roads, and a flag is never replaced by an older one.
 - That a new empire has its passes as bottlenecks, and enough stone to be finished.
-- The picture and the page's words. Tests on a software GPU look for the land, roads, buildings, riders, flags, stains, routes, rings, the fox, night and the fireworks. Nothing checks the mist, and the page hasn't been tried on a real GPU.
+- The picture and the page's words. Tests on a software GPU look for the land, roads, buildings, riders, flags, stains, routes, rings, the fox, night and the fireworks. Nothing checks the mist or the foothills, and the page hasn't been tried on a real GPU.
 
 ### Where the brief was silent
 - **Edicts take time.** A flag shows the last edict that arrived, so a new road or a cleaned house only mends it once fresh riders get there.

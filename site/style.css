@@ -29,6 +29,7 @@ aside { display: flex; flex-direction: column; gap: 11px; padding: 14px 16px; ov
 aside h1 { margin: 0; font-size: 1.2rem; line-height: 1.2; color: #f2c14e; }
 aside h2 { margin: 0; font-size: 1.1rem; line-height: 1.25; }
 aside p { margin: 0; line-height: 1.35; }
+aside hgroup p { margin-top: 4px; color: #cbbd9f; font-size: 13px; }
 aside b { color: #f2c14e; }
 aside section, aside footer { padding-top: 11px; border-top: 1px solid #f1e6cc26; }
 aside section { display: grid; gap: 7px; align-content: start; }

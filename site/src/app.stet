@@ -51,7 +51,8 @@ task play {
 
 fn steer(event: KeyEvent) {
   size = game.lens.canvas_size
-  if gestures.key(event, size.x, size.y) is some(motion) { game.move_lens(motion) }
+  game.move_lens(gestures.key(event, size.x, size.y) else return)
+  pointer.leave()  // The site that it was on has moved away.
 }
 
 view Page() {

@@ -37,6 +37,7 @@ pub fn color_at(at: Vec2, land: Terrain, domains: [Domain], easel: Easel) -> Rgb
   paint_domain(edit brush, at, domain, to_border)
   paint_fields(edit brush, at, domain.town)
   paint_belief(edit brush, at, domain, to_border, easel.time)
+  paint_foothills(edit brush, at, land)
   paint_water(edit brush, at, land, grain, easel.time)
 
   weave = noise(at * vec2(0.9, 0.07)) + noise(at * vec2(0.07, 0.9))
@@ -93,6 +94,17 @@ fn paint_fields(edit brush: Brush, at: Vec2, town: Vec2) {
   edge = (max((inside.x - 0.5).abs(), (inside.y - 0.5).abs()) - 0.44) * 15
   crop = palette.malachite.mix(palette.gilt, 0.15 + fract(luck * 37) * 0.7)
   brush.fill(edge, crop, 0.3 + sin(inside.x * 25) * 0.06)
+}
+
+// High ground runs the whole length of each range, even where roads have left no room for peaks.
+fn paint_foothills(edit brush: Brush, at: Vec2, land: Terrain) {
+  to_ridge = land.distance_to_ridge(at)
+  if to_ridge > 60 { return }
+  height = smoothstep(52, 0, to_ridge + (mottle(at / vec2(30, 18)) - 0.5) * 44)
+    * smoothstep(60, 45, to_ridge)
+  terrace = floor(height * 3.9) / 3
+  brush.wash(palette.ochre.mix(palette.malachite, terrace), min(terrace * 1.3, 0.75))
+  brush.wash(palette.slate, smoothstep(0.22, 0, fract(height * 3.9)) * min(terrace, 0.3))
 }
 
 fn paint_water(edit brush: Brush, at: Vec2, land: Terrain, grain: F32, time: F32) {

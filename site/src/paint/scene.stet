@@ -90,24 +90,18 @@ pub fn Scene.draw(self, canvas: HTMLCanvasElement, world: World, focus: Focus, c
   empire = world.empire
   easel = Easel { pixel: camera.size.y / F32(frame.height), time: F32(empire.time % 3600.0) }
   horsemen = empire.riders().map(rider => Horseman.of(rider, empire.atlas))
-  lighting = frame.render_to_texture(
-    400,
-    300,
-    light.daylight(empire.time).opaque(),
-    (edit pass) => {
-      pass.camera = camera
-      draw_all(edit pass, light.lanterns(@buildings, horsemen, light.darkness(empire.time)), easel)
-    },
-  )
+  ribbons = marks.ribbons_for(empire.province(focus.chosen_seat).plan, empire.atlas)
+  lanterns = light.lanterns(@buildings, horsemen, light.darkness(empire.time))
+  daylight = light.daylight(empire.time).opaque()
+  lighting = frame.render_to_texture(400, 300, daylight, (edit pass) => {
+    pass.camera = camera
+    draw_all(edit pass, lanterns, easel)
+  })
 
   frame.render_to_screen(palette.silk, (edit pass) => {
     pass.camera = camera
     @draw_land(edit pass, empire, easel)
-    draw_all(
-      edit pass,
-      marks.ribbons_for(empire.province(focus.chosen_seat).plan, empire.atlas),
-      easel,
-    )
+    draw_all(edit pass, ribbons, easel)
     draw_all(edit pass, horsemen, easel)
     draw_all(edit pass, @buildings, easel)
     pass.fill_with_alpha(:multiply, pixel => pixel.sample(lighting, pixel.uv))
@@ -131,14 +125,11 @@ fn Scene.draw_signs(self, edit pass: RenderPass, world: World, focus: Focus, eas
     province => flags.slots_under(@flags[province.plan.seat].center, province.report.copies)
   )
   plans = empire.provinces.map(province => province.plan)
+  rings = marks.rings_for(plans, empire.province(focus.chosen_seat).plan, empire.atlas)
   draw_all(edit pass, focus.drag?.sketches(empire) else [], easel)
   draw_all(edit pass, @flags, easel)
   draw_all(edit pass, slots, easel)
-  draw_all(
-    edit pass,
-    marks.rings_for(plans, empire.province(focus.chosen_seat).plan, empire.atlas),
-    easel,
-  )
+  draw_all(edit pass, rings, easel)
   if world.fox is some(fox) { draw_all(edit pass, [Vixen.of(fox, empire)], easel) }
   draw_all(edit pass, fireworks.bursts(@flags.map(flag => flag.center), @seconds_finished), easel)
 }

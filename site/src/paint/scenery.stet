@@ -70,7 +70,7 @@ fn feature_at(atlas: Atlas, foot: Vec2, luck: F32) -> Feature? {
 // if that's enough, so that a pass stays narrow.
 pub fn clear_for(features: [Feature], atlas: Atlas, roads: [Road]) -> List<Feature> {
   features.filter_map(feature => {
-    scales: List<F32> = if feature.kind == :peak { [1, 0.7, 0.45] } else { [1] }
+    scales: List<F32> = if feature.kind == :peak { [1, 0.7, 0.45, 0.3] } else { [1] }
     scales
       .map(scale => Feature { ..feature, size: feature.size * scale })
       .first_where(smaller => smaller.is_clear(atlas, roads))

@@ -12,7 +12,12 @@ import ./workshop { Workshop }
 
 pub view Panel() {
   <aside>
-    <h1>"Three Roads to Every Province"</h1>
+    <hgroup>
+      <h1>"Three Roads to Every Province"</h1>
+      <p>
+        "Every house recopies the edict. Each province flies what most of its copies say, tile by tile."
+      </p>
+    </hgroup>
     <EdictCard/>
     <ProvinceReport/>
     <Scribes/>
