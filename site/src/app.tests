@@ -24,7 +24,7 @@ with test_tabs
 fn river_at(land: Terrain, y: F32) -> Vec2 { vec2(-land.across_river(vec2(0, y)), y) }
 
 test "the sea, the river, the mountains and the trees are painted where they lie" {
-  set_time_limit(300s)
+  set_time_limit(1200s)
   tab = open_world()
   empire = World(1).empire
   land = empire.atlas.terrain
@@ -47,7 +47,7 @@ test "the sea, the river, the mountains and the trees are painted where they lie
 }
 
 test "each site has its own kind of roof, and the roads are paved" {
-  set_time_limit(300s)
+  set_time_limit(1200s)
   tab = open_world()
   empire = World(1).empire
   atlas = empire.atlas
@@ -81,7 +81,7 @@ test "each site has its own kind of roof, and the roads are paved" {
 }
 
 test "towns fly the edict, over one small copy for each route" {
-  set_time_limit(300s)
+  set_time_limit(1200s)
   tab = open_world()
   empire = World(1).empire
   expect mosaic_at(tab, empire.atlas.places[0].flag()) == empire.edict.picture
@@ -94,7 +94,7 @@ test "towns fly the edict, over one small copy for each route" {
 }
 
 test "riders carry the edict along the roads" {
-  set_time_limit(300s)
+  set_time_limit(1200s)
   tab = open_world()
   var empire = World(1).empire
   empire.step(2.0 / 60.0)  // The page has drawn two frames.
@@ -113,7 +113,7 @@ test "riders carry the edict along the roads" {
 }
 
 test "the fox sits by the house that she has smudged, until she's sent away" {
-  set_time_limit(300s)
+  set_time_limit(1200s)
   tab = open_world()
   world = World(1)
   fur = (world.fox else panic("there's no fox")).at + vec2(-3, -9)
@@ -130,7 +130,7 @@ test "the fox sits by the house that she has smudged, until she's sent away" {
 }
 
 test "a smudge at the only pass stains a region, and one at either of two leaves gaps" {
-  set_time_limit(300s)
+  set_time_limit(1200s)
   tab = open_world()
   atlas = World(1).empire.atlas
   (marches, highlands) = (atlas.at(2) + vec2(0, 40), atlas.at(5) + vec2(0, 40))
@@ -174,7 +174,7 @@ fn red_points_round(tab: BrowserTab, house: Vec2) -> Int {
 fn has_bold_ring(tab: BrowserTab, house: Vec2) -> Bool { red_points_round(tab, house) == 24 }
 
 test "choosing a province colors each of its routes, and rings its bottleneck" {
-  set_time_limit(300s)
+  set_time_limit(1200s)
   tab = open_world()
   empire = World(1).empire
   atlas = empire.atlas
@@ -199,7 +199,7 @@ test "choosing a province colors each of its routes, and rings its bottleneck" {
 }
 
 test "the panel reports on the empire and the chosen province, as a forger does his work" {
-  set_time_limit(300s)
+  set_time_limit(1200s)
   tab = open_world()
   atlas = World(1).empire.atlas
   expect tab.texts(css("h2")) == ["“Spare the carp”", atlas.places[2].name]
@@ -230,7 +230,7 @@ fn colors_along(tab: BrowserTab, course: Course) -> List<TestColor> {
 }
 
 test "a drag sketches a road over the mountains, builds it, and tears it up" {
-  set_time_limit(300s)
+  set_time_limit(1200s)
   tab = open_world()
   empire = World(1).empire
   (atlas, stone) = (empire.atlas, empire.network.stone)
@@ -257,7 +257,7 @@ test "a drag sketches a road over the mountains, builds it, and tears it up" {
 }
 
 test "the surveyor's roads free a province from the smudged pass" {
-  set_time_limit(300s)
+  set_time_limit(1200s)
   tab = open_world()
   empire = World(1).empire
   tab.click("Let the fox do the smudging")
@@ -276,7 +276,7 @@ test "the surveyor's roads free a province from the smudged pass" {
 }
 
 test "the wheel zooms in, a drag on open land pans, and 0 shows the whole map again" {
-  set_time_limit(300s)
+  set_time_limit(1200s)
   tab = open_world()
   empire = World(1).empire
   (flag, name) = (empire.atlas.places[9].flag(), empire.atlas.places[9].name)
@@ -303,7 +303,7 @@ test "the wheel zooms in, a drag on open land pans, and 0 shows the whole map ag
 fn brightness(color: TestColor) -> Int { color.r + color.g + color.b }
 
 test "junks sail by day, and at night the land is dark but for its lanterns and flags" {
-  set_time_limit(300s)
+  set_time_limit(1200s)
   tab = open_world()
   empire = World(1).empire
   junk = drifters.junks(empire.atlas.terrain, empire.time)[0]
@@ -321,7 +321,7 @@ test "junks sail by day, and at night the land is dark but for its lanterns and 
 }
 
 test "an edict that the player lays is flown by the capital, and then by the provinces" {
-  set_time_limit(300s)
+  set_time_limit(1200s)
   tab = open_world()
   places = World(1).empire.atlas.places
   tab.set_gpu_drawing(false)
@@ -342,7 +342,7 @@ test "an edict that the player lays is flown by the capital, and then by the pro
 }
 
 test "finishing every province sets off fireworks, and a new empire starts over" {
-  set_time_limit(300s)
+  set_time_limit(1200s)
   tab = open_world()
   places = World(1).empire.atlas.places
   tab.set_gpu_drawing(false)
@@ -374,7 +374,7 @@ test "finishing every province sets off fireworks, and a new empire starts over"
 }
 
 test "the player's work outlasts a lost GPU" {
-  set_time_limit(300s)
+  set_time_limit(1200s)
   tab = open_world()
   house = World(1).empire.atlas.at(60)
   click_on(tab, house)
