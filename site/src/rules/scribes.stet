@@ -1,5 +1,5 @@
 // How an edict is recopied along its routes, and what a province makes of the copies.
-import ./mosaic { Glaze, Mosaic, tile_count }
+import ./mosaic { Glaze, Mosaic, Tile, tile_count }
 import ./network { Site }
 import ./routes { Plan }
 
@@ -9,6 +9,10 @@ pub data Fault { marks: [Glaze?; tile_count] }
 pub type Faults = Map<Site, Fault>
 
 fn Fault.recopy(self, original: Mosaic) -> Mosaic {
+  claim every tile in 0..tile_count {
+    result.tiles[tile] == (@marks[tile] else original.tiles[tile])
+  }
+
   var spoiled = original
   for tile, mark in @marks {
     if mark is some(glaze) { spoiled.tiles[tile] = glaze }
@@ -20,6 +24,7 @@ fn Fault.recopy(self, original: Mosaic) -> Mosaic {
 // The copy that leaves the last of these houses.
 pub fn copy_along(edict: Mosaic, houses: [Site], faults: Faults) -> Mosaic {
   claim if is_clean(houses, faults) { result == edict }
+  claim is_made_by(result, edict, houses, faults)
 
   var carried = edict
   for house in houses {
@@ -27,6 +32,20 @@ pub fn copy_along(edict: Mosaic, houses: [Site], faults: Faults) -> Mosaic {
   }
 
   carried
+}
+
+// Whether this is the copy that these houses make of the edict, one after another.
+pub spec fn is_made_by(made: Mosaic, edict: Mosaic, houses: [Site], faults: Faults) -> Bool {
+  every tile in 0..tile_count {
+    made.tiles[tile] == (last_mark(houses, faults, tile) else edict.tiles[tile])
+  }
+}
+
+// What's laid on a tile by the last of these houses that marks it, if any does.
+spec fn last_mark(houses: [Site], faults: Faults, tile: Tile) -> Glaze? {
+  house = try houses.last()
+  if faults.get(house) is some(fault) and fault.marks[tile] is some(glaze) { return glaze }
+  last_mark(houses[..houses.size - 1], faults, tile)
 }
 
 spec fn is_clean(houses: [Site], faults: Faults) -> Bool {
@@ -39,12 +58,14 @@ pub type Report {
   pub readonly copies: List<Mosaic>,
   pub readonly belief: Mosaic,
 }
+  claim @belief == mosaic.rebuild(@copies)
 
 pub fn deliver(edict: Mosaic, plan: Plan, faults: Faults) -> Report {
   spec route_count = plan.routes.size
   claim result.edict == edict and result.copies.size == route_count
 
-  claim result.belief == mosaic.rebuild(result.copies)
+  // Each copy is the one that its own route made.
+  claim every index, route in plan.routes { is_made_by(result.copies[index], edict, route, faults) }
 
   // Three routes outvote one faulty house, whichever it is and whatever it does.
   claim if route_count == 3 and faults.size <= 1 { result.belief == edict }
@@ -88,15 +109,30 @@ pub type Verdict = exact | unsure | misled | cut_off
 
 pub fn Report.verdict(self) -> Verdict {
   claim (result == :exact) == (@copies.size > 0 and @belief == @edict)
+  claim (result == :cut_off) == @copies.is_empty()
+  claim (result == :misled) == any tile in 0..tile_count { @is_false(tile) }
+  claim (result == :unsure)
+    == (@copies.size > 0
+      and (every tile in 0..tile_count { not @is_false(tile) })
+      and (any tile in 0..tile_count {
+        @belief.tiles[tile] == :bare and @edict.tiles[tile] != :bare
+      }))
 
   if @copies.is_empty() { return :cut_off }
   if @belief == @edict { return :exact }
   if @false_tiles() > 0 { :misled } else { :unsure }
 }
 
+spec fn Report.is_false(self, tile: Tile) -> Bool {
+  @belief.tiles[tile] != :bare and @belief.tiles[tile] != @edict.tiles[tile]
+}
+
 pub fn Report.bare_tiles(self) -> Int { @belief.tiles.count(glaze => glaze == :bare) }
 
 pub fn Report.false_tiles(self) -> Int {
+  claim result == range_list(0, tile_count).count(tile => @is_false(tile))
+  claim (result > 0) == any tile in 0..tile_count { @is_false(tile) }
+
   var count = 0
   for tile, glaze in @belief.tiles {
     if glaze != :bare and glaze != @edict.tiles[tile] { count += 1 }
