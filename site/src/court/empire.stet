@@ -32,6 +32,11 @@ pub type Empire {
   sent_count: Int = 0,
 }
   claim @mischief.size <= most_faulty
+  // Each province has a plan of its own, which is true of the roads as they are now.
+  claim @provinces.size == province_count
+  claim every index, province in @provinces {
+    province.plan.seat == index + 1 and province.plan.suits(@network)
+  }
 
 pub fn Empire.new(seed: u32) -> Empire {
   (atlas, network) = founding.found(seed)
@@ -41,7 +46,11 @@ pub fn Empire.new(seed: u32) -> Empire {
   Empire { atlas, network, provinces, edict }
 }
 
-pub fn Empire.province(self, seat: Site) -> read Province { @provinces[seat - 1] }
+pub fn Empire.province(self, seat: Site) -> read Province {
+  claim result.plan.seat == seat
+
+  @provinces[seat - 1]
+}
 
 // How many provinces have all three of their routes.
 pub fn Empire.safe_count(self) -> Int {
@@ -128,26 +137,31 @@ pub fn Empire.set_mischief(edit self, house: Site, mischief: Mischief?) {
 
 pub fn Empire.build(edit self, roads: [Road]) {
   require roads.all(road => @atlas.trails.has(road))
+  claim @network.roads == old @network.roads + roads
 
-  for road in roads { @network.build(road) }
-  @plan_again()
+  var network = @network
+  for road in roads { network.build(road) }
+  @change_roads(network)
 }
 
 pub fn Empire.demolish(edit self, road: Road) {
-  @network.demolish(road.a, road.b)
-  @plan_again()
+  claim not @network.joins(road.a, road.b)
+
+  var network = @network
+  network.demolish(road.a, road.b)
+  @change_roads(network)
 }
 
 // Riders are called back if they've lost a road, or if their province now has more routes or
 // fewer. A fresh party sets out in their place.
-fn Empire.plan_again(edit self) {
-  for index, plan in founding.plans_for(@network) {
-    had = replace(edit @provinces[index].plan, plan)
-    network = @network
-    @dispatches.retain(
-      dispatch => dispatch.plan.seat != plan.seat
-        or (dispatch.plan.routes.size == plan.routes.size and dispatch.has_its_roads(network))
-    )
-    if had.routes != plan.routes { @send(plan) }
-  }
+fn Empire.change_roads(edit self, take network: Network) {
+  plans = founding.plans_for(network)
+  rerouted = plans.filter(plan => plan.routes != @province(plan.seat).plan.routes)
+  @dispatches.retain(
+    dispatch => dispatch.plan.routes.size == plans[dispatch.plan.seat - 1].routes.size
+      and dispatch.has_its_roads(network)
+  )
+  for index, edit province in @provinces { province.plan = plans[index] }
+  @network = network
+  for plan in rerouted { @send(plan) }
 }

@@ -31,6 +31,9 @@ fn paved(atlas: Atlas, roads: [Road], stone_left: Int) -> Network {
 }
 
 pub fn plans_for(network: Network) -> List<Plan> {
+  claim result.size == province_count
+  claim every index, plan in result { plan.seat == index + 1 and plan.suits(network) }
+
   List.filled_by(province_count, province => Plan(network, province + 1))
 }
 

@@ -26,8 +26,13 @@ pub type Network {
   claim every road in @roads {
     road.b < @kinds.size and (@kinds[road.a] == :house or @kinds[road.b] == :house)
   }
+  // No two roads join the same sites.
+  claim every later in 0..@roads.size {
+    every earlier in 0..later { not @roads[earlier].joins(@roads[later].a, @roads[later].b) }
+  }
   // Stone is never made or lost. It's either in the store or in a road.
   claim @stone + @roads.sum(road => Int(road.cost)) == @supply
+  claim every method { @supply == old @supply and @kinds == old @kinds }
 
 // The capital is site 0, and `others` are the sites after it.
 pub fn Network.new(others: [Kind], stone: u32) -> Network {
@@ -57,7 +62,7 @@ pub fn Network.can_build(self, road: Road) -> Bool {
 
 pub fn Network.build(edit self, road: Road) {
   require @can_build(road)
-  claim @roads == old @roads + [road] and @kinds == old @kinds
+  claim @roads == old @roads + [road]
   claim @stone == old @stone - road.cost
 
   @roads.push(road)
@@ -66,8 +71,9 @@ pub fn Network.build(edit self, road: Road) {
 
 // Tears up the road between two sites, if there is one, and puts its stone back in the store.
 pub fn Network.demolish(edit self, one: Site, other: Site) {
-  claim @kinds == old @kinds
+  claim not @joins(one, other)
   claim every road in old @roads { road.joins(one, other) or @roads.has(road) }
+  claim every road in @roads { (old @roads).has(road) }
 
   index = @roads.find_where(road => road.joins(one, other)) else return
   @stone += @roads.remove(index).cost

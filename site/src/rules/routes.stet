@@ -43,6 +43,12 @@ pub spec fn cuts_off(network: Network, houses: [Site], seat: Site) -> Bool {
   }
 }
 
+// Whether the plan is true of these roads: each route can be ridden, and any bottleneck is real.
+pub spec fn Plan.suits(self, network: Network) -> Bool {
+  (every route in @routes { leads_to(network, route, @seat) })
+    and (@routes.size == wanted or cuts_off(network, @bottleneck, @seat))
+}
+
 pub fn Plan.new(network: Network, seat: Site) -> Plan {
   require network.is_seat(seat)
   claim result.seat == seat
