@@ -37,6 +37,12 @@ pub type Empire {
   claim every index, province in @provinces {
     province.plan.seat == index + 1 and province.plan.suits(@network)
   }
+  // An edict that's on its way still has its roads, and a rider for each route that there is now.
+  claim every dispatch in @dispatches {
+    1 <= dispatch.plan.seat <= province_count
+      and dispatch.plan.routes.size == @provinces[dispatch.plan.seat - 1].plan.routes.size
+      and dispatch.plan.has_its_roads(@network)
+  }
 
 pub fn Empire.new(seed: u32) -> Empire {
   (atlas, network) = founding.found(seed)
@@ -58,6 +64,8 @@ pub fn Empire.safe_count(self) -> Int {
 }
 
 pub fn Empire.riders(self) -> List<Rider> {
+  claim every rider in result { @network.joins(rider.from, rider.to) }
+
   @dispatches.flat_map(dispatch => dispatch.riders(@time))
 }
 
@@ -84,7 +92,7 @@ fn Empire.send_next(edit self) {
   @edict = @edict_of_the_day()
 
   // Neighbors have neighboring numbers, so going in threes sends each party a different way.
-  @send(@provinces[@sent_count * 3 % province_count].plan)
+  @send(@sent_count * 3 % province_count + 1)
   @sent_count += 1
 }
 
@@ -99,7 +107,8 @@ pub fn Empire.decree(edit self, take picture: Mosaic?) {
   @edict = @edict_of_the_day()
 }
 
-fn Empire.send(edit self, take plan: Plan) {
+fn Empire.send(edit self, seat: Site) {
+  plan = @province(seat).plan
   @dispatches.push(Dispatch(@atlas, plan, @edict.picture, @faults(), @time))
 }
 
@@ -159,9 +168,9 @@ fn Empire.change_roads(edit self, take network: Network) {
   rerouted = plans.filter(plan => plan.routes != @province(plan.seat).plan.routes)
   @dispatches.retain(
     dispatch => dispatch.plan.routes.size == plans[dispatch.plan.seat - 1].routes.size
-      and dispatch.has_its_roads(network)
+      and dispatch.plan.has_its_roads(network)
   )
   for index, edit province in @provinces { province.plan = plans[index] }
   @network = network
-  for plan in rerouted { @send(plan) }
+  for plan in rerouted { @send(plan.seat) }
 }

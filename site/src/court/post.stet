@@ -39,6 +39,12 @@ fn Dispatch.whereabouts(self, route: Size, now: F64) -> (Size, F32)? {
 }
 
 pub fn Dispatch.riders(self, now: F64) -> List<Rider> {
+  claim every network: Network {
+    if @plan.has_its_roads(network) {
+      every rider in result { network.joins(rider.from, rider.to) }
+    }
+  }
+
   var riders = List<Rider>()
   for index, houses in @plan.routes {
     (passed, progress) = @whereabouts(index, now) else continue
@@ -76,8 +82,4 @@ pub fn Dispatch.meet(edit self, faults: Faults, now: F64) {
   }
 
   @faults = faults
-}
-
-pub fn Dispatch.has_its_roads(self, network: Network) -> Bool {
-  @roads.all(route => route.all(road => network.joins(road.a, road.b)))
 }

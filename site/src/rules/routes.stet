@@ -76,6 +76,12 @@ pub fn Plan.new(network: Network, seat: Site) -> Plan {
   Plan { seat, routes, bottleneck }
 }
 
+pub fn Plan.has_its_roads(self, network: Network) -> Bool {
+  claim result == every route in @routes { leads_to(network, route, @seat) }
+
+  @routes.all(route => can_ride(network, route, @seat))
+}
+
 // The court misses nothing. Up to three, it has as many routes as anyone could find.
 pub proof fn finds_all_there_are(network: Network, seat: Site, rival: [Route]) {
   require network.is_seat(seat) and rival.size <= wanted and are_independent(rival)
