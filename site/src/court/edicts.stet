@@ -2,7 +2,7 @@
 import shading { random, vec2 }
 import ../rules/mosaic { Glaze, Mosaic, side, tile_count }
 import ../rules/network { Site }
-import ../rules/scribes { Fault }
+import ../rules/scribes { Fault, Faults }
 
 pub data Edict { title: Text, picture: Mosaic }
 
@@ -73,4 +73,27 @@ pub fn fault_of(house: Site, mischief: Mischief) -> Fault {
   }
 
   fault
+}
+
+// Just these houses are faulty, each in its own way.
+pub fn faults_of(mischief: Map<Site, Mischief>) -> Faults {
+  claim result.size == mischief.size
+  claim every house: Site { result.has(house) == mischief.has(house) }
+  claim every house, kind in mischief { result.get(house) == fault_of(house, kind) }
+
+  var faults = Faults()
+  for house, kind in mischief {
+    invariant faults.size + _rest.size() == mischief.size
+    invariant every site: Site {
+      faults.has(site) == (mischief.has(site) and not _rest.has(site))
+    }
+
+    invariant every site, done in mischief {
+      _rest.has(site) or faults.get(site) == fault_of(site, done)
+    }
+
+    faults[house] = fault_of(house, kind)
+  }
+
+  faults
 }

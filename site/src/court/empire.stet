@@ -32,6 +32,7 @@ pub type Empire {
   sent_count: Int = 0,
 }
   claim @mischief.size <= most_faulty
+  claim every house, _ in @mischief { @network.is_house(house) }
   // Each province has a plan of its own, which is true of the roads as they are now.
   claim @provinces.size == province_count
   claim every index, province in @provinces {
@@ -43,6 +44,9 @@ pub type Empire {
       and dispatch.plan.routes.size == @provinces[dispatch.plan.seat - 1].plan.routes.size
       and dispatch.plan.has_its_roads(@network)
   }
+  // Houses and roads only change when they're told to.
+  claim every method except [set_mischief] { identical(@mischief, old @mischief) }
+  claim every method except [build, demolish, change_roads] { @network == old @network }
 
 pub fn Empire.new(seed: u32) -> Empire {
   (atlas, network) = founding.found(seed)
@@ -114,19 +118,7 @@ fn Empire.send(edit self, seat: Site) {
 
 // ## Faulty houses
 
-fn Empire.faults(self) -> Faults {
-  claim result.size == @mischief.size
-
-  var faults = Faults()
-  for house, mischief in @mischief {
-    invariant faults.size + _rest.size() == @mischief.size
-    invariant every site, _ in faults { not _rest.has(site) }
-
-    faults[house] = edicts.fault_of(house, mischief)
-  }
-
-  faults
-}
+fn Empire.faults(self) -> Faults { edicts.faults_of(@mischief) }
 
 pub fn Empire.can_corrupt(self, house: Site) -> Bool {
   @network.is_house(house) and (@mischief.has(house) or @mischief.size < most_faulty)
@@ -136,6 +128,10 @@ pub fn Empire.can_corrupt(self, house: Site) -> Bool {
 pub fn Empire.set_mischief(edit self, house: Site, mischief: Mischief?) {
   require mischief is none or @can_corrupt(house)
   claim identical(@provinces, old @provinces)
+  claim @mischief.get(house) == mischief
+  claim every other: Site {
+    other == house or @mischief.get(other) == (old @mischief).get(other)
+  }
 
   if mischief is some(kind) { @mischief[house] = kind } else { _ = @mischief.swap_remove(house) }
   (faults, now) = (@faults(), @time)
@@ -164,6 +160,8 @@ pub fn Empire.demolish(edit self, road: Road) {
 // Riders are called back if they've lost a road, or if their province now has more routes or
 // fewer. A fresh party sets out in their place.
 fn Empire.change_roads(edit self, take network: Network) {
+  proved require network.kinds == @network.kinds
+
   plans = founding.plans_for(network)
   rerouted = plans.filter(plan => plan.routes != @province(plan.seat).plan.routes)
   @dispatches.retain(
