@@ -16,10 +16,11 @@ pub const most_faulty = 5
 const seconds_between_dispatches = 0.4
 const dispatches_per_edict = 10 * province_count
 
-// `report` is what the province flies. Its riders left the capital at `sent_at`.
-pub data Province { plan: Plan, report: Report, sent_at: F64 = 0.0 }
+// `report` is what the province flies. It came by the dispatch that has this `number`.
+pub data Province { plan: Plan, report: Report, number: Size = 0 }
 
-// The provinces are in the order of their seats, which are sites 1 and up.
+// The provinces are in the order of their seats, which are sites 1 and up. Dispatches are numbered
+// as they set out, since the time can't put those of a paused game in order.
 pub type Empire {
   pub readonly atlas: Atlas,
   pub readonly network: Network,
@@ -29,6 +30,7 @@ pub type Empire {
   pub readonly time: F64 = 0.0,
   own_edict: Mosaic? = none,
   dispatches: List<Dispatch> = [],
+  last_number: Size = 0,
   sent_count: Int = 0,
 }
   claim @mischief.size <= most_faulty
@@ -43,6 +45,15 @@ pub type Empire {
     1 <= dispatch.plan.seat <= province_count
       and dispatch.plan.routes.size == @provinces[dispatch.plan.seat - 1].plan.routes.size
       and dispatch.plan.has_its_roads(@network)
+  }
+  // A flag only gives way to one that was sent later, with a copy for each route that there is now.
+  claim every method {
+    every index, province in @provinces {
+      was = (old @provinces)[index]
+      (province.number == was.number and province.report == was.report)
+        or (province.number > was.number
+          and province.report.copies.size == province.plan.routes.size)
+    }
   }
   // Houses and roads only change when they're told to.
   claim every method except [set_mischief] { identical(@mischief, old @mischief) }
@@ -83,8 +94,8 @@ pub fn Empire.step(edit self, seconds: F64) {
     edit province = @provinces[dispatch.plan.seat - 1]
 
     // An edict can be overtaken by a later one, if a new road has shortened the way.
-    if dispatch.has_arrived(@time) and dispatch.sent_at >= province.sent_at {
-      (province.report, province.sent_at) = (dispatch.report(), dispatch.sent_at)
+    if dispatch.has_arrived(@time) and dispatch.number > province.number {
+      (province.report, province.number) = (dispatch.report(), dispatch.number)
     }
   }
 
@@ -113,7 +124,8 @@ pub fn Empire.decree(edit self, take picture: Mosaic?) {
 
 fn Empire.send(edit self, seat: Site) {
   plan = @province(seat).plan
-  @dispatches.push(Dispatch(@atlas, plan, @edict.picture, @faults(), @time))
+  @last_number += 1
+  @dispatches.push(Dispatch(@last_number, @atlas, plan, @edict.picture, @faults(), @time))
 }
 
 // ## Faulty houses

@@ -116,15 +116,37 @@ test "however roads change under the riders, plans are fresh and three routes be
   var empire = Empire(u32(seed)), rng = random.new(seed)
   for _ in 0..150 {
     meddle(edit empire, edit rng)
-    before = empire.provinces.map(province => province.sent_at)
+    before = empire.provinces.map(province => province.number)
     empire.step(rng.float() * 2.0)
     expect empire.provinces.map(province => province.plan) == founding.plans_for(empire.network)
     expect empire.riders().all(rider => empire.network.joins(rider.from, rider.to))
     for index, province in empire.provinces {
-      expect province.sent_at >= before[index]
-      if province.sent_at > before[index] and province.plan.routes.size == 3 {
+      expect province.number >= before[index]
+      if province.number > before[index] and province.plan.routes.size == 3 {
         expect province.report.verdict() == :exact
       }
     }
   }
+}
+
+test "of two edicts that set out during one pause, the older never replaces the newer" {
+  var empire = Empire(1)
+  run(edit empire, 1)
+  (seat, older, newer) = (Site(2), Mosaic.plain(:jade), Mosaic.plain(:gold))
+  road = empire.atlas.trails_along(empire.province(seat).plan.routes[0], seat)[0]
+
+  // The older one goes round a missing road, and the newer goes straight along it.
+  empire.decree(older)
+  empire.demolish(road)
+  empire.decree(newer)
+  empire.build([road])
+
+  var flown = List<Mosaic>()
+  for _ in 0..20 * 60 {
+    empire.step(1.0 / 60.0)
+    flag = empire.province(seat).report.belief
+    if flown.last() != flag { flown.push(flag) }
+  }
+
+  expect flown.map(flag => flag.tiles[0]) == [:sky, :gold]
 }

@@ -11,8 +11,9 @@ const riding_speed = 80.0
 // `faults` are always the empire's as they stood at one moment. Otherwise a single smudge that was
 // moved from house to house could spoil two copies of one edict.
 pub type Dispatch {
+  pub readonly number: Size,
   pub readonly plan: Plan,
-  pub readonly sent_at: F64,
+  sent_at: F64,
   edict: Mosaic,
   faults: Faults,
   roads: List<List<Road>>,
@@ -21,9 +22,16 @@ pub type Dispatch {
 // `progress` runs from 0 to 1 along the road that he's on, and `picture` is the copy in his hand.
 pub data Rider { from: Site, to: Site, progress: F32, picture: Mosaic, is_true: Bool }
 
-pub fn Dispatch.new(atlas: Atlas, plan: Plan, edict: Mosaic, faults: Faults, now: F64) -> Dispatch {
+pub fn Dispatch.new(
+  number: Size,
+  atlas: Atlas,
+  plan: Plan,
+  edict: Mosaic,
+  faults: Faults,
+  now: F64,
+) -> Dispatch {
   roads = plan.routes.map(route => atlas.trails_along(route, plan.seat))
-  Dispatch { plan, sent_at: now, edict, faults, roads }
+  Dispatch { number, plan, sent_at: now, edict, faults, roads }
 }
 
 // How many houses a route's rider has passed, and how far he is along the next road. It's none

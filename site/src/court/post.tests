@@ -6,7 +6,7 @@ fn fresh_dispatch() -> Dispatch {
   (atlas, network) = founding.found(1)
   plan =
     founding.plans_for(network).first_where(one => one.routes.size == 3) else panic("no such plan")
-  Dispatch(atlas, plan, edicts.all[0].picture, Faults(), now: 0.0)
+  Dispatch(1, atlas, plan, edicts.all[0].picture, Faults(), now: 0.0)
 }
 
 fn smudged(house: Site) -> Faults {
