@@ -6,6 +6,7 @@ import ../rules/mosaic { Mosaic }
 import ../rules/network { Network, Road, Site }
 import ../rules/routes { Plan }
 import ../rules/scribes { Faults, Report }
+import ./annals { Annals, Departure }
 import ./edicts { Edict, Mischief }
 import ./post { Dispatch, Rider }
 
@@ -17,7 +18,7 @@ const seconds_between_dispatches = 0.4
 const dispatches_per_edict = 10 * province_count
 
 // `report` is what the province flies. It came by the dispatch that has this `number`.
-pub data Province { plan: Plan, report: Report, number: Size = 0 }
+pub data Province { plan: Plan, report: Report, number: Size }
 
 // The provinces are in the order of their seats, which are sites 1 and up. Dispatches are numbered
 // as they set out, since the time can't put those of a paused game in order.
@@ -30,8 +31,9 @@ pub type Empire {
   pub readonly time: F64 = 0.0,
   own_edict: Mosaic? = none,
   dispatches: List<Dispatch> = [],
-  last_number: Size = 0,
+  next_number: Size,
   sent_count: Int = 0,
+  past: ProofOnly<Annals>,
 }
   claim @mischief.size <= most_faulty
   claim every house, _ in @mischief { @network.is_house(house) }
@@ -46,6 +48,15 @@ pub type Empire {
       and dispatch.plan.routes.size == @provinces[dispatch.plan.seat - 1].plan.routes.size
       and dispatch.plan.has_its_roads(@network)
   }
+  // Each flag is the vote on an edict that was sent to it, and met the faults of one moment.
+  claim every province in @provinces {
+    @past.account_for_flag(province.number, province.plan.seat, province.report)
+  }
+  claim every dispatch in @dispatches { @past.account_for_dispatch(dispatch) }
+  // The annals are up to date, and are never rewritten.
+  claim @past.departures.size == @next_number
+  claim @past.moments.size > 0 and identical(@past.moments[@past.moments.size - 1], @mischief)
+  claim every method { (old @past.departures).is_prefix_of(@past.departures) }
   // A flag only gives way to one that was sent later, with a copy for each route that there is now.
   claim every method {
     every index, province in @provinces {
@@ -56,15 +67,51 @@ pub type Empire {
     }
   }
   // Houses and roads only change when they're told to.
-  claim every method except [set_mischief] { identical(@mischief, old @mischief) }
+  claim every method except [set_mischief] {
+    identical(@mischief, old @mischief) and identical(@past.moments, old @past.moments)
+  }
   claim every method except [build, demolish, change_roads] { @network == old @network }
+
+// What one faulty house can do to the flag that the player sees, however the fault is moved about
+// and whatever becomes of the roads: nothing against three copies, and only gaps against two.
+pub proof fn one_house_is_outvoted(empire: Empire, seat: Site) {
+  require 1 <= seat <= province_count
+  require empire.past.have_one_fault_at_a_time(empire.provinces[seat - 1].number)
+
+  spec flag = empire.provinces[seat - 1].report
+  spec sent = empire.past.departures[empire.provinces[seat - 1].number]
+  claim if flag.copies.size == 3 { flag.belief == sent.edict and flag.verdict() == :exact }
+  claim if flag.copies.size == 2 { flag.verdict() != :misled }
+}
 
 pub fn Empire.new(seed: u32) -> Empire {
   (atlas, network) = founding.found(seed)
   edict = edicts.all[0]
-  provinces = founding.plans_for(network)
-    .map(plan => Province { plan, report: scribes.deliver(edict.picture, plan, Faults()) })
-  Empire { atlas, network, provinces, edict }
+  mischief = Map<Site, Mischief>()
+
+  // The first edict has already reached every province.
+  plans = founding.plans_for(network)
+  faults = edicts.faults_of(mischief)
+  provinces = List.filled_by(province_count, number => Province {
+    plan: plans[number],
+    report: scribes.deliver(edict.picture, plans[number], faults),
+    number,
+  })
+
+  spec past = Annals {
+    moments: [mischief],
+    departures: plans.map(plan => Departure { edict: edict.picture, plan, moment: 0 }),
+  }
+
+  Empire {
+    atlas,
+    network,
+    provinces,
+    mischief,
+    edict,
+    next_number: province_count,
+    past: proof_only(past),
+  }
 }
 
 pub fn Empire.province(self, seat: Site) -> read Province {
@@ -123,9 +170,20 @@ pub fn Empire.decree(edit self, take picture: Mosaic?) {
 }
 
 fn Empire.send(edit self, seat: Site) {
-  plan = @province(seat).plan
-  @last_number += 1
-  @dispatches.push(Dispatch(@last_number, @atlas, plan, @edict.picture, @faults(), @time))
+  require 1 <= seat <= province_count
+  spec departure = Departure {
+    edict: old @edict.picture,
+    plan: old @provinces[seat - 1].plan,
+    moment: old @past.moments.size - 1,
+  }
+
+  claim @past.departures == old @past.departures + [departure]
+  claim any dispatch in @dispatches { dispatch.number == old @next_number }
+
+  dispatch = Dispatch(@next_number, @atlas, @province(seat).plan, @edict.picture, @faults(), @time)
+  @past = proof_only(Annals { ..@past, departures: @past.departures + [departure] })
+  @dispatches.push(dispatch)
+  @next_number += 1
 }
 
 // ## Faulty houses
@@ -145,7 +203,10 @@ pub fn Empire.set_mischief(edit self, house: Site, mischief: Mischief?) {
     other == house or @mischief.get(other) == (old @mischief).get(other)
   }
 
+  claim identical(@past.moments, old @past.moments + [@mischief])
+
   if mischief is some(kind) { @mischief[house] = kind } else { _ = @mischief.swap_remove(house) }
+  @past = proof_only(Annals { ..@past, moments: @past.moments + [@mischief] })
   (faults, now) = (@faults(), @time)
   for edit dispatch in @dispatches { dispatch.meet(faults, now) }
 }

@@ -13,9 +13,9 @@ const riding_speed = 80.0
 pub type Dispatch {
   pub readonly number: Size,
   pub readonly plan: Plan,
+  pub readonly edict: Mosaic,
+  pub readonly faults: Faults,
   sent_at: F64,
-  edict: Mosaic,
-  faults: Faults,
   roads: List<List<Road>>,
 }
 
