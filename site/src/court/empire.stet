@@ -134,10 +134,23 @@ pub fn Empire.riders(self) -> List<Rider> {
 // ## Time
 
 pub fn Empire.step(edit self, seconds: F64) {
+  // No edict is lost. It rides on until it arrives, and is then flown unless a later one is.
+  claim every dispatch in old @dispatches {
+    if dispatch.has_arrived(@time) {
+      @provinces[dispatch.plan.seat - 1].number >= dispatch.number
+    } else {
+      any riding in @dispatches { riding.number == dispatch.number }
+    }
+  }
+
   @time += seconds
   while F64(@sent_count) * seconds_between_dispatches <= @time { @send_next() }
 
-  for dispatch in @dispatches {
+  for index, dispatch in @dispatches {
+    invariant every done in @dispatches[..index] {
+      if done.has_arrived(@time) { @provinces[done.plan.seat - 1].number >= done.number }
+    }
+
     edit province = @provinces[dispatch.plan.seat - 1]
 
     // An edict can be overtaken by a later one, if a new road has shortened the way.
@@ -204,6 +217,12 @@ pub fn Empire.set_mischief(edit self, house: Site, mischief: Mischief?) {
   }
 
   claim identical(@past.moments, old @past.moments + [@mischief])
+
+  // It catches the riders who are already out, unless it comes too late for them.
+  claim @dispatches.size == old @dispatches.size
+  claim every index, dispatch in old @dispatches {
+    dispatch.is_too_late_for(@faults(), @time) or identical(@dispatches[index].faults, @faults())
+  }
 
   if mischief is some(kind) { @mischief[house] = kind } else { _ = @mischief.swap_remove(house) }
   @past = proof_only(Annals { ..@past, moments: @past.moments + [@mischief] })

@@ -18,6 +18,8 @@ pub type Dispatch {
   sent_at: F64,
   roads: List<List<Road>>,
 }
+  claim @roads.size == @plan.routes.size
+  claim every index, houses in @plan.routes { @roads[index].size == houses.size + 1 }
 
 // `progress` runs from 0 to 1 along the road that he's on, and `picture` is the copy in his hand.
 pub data Rider { from: Site, to: Site, progress: F32, picture: Mosaic, is_true: Bool }
@@ -80,9 +82,13 @@ pub fn Dispatch.has_arrived(self, now: F64) -> Bool {
 
 pub fn Dispatch.report(self) -> Report { scribes.deliver(@edict, @plan, @faults) }
 
-// Takes up the faults as they now stand, unless that would change a copy that's already been made.
+// Takes up the faults as they now stand, unless a house that's been passed has changed.
 pub fn Dispatch.meet(edit self, faults: Faults, now: F64) {
-  claim identical(@faults, faults) or identical(@faults, old @faults)
+  claim if (old self).is_too_late_for(faults, now) {
+    identical(self, old self)
+  } else {
+    identical(self, Dispatch { ..old self, faults })
+  }
 
   for index, houses in @plan.routes {
     passed = @whereabouts(index, now)?.0 else houses.size
@@ -90,4 +96,12 @@ pub fn Dispatch.meet(edit self, faults: Faults, now: F64) {
   }
 
   @faults = faults
+}
+
+// Whether some rider has passed a house that would have copied otherwise with these faults.
+pub spec fn Dispatch.is_too_late_for(self, faults: Faults, now: F64) -> Bool {
+  any index, houses in @plan.routes {
+    passed = @whereabouts(index, now)?.0 else houses.size
+    any house in houses[..passed] { faults.get(house) != @faults.get(house) }
+  }
 }
