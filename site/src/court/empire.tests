@@ -150,3 +150,15 @@ test "of two edicts that set out during one pause, the older never replaces the 
 
   expect flown.map(flag => flag.tiles[0]) == [:sky, :gold]
 }
+
+test "a new road sends fresh riders at once, and only to the provinces whose routes it changes" {
+  var empire = Empire(1)
+  before = empire.provinces.map(province => province.plan.routes)
+  empire.build(surveyor.roads_needed(empire.atlas, empire.network, 2) else panic("no room"))
+  for index, province in empire.provinces {
+    sent = empire.dispatches.map(dispatch => dispatch.plan).filter(plan => plan.seat == index + 1)
+    expect sent == (if province.plan.routes == before[index] { [] } else { [province.plan] })
+  }
+
+  expect 0 < empire.dispatches.size < province_count
+}

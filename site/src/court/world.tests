@@ -1,4 +1,7 @@
 import ../land/sites { great_pass }
+import ../land/surveyor
+import ../rules/mosaic { Glaze, Mosaic }
+import ./works
 
 test "a world opens with the marches misled by the fox" {
   empire = World(u32(each(1..6))).empire
@@ -27,4 +30,69 @@ test "a sixth house is left careful, until one of the five is cleaned" {
   world.toggle_mischief(25, :forgery)
   expect world.empire.mischief.keys().sorted() == [20, 22, 23, 24, 25]
   expect world.empire.mischief.get(25) == :forgery
+}
+
+// A number picks one of the things that a move could be about. Only `watch` lets any time pass.
+type Move = toggle(u8, Mischief) | tear_up(u8) | survey(u8) | decree(Bool) | loose_fox | watch(u8)
+type Moves = List<Move> where it.size <= 40
+
+fn pick<T: Copy>(choices: [T], number: u8) -> T? {
+  if choices.is_empty() { none } else { choices[number % choices.size] }
+}
+
+fn play(edit world: World, move: Move) {
+  (atlas, plans) = (world.empire.atlas, world.empire.provinces.map(province => province.plan))
+  match move {
+    :toggle(number, kind) => {
+      houses = plans.flat_map(plan => plan.routes).flat_map(route => route)
+      world.toggle_mischief(pick(houses, number) else return, kind)
+    }
+    :tear_up(number) => {
+      used =
+        plans.flat_map(plan => plan.routes.flat_map(route => atlas.trails_along(route, plan.seat)))
+      road = pick(used, number) else return
+      works.between(world.empire, road.a, road.b).carry_out(edit world.empire)
+    }
+    :survey(number) => {
+      roads =
+        surveyor.roads_needed(atlas, world.empire.network, number % 10 + 1) else panic("no room")
+      if surveyor.cost_of(roads) <= world.empire.network.stone { world.empire.build(roads) }
+    }
+    :decree(is_own) => world.empire.decree(if is_own { Mosaic.plain(:jade) } else { none })
+    :loose_fox => world.let_fox_loose()
+    :watch(frames) => for _ in 0..frames { world.step(0.25) }
+  }
+}
+
+// What a tile becomes on these routes, worked out with none of the rules' code.
+fn plain_vote(empire: Empire, routes: [List<Site>], tile: Size) -> Glaze {
+  glazes = routes.map(route => {
+    marks =
+      route.filter_map(house => edicts.fault_of(house, try empire.mischief.get(house)).marks[tile])
+    marks.last() else empire.edict.picture.tiles[tile]
+  })
+
+  match glazes {
+    [only] => only
+    [one, two] if one == two => one
+    [one, two, three] if one == two or one == three => one
+    [_, two, three] if two == three => two
+    else => :bare
+  }
+}
+
+test "after any game, each flag settles on what today's routes and houses make of the edict" (
+  moves: Moves,
+) {
+  set_time_limit(120s)
+  var world = World(1)
+  for move in moves { play(edit world, move) }
+
+  world.empire.decree(Mosaic.plain(:gold))
+  for _ in 0..60 { world.empire.step(1.0) }
+  for province in world.empire.provinces {
+    for tile, glaze in province.report.belief.tiles {
+      expect glaze == plain_vote(world.empire, province.plan.routes, tile)
+    }
+  }
 }
