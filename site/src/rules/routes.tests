@@ -31,8 +31,8 @@ test "a route can't go through another province's seat" {
   expect plan.routes == [[3]] and plan.bottleneck == [3]
 }
 
-// Whether the seat can be reached once the houses whose bits are set in `closed` are shut.
-fn is_reachable(network: Network, closed: Int) -> Bool {
+// The capital and the houses that it reaches, once those whose bits are set in `closed` are shut.
+fn reached_despite(network: Network, closed: Int) -> List<Site> {
   var reached: List<Site> = [capital]
   for _ in 0..site_count {
     for site in 3..site_count {
@@ -43,7 +43,11 @@ fn is_reachable(network: Network, closed: Int) -> Bool {
     }
   }
 
-  reached.any(from => network.joins(from, seat))
+  reached
+}
+
+fn is_reachable(network: Network, closed: Int) -> Bool {
+  reached_despite(network, closed).any(from => network.joins(from, seat))
 }
 
 // By Menger's theorem, this is also the most routes that share no house.
@@ -58,6 +62,30 @@ fn fewest_houses_that_cut_off(network: Network) -> Int {
   fewest
 }
 
+// Of the smallest sets of houses that cut the seat off, the one that's nearest the capital leaves
+// it the fewest sites.
+fn check_by_brute_force(network: Network) {
+  (plan, fewest) = (Plan(network, seat), fewest_houses_that_cut_off(network))
+  expect plan.routes.size == fewest
+  if fewest == wanted { return }
+
+  nearest = List
+    .filled_by(1 << (site_count - 3), houses => houses << 3)
+    .filter(closed => closed.count_ones() == fewest and not is_reachable(network, closed))
+    .min_by(closed => reached_despite(network, closed).size)
+  expect nearest == plan.bottleneck.sum(house => 1 << house)
+}
+
+test "of several bottlenecks, the one nearest the capital is shown" {
+  expect Plan(network_of([(0, 5), (5, 3), (3, 4), (4, 1)]), seat).bottleneck == [5]
+
+  // House 9 is a way round 3, and nothing goes round 6.
+  two_lanes: List<(Site, Site)> = [
+    (0, 3), (3, 4), (4, 5), (5, 1), (0, 6), (6, 7), (7, 1), (0, 9), (9, 4),
+  ]
+  expect Plan(network_of(two_lanes), seat).bottleneck == [4, 6]
+}
+
 test "on any roads, the search passes its check and agrees with trying every set of houses" (
   seed: u32,
 ) {
@@ -65,7 +93,7 @@ test "on any roads, the search passes its check and agrees with trying every set
   pairs =
     List.filled_by(rng.below(70), _ => (Site(rng.below(site_count)), Site(rng.below(site_count))))
   network = network_of(pairs, List.filled_by(pairs.size, _ => u16(rng.below(20))))
-  expect Plan(network, seat).routes.size == fewest_houses_that_cut_off(network)
+  check_by_brute_force(network)
 }
 
 test "the same holds of all 16,384 ways to join four houses to the capital, the seat and each other" {
@@ -83,6 +111,6 @@ test "the same holds of all 16,384 ways to join four houses to the capital, the 
     }
 
     network = network_of(pairs)
-    expect Plan(network, seat).routes.size == fewest_houses_that_cut_off(network)
+    check_by_brute_force(network)
   }
 }
