@@ -1,4 +1,5 @@
 // The court's plan for reaching one province. The search proposes it, and it's checked here.
+import ./nearest { is_nearest }
 import ./network { Network, Site, capital }
 import ./search
 
@@ -43,10 +44,12 @@ pub spec fn cuts_off(network: Network, houses: [Site], seat: Site) -> Bool {
   }
 }
 
-// Whether the plan is true of these roads: each route can be ridden, and any bottleneck is real.
+// Whether the plan is true of these roads: each route can be ridden, and any bottleneck is real
+// and is the nearest.
 pub spec fn Plan.suits(self, network: Network) -> Bool {
   (every route in @routes { leads_to(network, route, @seat) })
     and (@routes.size == wanted or cuts_off(network, @bottleneck, @seat))
+    and (@routes.size == wanted or is_nearest(network, @seat, @routes, @bottleneck))
 }
 
 pub fn Plan.new(network: Network, seat: Site) -> Plan {
@@ -54,6 +57,9 @@ pub fn Plan.new(network: Network, seat: Site) -> Plan {
   claim result.seat == seat
   claim every route in result.routes { leads_to(network, route, seat) }
   claim if result.routes.size < wanted { cuts_off(network, result.bottleneck, seat) }
+  claim if result.routes.size < wanted {
+    is_nearest(network, seat, result.routes, result.bottleneck)
+  }
 
   search.Proposal { routes, bottleneck, is_near } =
     search.propose(network.kinds, network.roads, seat, wanted)
@@ -64,6 +70,8 @@ pub fn Plan.new(network: Network, seat: Site) -> Plan {
   if bottleneck.size != routes.size or not is_sealed(network, is_near, bottleneck, seat) {
     panic("there's a way round the bottleneck")
   }
+
+  if not nearest.confirm(network, seat, routes, bottleneck) { panic("there's a nearer bottleneck") }
 
   prove every way: Route {
     if leads_to(network, way, seat) {

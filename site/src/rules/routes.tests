@@ -83,7 +83,11 @@ test "of several bottlenecks, the one nearest the capital is shown" {
   two_lanes: List<(Site, Site)> = [
     (0, 3), (3, 4), (4, 5), (5, 1), (0, 6), (6, 7), (7, 1), (0, 9), (9, 4),
   ]
-  expect Plan(network_of(two_lanes), seat).bottleneck == [4, 6]
+  network = network_of(two_lanes)
+  plan = Plan(network, seat)
+  expect plan.bottleneck == [4, 6]
+  expect not nearest.confirm(network, seat, plan.routes, [5, 6])
+  expect not nearest.confirm(network, seat, plan.routes, [4, 7])
 }
 
 test "on any roads, the search passes its check and agrees with trying every set of houses" (
