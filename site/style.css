@@ -11,8 +11,9 @@ main { position: fixed; inset: 0; display: grid; grid-template: minmax(0, 1fr) /
 .map canvas { position: absolute; inset: 0; width: 100%; height: 100%; touch-action: none; }
 .map canvas.on-site { cursor: pointer; }
 
+.labels { position: absolute; inset: 0; pointer-events: none; }
 .label {
-  position: absolute; translate: -50% 0; width: auto; min-height: 0; padding: 0 6px;
+  position: absolute; pointer-events: auto; translate: -50% 0; width: auto; min-height: 0; padding: 0 6px;
   border: 1px solid #33271f80; border-radius: 3px; background: #fbf3dfe6; color: #33271f;
   font-size: 12px; font-weight: 600; line-height: 16px; white-space: nowrap; user-select: none; touch-action: none;
 }

@@ -7,8 +7,17 @@ import ./panel/hints
 import ./pointer
 import ./rules/network { Site }
 
+// Their layer is just the canvas's size, so a finger has the same position on both.
 pub view Labels() {
-  for seat in 1..=province_count { <Label seat={seat}/> }
+  <div
+    class="labels"
+    on.pointerdown={pointer.press_label(event)}
+    on.pointermove={if event.touch { pointer.move(event) }}
+    on.pointerup={pointer.cancel(event)}
+    on.pointercancel={pointer.cancel(event)}
+  >
+    for seat in 1..=province_count { <Label seat={seat}/> }
+  </div>
 }
 
 view Label(seat: Site) {

@@ -28,6 +28,13 @@ pub fn press(event: PointerEvent) {
   @drag = none
 }
 
+// A finger on a province's name can be half of a pinch. A tap there is left to the name's button.
+pub fn press_label(event: PointerEvent) {
+  if not event.touch { return }
+  @pointers.press(event)
+  (@pressed, @drag) = (none, none)
+}
+
 // A drag from a site lays a road, and any other drag or a pinch moves the map.
 pub fn move(event: PointerEvent) {
   @hovered = site_under(event)

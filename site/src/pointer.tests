@@ -1,0 +1,139 @@
+// These tests play the page with fingers, and read what came of it from the panel.
+import shading { Vec2, vec2 }
+import test_tabs { BrowserTab, css, open_blank_tab, wait }
+import ./court/world { World }
+import ./viewer { on_canvas }
+
+with test_tabs
+
+// Nothing is drawn, which is much quicker. The fox is sent away, so that no house is faulty.
+fn open_tablet() -> BrowserTab {
+  tab = open_blank_tab()
+  tab.add_gpu()
+  tab.add_touch_screen()
+  tab.resize(1328, 720)
+  tab.set_gpu_drawing(false)
+  tab.visit("/")
+  wait(50ms)
+  tab.tap("Let the fox do the smudging")
+  tab
+}
+
+// Two houses that a road could join, and the stone that would be left.
+fn building_site() -> (Vec2, Vec2, Int) {
+  empire = World(1).empire
+  (atlas, network) = (empire.atlas, empire.network)
+  trail = atlas.trails.last_where(
+    one => network.can_build(one) and network.is_house(one.a) and network.is_house(one.b)
+  ) else panic("no trail")
+  (atlas.at(trail.a), atlas.at(trail.b), network.stone - trail.cost)
+}
+
+fn touch(tab: BrowserTab, at: Vec2, finger: Int = 1) {
+  (x, y) = on_canvas(tab, at)
+  tab.finger_down(css(".map"), x, y, finger: finger)
+}
+
+fn slide(tab: BrowserTab, to: Vec2, finger: Int = 1) {
+  (x, y) = on_canvas(tab, to)
+  tab.finger_move(css(".map"), x, y, finger: finger)
+}
+
+// One turn of the wheel only goes so far.
+fn zoom_out(tab: BrowserTab) {
+  for _ in 0..6 { tab.scroll_by(css(".map"), 0.0, 400.0) }
+}
+
+fn stocks(tab: BrowserTab) -> List<Text> { tab.texts(css(".stock")) }
+
+fn chosen(tab: BrowserTab) -> List<Text> { tab.texts(css(".province h2")) }
+
+// How far one province's name is below another's, which grows with the zoom.
+fn spread(tab: BrowserTab) -> F64 {
+  labels = tab.bounding_boxes(css(".label"))
+  labels[2].y - labels[0].y
+}
+
+test "one finger smudges a house, chooses a province, and builds a road unless it's interrupted" {
+  set_time_limit(1200s)
+  tab = open_tablet()
+  ((house, neighbor, stone_left), atlas) = (building_site(), World(1).empire.atlas)
+  before = stocks(tab)
+  touch(tab, house)
+  slide(tab, neighbor)
+  expect tab.has_text(css(".hint"), "Let go to build")
+  tab.cancel_touch()
+  expect stocks(tab) == before and not tab.has_text(css(".hint"), "Let go to build")
+
+  touch(tab, house)
+  slide(tab, neighbor)
+  tab.finger_up()
+  expect stocks(tab) == ["0 of 5 faulty", "{stone_left} in store"]
+
+  touch(tab, house)
+  tab.finger_up()
+  expect stocks(tab) == ["1 of 5 faulty", "{stone_left} in store"]
+
+  tab.tap(atlas.places[9].name)
+  expect chosen(tab) == [atlas.places[9].name]
+  touch(tab, atlas.at(4) - vec2(0, 30))
+  tab.finger_up()
+  expect chosen(tab) == [atlas.places[4].name]
+}
+
+test "a pinch that begins on a house zooms the map, and does nothing else" {
+  set_time_limit(1200s)
+  tab = open_tablet()
+  (house, neighbor, _) = building_site()
+  before = (stocks(tab), chosen(tab))
+  whole_map = spread(tab)
+  for lifted in [[1, 2], [2, 1]] {
+    // Neither finger moves.
+    touch(tab, house)
+    touch(tab, neighbor, finger: 2)
+    for finger in lifted { tab.finger_up(finger: finger) }
+    expect (stocks(tab), chosen(tab)) == before
+
+    // The first has sketched a road by the time that the second comes down.
+    touch(tab, house)
+    slide(tab, neighbor)
+    touch(tab, house, finger: 2)
+    for finger in lifted { tab.finger_up(finger: finger) }
+    expect (stocks(tab), chosen(tab)) == before
+
+    // They end twice as far apart, and the first has gone just where a road would.
+    touch(tab, house)
+    touch(tab, house * 2 - neighbor, finger: 2)
+    slide(tab, neighbor)
+    for finger in lifted { tab.finger_up(finger: finger) }
+    expect (stocks(tab), chosen(tab)) == before
+    expect (spread(tab) - 2.0 * whole_map).abs() < 2.0
+    zoom_out(tab)
+    expect spread(tab) == whole_map
+  }
+}
+
+test "a pinch with one finger on a province's name zooms too, and neither smudges nor builds" {
+  set_time_limit(1200s)
+  tab = open_tablet()
+  (house, neighbor, _) = building_site()
+  (name, before) = (World(1).empire.atlas.at(9) + vec2(0, 26), stocks(tab))
+  whole_map = spread(tab)
+  for landed in [[1, 2], [2, 1]] {
+    for does_slide in [false, true] {
+      for finger in landed {
+        touch(tab, if finger == 1 { house } else { name }, finger: finger)
+      }
+
+      if does_slide { slide(tab, neighbor) }
+      for finger in landed { tab.finger_up(finger: finger) }
+      expect stocks(tab) == before
+      zoom_out(tab)
+    }
+  }
+
+  touch(tab, name)
+  touch(tab, name - vec2(0, 100), finger: 2)
+  slide(tab, name - vec2(0, 200), finger: 2)
+  expect (spread(tab) - 2.0 * whole_map).abs() < 2.0
+}
