@@ -71,6 +71,7 @@ pub type Empire {
     identical(@mischief, old @mischief) and identical(@past.moments, old @past.moments)
   }
   claim every method except [build, demolish, change_roads] { @network == old @network }
+  claim every method { @network.supply == old @network.supply }
 
 // What one faulty house can do to the flag that the player sees, however the fault is moved about
 // and whatever becomes of the roads: nothing against three copies, and only gaps against two.
@@ -252,7 +253,7 @@ pub fn Empire.demolish(edit self, road: Road) {
 // Riders are called back if they've lost a road, or if their province now has more routes or
 // fewer. A fresh party sets out in their place.
 fn Empire.change_roads(edit self, take network: Network) {
-  proved require network.kinds == @network.kinds
+  proved require network.kinds == @network.kinds and network.supply == @network.supply
 
   plans = founding.plans_for(network)
   rerouted = plans.filter(plan => plan.routes != @province(plan.seat).plan.routes)

@@ -7,7 +7,9 @@ fn atlas_of(spots: [(Kind, F32, F32)]) -> Atlas {
 }
 
 // An atlas for the surveyor, who only reads its trails.
-pub fn atlas_with_trails(trails: [Road]) -> Atlas { Atlas { terrain: Terrain(1), places: [], trails } }
+pub fn atlas_with_trails(trails: [Road]) -> Atlas {
+  Atlas { terrain: Terrain(1), places: [], trails }
+}
 
 test "a road is stopped by distance, the sea, another site, or the lack of a relay house" {
   atlas = atlas_of([

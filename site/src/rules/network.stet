@@ -19,7 +19,7 @@ pub type Network {
   pub readonly kinds: List<Kind>,
   pub readonly roads: List<Road>,
   pub readonly stone: Size,
-  supply: u32,
+  pub readonly supply: u32,
 }
   claim @kinds.first() == some(:capital)
   // Every road has a relay house on it, so no edict reaches a province without being recopied.
