@@ -12,26 +12,38 @@ An emperor's edict is a small mosaic. Riders carry it out to ten provinces, and 
 - You can also lay an edict of your own, change the pace, and found a new empire. Drag open land to pan, and zoom with the wheel, a pinch, or + and -.
 
 ## The rules
-### Proved
-- **Routes are independent.** A province has at most three routes, and no two share a relay house. Each runs along roads that were there when it was planned, from the capital to the seat.
+### Checked on every call
+The search for routes isn't proved. Its answer goes through a check, which panics if it's wrong. What's proved is that any answer which passes keeps these rules, and that each province's plan always keeps them for the roads as they are now.
+- **Routes are independent.** A province has at most three routes, and no two share a relay house. Each runs along the roads, from the capital to the seat.
 - **A bottleneck is real.** If there are fewer than three routes, the bottleneck has as many houses as there are routes, and every way to the province goes through one of them. So nobody could find more routes than the court has.
-- **A tile goes to the majority.** It gets the glaze that more than half of the copies have, and is left bare if there's none.
-- **Three routes beat one faulty house.** The province rebuilds the exact edict, whichever house it is and whichever tiles it spoils. That holds for any number of faulty houses, if two of the routes avoid them all.
-- **Two routes can't be lied to by one house.** It can leave a tile bare, but can't pass off a false one.
-- **Stone is conserved** between the store and the roads, and no more than five houses are ever faulty.
+- **It's the nearest to the capital.** No house that comes before it on a route is part of another bottleneck of that size.
 
-The first two are **checked on every call**. The search for routes isn't proved. Its answer goes through a check, which panics if it's wrong, and what's proved is that any answer which passes keeps those rules.
+### Proved
+- **Each copy is the one that its own route made.** A faulty house changes just the tiles that it marks, a later one writes over an earlier, and a careful one changes nothing.
+- **A tile goes to the majority.** It gets the glaze that more than half of the copies have, and is left bare if there's none.
+- **A flag is the vote on an edict that was sent to that province.** All of its copies met the houses that were faulty at one moment, no earlier than when it set out. As it goes up, it has a copy for each route that the province then has.
+- **Three routes beat one faulty house.** A flag that came by three routes is the exact edict, if no two houses have been faulty at once since it set out. The fault may be moved about meanwhile, and the roads may change. A delivery also survives any number of faulty houses, if two of its routes avoid them all.
+- **Two routes can't be lied to by one house.** On the same terms, it can leave a tile of the flag bare, but can't pass off a false one.
+- **The verdict fits the flag.** A province is cut off if it has no copies. Otherwise it's exact if it flies the edict, misled if any tile is false, and unsure if it only has gaps.
+- **A flag is never replaced by an older one.** Time passing loses no edict, and one that arrives is flown unless a later one already is.
+- **Riders are only on roads that are there.** A new smudge catches an edict that's on its way, unless one of its riders has passed a house that has since changed.
+- **Only relay houses are faulty, and five at most.** Spoiling or cleaning one changes no other house, and no route.
+- **Stone is conserved** between the store and the roads.
+
+These proofs stop at the `Empire` that the page holds. None says what's drawn of it, or which change a click asks for.
 
 ### Only tested
-- That the search always passes its check. It's compared with brute force on every network of four houses, and on random ones of seven.
-- That a faulty house does spoil the copies that pass through it.
-- That the running empire feeds the proved rules properly: routes are planned again after each change of roads, riders keep to the roads, and a flag is never replaced by an older one.
+- That the search always passes its check. Its count of routes and its bottleneck are compared with brute force on every network of four houses, and on random ones of seven.
+- That the surveyor's roads give three routes, and are the cheapest. On small maps that's compared with trying every set of trails, and on real ones with a search for any rerouting that saves stone.
+- Which tiles a smudge or a forger marks.
+- When riders set out, with which edict, where they've got to, and the copy in each one's hand. So it's only tested that a flag catches up: after random games, each settles on a plain vote over today's routes and houses.
 - That a new empire has its passes as bottlenecks, and enough stone to be finished.
-- The picture and the page's words. Tests on a software GPU look for the land, roads, buildings, riders, flags, stains, routes, rings, the fox, night and the fireworks. Nothing checks the mist or the foothills, and the page hasn't been tried on a real GPU.
+- The fox, the mouse and fingers. A pinch zooms, and neither smudges nor builds, even if it begins on a house or a province's name.
+- The picture and the page's words. Tests on a software GPU look for the land, roads, buildings, riders, flags, stains, fog, routes, rings, the fox, night and the fireworks. Nothing checks the mist or the foothills, and the page hasn't been tried on a real GPU or a real touch screen.
 
 ### Where the brief was silent
 - **Edicts take time.** A flag shows the last edict that arrived, so a new road or a cleaned house only mends it once fresh riders get there.
-- **Each edict meets the faults of one moment.** A new smudge catches the riders who are already out, unless the change would alter a copy that they've had made. So moving one smudge about never counts as two.
+- **Each edict meets the faults of one moment.** A new smudge catches the riders who are already out, unless a house that they've passed has changed since, and then they keep to the faults that they had. So moving one smudge about never counts as two.
 - A route can't go through another province's seat, and every road has a relay house on at least one end. Roads that cross don't join.
 - If several sets of houses would do as a bottleneck, the one nearest the capital is shown.
 
@@ -40,9 +52,9 @@ It's all in site/src.
 
 | Where | What |
 |-|-|
-| rules/ | mosaics, the road network, routes and copying, in whole numbers, with most of the proofs |
+| rules/ | mosaics, the road network, routes and copying, in whole numbers, with their proofs |
 | land/ | the terrain, the sites, the first roads and the surveyor |
-| court/ | the running empire: edicts, riders, road works and the fox |
+| court/ | the running empire: edicts, riders, road works and the fox. Its claims are on `Empire`, and annals.stet has the past that they speak of |
 | paint/ | the shaders, starting from scene.stet. There are no images, since each shape is a formula |
 | panel/ | the panel beside the map, and its wording |
 | app.stet, game.stet, pointer.stet | the page, its state and its input |
