@@ -37,15 +37,11 @@ pub fn confirm(network: Network, seat: Site, routes: [Route], bottleneck: [Site]
     invariant are_short_of_every_rival(network, seat, routes, is_cleared)
 
     for road in network.roads {
-      invariant are_short_of_every_rival(network, seat, routes, is_cleared)
-
       (from, to) = if is_cleared[road.a] { (road.a, road.b) } else { (road.b, road.a) }
       if not is_cleared[from] or is_cleared[to] or not network.is_house(to) { continue }
       houses = cleared_by_reaching(to, routes)
       proof clears_rightly(network, seat, routes, from, to, houses)
       for house in houses {
-        invariant are_short_of_every_rival(network, seat, routes, is_cleared)
-
         if not replace(edit is_cleared[house], true) { has_grown = true }
       }
     }

@@ -137,6 +137,8 @@ proof fn detour_clears(
     stops_short_of_the_seat(network, seat, rival, route[route.size - 1])
   } else {
     ends_short(network, rival, [])
+
+    // Otherwise the route itself is open that far.
     rides_along(network, rival, capital, route[..step])
   }
 }
