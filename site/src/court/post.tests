@@ -52,3 +52,25 @@ test "an edict has arrived just when no rider is left on the road" {
 
   expect dispatch.riders(0.0).size == 3 and dispatch.has_arrived(20.0)
 }
+
+fn forgers(houses: [Site]) -> Faults {
+  Map.of(houses, site => (site, edicts.fault_of(site, :forgery)))
+}
+
+test "a house that's cleaned before its rider comes copies truly, whatever happened behind another" {
+  var dispatch = fresh_dispatch()
+  (behind, ahead) = (dispatch.plan.routes[0][0], dispatch.plan.routes[1][2])
+  dispatch.meet(forgers([behind, ahead]), now: 0.1)
+  dispatch.meet(forgers([ahead]), past_first_house(dispatch, 0))
+  dispatch.meet(forgers([]), past_first_house(dispatch, 0))
+  expect dispatch.report().copies.map(one => one == dispatch.edict) == [false, true, true]
+  expect dispatch.report().verdict() == :exact
+}
+
+test "a smudge that came too late for one rider doesn't shield another from the next smudge" {
+  var dispatch = fresh_dispatch()
+  (behind, ahead) = (dispatch.plan.routes[0][0], dispatch.plan.routes[1][2])
+  dispatch.meet(forgers([behind]), past_first_house(dispatch, 0))
+  dispatch.meet(forgers([behind, ahead]), past_first_house(dispatch, 0))
+  expect dispatch.report().copies.map(one => one == dispatch.edict) == [true, false, true]
+}
