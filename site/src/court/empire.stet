@@ -225,6 +225,19 @@ pub fn Empire.set_mischief(edit self, house: Site, mischief: Mischief?) {
     dispatch.is_too_late_for(@faults(), @time) or identical(@dispatches[index].faults, @faults())
   }
 
+  // What a house has copied stays as it is. A careful house spoils nothing for the riders who are
+  // yet to come, and a faulty one only spares them if they carry a fault that has since gone.
+  claim every index, was in old @dispatches {
+    every site: Site {
+      met = @dispatches[index].faults.get(site)
+      if was.has_passed(site, @time) {
+        met == was.faults.get(site)
+      } else {
+        met == @faults().get(site) or (met is none and was.outlasts_a_fault(@faults(), @time))
+      }
+    }
+  }
+
   if mischief is some(kind) { @mischief[house] = kind } else { _ = @mischief.swap_remove(house) }
   @past = proof_only(Annals { ..@past, moments: @past.moments + [@mischief] })
   (faults, now) = (@faults(), @time)

@@ -162,3 +162,51 @@ test "a new road sends fresh riders at once, and only to the provinces whose rou
 
   expect 0 < empire.dispatches.size < province_count
 }
+
+// What a house makes of a copy, going by the map as the player sees it.
+fn recopied_by(empire: Empire, house: Site, take picture: Mosaic) -> Mosaic {
+  kind = empire.mischief.get(house) else return picture
+  for tile, mark in edicts.fault_of(house, kind).marks {
+    picture.tiles[tile] = mark else picture.tiles[tile]
+  }
+
+  picture
+}
+
+// Each rider, by his dispatch's number and the site that he's heading for or has left.
+fn riders_by(empire: Empire, site_of: fn(Rider) -> Site) -> Map<(Size, Site), Rider> {
+  var riders = Map<(Size, Site), Rider>()
+  for dispatch in empire.dispatches {
+    for rider in dispatch.riders(empire.time) { riders[(dispatch.number, site_of(rider))] = rider }
+  }
+
+  riders
+}
+
+test "whatever is smudged or cleaned, a rider's copy is only spoiled by a house that's faulty then" (
+  seed: u8,
+) {
+  set_time_limit(120s)
+  var empire = Empire(1), rng = random.new(seed), last_cleaning = 0
+  run(edit empire, 4)
+  for _ in 0..40 {
+    arriving = riders_by(empire, rider => rider.to)
+    near = rng.choice(empire.riders()) else panic("nobody is riding")
+    house = if rng.below(2) == 0 { near.from } else { near.to }
+    if rng.below(3) == 0 and rng.choice(empire.mischief.keys()) is some(faulty) {
+      empire.set_mischief(faulty, none)
+      last_cleaning = empire.next_number
+    } else if empire.can_corrupt(house) and not empire.mischief.has(house) {
+      empire.set_mischief(house, if rng.below(2) == 0 { :smudge } else { :forgery })
+    }
+
+    empire.step(0.5)
+    for (number, left), rider in riders_by(empire, rider => rider.from) {
+      before = arriving.get((number, left)) else continue
+
+      // A faulty house may spare an edict that set out before another was cleaned.
+      is_spared = number < last_cleaning and rider.picture == before.picture
+      expect is_spared or rider.picture == recopied_by(empire, left, before.picture)
+    }
+  }
+}

@@ -105,3 +105,15 @@ pub spec fn Dispatch.is_too_late_for(self, faults: Faults, now: F64) -> Bool {
     any house in houses[..passed] { faults.get(house) != @faults.get(house) }
   }
 }
+
+// Whether some rider has been through this house.
+pub spec fn Dispatch.has_passed(self, house: Site, now: F64) -> Bool {
+  any index, houses in @plan.routes {
+    houses[..@whereabouts(index, now)?.0 else houses.size].has(house)
+  }
+}
+
+// Whether some rider carries the work of a fault that isn't among these.
+pub spec fn Dispatch.outlasts_a_fault(self, faults: Faults, now: F64) -> Bool {
+  any house, fault in @faults { @has_passed(house, now) and faults.get(house) != fault }
+}
