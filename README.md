@@ -21,12 +21,13 @@ The search for routes isn't proved. Its answer goes through a check, which panic
 ### Proved
 - **Each copy is the one that its own route made.** A faulty house changes just the tiles that it marks, a later one writes over an earlier, and a careful one changes nothing.
 - **A tile goes to the majority.** It gets the glaze that more than half of the copies have, and is left bare if there's none.
-- **A flag is the vote on an edict that was sent to that province.** All of its copies met the houses that were faulty at one moment, no earlier than when it set out. As it goes up, it has a copy for each route that the province then has.
+- **A flag is the vote on an edict that was sent to that province.** The faults that its copies met all stood together at one moment since it set out, and they include each one that has stood all along. As it goes up, it has a copy for each route that the province then has.
 - **Three routes beat one faulty house.** A flag that came by three routes is the exact edict, if no two houses have been faulty at once since it set out. The fault may be moved about meanwhile, and the roads may change. A delivery also survives any number of faulty houses, if two of its routes avoid them all.
 - **Two routes can't be lied to by one house.** On the same terms, it can leave a tile of the flag bare, but can't pass off a false one.
 - **The verdict fits the flag.** A province is cut off if it has no copies. Otherwise it's exact if it flies the edict, misled if any tile is false, and unsure if it only has gaps.
 - **A flag is never replaced by an older one.** Time passing loses no edict, and one that arrives is flown unless a later one already is.
-- **Riders are only on roads that are there.** A new smudge catches an edict that's on its way, unless one of its riders has passed a house that has since changed.
+- **Riders are only on roads that are there.**
+- **A house copies as it stands when the rider comes.** Cleaning one takes effect for every rider who hasn't passed it, and nothing changes what a house has already copied. A new smudge catches those riders too, unless their edict bears the mark of a fault that has since gone. Which houses a rider has passed is only tested.
 - **Only relay houses are faulty, and five at most.** Spoiling or cleaning one changes no other house, and no route.
 - **Stone is conserved** between the store and the roads.
 
@@ -43,7 +44,7 @@ These proofs stop at the `Empire` that the page holds. None says what's drawn of
 
 ### Where the brief was silent
 - **Edicts take time.** A flag shows the last edict that arrived, so a new road or a cleaned house only mends it once fresh riders get there.
-- **Each edict meets the faults of one moment.** A new smudge catches the riders who are already out, unless a house that they've passed has changed since, and then they keep to the faults that they had. So moving one smudge about never counts as two.
+- **Moving one smudge about never counts as two.** Once a house that spoiled a copy has been cleaned, that edict picks up no new fault. So for a few seconds, its riders can be seen to pass a freshly smudged house unharmed.
 - A route can't go through another province's seat, and every road has a relay house on at least one end. Roads that cross don't join.
 - If several sets of houses would do as a bottleneck, the one nearest the capital is shown.
 

@@ -2,7 +2,7 @@
 import ../rules/mosaic { Mosaic }
 import ../rules/network { Site }
 import ../rules/routes { Plan }
-import ../rules/scribes { Report }
+import ../rules/scribes { Faults, Report }
 import ./edicts { Mischief }
 import ./post { Dispatch }
 
@@ -19,20 +19,42 @@ pub spec fn Annals.have_one_fault_at_a_time(self, number: Size) -> Bool {
   every moment, mischief in @moments { moment < sent.moment or mischief.size <= 1 }
 }
 
-// Whether a dispatch is as it set out, but for having the faults of some one moment since.
+// Whether these faults all stood together at some moment since a departure, and include each one
+// that has stood all along.
+pub spec fn Annals.account_for_faults(self, sent: Departure, faults: Faults) -> Bool {
+  (any moment, mischief in @moments {
+    moment >= sent.moment and scribes.are_among(faults, edicts.faults_of(mischief))
+  })
+    and every house: Site {
+      every kind: Mischief {
+        if @has_stood_since(sent, house, kind) { faults.get(house) == edicts.fault_of(house, kind) }
+      }
+    }
+}
+
+spec fn Annals.has_stood_since(self, sent: Departure, house: Site, kind: Mischief) -> Bool {
+  every moment, mischief in @moments { moment < sent.moment or mischief.get(house) == kind }
+}
+
+pub proof fn one_at_most(past: Annals, number: Size, faults: Faults) {
+  require past.have_one_fault_at_a_time(number)
+  require past.account_for_faults(past.departures[number], faults)
+  claim faults.size <= 1
+}
+
+// Whether a dispatch is as it set out, but for the faults that it has met since.
 pub spec fn Annals.account_for_dispatch(self, dispatch: Dispatch) -> Bool {
   sent = @departures.get(dispatch.number) else return false
-  dispatch.edict == sent.edict and dispatch.plan == sent.plan and any moment, mischief in @moments {
-    moment >= sent.moment and identical(dispatch.faults, edicts.faults_of(mischief))
-  }
+  dispatch.edict == sent.edict
+    and dispatch.plan == sent.plan
+    and @account_for_faults(sent, dispatch.faults)
 }
 
 // Whether this dispatch was for this seat, and the report is what its routes made of its edict
-// with the faults of some one moment since it set out.
+// with the faults that it met.
 pub spec fn Annals.account_for_flag(self, number: Size, seat: Site, report: Report) -> Bool {
   sent = @departures.get(number) else return false
-  sent.plan.seat == seat and any moment, mischief in @moments {
-    moment >= sent.moment
-      and report == scribes.deliver(sent.edict, sent.plan, edicts.faults_of(mischief))
+  sent.plan.seat == seat and any faults: Faults {
+    @account_for_faults(sent, faults) and report == scribes.deliver(sent.edict, sent.plan, faults)
   }
 }

@@ -48,7 +48,7 @@ pub type Empire {
       and dispatch.plan.routes.size == @provinces[dispatch.plan.seat - 1].plan.routes.size
       and dispatch.plan.has_its_roads(@network)
   }
-  // Each flag is the vote on an edict that was sent to it, and met the faults of one moment.
+  // Each flag is the vote on an edict that was sent to it, whose faults all stood at once.
   claim every province in @provinces {
     @past.account_for_flag(province.number, province.plan.seat, province.report)
   }
@@ -83,6 +83,12 @@ pub proof fn one_house_is_outvoted(empire: Empire, seat: Site) {
   spec sent = empire.past.departures[empire.provinces[seat - 1].number]
   claim if flag.copies.size == 3 { flag.belief == sent.edict and flag.verdict() == :exact }
   claim if flag.copies.size == 2 { flag.verdict() != :misled }
+
+  prove every faults: Faults {
+    if empire.past.account_for_faults(sent, faults) { faults.size <= 1 }
+  } by {
+    annals.one_at_most(empire.past, empire.provinces[seat - 1].number, faults)
+  }
 }
 
 pub fn Empire.new(seed: u32) -> Empire {
@@ -219,14 +225,9 @@ pub fn Empire.set_mischief(edit self, house: Site, mischief: Mischief?) {
 
   claim identical(@past.moments, old @past.moments + [@mischief])
 
-  // It catches the riders who are already out, unless it comes too late for them.
-  claim @dispatches.size == old @dispatches.size
-  claim every index, dispatch in old @dispatches {
-    dispatch.is_too_late_for(@faults(), @time) or identical(@dispatches[index].faults, @faults())
-  }
-
   // What a house has copied stays as it is. A careful house spoils nothing for the riders who are
   // yet to come, and a faulty one only spares them if they carry a fault that has since gone.
+  claim @dispatches.size == old @dispatches.size
   claim every index, was in old @dispatches {
     every site: Site {
       met = @dispatches[index].faults.get(site)

@@ -8,8 +8,8 @@ import ../rules/scribes { Faults, Report }
 // In the map's units for each second.
 const riding_speed = 80.0
 
-// `faults` are always the empire's as they stood at one moment. Otherwise a single smudge that was
-// moved from house to house could spoil two copies of one edict.
+// `faults` are the ones that its riders have met or are going to. They all stood at one moment, or
+// else a single smudge that was moved from house to house could spoil two copies of one edict.
 pub type Dispatch {
   pub readonly number: Size,
   pub readonly plan: Plan,
@@ -82,28 +82,41 @@ pub fn Dispatch.has_arrived(self, now: F64) -> Bool {
 
 pub fn Dispatch.report(self) -> Report { scribes.deliver(@edict, @plan, @faults) }
 
-// Takes up the faults as they now stand, unless a house that's been passed has changed.
+// Takes up the faults as they now stand, at the houses that no rider has passed. An edict that
+// bears the mark of a fault which has gone picks up no new one.
 pub fn Dispatch.meet(edit self, faults: Faults, now: F64) {
-  claim if (old self).is_too_late_for(faults, now) {
-    identical(self, old self)
+  claim identical(self, Dispatch { ..old self, faults: @faults })
+  claim scribes.are_among(@faults, faults) or scribes.are_among(@faults, old @faults)
+  claim every house: Site {
+    (had, has) = ((old @faults).get(house), @faults.get(house))
+    if (old self).has_passed(house, now) {
+      has == had
+    } else if had != faults.get(house) and (old self).outlasts_a_fault(faults, now) {
+      has is none
+    } else {
+      has == faults.get(house)
+    }
+  }
+
+  passed = @houses_passed(now)
+  if @faults.any((house, fault) => passed.has(house) and faults.get(house) != fault) {
+    @faults.retain((house, fault) => passed.has(house) or faults.get(house) == fault)
   } else {
-    identical(self, Dispatch { ..old self, faults })
+    var met = faults
+    met.retain((house, _) => not passed.has(house) or @faults.has(house))
+    @faults = met
   }
-
-  for index, houses in @plan.routes {
-    passed = @whereabouts(index, now)?.0 else houses.size
-    if houses[..passed].any(house => faults.get(house) != @faults.get(house)) { return }
-  }
-
-  @faults = faults
 }
 
-// Whether some rider has passed a house that would have copied otherwise with these faults.
-pub spec fn Dispatch.is_too_late_for(self, faults: Faults, now: F64) -> Bool {
-  any index, houses in @plan.routes {
-    passed = @whereabouts(index, now)?.0 else houses.size
-    any house in houses[..passed] { faults.get(house) != @faults.get(house) }
+fn Dispatch.houses_passed(self, now: F64) -> List<Site> {
+  claim every house: Site { result.has(house) == @has_passed(house, now) }
+
+  var passed = List<Site>()
+  for index, houses in @plan.routes {
+    passed.extend(houses[..@whereabouts(index, now)?.0 else houses.size])
   }
+
+  passed
 }
 
 // Whether some rider has been through this house.

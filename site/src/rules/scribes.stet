@@ -8,6 +8,10 @@ pub data Fault { marks: [Glaze?; tile_count] }
 
 pub type Faults = Map<Site, Fault>
 
+pub spec fn are_among(few: Faults, all: Faults) -> Bool {
+  every house, fault in few { all.get(house) == fault }
+}
+
 fn Fault.recopy(self, original: Mosaic) -> Mosaic {
   claim every tile in 0..tile_count {
     result.tiles[tile] == (@marks[tile] else original.tiles[tile])
