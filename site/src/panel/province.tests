@@ -1,0 +1,29 @@
+// With no GPU, time stands still and the panel works as ever. These tests are quicker that way.
+import test_tabs { css, open_tab }
+import ../court/world { World }
+import ../land/sites { great_pass }
+import ../land/surveyor
+
+with test_tabs
+
+test "a copy that came by an old road isn't blamed on a new one" {
+  var empire = World(1).empire
+  empire.build(surveyor.roads_needed(empire.atlas, empire.network, 2) else panic("no room"))
+
+  // The way through the smudged pass was the first route, in orange. It's now the third, in green.
+  expect empire.province(2).plan.routes.map(route => route.has(great_pass)) == [false, false, true]
+
+  tab = open_tab("/")
+  expect tab.attribute(css(".copy:not(.missing)"), "style") == "border-color: rgb(240, 127, 19);"
+  tab.click(css("button.primary"))
+  expect tab.attribute(css(".copy:not(.missing)"), "style") != "border-color: rgb(240, 127, 19);"
+}
+
+test "a province that's still misled on its three new routes is told why" {
+  tab = open_tab("/")
+  tab.click(css("button.primary"))
+  expect tab.texts(css(".province p")) == [
+    "It believes 17 false tiles. That came by its old routes.",
+    "Three independent routes, so no single house can mislead it.",
+  ]
+}
