@@ -5,6 +5,11 @@ import ../rules/routes
 import ./picture { Picture, channels }
 import ./wording
 
+// A copy is underlined like its route's ribbon, or in gray if that route is no longer used.
+fn color_code(route: Size?) -> u32 {
+  if route is some(index) { marks.route_color_codes[index] } else { 0x8f8a80 }
+}
+
 pub view ProvinceReport() {
   live name = game.atlas.places[game.chosen_seat].name
   live plan = game.realm.province(game.chosen_seat).plan
@@ -13,15 +18,15 @@ pub view ProvinceReport() {
   <section class="province" aria-label="Chosen province">
     <h2>{@name}</h2>
     <div class="vote">
-      for route in 0..routes.wanted {
-        (red, green, blue) = channels(marks.route_color_codes[route])
-        if @report.copies.get(route) is some(received) {
+      for index in 0..routes.wanted {
+        if @report.copies.get(index) is some(received) {
+          (red, green, blue) = channels(color_code(@report.route_of(index, @plan)))
           <div class="copy" style.border-color="rgb({red} {green} {blue})">
-            <Picture picture={received} label="Copy {route + 1}"/>
+            <Picture picture={received} label="Copy {index + 1}"/>
           </div>
         } else {
           <div class="copy missing">
-            if route < @plan.routes.size { "on its way" } else { "no route" }
+            if index < @plan.routes.size { "on its way" } else { "no route" }
           </div>
         }
       }

@@ -1,7 +1,7 @@
 // How an edict is recopied along its routes, and what a province makes of the copies.
 import ./mosaic { Glaze, Mosaic, Tile, tile_count }
 import ./network { Site }
-import ./routes { Plan }
+import ./routes { Plan, Route }
 
 // What a faulty house does to each copy. It lays these glazes, and copies the other tiles truly.
 pub data Fault { marks: [Glaze?; tile_count] }
@@ -59,14 +59,15 @@ spec fn is_clean(houses: [Site], faults: Faults) -> Bool {
 // One edict as a province received it: a copy for each route, and what the governor rebuilt.
 pub type Report {
   pub readonly edict: Mosaic,
+  pub readonly routes: List<Route>,
   pub readonly copies: List<Mosaic>,
   pub readonly belief: Mosaic,
 }
-  claim @belief == mosaic.rebuild(@copies)
+  claim @copies.size == @routes.size and @belief == mosaic.rebuild(@copies)
 
 pub fn deliver(edict: Mosaic, plan: Plan, faults: Faults) -> Report {
   spec route_count = plan.routes.size
-  claim result.edict == edict and result.copies.size == route_count
+  claim result.edict == edict and result.routes == plan.routes and result.copies.size == route_count
 
   // Each copy is the one that its own route made.
   claim every index, route in plan.routes { is_made_by(result.copies[index], edict, route, faults) }
@@ -90,7 +91,7 @@ pub fn deliver(edict: Mosaic, plan: Plan, faults: Faults) -> Report {
   copies = plan.routes.map(route => copy_along(edict, route, faults))
   proof one_house_spoils_one_route(plan, faults)
   proof true_copies_win(edict, copies)
-  Report { edict, copies, belief: mosaic.rebuild(copies) }
+  Report { edict, routes: plan.routes, copies, belief: mosaic.rebuild(copies) }
 }
 
 proof fn one_house_spoils_one_route(plan: Plan, faults: Faults) {
@@ -106,6 +107,18 @@ proof fn one_house_spoils_one_route(plan: Plan, faults: Faults) {
 proof fn true_copies_win(edict: Mosaic, copies: [Mosaic]) {
   require copies.size <= 3
   claim if copies.count(one => one == edict) >= 2 { mosaic.rebuild(copies) == edict }
+}
+
+// Which of a plan's routes this copy came by. It's none if the court has since given that one up.
+pub fn Report.route_of(self, index: Size, plan: Plan) -> Size? {
+  require index < @copies.size
+  claim if result is some(route) {
+    plan.routes.get(route) == @routes[index]
+  } else {
+    not plan.routes.has(@routes[index])
+  }
+
+  index
 }
 
 // A province is `misled` if it believes any false tile, and `unsure` if it only has gaps.
