@@ -19,7 +19,7 @@ The search for routes isn't proved. Its answer goes through a check, which panic
 - **It's the nearest to the capital.** No house that comes before it on a route is part of another bottleneck of that size.
 
 ### Proved
-- **Each copy is the one that its own route made.** A faulty house changes just the tiles that it marks, a later one writes over an earlier, and a careful one changes nothing.
+- **Each copy is the one that its own route made.** The panel is given the right route for it, or none if that route has since been dropped. A faulty house changes just the tiles that it marks, a later one writes over an earlier, and a careful one changes nothing.
 - **A tile goes to the majority.** It gets the glaze that more than half of the copies have, and is left bare if there's none.
 - **A flag is the vote on an edict that was sent to that province.** The faults that its copies met all stood together at one moment since it set out, and they include each one that has stood all along. As it goes up, it has a copy for each route that the province then has.
 - **Three routes beat one faulty house.** A flag that came by three routes is the exact edict, if no two houses have been faulty at once since it set out. The fault may be moved about meanwhile, and the roads may change. A delivery also survives any number of faulty houses, if two of its routes avoid them all.
@@ -43,7 +43,8 @@ These proofs stop at the `Empire` that the page holds. None says what's drawn of
 - The picture and the page's words. Tests on a software GPU look for the land, roads, buildings, riders, flags, stains, fog, routes, rings, the fox, night and the fireworks. Nothing checks the mist or the foothills, and the page hasn't been tried on a real GPU or a real touch screen.
 
 ### Where the brief was silent
-- **Edicts take time.** A flag shows the last edict that arrived, so a new road or a cleaned house only mends it once fresh riders get there.
+- **Edicts take time.** A flag shows the last edict that arrived, so a new road or a cleaned house only mends it once fresh riders get there, which can take twenty seconds. Until then the panel says that it came by the old routes, and a copy whose route has gone is underlined in gray.
+- **Road works call riders back** if any road of their edict's routes is torn up, even behind them, or if their province now has more routes or fewer.
 - **Moving one smudge about never counts as two.** Once a house that spoiled a copy has been cleaned, that edict picks up no new fault. So for a few seconds, its riders can be seen to pass a freshly smudged house unharmed.
 - A route can't go through another province's seat, and every road has a relay house on at least one end. Roads that cross don't join.
 - If several sets of houses would do as a bottleneck, the one nearest the capital is shown.

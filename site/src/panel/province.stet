@@ -35,8 +35,8 @@ pub view ProvinceReport() {
     </div>
     <p class="belief {@report.verdict().name}">
       {wording.about_belief(@report)}
-      if not @report.copies.is_empty() and @report.edict != game.realm.edict.picture {
-        " A newer one is on its way."
+      if wording.about_delay(@report, @plan, game.realm.edict.picture) is some(reason) {
+        " {reason}"
       }
     </p>
     <p class="routes">{wording.about_routes(@plan)}</p>

@@ -16,7 +16,7 @@ test "a copy that came by an old road isn't blamed on a new one" {
   tab = open_tab("/")
   expect tab.attribute(css(".copy:not(.missing)"), "style") == "border-color: rgb(240, 127, 19);"
   tab.click(css("button.primary"))
-  expect tab.attribute(css(".copy:not(.missing)"), "style") != "border-color: rgb(240, 127, 19);"
+  expect tab.attribute(css(".copy:not(.missing)"), "style") == "border-color: rgb(15, 157, 88);"
 }
 
 test "a province that's still misled on its three new routes is told why" {

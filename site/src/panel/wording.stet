@@ -1,4 +1,5 @@
 // The sentences that the page shows about a province.
+import ../rules/mosaic { Mosaic }
 import ../rules/routes { Plan }
 import ../rules/scribes { Report }
 
@@ -10,6 +11,13 @@ pub fn about_routes(plan: Plan) -> Text {
     2 => "Only two independent routes. Every way there goes through one of"
     else => "Three independent routes, so no single house can mislead it."
   }
+}
+
+// Why a flag lags behind today's routes or today's edict, if it does.
+pub fn about_delay(report: Report, plan: Plan, edict: Mosaic) -> Text? {
+  if report.copies.is_empty() { return none }
+  if report.routes.sorted() != plan.routes.sorted() { return "That came by its old routes." }
+  if report.edict != edict { "A newer one is on its way." } else { none }
 }
 
 pub fn about_belief(report: Report) -> Text {

@@ -1,6 +1,7 @@
 import ../court/edicts
 import ../land/founding
 import ../rules/mosaic { tile_count }
+import ../rules/network { Network }
 import ../rules/scribes { Fault, Faults }
 
 // What's said of this seat when the first house on each of its first routes inks these tiles.
@@ -22,3 +23,14 @@ expect said_of(4, [[3, 4]]) == "The copies disagree, which leaves 2 tiles bare."
 expect said_of(4, [[3, 4, 5], [3, 4]]) == "It believes 2 false tiles, and has 1 tile bare."
 expect said_of(9, [[3]]) == "It flies the exact edict, in spite of 1 bad copy."
 expect said_of(9, [[3], [4], [5]]) == "It flies the exact edict, in spite of 3 bad copies."
+
+test "a flag that's out of date says why, and no newer edict is promised where no road leads" {
+  network = founding.found(1).1
+  (plan, roadless) = (Plan(network, 1), Plan(Network(network.kinds[1..], stone: 0), 1))
+  (carp, cat) = (edicts.all[0].picture, edicts.all[1].picture)
+  report = scribes.deliver(carp, plan, Faults())
+  expect about_delay(report, plan, carp) is none
+  expect about_delay(report, plan, cat) == "A newer one is on its way."
+  expect about_delay(report, roadless, cat) == "That came by its old routes."
+  expect about_delay(scribes.deliver(carp, roadless, Faults()), roadless, cat) is none
+}

@@ -118,7 +118,7 @@ pub fn Report.route_of(self, index: Size, plan: Plan) -> Size? {
     not plan.routes.has(@routes[index])
   }
 
-  index
+  plan.routes.find(@routes[index])
 }
 
 // A province is `misled` if it believes any false tile, and `unsure` if it only has gaps.
