@@ -1,3 +1,4 @@
+import ../court/world { World }
 import ../land/sites { great_pass }
 import ../land/surveyor
 
@@ -21,4 +22,13 @@ test "the player is told when every province has three roads, and not before" {
     if roads.is_empty() { break }
     empire.build(roads)
   }
+}
+
+test "a house can be smudged when the fifth fault is the fox's, since she leaves with it" {
+  var world = World(1)
+  for house in 20..24 { world.toggle_mischief(house, :smudge) }
+  world.let_fox_loose()
+  world.step(0.1)
+  expect world.empire.mischief.size == 5
+  expect about_site(world.empire, 30, :smudge).ends_with("Click to smudge it.")
 }
