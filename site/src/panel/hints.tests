@@ -32,3 +32,26 @@ test "a house can be smudged when the fifth fault is the fox's, since she leaves
   expect world.empire.mischief.size == 5
   expect about_site(world.empire, 30, :smudge).ends_with("Click to smudge it.")
 }
+
+test "whatever is faulty, and wherever the fox is, a click on a house does what its hint says" {
+  var world = World(1)
+  world.send_fox_away()
+  first = each(great_pass, 20)
+  for house in first..first + each(0..=5) { world.toggle_mischief(house, :forgery) }
+  if each(false, true) { world.let_fox_loose() }
+
+  // By then she's sitting at the pass, trotting away from it, or sitting somewhere else.
+  for _ in 0..each(1, 100, 160) { world.step(0.25) }
+  for house in great_pass..world.empire.atlas.places.size {
+    var clicked = copy world
+    clicked.toggle_mischief(house, :smudge)
+    outcome = match (world.empire.mischief.get(house), clicked.empire.mischief.get(house)) {
+      (some(_), none) => "Click to clean it."
+      (none, some(:smudge)) => "Click to smudge it."
+      (none, none) => "To spoil it, clean another house first."
+      else => panic("no click does that")
+    }
+
+    expect about_site(world.empire, house, :smudge).ends_with(outcome)
+  }
+}
