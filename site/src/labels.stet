@@ -41,7 +41,7 @@ pub view Hint() {
       some(to) => hints.about_works(works.between(game.realm, drag.from, to))
       none => "Drag to the end of a dotted line to build a road."
     }
-    (none, some(site)) => hints.about_site(game.realm, site, game.chosen_mischief)
+    (none, some(site)) => hints.about_site(game.state, site, game.chosen_mischief)
     (none, none) => hints.about_empire(game.realm)
   }
 

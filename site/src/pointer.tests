@@ -1,20 +1,14 @@
 // These tests play the page with fingers, and read what came of it from the panel.
 import shading { Vec2, vec2 }
-import test_tabs { BrowserTab, css, open_blank_tab, wait }
+import test_tabs { BrowserTab, css }
 import ./court/world { World }
-import ./viewer { on_canvas }
+import ./viewer { on_canvas, open_undrawn }
 
 with test_tabs
 
-// Nothing is drawn, which is much quicker. The fox is sent away, so that no house is faulty.
+// The fox is sent away, so that no house is faulty.
 fn open_tablet() -> BrowserTab {
-  tab = open_blank_tab()
-  tab.add_gpu()
-  tab.add_touch_screen()
-  tab.resize(1328, 720)
-  tab.set_gpu_drawing(false)
-  tab.visit("/")
-  wait(50ms)
+  tab = open_undrawn(has_touch_screen: true)
   tab.tap("Let the fox do the smudging")
   tab
 }

@@ -15,6 +15,18 @@ pub fn open_world() -> BrowserTab {
   tab
 }
 
+// The same with nothing drawn, which is much quicker.
+pub fn open_undrawn(has_touch_screen: Bool = false) -> BrowserTab {
+  tab = open_blank_tab()
+  tab.add_gpu()
+  if has_touch_screen { tab.add_touch_screen() }
+  tab.resize(1328, 720)
+  tab.set_gpu_drawing(false)
+  tab.visit("/")
+  wait(50ms)
+  tab
+}
+
 pub fn on_canvas(tab: BrowserTab, on_map: Vec2) -> (F64, F64) {
   box = tab.bounding_box(css("canvas"))
   at = Lens { canvas_size: vec2(F32(box.width), F32(box.height)) }.to_canvas(on_map)

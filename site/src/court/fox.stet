@@ -16,7 +16,7 @@ pub type Fox {
   pub readonly at: Vec2,
   pub readonly house: Site = great_pass,
   pub readonly seconds_sat: F64 = 0.0,
-  has_smudged: Bool = false,
+  pub readonly has_smudged: Bool = false,
   rng: Rng,
 }
 

@@ -30,14 +30,16 @@ pub fn World.send_fox_away(edit self) {
   @fox = none
 }
 
+// The fox's smudge doesn't count toward the limit, since it goes when she does.
+pub fn World.can_toggle(self, house: Site) -> Bool {
+  @empire.can_corrupt(house) or (@empire.network.is_house(house) and @fox?.has_smudged == true)
+}
+
 // Corrupts a careful house, or cleans a faulty one. The fox leaves first, so that what the player
 // sees next is the player's own doing.
 pub fn World.toggle_mischief(edit self, house: Site, mischief: Mischief) {
+  if not @can_toggle(house) { return }
   was_faulty = @empire.mischief.has(house)
   @send_fox_away()
-  if was_faulty {
-    @empire.set_mischief(house, none)
-  } else if @empire.can_corrupt(house) {
-    @empire.set_mischief(house, mischief)
-  }
+  @empire.set_mischief(house, if was_faulty { none } else { mischief })
 }

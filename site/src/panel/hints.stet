@@ -2,7 +2,7 @@
 import ../court/edicts { Mischief }
 import ../court/empire { Empire }
 import ../court/works { Works }
-import ../land/sites { province_count }
+import ../court/world { World }
 import ../land/sites { province_count }
 import ../rules/network { Site }
 import ../rules/routes
@@ -15,12 +15,13 @@ pub fn about_empire(empire: Empire) -> Text {
   }
 }
 
-pub fn about_site(empire: Empire, site: Site, mischief: Mischief) -> Text {
+pub fn about_site(world: World, site: Site, mischief: Mischief) -> Text {
+  empire = world.empire
   place = empire.atlas.places[site]
   match place.kind {
     :capital => "The capital, where every edict begins."
     :seat => "{place.name}. Click to see its routes."
-    :house => "{place.name} {duties_of(empire, site)}. {what_a_click_does(empire, site, mischief)}"
+    :house => "{place.name} {duties_of(empire, site)}. {what_a_click_does(world, site, mischief)}"
   }
 }
 
@@ -40,9 +41,9 @@ fn listed(names: [Text]) -> Text {
   if last == 0 { names[0] } else { "{names[..last].join(", ")} and {names[last]}" }
 }
 
-fn what_a_click_does(empire: Empire, house: Site, mischief: Mischief) -> Text {
-  if empire.mischief.has(house) { return "Click to clean it." }
-  if not empire.can_corrupt(house) { return "To spoil it, clean another house first." }
+fn what_a_click_does(world: World, house: Site, mischief: Mischief) -> Text {
+  if world.empire.mischief.has(house) { return "Click to clean it." }
+  if not world.can_toggle(house) { return "To spoil it, clean another house first." }
 
   if mischief == :smudge { "Click to smudge it." } else { "Click to hire a forger." }
 }

@@ -1,17 +1,16 @@
-import ../court/world { World }
 import ../land/sites { great_pass }
 import ../land/surveyor
 
 test "a house's hint says who depends on it, and what a click would do" {
-  var empire = Empire(1)
-  expect about_site(empire, great_pass, :smudge)
+  var world = World { empire: Empire(1), fox: none }
+  expect about_site(world, great_pass, :smudge)
     == "Thunder Pass has Cinnabar, Longmillet and Goldreed at its mercy. Click to smudge it."
-  expect about_site(empire, great_pass + 1, :forgery)
+  expect about_site(world, great_pass + 1, :forgery)
     .ends_with("Pass copies for 2 provinces. Click to hire a forger.")
 
-  for house in 20..25 { empire.set_mischief(house, :smudge) }
-  expect about_site(empire, 20, :smudge).ends_with("Click to clean it.")
-  expect about_site(empire, 25, :smudge).ends_with("clean another house first.")
+  for house in 20..25 { world.empire.set_mischief(house, :smudge) }
+  expect about_site(world, 20, :smudge).ends_with("Click to clean it.")
+  expect about_site(world, 25, :smudge).ends_with("clean another house first.")
 }
 
 test "the player is told when every province has three roads, and not before" {
@@ -30,7 +29,7 @@ test "a house can be smudged when the fifth fault is the fox's, since she leaves
   world.let_fox_loose()
   world.step(0.1)
   expect world.empire.mischief.size == 5
-  expect about_site(world.empire, 30, :smudge).ends_with("Click to smudge it.")
+  expect about_site(world, 30, :smudge).ends_with("Click to smudge it.")
 }
 
 test "whatever is faulty, and wherever the fox is, a click on a house does what its hint says" {
@@ -52,6 +51,6 @@ test "whatever is faulty, and wherever the fox is, a click on a house does what 
       else => panic("no click does that")
     }
 
-    expect about_site(world.empire, house, :smudge).ends_with(outcome)
+    expect about_site(world, house, :smudge).ends_with(outcome)
   }
 }

@@ -45,6 +45,7 @@ pub view ProvinceReport() {
         <button
           class="small"
           aria-pressed={game.realm.mischief.has(house)}
+          disabled={not game.state.can_toggle(house)}
           on.click={game.toggle_mischief(house)}
         >
           {game.atlas.places[house].name}

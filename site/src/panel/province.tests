@@ -1,8 +1,9 @@
-// With no GPU, time stands still and the panel works as ever. These tests are quicker that way.
+// With no GPU, time stands still and the panel works as ever. Most of these tests do without one.
 import test_tabs { css, open_tab }
 import ../court/world { World }
 import ../land/sites { great_pass }
 import ../land/surveyor
+import ../viewer { click_on, open_undrawn }
 
 with test_tabs
 
@@ -26,4 +27,16 @@ test "a province that's still misled on its three new routes is told why" {
     "It believes 17 false tiles. That came by its old routes.",
     "Three independent routes, so no single house can mislead it.",
   ]
+}
+
+test "a bottleneck's button is disabled while five other houses are faulty" {
+  set_time_limit(1200s)
+  tab = open_undrawn()
+  atlas = World(1).empire.atlas
+  for house in 20..25 {
+    expect tab.is_enabled("Thunder Pass")
+    click_on(tab, atlas.at(house))
+  }
+
+  expect tab.is_disabled("Thunder Pass")
 }
