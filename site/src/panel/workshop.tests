@@ -11,3 +11,38 @@ test "a half-laid edict is still there after Escape" {
   tab.click("Lay your own edict")
   expect color_of(tab, "Row 1, column 1") == color_of(tab, "jade")
 }
+
+type Exit = escape | click_outside | send | leave_it_to_the_emperor
+
+fn leave(tab: BrowserTab, exit: Exit) {
+  match exit {
+    :escape => tab.press("escape")
+    :click_outside => {
+      tab.point_at(css("dialog"), -20.0, 20.0)
+      tab.pointer_down()
+      tab.pointer_up()
+    }
+    :send => tab.click("Send")
+    :leave_it_to_the_emperor => tab.click("Leave it to the emperor")
+  }
+}
+
+test "however the workshop is left, and in whatever empire it's opened again, it has every tile" {
+  set_time_limit(120s)
+  tab = open_tab("/")
+  for step in ["Lay your own edict", "jade", "Fill"] { tab.click(step) }
+  for exit in Exit.all {
+    for row in 1..=2 {
+      tab.click("gold")
+      tab.click("Row {row}, column {Int(exit) + 1}")
+      leave(tab, exit)
+      expect tab.count(css("dialog")) == 0
+      if row == 2 { tab.click("New empire") }
+      tab.click("Lay your own edict")
+      (gold, jade) = (color_of(tab, "gold") else "", color_of(tab, "jade") else "")
+      laid = Int(exit) * 2 + row
+      expect tab.count(css(`.draft [style="` + gold + `"]`)) == laid
+      expect tab.count(css(`.draft [style="` + jade + `"]`)) == 64 - laid
+    }
+  }
+}
