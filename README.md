@@ -9,7 +9,7 @@ An emperor's edict is a small mosaic. Riders carry it out to ten provinces, and 
 - **Click a house** to smudge its copies or to hire a forger, in up to five houses at once. Until you do, a fox goes about smudging one house after another.
 - **Click a province** to see its routes, its last three copies and their vote. Red rings mark every bottleneck, and the chosen province's are bold.
 - **Drag between two sites** to build a road or tear one up. Stone is scarce, and mountains cost the most. The surveyor will build the cheapest roads that the chosen province needs, and with care there's enough stone to give every province three.
-- You can also lay an edict of your own, change the pace, and found a new empire. Drag open land to pan, and zoom with the wheel, a pinch, or + and -.
+- You can also lay an edict of your own, change the pace, and found a new empire, which asks first if you've changed a road. The tiles that you lay are kept until the page is reloaded. Drag open land to pan, and zoom with the wheel, a pinch, or + and -.
 
 ## The rules
 ### Checked on every call

@@ -364,6 +364,7 @@ test "finishing every province sets off fireworks, and a new empire starts over"
 
   names = tab.texts(css(".label"))
   tab.click("New empire")
+  tab.click("Found a new one")
   skip_ahead(tab, 1s)
   expect tab.texts(css(".label")) != names and tab.has_text(css(".hint"), "Red rings")
 

@@ -16,6 +16,7 @@ pub table Pace | label: Str | speed: F64 {
 
 pub var seed: u32 = 1
 pub var state = World(1)
+var first_roads = @state.empire.network.roads
 pub var lens = Lens {}
 pub var pace = Pace.steady
 pub var chosen_mischief = Mischief.smudge
@@ -28,12 +29,14 @@ pub live realm = @state.empire
 // The realm changes on every frame, and these seldom do, so slow formulas should follow these.
 pub live atlas = @realm.atlas
 pub live network = @realm.network
+pub live has_changed_roads = @network.roads != @first_roads
 
 // ## The world
 
 pub fn found_new_empire() {
   @seed = u32(Random.below(1_000_000))
   @state = World(@seed)
+  @first_roads = @state.empire.network.roads
   @lens = Lens { canvas_size: @lens.canvas_size }
 }
 

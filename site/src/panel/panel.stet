@@ -1,4 +1,5 @@
 // The panel beside the map.
+import widgets/dialog
 import ../court/edicts { Mischief }
 import ../court/empire { most_faulty }
 import ../game { Pace }
@@ -24,6 +25,7 @@ pub view Panel() {
     <Roadworks/>
     <Timekeeping/>
   </aside>
+  <dialog.ConfirmDialog/>
 }
 
 view EdictCard() {
@@ -103,14 +105,24 @@ view Timekeeping() {
         </button>
       }
     </div>
-    <button
-      class="end"
-      on.click={
-        pointer.forget()
-        game.found_new_empire()
-      }
-    >
-      "New empire"
-    </button>
+    <button class="end" on.click={start_over()}>"New empire"</button>
   </footer>
+}
+
+action start_over() {
+  skip if running
+
+  if game.has_changed_roads {
+    is_sure = await dialog.confirm(
+      "Leave this empire?",
+      detail: "The roads that you've built will be lost.",
+      accept: "Found a new one",
+      decline: "Keep this one",
+      is_destructive: true,
+    )
+    if not is_sure { return }
+  }
+
+  pointer.forget()
+  game.found_new_empire()
 }

@@ -2,15 +2,26 @@
 import widgets/dialog
 import ../game
 import ../paint/tiles
-import ../rules/mosaic { Glaze, Mosaic, side }
+import ../rules/mosaic { Glaze, Mosaic, Tile, side }
 import ./picture { channels }
 
 // Ink and gaps are left out, so that they always mean a mistake.
 const glazes: List<Glaze> = Glaze.all.filter(glaze => glaze is not :ink | :bare)
 
+// What the player has laid. It outlasts the dialog and the empire.
+var laid: Mosaic? = none
+
+// Until a tile has been laid, the draft is the edict that was current when the dialog opened.
 pub view Workshop(start: Mosaic, on.close) {
-  var draft = start
+  var pattern = start
   var held = Glaze.vermilion
+  live draft = @laid else @pattern
+
+  fn lay(tile: Tile) {
+    var picture = @draft
+    picture.tiles[tile] = @held
+    @laid = picture
+  }
 
   <dialog.Dialog aria-label="Lay an edict" class="workshop" on.close={on.close()}>
     <h2>"Lay an edict of your own"</h2>
@@ -29,12 +40,12 @@ pub view Workshop(start: Mosaic, on.close) {
         <Swatch
           glaze={glaze}
           aria-label="Row {tile / side + 1}, column {tile % side + 1}"
-          on.click={@draft.tiles[tile] = @held}
+          on.click={lay(tile)}
         />
       }
     </div>
     <footer class="row">
-      <button class="ghost" on.click={@draft = Mosaic.plain(@held)}>"Fill"</button>
+      <button class="ghost" on.click={@laid = Mosaic.plain(@held)}>"Fill"</button>
       <button
         class="end"
         on.click={

@@ -40,9 +40,9 @@ test "however the workshop is left, and in whatever empire it's opened again, it
       if row == 2 { tab.click("New empire") }
       tab.click("Lay your own edict")
       (gold, jade) = (color_of(tab, "gold") else "", color_of(tab, "jade") else "")
-      laid = Int(exit) * 2 + row
-      expect tab.count(css(`.draft [style="` + gold + `"]`)) == laid
-      expect tab.count(css(`.draft [style="` + jade + `"]`)) == 64 - laid
+      gilded = Int(exit) * 2 + row
+      expect tab.count(css(`.draft [style="` + gold + `"]`)) == gilded
+      expect tab.count(css(`.draft [style="` + jade + `"]`)) == 64 - gilded
     }
   }
 }
