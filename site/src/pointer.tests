@@ -1,7 +1,8 @@
-// These tests play the page with fingers, and read what came of it from the panel.
+// These tests play the page with fingers or a mouse, and read what came of it from the panel.
 import shading { Vec2, vec2 }
 import test_tabs { BrowserTab, css }
 import ./court/world { World }
+import ./lens { Lens }
 import ./viewer { on_canvas, open_undrawn }
 
 with test_tabs
@@ -130,4 +131,46 @@ test "a pinch with one finger on a province's name zooms too, and neither smudge
   touch(tab, name - vec2(0, 100), finger: 2)
   slide(tab, name - vec2(0, 200), finger: 2)
   expect (spread(tab) - 2.0 * whole_map).abs() < 2.0
+}
+
+// Zooms in on the middle of the map, and gives the lens that the page should then have.
+fn zoom_in(tab: BrowserTab) -> Lens {
+  box = tab.bounding_box(css("canvas"))
+  var lens = Lens { canvas_size: vec2(F32(box.width), F32(box.height)) }
+  whole_map = spread(tab)
+  tab.press("+")
+  lens.follow(gestures.Motion {
+    x: box.width / 2.0,
+    y: box.height / 2.0,
+    scale: spread(tab) / whole_map,
+  })
+
+  lens
+}
+
+fn drag_on_canvas(tab: BrowserTab, from: Vec2, to: Vec2) {
+  tab.point_at(css(".map"), from.x, from.y)
+  tab.pointer_down()
+  tab.point_at(css(".map"), to.x, to.y)
+  tab.pointer_up()
+}
+
+// The ends of each road between two houses on the canvas, once from each end.
+fn roads_through(lens: Lens) -> List<(Vec2, Vec2)> {
+  empire = World(1).empire
+  empire.network.roads
+    .filter(road => empire.network.is_house(road.a) and empire.network.is_house(road.b))
+    .map(road => (lens.to_canvas(empire.atlas.at(road.a)), lens.to_canvas(empire.atlas.at(road.b))))
+    .flat_map(((one, other)) => [(one, other), (other, one)])
+}
+
+test "a drag that's let go over the panel leaves the roads alone" {
+  set_time_limit(1200s)
+  tab = open_undrawn()
+  (before, lens) = (stocks(tab), zoom_in(tab))
+  (from, to) = roads_through(lens).first_where(
+    ((one, other)) => one.x < 1006 and other.x > 1020 and 0 < one.y < 720 and 0 < other.y < 720
+  ) else panic("no road runs under the panel")
+  drag_on_canvas(tab, from, to)
+  expect stocks(tab) == before
 }
