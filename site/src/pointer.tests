@@ -1,6 +1,6 @@
 // These tests play the page with fingers or a mouse, and read what came of it from the panel.
 import shading { Vec2, vec2 }
-import test_tabs { BrowserTab, css }
+import test_tabs { BrowserTab, css, wait }
 import ./court/world { World }
 import ./lens { Lens }
 import ./viewer { on_canvas, open_undrawn }
@@ -173,4 +173,25 @@ test "a drag that's let go over the panel leaves the roads alone" {
   ) else panic("no road runs under the panel")
   drag_on_canvas(tab, from, to)
   expect stocks(tab) == before
+}
+
+fn is_within(at: Vec2, size: Vec2) -> Bool { 0 <= at.x < size.x and 0 <= at.y < size.y }
+
+// The panel is beside the map in a wide window, and below it in a narrow one.
+test "on a zoomed map, a drag along any road changes it just when it ends on the canvas" {
+  set_time_limit(1200s)
+  (tab, (width, height)) = (open_undrawn(), each((1328, 720), (700, 900)))
+  tab.resize(width, height)
+  wait(50ms)
+  (lens, window) = (zoom_in(tab), vec2(F32(width), F32(height)))
+  var changed = 0, left_alone = 0
+  for (from, to) in roads_through(lens) {
+    if not is_within(from, lens.canvas_size) or not is_within(to, window) { continue }
+    (before, is_in_sight) = (stocks(tab), is_within(to, lens.canvas_size))
+    drag_on_canvas(tab, from, to)
+    expect (stocks(tab) != before) == is_in_sight
+    if is_in_sight { changed += 1 } else { left_alone += 1 }
+  }
+
+  expect changed > 0 and left_alone > 0
 }
