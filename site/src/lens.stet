@@ -22,6 +22,11 @@ pub fn Lens.to_map(self, on_canvas: Vec2) -> Vec2 { @camera().top_left + on_canv
 
 pub fn Lens.to_canvas(self, on_map: Vec2) -> Vec2 { (on_map - @camera().top_left) * @scale() }
 
+pub fn Lens.shows(self, on_map: Vec2) -> Bool {
+  at = @to_canvas(on_map)
+  0 <= at.x <= @canvas_size.x and 0 <= at.y <= @canvas_size.y
+}
+
 // Pans and zooms so that what was under the gesture stays under it, until the map's edge stops it.
 pub fn Lens.follow(edit self, motion: Motion) {
   pointer = vec2(F32(motion.x), F32(motion.y))

@@ -17,7 +17,9 @@ pub var hovered: Site? = none
 
 fn on_map(event: PointerEvent) -> Vec2 { game.lens.to_map(vec2(F32(event.x), F32(event.y))) }
 
+// A drag is still heard once it has left the canvas, where no site can be seen.
 fn site_under(event: PointerEvent) -> Site? {
+  if not game.lens.shows(on_map(event)) { return none }
   game.atlas.site_near(on_map(event), slack / game.lens.scale())
 }
 
