@@ -195,3 +195,16 @@ test "on a zoomed map, a drag along any road changes it just when it ends on the
 
   expect changed > 0 and left_alone > 0
 }
+
+test "a finger that's dragged from a province's name pans the map, and leaves no hint behind" {
+  set_time_limit(1200s)
+  tab = open_undrawn(has_touch_screen: true)
+  _ = zoom_in(tab)
+  box = tab.bounding_box("Quince")
+  before = (stocks(tab), chosen(tab), tab.texts(css(".hint")))
+  tab.finger_down(css(".map"), box.x + 20.0, box.y + 5.0)
+  tab.finger_move(css(".map"), box.x + 70.0, box.y + 5.0)
+  tab.finger_up()
+  expect (tab.bounding_box("Quince").x - box.x - 50.0).abs() < 1.0
+  expect (stocks(tab), chosen(tab), tab.texts(css(".hint"))) == before
+}
