@@ -208,3 +208,18 @@ test "a finger that's dragged from a province's name pans the map, and leaves no
   expect (tab.bounding_box("Quince").x - box.x - 50.0).abs() < 1.0
   expect (stocks(tab), chosen(tab), tab.texts(css(".hint"))) == before
 }
+
+test "wherever a finger begins and however it goes, the hint is about the empire again afterward" {
+  set_time_limit(1200s)
+  tab = open_tablet()
+  (town, hint) = (World(1).empire.atlas.at(9), tab.texts(css(".hint")))
+  (its_name, open_land) = (town + vec2(0, 26), vec2(1080, 20))
+  for start in [town, open_land, its_name] {
+    for is_interrupted in [false, true] {
+      touch(tab, start)
+      slide(tab, town - vec2(0, 30))
+      if is_interrupted { tab.cancel_touch() } else { tab.finger_up() }
+      expect tab.texts(css(".hint")) == hint
+    }
+  }
+}
