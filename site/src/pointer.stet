@@ -67,10 +67,10 @@ fn tap(event: PointerEvent) {
 
 pub fn cancel(event: PointerEvent) {
   @pointers.cancel(event)
-  (@pressed, @drag) = (none, none)
+  forget()
 }
 
 pub fn leave() { @hovered = none }
 
-// Another empire has other sites, so none of this one's may be remembered.
+// No site may be remembered once its pointer has gone, or its empire has.
 pub fn forget() { (@pressed, @drag, @hovered) = (none, none, none) }
