@@ -1,8 +1,11 @@
 // These tests play the page with the keyboard alone.
+import random
 import test_tabs { BrowserTab, css }
+import ./court/works
 import ./court/world { World }
 import ./land/atlas { Atlas }
 import ./land/sites { great_pass }
+import ./panel/hints
 import ./rules/network { Site }
 import ./viewer { open_undrawn }
 
@@ -56,4 +59,43 @@ test "+ and 0 zoom the map while a button has the focus" {
   expect tab.bounding_box("Quince") != whole_map
   tab.press("0")
   expect tab.bounding_box("Quince") == whole_map
+}
+
+test "on a zoomed map, the keys do to any site or trail what a click or a drag would" {
+  set_time_limit(1200s)
+  tab = open_undrawn()
+  var world = World(1), rng = random.new(1), chosen: Site = 2
+  atlas = copy world.empire.atlas
+  tab.press_in("Pause", "enter")
+  tab.press_in(atlas.places[1].name, "shift+tab")
+  tab.press("+")
+  for turn in 0..18 {
+    trail = rng.choice(if turn % 2 == 0 { atlas.trails } else { world.empire.network.roads })
+      else panic("no trail")
+    site = if turn % 6 == 0 { Site(rng.below(great_pass)) } else { trail.a }
+    walk_to(tab, atlas, site)
+    expect tab.texts(css(".hint")) == [hints.about_site(world, site, :smudge)]
+    expect tab.bounding_box(css(":focus")).overlaps(tab.bounding_box(css("canvas")))
+
+    if turn % 3 == 0 {
+      tab.press("enter")
+      if world.empire.network.is_house(site) { world.toggle_mischief(site, :smudge) }
+      if world.empire.network.is_seat(site) { chosen = site }
+    } else {
+      tab.press("r")
+      walk_to(tab, atlas, trail.b)
+      planned = works.between(world.empire, trail.a, trail.b)
+      expect tab.has_text(css(".hint"), "stone")
+      if turn % 5 == 0 {
+        tab.press("escape")
+      } else {
+        tab.press("enter")
+        planned.carry_out(edit world.empire)
+      }
+    }
+
+    (faulty, stone) = (world.empire.mischief.size, world.empire.network.stone)
+    expect stocks(tab) == ["{faulty} of 5 faulty", "{stone} in store"]
+    expect tab.texts(css(".province h2")) == [atlas.places[chosen].name]
+  }
 }
