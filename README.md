@@ -9,7 +9,8 @@ An emperor's edict is a small mosaic. Riders carry it out to ten provinces, and 
 - **Click a house** to smudge its copies or to hire a forger, in up to five houses at once. Until you do, a fox goes about smudging one house after another.
 - **Click a province** to see its routes, its last three copies and their vote. Red rings mark every bottleneck, and the chosen province's are bold.
 - **Drag between two sites** to build a road or tear one up. Stone is scarce, and mountains cost the most. The surveyor will build the cheapest roads that the chosen province needs, and with care there's enough stone to give every province three.
-- You can also lay an edict of your own, change the pace, and found a new empire, which asks first if you've changed a road. The tiles that you lay are kept until the page is reloaded. Drag open land to pan, and zoom with the wheel, a pinch, or + and -.
+- **With the keyboard,** Tab to the map for a cursor. The arrows move it from site to site, Enter clicks, and R starts a drag, which Enter finishes and Escape gives up.
+- You can also lay an edict of your own, change the pace, and found a new empire, which asks first if you've changed a road. The tiles that you lay are kept until the page is reloaded. Drag open land to pan, and zoom with the wheel, a pinch, or + and -. 0 shows the whole map.
 
 ## The rules
 ### Checked on every call
@@ -59,6 +60,6 @@ It's all in site/src.
 | court/ | the running empire: edicts, riders, road works and the fox. Its claims are on `Empire`, and annals.stet has the past that they speak of |
 | paint/ | the shaders, starting from scene.stet. There are no images, since each shape is a formula |
 | panel/ | the panel beside the map, and its wording |
-| app.stet, game.stet, pointer.stet | the page, its state and its input |
+| app.stet, game.stet, pointer.stet, keyboard.stet | the page, its state and its input |
 
-Of Stet's own parts, the page uses the look, widgets/dialog and extra/gestures. It leaves extra/zoomable, which would scale a finished canvas where this one is painted afresh at each zoom, and would take the drags that build roads. It leaves widgets/tooltips, since a house isn't an element, and widgets/shortcuts, since the only keys are those of extra/gestures.
+Of Stet's own parts, the page uses the look, widgets/dialog and extra/gestures. It leaves extra/zoomable, which would scale a finished canvas where this one is painted afresh at each zoom, and would take the drags that build roads. It also leaves widgets/tooltips, since a house isn't an element; widgets/shortcuts, since its keys are those of extra/gestures and of one control, the cursor; and widgets/list_keys, since the sites aren't in a row or a column.

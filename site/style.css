@@ -19,8 +19,17 @@ main { position: fixed; inset: 0; display: grid; grid-template: minmax(0, 1fr) /
 }
 .label[aria-pressed="true"] { background: #33271f; color: #ffd873; }
 
-.hint {
-  position: absolute; bottom: 10px; left: 50%; translate: -50% 0; width: max-content; max-width: 94%; margin: 0; padding: 4px 14px;
+.cursor {
+  position: absolute; translate: -50% -50%; min-width: 0; min-height: 0; padding: 0; aspect-ratio: 1; opacity: 0; outline: 0;
+  border: 3px solid #211a17; border-radius: 8px; box-shadow: 0 0 0 2px #fbf3df, inset 0 0 0 2px #fbf3df; pointer-events: none;
+}
+.cursor:focus { opacity: 1; }
+.cursor:not(:focus) + .keys { display: none; }
+
+.hint { bottom: 10px; }
+.keys { top: 10px; z-index: 1; }
+.hint, .keys {
+  position: absolute; left: 50%; translate: -50% 0; width: max-content; max-width: 94%; margin: 0; padding: 4px 14px;
   border-radius: 4px; background: #211a17e0; color: #f1e6cc; text-align: center; pointer-events: none;
 }
 
@@ -63,6 +72,7 @@ aside .edict { grid-template-columns: 76px 1fr; gap: 12px; align-items: center; 
 @media (max-width: 760px) {
   main { grid-template: minmax(0, 5fr) minmax(0, 4fr) / minmax(0, 1fr); }
   aside { border-left: 0; border-top: 3px double #b98c34; }
-  .hint { bottom: 3px; padding: 1px 8px; font-size: 11px; }
+  .hint { bottom: 3px; }
+  .hint, .keys { padding: 1px 8px; font-size: 11px; }
   .label { font-size: 9px; line-height: 12px; padding: 0 3px; }
 }

@@ -5,6 +5,7 @@ import graphics
 import shading { vec2 }
 import extra/gestures
 import ./game
+import ./keyboard
 import ./labels { Hint, Labels }
 import ./paint/scene { Focus, Scene }
 import ./panel/panel { Panel }
@@ -44,19 +45,13 @@ task play {
 
     // The picture keeps up with a fast game, and still answers a click in a paused one.
     picture.follow(game.realm, F32(seconds * max(game.pace.speed, 1.0)))
-    focus = Focus { chosen_seat: game.chosen_seat, drag: pointer.drag }
+    focus = Focus { chosen_seat: game.chosen_seat, drag: keyboard.drag else pointer.drag }
     picture.draw(canvas, game.state, focus, game.lens.camera())
   }
 }
 
-fn steer(event: KeyEvent) {
-  size = game.lens.canvas_size
-  game.move_lens(gestures.key(event, size.x, size.y) else return)
-  pointer.leave()  // The site that it was on has moved away.
-}
-
 view Page() {
-  <main class="dark" on.keydown={steer(event)}>
+  <main class="dark" on.keydown={keyboard.steer(event)}>
     <div class="map" on.wheel.prevent={game.move_lens(gestures.wheel(event, always_zooms: true))}>
       <canvas
         role="img"

@@ -73,3 +73,5 @@ pub fn fit_to(canvas_size: Vec2) {
 }
 
 pub fn move_lens(motion: Motion) { @lens.follow(motion) }
+
+pub fn bring_into_view(site: Site) { @lens.bring_into_view(@atlas.at(site)) }

@@ -6,7 +6,6 @@ import ./court/world { World }
 import ./land/atlas { Atlas }
 import ./land/sites { great_pass }
 import ./panel/hints
-import ./rules/network { Site }
 import ./viewer { open_undrawn }
 
 with test_tabs
@@ -98,4 +97,18 @@ test "on a zoomed map, the keys do to any site or trail what a click or a drag w
     expect stocks(tab) == ["{faulty} of 5 faulty", "{stone} in store"]
     expect tab.texts(css(".province h2")) == [atlas.places[chosen].name]
   }
+}
+
+test "a half-dragged road is dropped with the focus, and a new empire's cursor is at its capital" {
+  set_time_limit(1200s)
+  tab = open_undrawn()
+  atlas = World(1).empire.atlas
+  hint = tab.texts(css(".hint"))
+  tab.focus(css(".cursor"))
+  walk_to(tab, atlas, atlas.places.size - 1)
+  for key in ["r", "up", "tab"] { tab.press(key) }
+  expect tab.texts(css(".hint")) == hint
+
+  tab.press_in("New empire", "enter")
+  expect tab.name_of(css(".cursor")) == "Map cursor, on the capital"
 }

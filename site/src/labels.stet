@@ -1,6 +1,8 @@
-// The words that lie over the canvas: the provinces' names, which are buttons, and a hint.
+// The words that lie over the canvas: the provinces' names, which are buttons, the keyboard's
+// cursor and a hint.
 import shading { vec2 }
 import ./game
+import ./keyboard
 import ./land/sites { province_count }
 import ./court/works
 import ./panel/hints
@@ -16,8 +18,36 @@ pub view Labels() {
     on.pointerup={pointer.cancel(event)}
     on.pointercancel={pointer.cancel(event)}
   >
+    <Cursor/>
     for seat in 1..=province_count { <Label seat={seat}/> }
   </div>
+}
+
+// It only shows while it has the focus, and a pointer goes through it.
+view Cursor() {
+  live place = game.atlas.places[keyboard.cursor]
+  live at = game.lens.to_canvas(@place.at - vec2(0, 4))
+
+  <button
+    class="cursor plain"
+    aria-label="Map cursor, on {@place.name}"
+    aria-describedby="keys"
+    style.left="{F64(@at.x)}px"
+    style.top="{F64(@at.y)}px"
+    style.width="{F64((@place.radius() + 8) * 2 * game.lens.scale())}px"
+    on.mount={keyboard.blur()}
+    on.focus={keyboard.focus()}
+    on.blur={keyboard.blur()}
+    on.keydown={keyboard.press(event)}
+    on.click={keyboard.click()}
+  ></button>
+  <p id="keys" class="keys">
+    if keyboard.drag is none {
+      "The arrows move, Enter clicks, and R drags from here."
+    } else {
+      "The arrows drag, Enter lets go, and Escape gives up."
+    }
+  </p>
 }
 
 view Label(seat: Site) {
@@ -36,7 +66,8 @@ view Label(seat: Site) {
 }
 
 pub view Hint() {
-  live text = match (pointer.drag, pointer.hovered) {
+  live attended = if keyboard.has_focus { some(keyboard.cursor) } else { pointer.hovered }
+  live text = match (keyboard.drag else pointer.drag, @attended) {
     (some(drag), _) => match drag.to {
       some(to) => hints.about_works(works.between(game.realm, drag.from, to))
       none => "Drag to the end of a dotted line to build a road."

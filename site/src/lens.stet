@@ -36,6 +36,13 @@ pub fn Lens.follow(edit self, motion: Motion) {
   @stay_on_map()
 }
 
+// Pans as little as it can to have this point well inside the canvas.
+pub fn Lens.bring_into_view(edit self, on_map: Vec2) {
+  leeway = @camera().size * 0.35
+  @center = @center.max(on_map - leeway).min(on_map + leeway)
+  @stay_on_map()
+}
+
 pub fn Lens.resize(edit self, canvas_size: Vec2) {
   @canvas_size = canvas_size
   @stay_on_map()

@@ -47,6 +47,21 @@ pub fn Atlas.site_near(self, at: Vec2, slack: F32) -> Site? {
   nearest
 }
 
+// The nearest site that lies within 45 degrees of a direction. Distance is counted across and then
+// down, since with that measure, heading for any site in these steps is sure to get there.
+pub fn Atlas.site_toward(self, from: Site, direction: Vec2) -> Site? {
+  var nearest: Site? = none, least = F32.max_value()
+  for site, place in @places {
+    way = place.at - @at(from)
+    (ahead, aside) = (way.dot(direction), way.cross(direction).abs())
+    if site != from and aside <= ahead and ahead + aside < least {
+      (nearest, least) = (site, ahead + aside)
+    }
+  }
+
+  nearest
+}
+
 // The capital or the seat whose land this is: the nearest on the same side of the mountains.
 pub fn Atlas.town_ruling(self, at: Vec2) -> Site {
   towns = List

@@ -31,3 +31,22 @@ test "a road costs more over the river, and much more over the mountains" {
   expect atlas_of([(:house, 800, 400), (:house, 800, 600)]).measure(0, 1)
     == Road { a: 0, b: 1, length: 200, cost: 5 }
 }
+
+test "from any site, steps in the direction that points most nearly at another one get there" {
+  set_time_limit(120s)
+  atlas = Atlas(each(0..6))
+  for goal in 0..atlas.places.size {
+    for start in 0..atlas.places.size {
+      var here = start, steps = 0
+      while here != goal {
+        way = atlas.at(goal) - atlas.at(here)
+        direction = [vec2(1, 0), vec2(-1, 0), vec2(0, 1), vec2(0, -1)].first_where(
+          one => way.dot(one) >= way.cross(one).abs()
+        )
+        here = atlas.site_toward(here, direction else panic("no way")) else panic("a dead end")
+        steps += 1
+        expect steps < 40
+      }
+    }
+  }
+}

@@ -3,6 +3,7 @@ import widgets/dialog
 import ../court/edicts { Mischief }
 import ../court/empire { most_faulty }
 import ../game { Pace }
+import ../keyboard
 import ../land/sites { province_count }
 import ../land/surveyor
 import ../rules/routes
@@ -124,5 +125,6 @@ action start_over() {
   }
 
   pointer.forget()
+  keyboard.forget()
   game.found_new_empire()
 }
