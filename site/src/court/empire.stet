@@ -66,6 +66,12 @@ pub type Empire {
           and province.report.copies.size == province.plan.routes.size)
     }
   }
+  // Only a house's turning faulty or careful changes an edict that's on its way.
+  claim every method except [set_mischief] {
+    every dispatch in @dispatches {
+      dispatch.number >= old @next_number or any was in old @dispatches { identical(was, dispatch) }
+    }
+  }
   // Houses and roads only change when they're told to.
   claim every method except [set_mischief] {
     identical(@mischief, old @mischief) and identical(@past.moments, old @past.moments)
@@ -150,10 +156,32 @@ pub fn Empire.step(edit self, seconds: F64) {
     }
   }
 
+  // A new flag is the vote on the very copies that its riders carried.
+  claim every index, province in @provinces {
+    province.number == (old @provinces)[index].number
+      or province.number >= old @next_number
+      or any dispatch in old @dispatches {
+        dispatch.number == province.number and dispatch.report() == province.report
+      }
+  }
+
   @time += seconds
-  while F64(@sent_count) * seconds_between_dispatches <= @time { @send_next() }
+  while F64(@sent_count) * seconds_between_dispatches <= @time {
+    invariant @next_number >= old @next_number and identical(@provinces, old @provinces)
+    invariant every dispatch in @dispatches {
+      dispatch.number >= old @next_number or any was in old @dispatches { identical(was, dispatch) }
+    }
+
+    @send_next()
+  }
 
   for index, dispatch in @dispatches {
+    invariant every place, province in @provinces {
+      province.number == (old @provinces)[place].number or any done in @dispatches {
+        done.number == province.number and done.report() == province.report
+      }
+    }
+
     invariant every done in @dispatches[..index] {
       if done.has_arrived(@time) { @provinces[done.plan.seat - 1].number >= done.number }
     }
@@ -258,6 +286,11 @@ pub fn Empire.build(edit self, roads: [Road]) {
 
 pub fn Empire.demolish(edit self, road: Road) {
   claim not @network.joins(road.a, road.b)
+  claim every other in old @network.roads {
+    other.joins(road.a, road.b) or @network.roads.has(other)
+  }
+
+  claim every other in @network.roads { (old @network.roads).has(other) }
 
   var network = @network
   network.demolish(road.a, road.b)
@@ -268,6 +301,12 @@ pub fn Empire.demolish(edit self, road: Road) {
 // fewer. A fresh party sets out in their place.
 fn Empire.change_roads(edit self, take network: Network) {
   proved require network.kinds == @network.kinds and network.supply == @network.supply
+  claim every dispatch in old @dispatches {
+    routes_now = @provinces[dispatch.plan.seat - 1].plan.routes
+    if dispatch.plan.has_its_roads(@network) and dispatch.plan.routes.size == routes_now.size {
+      any riding in @dispatches { riding.number == dispatch.number }
+    }
+  }
 
   plans = founding.plans_for(network)
   rerouted = plans.filter(plan => plan.routes != @province(plan.seat).plan.routes)
