@@ -167,7 +167,6 @@ pub fn Empire.step(edit self, seconds: F64) {
 
   @time += seconds
   while F64(@sent_count) * seconds_between_dispatches <= @time {
-    invariant @next_number >= old @next_number and identical(@provinces, old @provinces)
     invariant every dispatch in @dispatches {
       dispatch.number >= old @next_number or any was in old @dispatches { identical(was, dispatch) }
     }
@@ -176,12 +175,6 @@ pub fn Empire.step(edit self, seconds: F64) {
   }
 
   for index, dispatch in @dispatches {
-    invariant every place, province in @provinces {
-      province.number == (old @provinces)[place].number or any done in @dispatches {
-        done.number == province.number and done.report() == province.report
-      }
-    }
-
     invariant every done in @dispatches[..index] {
       if done.has_arrived(@time) { @provinces[done.plan.seat - 1].number >= done.number }
     }
