@@ -7,10 +7,17 @@ An emperor's edict is a small mosaic. Riders carry it out to ten provinces, and 
     stet test    # runs the tests, of which the page's take a few minutes
 
 - **Click a house** to smudge its copies or to hire a forger, in up to five houses at once. Until you do, a fox goes about smudging one house after another.
-- **Click a province** to see its routes, its last three copies and their vote. Red rings mark every bottleneck, and the chosen province's are bold.
+- **Click a province** to see its routes, its last three copies and their vote. Red rings mark each province's nearest bottleneck, and the chosen province's are bold.
 - **Drag between two sites** to build a road or tear one up. Stone is scarce, and mountains cost the most. The surveyor will build the cheapest roads that the chosen province needs, and with care there's enough stone to give every province three.
 - **With the keyboard,** Tab to the map for a cursor. The arrows move it from site to site, Enter clicks, and R starts a drag, which Enter finishes and Escape gives up.
 - You can also lay an edict of your own, change the pace, and found a new empire, which asks first if you've changed a road. The tiles that you lay are kept until the page is reloaded. Drag open land to pan, and zoom with the wheel, a pinch, or + and -. 0 shows the whole map.
+
+## Questions for the owner
+1. **May a province fly a false flag for a while after it gets its third route?** Today it keeps the old one until fresh riders arrive, some 15 or 20 seconds later. So "three routes beat one faulty house" holds of what arrives by three routes, and not of every flag at every moment. The alternative is to take the old flag down.
+2. **May a freshly smudged house let some riders through unharmed?** Today it does, if their edict was spoiled by a house that has since been cleaned. Otherwise one smudge that's moved quickly could mislead a province with three routes.
+3. **Should a reload keep the player's work?** Today nothing is saved, so the roads, the smudges and the player's own edict go, and the page opens on its first empire. The alternative is to keep them in the browser. "Fill" in the workshop has no undo either.
+4. **Should every bottleneck be ringed?** Today only the one nearest the capital is, so a pass loses its ring if tearing up roads makes a nearer one.
+5. **Is a finger on the panel half of a pinch?** Today it isn't, so the other finger can smudge a house. Counting it would stop taps on the map while a thumb rests on the panel.
 
 ## The rules
 ### Checked on every call
@@ -20,17 +27,17 @@ The search for routes isn't proved. Its answer goes through a check, which panic
 - **It's the nearest to the capital.** No house that comes before it on a route is part of another bottleneck of that size.
 
 ### Proved
-- **Each copy is the one that its own route made.** The panel is given the right route for it, or none if that route has since been dropped. A faulty house changes just the tiles that it marks, a later one writes over an earlier, and a careful one changes nothing.
+- **Each copy is the one that its own route made.** It's matched with that route among today's, or with none if the route has been dropped. A faulty house changes just the tiles that it marks, a later one writes over an earlier, and a careful one changes nothing.
 - **A tile goes to the majority.** It gets the glaze that more than half of the copies have, and is left bare if there's none.
 - **A flag is the vote on an edict that was sent to that province.** The faults that its copies met all stood together at one moment since it set out, and they include each one that has stood all along. As it goes up, it has a copy for each route that the province then has.
 - **Three routes beat one faulty house.** A flag that came by three routes is the exact edict, if no two houses have been faulty at once since it set out. The fault may be moved about meanwhile, and the roads may change. A delivery also survives any number of faulty houses, if two of its routes avoid them all.
 - **Two routes can't be lied to by one house.** On the same terms, it can leave a tile of the flag bare, but can't pass off a false one.
 - **The verdict fits the flag.** A province is cut off if it has no copies. Otherwise it's exact if it flies the edict, misled if any tile is false, and unsure if it only has gaps.
-- **A flag is never replaced by an older one.** Time passing loses no edict, and one that arrives is flown unless a later one already is.
-- **Riders are only on roads that are there.**
+- **A flag is never replaced by an older one.** Time passing neither loses nor changes an edict, and one that arrives is flown, with the copies that it carried, unless a later one already is.
+- **Riders are only on roads that are there.** Road works only call them back if a road of their edict's routes has gone, even behind them, or if their province now has more routes or fewer.
 - **A house copies as it stands when the rider comes.** Cleaning one takes effect for every rider who hasn't passed it, and nothing changes what a house has already copied. A new smudge catches those riders too, unless their edict bears the mark of a fault that has since gone. Which houses a rider has passed is only tested.
 - **Only relay houses are faulty, and five at most.** Spoiling or cleaning one changes no other house, and no route.
-- **Stone is conserved** between the store and the roads.
+- **Stone is conserved** between the store and the roads. Building or tearing up a road changes no other.
 
 These proofs stop at the `Empire` that the page holds. None says what's drawn of it, or which change a click asks for.
 
@@ -40,12 +47,12 @@ These proofs stop at the `Empire` that the page holds. None says what's drawn of
 - Which tiles a smudge or a forger marks.
 - When riders set out, with which edict, where they've got to, and the copy in each one's hand. So it's only tested that a flag catches up: after random games, each settles on a plain vote over today's routes and houses.
 - That a new empire has its passes as bottlenecks, and enough stone to be finished.
-- The fox, the mouse and fingers. A pinch zooms, and neither smudges nor builds, even if it begins on a house or a province's name.
+- The fox, the mouse, fingers and the keyboard. A pinch on the map zooms, and neither smudges nor builds, even if it begins on a house or a province's name. A drag that's let go over the panel does nothing, the arrows reach every site, and a click on a house does what its hint says.
+- That the workshop keeps its tiles, and that a new empire asks before it replaces the player's roads.
 - The picture and the page's words. Tests on a software GPU look for the land, roads, buildings, riders, flags, stains, fog, routes, rings, the fox, night and the fireworks. Nothing checks the mist or the foothills, and the page hasn't been tried on a real GPU or a real touch screen.
 
 ### Where the brief was silent
-- **Edicts take time.** A flag shows the last edict that arrived, so a new road or a cleaned house only mends it once fresh riders get there, which can take twenty seconds. Until then the panel says that it came by the old routes, and a copy whose route has gone is underlined in gray.
-- **Road works call riders back** if any road of their edict's routes is torn up, even behind them, or if their province now has more routes or fewer.
+- **Edicts take time.** A flag shows the last edict that arrived, so a new road or a cleaned house only mends it once fresh riders get there, which can take twenty seconds. If the routes have changed meanwhile, the panel says so, and a copy whose route has gone is underlined in gray.
 - **Moving one smudge about never counts as two.** Once a house that spoiled a copy has been cleaned, that edict picks up no new fault. So for a few seconds, its riders can be seen to pass a freshly smudged house unharmed.
 - A route can't go through another province's seat, and every road has a relay house on at least one end. Roads that cross don't join.
 - If several sets of houses would do as a bottleneck, the one nearest the capital is shown.

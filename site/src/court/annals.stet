@@ -36,6 +36,7 @@ spec fn Annals.has_stood_since(self, sent: Departure, house: Site, kind: Mischie
   every moment, mischief in @moments { moment < sent.moment or mischief.get(house) == kind }
 }
 
+// An edict meets one fault at most, if there has never been more than one at once.
 pub proof fn one_at_most(past: Annals, number: Size, faults: Faults) {
   require past.have_one_fault_at_a_time(number)
   require past.account_for_faults(past.departures[number], faults)
