@@ -7,19 +7,25 @@ An emperor's edict is a small mosaic. Riders carry it out to ten provinces, and 
     stet test    # runs the tests, of which the page's take a few minutes
 
 - **Click a house** to smudge its copies or to hire a forger, in up to five houses at once. Until you do, a fox goes about smudging one house after another.
-- **Click a province** to see its routes, its last three copies and their vote. Red rings mark each province's nearest bottleneck, and the chosen province's are bold.
+- **Click a province** to see its routes, its last three copies and their vote. Every house that's in one of its bottlenecks is ringed, and has a button in the panel.
 - **Drag between two sites** to build a road or tear one up. Stone is scarce, and mountains cost the most. The surveyor will build the cheapest roads that the chosen province needs, and with care there's enough stone to give every province three.
 - **With the keyboard,** Tab to the map for a cursor. The arrows move it from site to site, Enter clicks, and R starts a drag, which Enter finishes and Escape gives up.
-- You can also lay an edict of your own, change the pace, and found a new empire, which asks first if you've changed a road. The tiles that you lay are kept until the page is reloaded. Drag open land to pan, and zoom with the wheel, a pinch, or + and -. 0 shows the whole map.
-
-## Questions for the owner
-1. **May a province fly a false flag for a while after it gets its third route?** Today it keeps the old one until fresh riders arrive, some 15 or 20 seconds later. So "three routes beat one faulty house" holds of what arrives by three routes, and not of every flag at every moment. The alternative is to take the old flag down.
-2. **May a freshly smudged house let some riders through unharmed?** Today it does, if their edict was spoiled by a house that has since been cleaned. Otherwise one smudge that's moved quickly could mislead a province with three routes.
-3. **Should a reload keep the player's work?** Today nothing is saved, so the roads, the smudges and the player's own edict go, and the page opens on its first empire. The alternative is to keep them in the browser. "Fill" in the workshop has no undo either.
-4. **Should every bottleneck be ringed?** Today only the one nearest the capital is, so a pass loses its ring if tearing up roads makes a nearer one.
-5. **Is a finger on the panel half of a pinch?** Today it isn't, so the other finger can smudge a house. Counting it would stop taps on the map while a thumb rests on the panel.
+- You can also lay an edict of your own, change the pace, and found a new empire, which asks first if you've changed a road. The workshop keeps the tiles that you lay. Drag open land to pan, and zoom with the wheel, a pinch, or + and -. 0 shows the whole map.
 
 ## The rules
+### Bottlenecks and their rings
+For a province with one or two routes, a **bottleneck** is any set of that many houses such that every way to the province goes through one of them. A **bottleneck house** is a house in any such set. A province with three routes, or with none, has no bottleneck houses.
+
+A house has the first of these rings that it's due, and no other.
+
+| Ring | Houses |
+|-|-|
+| Bold | the chosen province's nearest bottleneck |
+| Middling | the chosen province's other bottleneck houses |
+| Faint | any other province's nearest bottleneck, and each pass that's a bottleneck house of any province |
+
+The panel lists the nearest bottleneck and then the other houses, route by route and from the capital outward. Each is a button that does what a click on the house does. Rings and list follow a change of roads at once, even while paused.
+
 ### Checked on every call
 The search for routes isn't proved. Its answer goes through a check, which panics if it's wrong. What's proved is that any answer which passes keeps these rules, and that each province's plan always keeps them for the roads as they are now.
 - **Routes are independent.** A province has at most three routes, and no two share a relay house. Each runs along the roads, from the capital to the seat.
@@ -51,11 +57,12 @@ These proofs stop at the `Empire` that the page holds. None says what's drawn of
 - That the workshop keeps its tiles, and that a new empire asks before it replaces the player's roads.
 - The picture and the page's words. Tests on a software GPU look for the land, roads, buildings, riders, flags, stains, fog, routes, rings, the fox, night and the fireworks. Nothing checks the mist or the foothills, and the page hasn't been tried on a real GPU or a real touch screen.
 
-### Where the brief was silent
-- **Edicts take time.** A flag shows the last edict that arrived, so a new road or a cleaned house only mends it once fresh riders get there, which can take twenty seconds. If the routes have changed meanwhile, the panel says so, and a copy whose route has gone is underlined in gray.
-- **Moving one smudge about never counts as two.** Once a house that spoiled a copy has been cleaned, that edict picks up no new fault. So for a few seconds, its riders can be seen to pass a freshly smudged house unharmed.
+### Other rules and limits
+- **Edicts take time.** A flag shows the last edict that arrived, so a new road or a cleaned house only mends it once fresh riders get there, which can take twenty seconds. Until then even a province that has just got its third route keeps a false flag, since a governor can only believe what has reached him. If the routes have changed meanwhile, the panel says so, and a copy whose route has gone is underlined in gray.
+- **Moving one smudge about never counts as two.** Once a house that spoiled a copy has been cleaned, that edict picks up no new fault. So for a few seconds, its riders can be seen to pass a freshly smudged house unharmed. Three routes beating one faulty house comes first.
+- **Nothing is saved.** A reload starts afresh, and "Fill" in the workshop has no undo.
+- **A finger on the panel isn't half of a pinch,** so another finger can still tap the map.
 - A route can't go through another province's seat, and every road has a relay house on at least one end. Roads that cross don't join.
-- If several sets of houses would do as a bottleneck, the one nearest the capital is shown.
 
 ## The code
 It's all in site/src.
