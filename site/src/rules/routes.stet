@@ -1,4 +1,5 @@
 // The court's plan for reaching one province. The search proposes it, and it's checked here.
+import ./bottlenecks
 import ./nearest { is_nearest }
 import ./network { Network, Site, capital }
 import ./search
@@ -8,10 +9,12 @@ pub const wanted = 3
 // The relay houses that an edict passes, from the capital outward.
 pub type Route = List<Site>
 
+// `bottleneck` is the nearest one, and `other_houses` are the rest of the bottleneck houses.
 pub type Plan {
   pub readonly seat: Site,
   pub readonly routes: List<Route>,
   pub readonly bottleneck: List<Site>,
+  pub readonly other_houses: List<Site>,
 }
   claim @routes.size <= wanted and are_independent(@routes)
   // Each route that's short of three is explained by a bottleneck with one house for each route.
@@ -65,7 +68,9 @@ pub fn Plan.new(network: Network, seat: Site) -> Plan {
     search.propose(network.kinds, network.roads, seat, wanted)
   if routes.size > wanted or share_a_house(routes) { panic("the routes aren't independent") }
   if not routes.all(route => can_ride(network, route, seat)) { panic("a route leaves the road") }
-  if routes.size == wanted { return Plan { seat, routes, bottleneck: [] } }
+  if routes.size == wanted {
+    return Plan { seat, routes, bottleneck: [], other_houses: [] }
+  }
 
   if bottleneck.size != routes.size or not is_sealed(network, is_near, bottleneck, seat) {
     panic("there's a way round the bottleneck")
@@ -81,7 +86,8 @@ pub fn Plan.new(network: Network, seat: Site) -> Plan {
     meets_the_bottleneck(network, is_near, bottleneck, seat, way)
   }
 
-  Plan { seat, routes, bottleneck }
+  other_houses = bottlenecks.others(network, seat, routes, bottleneck)
+  Plan { seat, routes, bottleneck, other_houses }
 }
 
 pub fn Plan.has_its_roads(self, network: Network) -> Bool {

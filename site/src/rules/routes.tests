@@ -67,13 +67,21 @@ fn fewest_houses_that_cut_off(network: Network) -> Int {
 fn check_by_brute_force(network: Network) {
   (plan, fewest) = (Plan(network, seat), fewest_houses_that_cut_off(network))
   expect plan.routes.size == fewest
-  if fewest == wanted { return }
+  if fewest == wanted {
+    expect plan.bottleneck.is_empty() and plan.other_houses.is_empty()
+    return
+  }
 
-  nearest = List
+  smallest = List
     .filled_by(1 << (site_count - 3), houses => houses << 3)
     .filter(closed => closed.count_ones() == fewest and not is_reachable(network, closed))
-    .min_by(closed => reached_despite(network, closed).size)
+  nearest = smallest.min_by(closed => reached_despite(network, closed).size)
   expect nearest == plan.bottleneck.sum(house => 1 << house)
+
+  in_any = List
+    .filled_by(site_count, site => Site(site))
+    .filter(site => smallest.any(closed => (closed >> site) & 1 == 1))
+  expect (plan.bottleneck + plan.other_houses).sorted() == in_any
 }
 
 test "of several bottlenecks, the one nearest the capital is shown" {
@@ -88,6 +96,26 @@ test "of several bottlenecks, the one nearest the capital is shown" {
   expect plan.bottleneck == [4, 6]
   expect not nearest.confirm(network, seat, plan.routes, [5, 6])
   expect not nearest.confirm(network, seat, plan.routes, [4, 7])
+}
+
+test "the other bottleneck houses are listed route by route, from the capital outward" {
+  expect Plan(network_of([(0, 5), (5, 4), (4, 3), (3, 1)]), seat).other_houses == [4, 3]
+
+  plan = Plan(network_of([(0, 9), (9, 8), (8, 7), (7, 1), (0, 3), (3, 5), (5, 4), (4, 1)]), seat)
+  expect plan.routes == [[9, 8, 7], [3, 5, 4]] and plan.other_houses == [8, 7, 5, 4]
+}
+
+test "a way round a house counts, unless it goes through another province's seat" {
+  lane: List<(Site, Site)> = [(0, 3), (3, 4), (4, 5), (5, 1)]
+  expect Plan(network_of(lane + [(3, 6), (6, 5)]), seat).other_houses == [5]
+  expect Plan(network_of(lane + [(3, 2), (2, 5)]), seat).other_houses == [4, 5]
+}
+
+test "a house may only be in a bottleneck with a partner that isn't the nearest" {
+  // The road from 3 to 7 goes round 4 and 6 at once, so 4 needs 7.
+  lanes: List<(Site, Site)> = [(0, 3), (3, 4), (4, 1), (0, 6), (6, 7), (7, 1), (3, 7)]
+  plan = Plan(network_of(lanes), seat)
+  expect plan.bottleneck == [3, 6] and plan.other_houses == [4, 7]
 }
 
 test "on any roads, the search passes its check and agrees with trying every set of houses" (
