@@ -50,8 +50,11 @@ aside .row { --gap: 6px; }
 .picture { display: block; width: 100%; stroke: #211a17; stroke-width: 0.06; }
 aside .edict { grid-template-columns: 76px 1fr; gap: 12px; align-items: center; }
 
-/* It's as tall as its longest report, so that the controls below it stay still. */
-.province { min-height: 236px; }
+/* It's as tall as its longest report, so that the controls below it stay still. A list of other
+   houses makes it taller, and then the panel scrolls, and the report is given its two lines. */
+.province { flex: none; min-height: 236px; }
+.province:has(.others) .belief { min-height: 2lh; }
+.others { display: grid; gap: 7px; }
 .vote { display: grid; grid-template-columns: 1fr 1fr 1fr auto 1.4fr; gap: 6px; align-items: center; }
 .copy { padding-bottom: 3px; border-bottom: 4px solid; }
 .copy.missing { display: grid; place-content: center; aspect-ratio: 1; margin-bottom: 7px; padding: 0; border: 1px dashed #cbbd9f80; color: #cbbd9f; font-size: 11px; text-align: center; }

@@ -1,10 +1,12 @@
 // Helpers for tests that open the page on a GPU and look at its picture.
 import shading { Vec2, vec2 }
 import test_tabs { BrowserTab, TestColor, css, open_blank_tab, wait }
+import ./land/atlas { Atlas }
 import ./lens { Lens }
 import ./paint/marks
 import ./paint/tiles
 import ./rules/mosaic { Glaze, Mosaic, side }
+import ./rules/network { Site }
 
 pub fn open_world() -> BrowserTab {
   tab = open_blank_tab()
@@ -116,4 +118,14 @@ pub fn drag_to(tab: BrowserTab, from: Vec2, to: Vec2) {
   point_to(tab, from.mix(to, 0.5))
   point_to(tab, to)
   wait(20ms)
+}
+
+pub fn site_named(atlas: Atlas, name: Str) -> Site {
+  atlas.places.find_where(place => place.name == name) else panic("there's no {name}")
+}
+
+// Builds or tears up the road between two sites.
+pub fn drag_between(tab: BrowserTab, atlas: Atlas, one: Str, other: Str) {
+  drag_to(tab, atlas.at(site_named(atlas, one)), atlas.at(site_named(atlas, other)))
+  tab.pointer_up()
 }

@@ -1,6 +1,7 @@
 // The chosen province: its routes, the copies that it last compared, and what it made of them.
 import ../game
 import ../paint/marks
+import ../rules/network { Site }
 import ../rules/routes
 import ./picture { Picture, channels }
 import ./wording
@@ -40,17 +41,27 @@ pub view ProvinceReport() {
       }
     </p>
     <p class="routes">{wording.about_routes(@plan)}</p>
-    <div class="row bottleneck">
-      for house in @plan.bottleneck {
-        <button
-          class="small"
-          aria-pressed={game.realm.mischief.has(house)}
-          disabled={not game.state.can_toggle(house)}
-          on.click={game.toggle_mischief(house)}
-        >
-          {game.atlas.places[house].name}
-        </button>
-      }
-    </div>
+    <HouseButtons houses={@plan.bottleneck}/>
+    if wording.about_other_houses(@plan) is some(words) {
+      <div class="others">
+        <p>{words}</p>
+        <HouseButtons houses={@plan.other_houses}/>
+      </div>
+    }
   </section>
+}
+
+view HouseButtons(houses: [Site]) {
+  <div class="row bottleneck">
+    for house in houses {
+      <button
+        class="small"
+        aria-pressed={game.realm.mischief.has(house)}
+        disabled={not game.state.can_toggle(house)}
+        on.click={game.toggle_mischief(house)}
+      >
+        {game.atlas.places[house].name}
+      </button>
+    }
+  </div>
 }

@@ -13,6 +13,14 @@ pub fn about_routes(plan: Plan) -> Text {
   }
 }
 
+// The houses are listed straight after this, if there are any.
+pub fn about_other_houses(plan: Plan) -> Text? {
+  if plan.other_houses.is_empty() { return none }
+  subject = if plan.other_houses.size == 1 { "This house" } else { "Each of these" }
+  role = if plan.routes.size == 1 { "a bottleneck too" } else { "half of another bottleneck" }
+  "{subject} is {role}:"
+}
+
 // Why a flag lags behind today's routes or today's edict, if it does.
 pub fn about_delay(report: Report, plan: Plan, edict: Mosaic) -> Text? {
   if report.copies.is_empty() { return none }
