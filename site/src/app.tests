@@ -2,6 +2,7 @@
 import shading { Vec2, direction }
 import test_tabs { BrowserTab, TestColor, css, open_tab, wait }
 import ./court/edicts
+import ./court/rings { Strength }
 import ./land/sites { great_pass }
 import ./court/world { World }
 import ./land/course { Course }
@@ -16,7 +17,8 @@ import ./paint/scenery
 import ./rules/mosaic { Mosaic }
 import ./viewer {
   click_on, skip_ahead, is_gray, is_purple, color_at, glaze_at, is_gold, is_paving, is_red,
-  is_slate, is_water, mosaic_at, open_world, is_orange, point_to, drag_to, route_color,
+  is_slate, is_water, mosaic_at, open_world, is_orange, point_to, drag_to, route_color, is_dark_red,
+  drag_between, site_named,
 }
 
 with test_tabs
@@ -164,12 +166,14 @@ fn has_ribbon(tab: BrowserTab, course: Course, route: Size) -> Bool {
   [3, 4, 5, 6, 7].any(tenths => route_color(color_at(tab, course.point(F32(tenths) / 10))) == route)
 }
 
-// How many of 24 points on a house's ring are red.
-fn red_points_round(tab: BrowserTab, house: Vec2) -> Int {
+// The colors at 24 points on a house's ring.
+fn colors_round(tab: BrowserTab, house: Vec2) -> List<TestColor> {
   List
     .filled_by(24, turn => house - vec2(0, 5) + direction(F32(turn) * 0.26) * marks.ring_radius)
-    .count(at => is_red(color_at(tab, at)))
+    .map(at => color_at(tab, at))
 }
+
+fn red_points_round(tab: BrowserTab, house: Vec2) -> Int { colors_round(tab, house).count(is_red) }
 
 fn has_bold_ring(tab: BrowserTab, house: Vec2) -> Bool { red_points_round(tab, house) == 24 }
 
@@ -196,6 +200,50 @@ test "choosing a province colors each of its routes, and rings its bottleneck" {
     expect has_ribbon(tab, Course.between(atlas, houses[0], houses[1]), index)
     expect has_ribbon(tab, Course.between(atlas, houses[houses.size - 1], 9), index)
   }
+}
+
+// The ring that's painted round a house of the first empire: all red, dark red, or dashed.
+fn ring_round(tab: BrowserTab, name: Str) -> Strength? {
+  atlas = World(1).empire.atlas
+  colors = colors_round(tab, atlas.at(site_named(atlas, name)))
+  if colors.all(is_red) { return :bold }
+  if colors.count(is_dark_red) >= 18 { return :middling }
+  if colors.count(is_red) >= 7 { :faint } else { none }
+}
+
+test "the three kinds of ring can be told apart, on a wide screen and on a phone" {
+  set_time_limit(1200s)
+  (width, height, pixel_ratio) = each((1328, 720, 1.0), (390, 800, 1.0), (390, 800, 2.0))
+  tab = open_world()
+  tab.resize(width, height, pixel_ratio: pixel_ratio)
+  tab.click("Goldreed")
+  wait(50ms)
+  expect ring_round(tab, "Thunder Pass") == :bold and ring_round(tab, "Old Heron House") is none
+  for name in ["Old Ox House", "Silver Bell House", "Red Plum House", "White Kettle House"] {
+    expect ring_round(tab, name) == :middling
+  }
+
+  for name in [
+    "Goose Pass", "Needle Pass", "Little Bell House", "Old Gourd House", "Blue Moth House",
+    "Old Bell House",
+  ] {
+    expect ring_round(tab, name) == :faint
+  }
+}
+
+test "the rings follow a change of roads at once, while paused" {
+  set_time_limit(1200s)
+  (tab, atlas) = (open_world(), World(1).empire.atlas)
+  tab.click("Pause")
+  drag_between(tab, atlas, "Thunder Pass", "Little Kettle House")
+  drag_between(tab, atlas, "Thunder Pass", "Old Gourd House")
+  wait(20ms)
+  expect ring_round(tab, "Old Heron House") == :bold
+    and ring_round(tab, "Thunder Pass") == :middling
+
+  tab.click("Oxbow")
+  wait(20ms)
+  expect ring_round(tab, "Old Heron House") == :faint and ring_round(tab, "Thunder Pass") == :faint
 }
 
 test "the panel reports on the empire and the chosen province, as a forger does his work" {

@@ -1,9 +1,10 @@
 // What the court draws over the map: a ribbon along each chosen route, and a ring round each house
 // of a bottleneck.
-import shading { Quad, Rgb, Rgba, Vec2, fract, sin, smoothstep, srgb, vec2 }
+import shading { Quad, Rgb, Rgba, Vec2, clamp, fract, sin, smoothstep, srgb, vec2 }
+import ../court/rings { Strength }
 import ../land/atlas { Atlas }
 import ../land/course { Course }
-import ../rules/network { capital }
+import ../rules/network { Site, capital }
 import ../rules/routes { Plan }
 import ./brush { Easel, Figure }
 import ./palette
@@ -43,16 +44,14 @@ pub Ribbon is Figure {
   }
 }
 
-// The chosen province's bottleneck is bold, and other provinces' are faint.
-pub data Ring { center: Vec2, is_bold: Bool }
+// `weight` thickens its lines.
+pub data Ring { center: Vec2, strength: Strength, weight: F32 }
 
-pub fn rings_for(plans: [Plan], chosen: Plan, atlas: Atlas) -> List<Ring> {
-  var rings = List<Ring>()
-  for house in Set.of(plans.flat_map(plan => plan.bottleneck)) {
-    rings.push(Ring { center: atlas.at(house) - vec2(0, 5), is_bold: chosen.bottleneck.has(house) })
-  }
-
-  rings
+// `scale` is the CSS pixels for each unit of the map. A small map gets heavier lines, so that they
+// can still be seen, but not so heavy that they hide their houses.
+pub fn rings_for(due: Map<Site, Strength>, atlas: Atlas, scale: F32) -> List<Ring> {
+  weight = clamp(0.7 / scale, 1, 2.5)
+  due.map((house, strength) => Ring { center: atlas.at(house) - vec2(0, 5), strength, weight })
 }
 
 pub const ring_radius: F32 = 31
@@ -64,15 +63,23 @@ pub Ring is Figure {
     var brush = easel.brush()
     at = on_map - @center
     outside = at.length() - ring_radius
-    if @is_bold {
-      ripple = fract(easel.time * 0.6)
-      brush.fill((outside - ripple * 25).abs() - 1.2, palette.cinnabar, 1 - ripple)
-      brush.fill(outside.abs() - 4.2, palette.plaster)
-      brush.fill(outside.abs() - 2.8, palette.cinnabar)
-    } else {
-      dashes = smoothstep(-0.5, -0.2, sin(at.y.atan2(at.x + 0.001) * 14))
-      brush.fill(outside.abs() - 2.4, palette.plaster, 0.7)
-      brush.fill(outside.abs() - 1.6, palette.cinnabar, dashes)
+    match @strength {
+      :bold => {
+        ripple = fract(easel.time * 0.6)
+        brush.fill((outside - ripple * 25).abs() - 1.2 * @weight, palette.cinnabar, 1 - ripple)
+        brush.fill(outside.abs() - 4.2 * @weight, palette.plaster)
+        brush.fill(outside.abs() - 2.8 * @weight, palette.cinnabar)
+      }
+      :middling => {
+        brush.fill(outside.abs() - 2.8 * @weight, palette.plaster)
+        brush.fill(outside.abs() - 1.5 * @weight, palette.lacquer)
+      }
+      :faint => {
+        dash_count = (14 / @weight).ceil()
+        dashes = smoothstep(-0.5, -0.2, sin(at.y.atan2(at.x + 0.001) * dash_count))
+        brush.fill(outside.abs() - 2.4 * @weight, palette.plaster, 0.7)
+        brush.fill(outside.abs() - 1.6 * @weight, palette.cinnabar, dashes)
+      }
     }
 
     brush.paint

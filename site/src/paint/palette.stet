@@ -17,6 +17,7 @@ pub const plaster: Rgb = srgb(0xfbf3df)
 pub const slate: Rgb = srgb(0x3c5560)
 pub const timber: Rgb = srgb(0x7d5433)
 pub const cinnabar: Rgb = srgb(0xd2391f)
+pub const lacquer: Rgb = srgb(0x7c1216)
 pub const gilt: Rgb = srgb(0xf2b632)
 
 // Purple is kept for mistakes, so that one can be followed from a house to a rider to a flag.

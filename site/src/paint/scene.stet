@@ -2,11 +2,12 @@
 import browser
 import gpu
 import graphics { Frame, RenderPass }
-import shading { Camera2d }
 import ../court/empire { Empire }
+import ../court/rings
 import ../court/world { World }
 import ../land/course { Course }
 import ../land/sites { province_count }
+import ../lens { Lens }
 import ../rules/mosaic { Mosaic }
 import ../rules/network { Road, Site, capital }
 import ./brush { Easel, Figure }
@@ -85,9 +86,9 @@ pub fn Scene.follow(edit self, empire: Empire, seconds: F32) {
   }
 }
 
-pub fn Scene.draw(self, canvas: HTMLCanvasElement, world: World, focus: Focus, camera: Camera2d) {
+pub fn Scene.draw(self, canvas: HTMLCanvasElement, world: World, focus: Focus, lens: Lens) {
   var frame = Frame.new(canvas)
-  empire = world.empire
+  (empire, camera) = (world.empire, lens.camera())
   easel = Easel { pixel: camera.size.y / F32(frame.height), time: F32(empire.time % 3600.0) }
   horsemen = empire.riders().map(rider => Horseman.of(rider, empire.atlas))
   ribbons = marks.ribbons_for(empire.province(focus.chosen_seat).plan, empire.atlas)
@@ -105,7 +106,7 @@ pub fn Scene.draw(self, canvas: HTMLCanvasElement, world: World, focus: Focus, c
     draw_all(edit pass, horsemen, easel)
     draw_all(edit pass, @buildings, easel)
     pass.fill_with_alpha(:multiply, pixel => pixel.sample(lighting, pixel.uv))
-    @draw_signs(edit pass, world, focus, easel)
+    @draw_signs(edit pass, world, focus, easel, lens.scale())
   })
 }
 
@@ -119,17 +120,16 @@ fn Scene.draw_land(self, edit pass: RenderPass, empire: Empire, easel: Easel) {
 }
 
 // These are drawn after the night's shade, so that they can be read at any hour.
-fn Scene.draw_signs(self, edit pass: RenderPass, world: World, focus: Focus, easel: Easel) {
+fn Scene.draw_signs(self, edit pass: RenderPass, world: World, focus: Focus, easel: Easel, scale: F32) {
   empire = world.empire
   slots = empire.provinces.flat_map(
     province => flags.slots_under(@flags[province.plan.seat].center, province.report.copies)
   )
-  plans = empire.provinces.map(province => province.plan)
-  rings = marks.rings_for(plans, empire.province(focus.chosen_seat).plan, empire.atlas)
+  ringed = rings.due(empire, focus.chosen_seat)
   draw_all(edit pass, focus.drag?.sketches(empire) else [], easel)
   draw_all(edit pass, @flags, easel)
   draw_all(edit pass, slots, easel)
-  draw_all(edit pass, rings, easel)
+  draw_all(edit pass, marks.rings_for(ringed, empire.atlas, scale), easel)
   if world.fox is some(fox) { draw_all(edit pass, [Vixen.of(fox, empire)], easel) }
   draw_all(edit pass, fireworks.bursts(@flags.map(flag => flag.center), @seconds_finished), easel)
 }
