@@ -74,7 +74,9 @@ pub fn is_slate(color: TestColor) -> Bool {
 
 pub fn is_red(color: TestColor) -> Bool { color.r > 170 and color.g < 95 and color.b < 70 }
 
-pub fn is_dark_red(color: TestColor) -> Bool { 100 < color.r < 160 and color.g < 70 and color.b < 70 }
+pub fn is_dark_red(color: TestColor) -> Bool {
+  100 < color.r < 160 and color.g < 70 and color.b < 70
+}
 
 pub fn is_orange(color: TestColor) -> Bool {
   color.r > 210 and 100 < color.g < 145 and color.b < 70

@@ -120,7 +120,14 @@ fn Scene.draw_land(self, edit pass: RenderPass, empire: Empire, easel: Easel) {
 }
 
 // These are drawn after the night's shade, so that they can be read at any hour.
-fn Scene.draw_signs(self, edit pass: RenderPass, world: World, focus: Focus, easel: Easel, scale: F32) {
+fn Scene.draw_signs(
+  self,
+  edit pass: RenderPass,
+  world: World,
+  focus: Focus,
+  easel: Easel,
+  scale: F32,
+) {
   empire = world.empire
   slots = empire.provinces.flat_map(
     province => flags.slots_under(@flags[province.plan.seat].center, province.report.copies)

@@ -28,6 +28,9 @@ pub spec fn is_nearest(network: Network, seat: Site, routes: [Route], bottleneck
 pub fn confirm(network: Network, seat: Site, routes: [Route], bottleneck: [Site]) -> Bool {
   proved require fall_short(network, seat, routes)
   claim if result { is_nearest(network, seat, routes, bottleneck) }
+  claim if result {
+    every route in routes { route.all_distinct(house => house) }
+  }
 
   if routes.any(route => doubles_back(route)) { return false }
   var is_cleared = List.filled_by(network.kinds.size, site => site == capital)

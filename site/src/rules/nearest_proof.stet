@@ -2,7 +2,7 @@
 part of nearest
 
 // Whether these are real and independent routes, but fewer than are wanted.
-spec fn fall_short(network: Network, seat: Site, routes: [Route]) -> Bool {
+pub spec fn fall_short(network: Network, seat: Site, routes: [Route]) -> Bool {
   network.is_seat(seat)
     and routes.size < wanted
     and are_independent(routes)
@@ -21,7 +21,7 @@ spec fn is_open_way(network: Network, rival: [Site], way: [Site]) -> Bool {
     and (every step in 1..way.size { network.joins(way[step - 1], way[step]) })
 }
 
-spec fn is_short_of(network: Network, rival: [Site], site: Int) -> Bool {
+pub spec fn is_short_of(network: Network, rival: [Site], site: Int) -> Bool {
   opaque
   any way: Route {
     is_open_way(network, rival, way) and site == (way.last() else capital)
@@ -88,7 +88,12 @@ proof fn clears_rightly(
   }
 }
 
-proof fn has_one_house_on_each_route(network: Network, seat: Site, routes: [Route], rival: [Site]) {
+pub proof fn has_one_house_on_each_route(
+  network: Network,
+  seat: Site,
+  routes: [Route],
+  rival: [Site],
+) {
   require fall_short(network, seat, routes) and is_rival(network, seat, routes, rival)
   claim every house in rival {
     any route in routes { route.has(house) }
@@ -143,7 +148,7 @@ proof fn detour_clears(
   }
 }
 
-proof fn stops_short_of_the_seat(network: Network, seat: Site, rival: [Site], site: Site) {
+pub proof fn stops_short_of_the_seat(network: Network, seat: Site, rival: [Site], site: Site) {
   require cuts_off(network, rival, seat)
     and network.is_house(site)
     and is_short_of(network, rival, site)
@@ -163,7 +168,7 @@ proof fn rides_along(network: Network, rival: [Site], from: Site, houses: [Site]
   }
 }
 
-proof fn rides_on(network: Network, rival: [Site], from: Site, to: Site) {
+pub proof fn rides_on(network: Network, rival: [Site], from: Site, to: Site) {
   require is_short_of(network, rival, from) and network.joins(from, to)
   require network.is_house(to) and not rival.has(to)
   claim is_short_of(network, rival, to)
@@ -182,7 +187,7 @@ proof fn rides_on(network: Network, rival: [Site], from: Site, to: Site) {
   }
 }
 
-proof fn ends_short(network: Network, rival: [Site], way: Route) {
+pub proof fn ends_short(network: Network, rival: [Site], way: Route) {
   require is_open_way(network, rival, way)
   claim is_short_of(network, rival, way.last() else capital)
 }

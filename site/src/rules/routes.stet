@@ -47,12 +47,13 @@ pub spec fn cuts_off(network: Network, houses: [Site], seat: Site) -> Bool {
   }
 }
 
-// Whether the plan is true of these roads: each route can be ridden, and any bottleneck is real
-// and is the nearest.
+// Whether the plan is true of these roads: each route can be ridden, any bottleneck is real and is
+// the nearest, and the other houses are the rest of the bottleneck houses.
 pub spec fn Plan.suits(self, network: Network) -> Bool {
   (every route in @routes { leads_to(network, route, @seat) })
     and (@routes.size == wanted or cuts_off(network, @bottleneck, @seat))
     and (@routes.size == wanted or is_nearest(network, @seat, @routes, @bottleneck))
+    and bottlenecks.are_exactly(network, @seat, @routes.size, @bottleneck + @other_houses)
 }
 
 pub fn Plan.new(network: Network, seat: Site) -> Plan {
@@ -63,6 +64,20 @@ pub fn Plan.new(network: Network, seat: Site) -> Plan {
   claim if result.routes.size < wanted {
     is_nearest(network, seat, result.routes, result.bottleneck)
   }
+
+  claim bottlenecks.are_exactly(
+    network,
+    seat,
+    result.routes.size,
+    result.bottleneck + result.other_houses,
+  )
+  claim result.other_houses == bottlenecks.others_among(
+    network,
+    seat,
+    result.routes.size,
+    result.bottleneck,
+    result.routes.flat_map(route => route),
+  )
 
   search.Proposal { routes, bottleneck, is_near } =
     search.propose(network.kinds, network.roads, seat, wanted)
@@ -153,7 +168,10 @@ fn can_ride(network: Network, route: [Site], seat: Site) -> Bool {
 
 // Whether the near sites include the capital but not the seat, and every road out of them ends at
 // the bottleneck or at some other province's seat.
-fn is_sealed(network: Network, is_near: [Bool], bottleneck: [Site], seat: Site) -> Bool {
+pub fn is_sealed(network: Network, is_near: [Bool], bottleneck: [Site], seat: Site) -> Bool {
+  proved require network.is_seat(seat)
+  claim never panics
+
   is_near.size == network.kinds.size
     and is_near[capital]
     and not is_near[seat]
@@ -164,7 +182,7 @@ fn is_sealed(network: Network, is_near: [Bool], bottleneck: [Site], seat: Site) 
     )
 }
 
-fn leaks(
+pub fn leaks(
   network: Network,
   is_near: [Bool],
   bottleneck: [Site],
@@ -178,7 +196,7 @@ fn leaks(
 }
 
 // A way that avoided the bottleneck would stay among the near sites, and so never reach the seat.
-proof fn meets_the_bottleneck(
+pub proof fn meets_the_bottleneck(
   network: Network,
   is_near: [Bool],
   bottleneck: [Site],
