@@ -97,6 +97,8 @@ fn is_cut_off(network: Network, houses: [Site], seat: Site) -> Bool {
   var has_grown = true
   while replace(edit has_grown, false) {
     invariant are_short_of(network, houses, is_near)
+
+    // A round that reaches nothing new has found that no road leads out.
     invariant has_grown or is_sealed(network, is_near, houses, seat)
 
     for index, road in network.roads {

@@ -55,6 +55,7 @@ proof fn are_found_on_the_routes(network: Network, seat: Site, routes: [Route]) 
   }
 }
 
+// With two routes, a bottleneck house cuts the province off along with a house of the other route.
 proof fn has_a_partner(
   network: Network,
   seat: Site,
@@ -85,13 +86,10 @@ proof fn pass_each_house_once(routes: [Route]) {
   require every route in routes { route.all_distinct(house => house) }
   claim routes.flat_map(route => route).all_distinct(house => house)
 
-  if routes.size == 1 { prove routes.flat_map(route => route) == routes[0] }
-  if routes.size == 2 {
-    prove routes == [routes[0], routes[1]]
-    prove routes.flat_map(route => route) == routes[0] + routes[1]
-  }
+  if routes.size == 2 { prove routes == [routes[0], routes[1]] }
 }
 
+// The closest bottleneck and the houses that were found on the routes make up all that there are.
 proof fn complete_the_closest(
   network: Network,
   seat: Site,
