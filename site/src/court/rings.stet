@@ -35,8 +35,7 @@ pub fn due(empire: Empire, chosen_seat: Site) -> Map<Site, Strength> {
     }
   }
 
-  // A player who builds round the strong rings finds no other house behind them, and none of that
-  // stone is spent on a house that was no bottleneck.
+  // No house that the chosen province hangs on is hidden, and no other is blamed.
   claim every house: Site {
     (result.get(house) == :bold or result.get(house) == :middling) == holds_up(empire, house, own)
   }

@@ -48,12 +48,19 @@ pub spec fn cuts_off(network: Network, houses: [Site], seat: Site) -> Bool {
 }
 
 // Whether the plan is true of these roads: each route can be ridden, any bottleneck is real and is
-// the nearest, and the other houses are the rest of the bottleneck houses.
+// the nearest, and the other houses are the rest of the bottleneck houses, in the routes' order.
 pub spec fn Plan.suits(self, network: Network) -> Bool {
   (every route in @routes { leads_to(network, route, @seat) })
     and (@routes.size == wanted or cuts_off(network, @bottleneck, @seat))
     and (@routes.size == wanted or is_nearest(network, @seat, @routes, @bottleneck))
     and bottlenecks.are_exactly(network, @seat, @routes.size, @bottleneck + @other_houses)
+    and @other_houses == bottlenecks.others_among(
+      network,
+      @seat,
+      @routes.size,
+      @bottleneck,
+      @routes.flat_map(route => route),
+    )
 }
 
 pub fn Plan.new(network: Network, seat: Site) -> Plan {
