@@ -20,19 +20,21 @@ A house has the first of these rings that it's due, and no other.
 
 | Ring | Houses |
 |-|-|
-| Bold | the chosen province's nearest bottleneck |
-| Middling | the chosen province's other bottleneck houses |
-| Faint | any other province's nearest bottleneck, and each pass that's a bottleneck house of any province |
+| Bold: thick, bright red and rippling | the chosen province's nearest bottleneck |
+| Middling: a dark red line | the chosen province's other bottleneck houses |
+| Faint: red dashes | any other province's nearest bottleneck, and each pass that's a bottleneck house of any province |
 
-The panel lists the nearest bottleneck and then the other houses, route by route and from the capital outward. Each is a button that does what a click on the house does. Rings and list follow a change of roads at once, even while paused.
+The panel lists the nearest bottleneck and then the other houses, route by route and from the capital outward. Each is a button that does what a click on the house does. A long list makes the panel scroll. Rings and list follow a change of roads at once, even while paused. On a small map the rings have heavier lines, and a province's name may cover part of one.
 
 ### Checked on every call
 The search for routes isn't proved. Its answer goes through a check, which panics if it's wrong. What's proved is that any answer which passes keeps these rules, and that each province's plan always keeps them for the roads as they are now.
 - **Routes are independent.** A province has at most three routes, and no two share a relay house. Each runs along the roads, from the capital to the seat.
-- **A bottleneck is real.** If there are fewer than three routes, the bottleneck has as many houses as there are routes, and every way to the province goes through one of them. So nobody could find more routes than the court has.
+- **A bottleneck is real.** If there are fewer than three routes, the nearest bottleneck has as many houses as there are routes, and every way to the province goes through one of them. So nobody could find more routes than the court has.
 - **It's the nearest to the capital.** No house that comes before it on a route is part of another bottleneck of that size.
 
 ### Proved
+- **No bottleneck house is missing, and none is extra.** A province's nearest bottleneck and its other houses are exactly its bottleneck houses on today's roads, each once. The others are in the order of its routes, and from the capital outward.
+- **Each house is due the ring in the table above.** So the bold and middling rings are on just the chosen province's bottleneck houses, and a pass that's in any province's bottleneck has a ring, whichever is chosen. Painting those rings and listing the houses are only tested.
 - **Each copy is the one that its own route made.** It's matched with that route among today's, or with none if the route has been dropped. A faulty house changes just the tiles that it marks, a later one writes over an earlier, and a careful one changes nothing.
 - **A tile goes to the majority.** It gets the glaze that more than half of the copies have, and is left bare if there's none.
 - **A flag is the vote on an edict that was sent to that province.** The faults that its copies met all stood together at one moment since it set out, and they include each one that has stood all along. As it goes up, it has a copy for each route that the province then has.
@@ -45,17 +47,18 @@ The search for routes isn't proved. Its answer goes through a check, which panic
 - **Only relay houses are faulty, and five at most.** Spoiling or cleaning one changes no other house, and no route.
 - **Stone is conserved** between the store and the roads. Building or tearing up a road changes no other.
 
-These proofs stop at the `Empire` that the page holds. None says what's drawn of it, or which change a click asks for.
+These proofs stop at the `Empire` that the page holds, and the rings that it's due. None says what's drawn of it, or which change a click asks for.
 
 ### Only tested
-- That the search always passes its check. Its count of routes and its bottleneck are compared with brute force on every network of four houses, and on random ones of seven.
+- That the search always passes its check. Its count of routes, its nearest bottleneck and the other houses are compared with brute force on every network of four houses, and on random ones of seven.
 - That the surveyor's roads give three routes, and are the cheapest. On small maps that's compared with trying every set of trails, and on real ones with a search for any rerouting that saves stone.
 - Which tiles a smudge or a forger marks.
 - When riders set out, with which edict, where they've got to, and the copy in each one's hand. So it's only tested that a flag catches up: after random games, each settles on a plain vote over today's routes and houses.
 - That a new empire has its passes as bottlenecks, and enough stone to be finished.
 - The fox, the mouse, fingers and the keyboard. A pinch on the map zooms, and neither smudges nor builds, even if it begins on a house or a province's name. A drag that's let go over the panel does nothing, the arrows reach every site, and a click on a house does what its hint says.
+- That the panel lists the bottleneck houses, that their buttons work, and that a long list covers no control.
 - That the workshop keeps its tiles, and that a new empire asks before it replaces the player's roads.
-- The picture and the page's words. Tests on a software GPU look for the land, roads, buildings, riders, flags, stains, fog, routes, rings, the fox, night and the fireworks. Nothing checks the mist or the foothills, and the page hasn't been tried on a real GPU or a real touch screen.
+- The picture and the page's words. Tests on a software GPU look for the land, roads, buildings, riders, flags, stains, fog, routes, rings, the fox, night and the fireworks. They tell the three kinds of ring apart, also in a window of 390 by 800. Nothing checks the mist or the foothills, and the page hasn't been tried on a real GPU or a real touch screen.
 
 ### Other rules and limits
 - **Edicts take time.** A flag shows the last edict that arrived, so a new road or a cleaned house only mends it once fresh riders get there, which can take twenty seconds. Until then even a province that has just got its third route keeps a false flag, since a governor can only believe what has reached him. If the routes have changed meanwhile, the panel says so, and a copy whose route has gone is underlined in gray.
@@ -69,9 +72,9 @@ It's all in site/src.
 
 | Where | What |
 |-|-|
-| rules/ | mosaics, the road network, routes and copying, in whole numbers, with their proofs |
+| rules/ | mosaics, the road network, routes, bottlenecks and copying, in whole numbers, with their proofs |
 | land/ | the terrain, the sites, the first roads and the surveyor |
-| court/ | the running empire: edicts, riders, road works and the fox. Its claims are on `Empire`, and annals.stet has the past that they speak of |
+| court/ | the running empire: edicts, riders, road works, rings and the fox. Its claims are on `Empire`, and annals.stet has the past that they speak of |
 | paint/ | the shaders, starting from scene.stet. There are no images, since each shape is a formula |
 | panel/ | the panel beside the map, and its wording |
 | app.stet, game.stet, pointer.stet, keyboard.stet | the page, its state and its input |
