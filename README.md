@@ -9,6 +9,7 @@ An emperor's edict is a small mosaic. Riders carry it out to ten provinces, and 
 - **Click a house** to smudge its copies or to hire a forger, in up to five houses at once. Until you do, a fox goes about smudging one house after another.
 - **Click a province** to see its routes, its last three copies and their vote. Every house that's in one of its bottlenecks is ringed, and has a button in the panel.
 - **Drag between two sites** to build a road or tear one up. Stone is scarce, and mountains cost the most. The surveyor will build the cheapest roads that the chosen province needs, and with care there's enough stone to give every province three.
+- **Hunt a hidden scribe,** who smudges in secret. The court reasons from the copies that arrive, and you change roads to corner him, and then accuse a house.
 - **With the keyboard,** Tab to the map for a cursor. The arrows move it from site to site, Enter clicks, and R starts a drag, which Enter finishes and Escape gives up.
 - You can also lay an edict of your own, change the pace, and found a new empire, which asks first if you've changed a road. The workshop keeps the tiles that you lay. Drag open land to pan, and zoom with the wheel, a pinch, or + and -. 0 shows the whole map.
 
@@ -25,6 +26,24 @@ A house has the first of these rings that it's due, and no other.
 | Faint: red dashes | any other province's nearest bottleneck, and each pass that's a bottleneck house of any province |
 
 The panel lists the nearest bottleneck and then the other houses, route by route and from the capital outward. Each is a button that does what a click on the house does. A long list makes the panel scroll. Rings and list follow a change of roads at once, even while paused. On a small map the rings have heavier lines, and a province's name may cover part of one.
+
+### The hunt
+**Starting.** "Hunt a hidden scribe" sends the fox away, cleans every house, and secretly smudges one for the whole hunt. It's drawn at random from the houses that are on some route, and on exactly the same routes as another house. If there's none such, any house on a route will do. With no routes, the button is disabled.
+
+**The secret.** His house looks, reads and answers like any other, and his blot is drawn by a lot of its own. All riders look alike, and carry sealed scrolls. Copies that have arrived, flags, stains and fog show as ever.
+
+**Suspects.** At first, every house on a route is a suspect.
+- An edict counts if it set out after the hunt began, once its last rider arrives, even if a later one overtook it. Older edicts, and those called back, count for nothing.
+- Each copy is compared with the edict that it set out as, and speaks of the route that it really took, even if it's outvoted.
+- A true copy clears every house on its route. A spoiled copy clears every house off its route. A cleared house stays cleared.
+
+A suspect has a blue diamond with a question mark, and a house's hint says whether it's one. The panel counts them, and at eight or fewer lists them alphabetically as buttons. When there are several, and each of today's routes has all of them or none, it says that these routes can't tell them apart, and suggests changing a road.
+
+**Meanwhile** roads, the surveyor, rings, the workshop and the pace work as ever. Nobody can smudge, forge, clean or loose the fox. A click on a suspect, Enter on it, or any button for it accuses it, after asking. For a cleared house these do nothing, and its bottleneck button is disabled. Time goes on while you're asked, and if the house is cleared before you accept, nobody is accused and a notice says why.
+
+**The end.** One accusation ends the hunt. He's caught if it's right, with fireworks, and escapes if it's wrong. "Give up" lets him escape, without asking. His house is cleaned, the scrolls are unsealed, and the fox stays away. The panel says what happened and names his house, and gold arrows point at it, on a map that pans there if it's zoomed in. The words and the arrows stay until you next spoil a house, loose the fox, or start a hunt or an empire.
+
+**The score,** such as "Caught 2 of 3", counts the hunts that have ended. It outlasts the empire, but not a reload. "New empire" during a hunt asks first, and counts as an escape.
 
 ### Checked on every call
 The search for routes isn't proved. Its answer goes through a check, which panics if it's wrong. What's proved is that any answer which passes keeps these rules, and that each province's plan always keeps them for the roads as they are now.
