@@ -2,13 +2,12 @@
 import ../rules/mosaic { Mosaic }
 import ../rules/network { Site }
 import ../rules/routes { Plan }
-import ../rules/scribes { Faults, Report }
-import ./edicts { Mischief }
+import ../rules/scribes { Fault, Faults, Report }
 import ./post { Dispatch }
 
-// `moments` has the faulty houses as they stood at first, and after each change. `departures` has
-// each dispatch as it set out, by its number.
-pub spec data Annals { moments: List<Map<Site, Mischief>>, departures: List<Departure> }
+// `moments` has the faults as they stood at first, and after each change, hidden or not.
+// `departures` has each dispatch as it set out, by its number.
+pub spec data Annals { moments: List<Faults>, departures: List<Departure> }
 
 // `moment` is the one that it set out in.
 pub spec data Departure { edict: Mosaic, plan: Plan, moment: Int }
@@ -16,24 +15,24 @@ pub spec data Departure { edict: Mosaic, plan: Plan, moment: Int }
 // Whether there has never been more than one faulty house at once, since this dispatch set out.
 pub spec fn Annals.have_one_fault_at_a_time(self, number: Size) -> Bool {
   sent = @departures.get(number) else return false
-  every moment, mischief in @moments { moment < sent.moment or mischief.size <= 1 }
+  every moment, standing in @moments { moment < sent.moment or standing.size <= 1 }
 }
 
 // Whether these faults all stood together at some moment since a departure, and include each one
 // that has stood all along.
 pub spec fn Annals.account_for_faults(self, sent: Departure, faults: Faults) -> Bool {
-  (any moment, mischief in @moments {
-    moment >= sent.moment and scribes.are_among(faults, edicts.faults_of(mischief))
+  (any moment, standing in @moments {
+    moment >= sent.moment and scribes.are_among(faults, standing)
   })
     and every house: Site {
-      every kind: Mischief {
-        if @has_stood_since(sent, house, kind) { faults.get(house) == edicts.fault_of(house, kind) }
+      every fault: Fault {
+        if @has_stood_since(sent, house, fault) { faults.get(house) == fault }
       }
     }
 }
 
-spec fn Annals.has_stood_since(self, sent: Departure, house: Site, kind: Mischief) -> Bool {
-  every moment, mischief in @moments { moment < sent.moment or mischief.get(house) == kind }
+spec fn Annals.has_stood_since(self, sent: Departure, house: Site, fault: Fault) -> Bool {
+  every moment, standing in @moments { moment < sent.moment or standing.get(house) == fault }
 }
 
 // An edict meets one fault at most, if there has never been more than one at once.

@@ -75,6 +75,10 @@ pub fn fault_of(house: Site, mischief: Mischief) -> Fault {
   fault
 }
 
+// A hidden scribe's blot is a smudge whose shape goes by a lot, since his house's own would give
+// him away.
+pub fn blot(lot: Size) -> Fault { fault_of(lot, :smudge) }
+
 // Just these houses are faulty, each in its own way.
 pub fn faults_of(mischief: Map<Site, Mischief>) -> Faults {
   claim result.size == mischief.size

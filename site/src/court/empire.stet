@@ -4,10 +4,11 @@ import ../land/founding
 import ../land/sites { province_count }
 import ../rules/mosaic { Mosaic }
 import ../rules/network { Network, Road, Site }
-import ../rules/routes { Plan }
+import ../rules/routes { Plan, Route }
 import ../rules/scribes { Faults, Report }
 import ./annals { Annals, Departure }
 import ./edicts { Edict, Mischief }
+import ./hunt { Hunt }
 import ./post { Dispatch, Rider }
 
 // Only a few houses can be faulty at once.
@@ -21,7 +22,8 @@ const dispatches_per_edict = 10 * province_count
 pub data Province { plan: Plan, report: Report, number: Size }
 
 // The provinces are in the order of their seats, which are sites 1 and up. Dispatches are numbered
-// as they set out, since the time can't put those of a paused game in order.
+// as they set out, since the time can't put those of a paused game in order. `mischief` is what
+// the player can see. A hidden scribe is only in `hunt`, which no other module can read.
 pub type Empire {
   pub readonly atlas: Atlas,
   pub readonly network: Network,
@@ -29,6 +31,7 @@ pub type Empire {
   pub readonly mischief: Map<Site, Mischief> = Map(),
   pub readonly edict: Edict,
   pub readonly time: F64 = 0.0,
+  hunt: Hunt? = none,
   own_edict: Mosaic? = none,
   dispatches: List<Dispatch> = [],
   next_number: Size,
@@ -55,7 +58,8 @@ pub type Empire {
   claim every dispatch in @dispatches { @past.account_for_dispatch(dispatch) }
   // The annals are up to date, and are never rewritten.
   claim @past.departures.size == @next_number
-  claim @past.moments.size > 0 and identical(@past.moments[@past.moments.size - 1], @mischief)
+  claim @past.moments.size > 0
+    and identical(@past.moments[@past.moments.size - 1], faults_of(@mischief, @hunt))
   claim every method { (old @past.departures).is_prefix_of(@past.departures) }
   // A flag only gives way to one that was sent later, with a copy for each route that there is now.
   claim every method {
@@ -67,13 +71,13 @@ pub type Empire {
     }
   }
   // Only a house's turning faulty or careful changes an edict that's on its way.
-  claim every method except [set_mischief] {
+  claim every method except [set_mischief, start_hunt, end_hunt, change_scribes] {
     every dispatch in @dispatches {
       dispatch.number >= old @next_number or any was in old @dispatches { identical(was, dispatch) }
     }
   }
   // Houses and roads only change when they're told to.
-  claim every method except [set_mischief] {
+  claim every method except [set_mischief, start_hunt, end_hunt, change_scribes] {
     identical(@mischief, old @mischief) and identical(@past.moments, old @past.moments)
   }
   claim every method except [build, demolish, change_roads] { @network == old @network }
@@ -112,7 +116,7 @@ pub fn Empire.new(seed: u32) -> Empire {
   })
 
   spec past = Annals {
-    moments: [mischief],
+    moments: [faults],
     departures: plans.map(plan => Departure { edict: edict.picture, plan, moment: 0 }),
   }
 
@@ -132,6 +136,9 @@ pub fn Empire.province(self, seat: Site) -> read Province {
 
   @provinces[seat - 1]
 }
+
+// Today's routes, to all of the provinces.
+pub fn Empire.routes(self) -> List<Route> { @provinces.flat_map(province => province.plan.routes) }
 
 // How many provinces have all three of their routes.
 pub fn Empire.safe_count(self) -> Int {
@@ -179,10 +186,12 @@ pub fn Empire.step(edit self, seconds: F64) {
       if done.has_arrived(@time) { @provinces[done.plan.seat - 1].number >= done.number }
     }
 
-    edit province = @provinces[dispatch.plan.seat - 1]
+    if not dispatch.has_arrived(@time) { continue }
+    if edit @hunt is some(chase) { chase.weigh(dispatch) }
 
     // An edict can be overtaken by a later one, if a new road has shortened the way.
-    if dispatch.has_arrived(@time) and dispatch.number > province.number {
+    edit province = @provinces[dispatch.plan.seat - 1]
+    if dispatch.number > province.number {
       (province.report, province.number) = (dispatch.report(), dispatch.number)
     }
   }
@@ -229,10 +238,16 @@ fn Empire.send(edit self, seat: Site) {
 
 // ## Faulty houses
 
-fn Empire.faults(self) -> Faults { edicts.faults_of(@mischief) }
+fn faults_of(mischief: Map<Site, Mischief>, hunt: Hunt?) -> Faults {
+  if hunt is some(chase) { chase.faults() } else { edicts.faults_of(mischief) }
+}
+
+fn Empire.faults(self) -> Faults { faults_of(@mischief, @hunt) }
 
 pub fn Empire.can_corrupt(self, house: Site) -> Bool {
-  @network.is_house(house) and (@mischief.has(house) or @mischief.size < most_faulty)
+  @hunt is none
+    and @network.is_house(house)
+    and (@mischief.has(house) or @mischief.size < most_faulty)
 }
 
 // Makes a house faulty, or careful again if `mischief` is none. It's secret, so no route changes.
@@ -244,7 +259,7 @@ pub fn Empire.set_mischief(edit self, house: Site, mischief: Mischief?) {
     other == house or @mischief.get(other) == (old @mischief).get(other)
   }
 
-  claim identical(@past.moments, old @past.moments + [@mischief])
+  claim identical(@past.moments, old @past.moments + [@faults()])
 
   // What a house has copied stays as it is. A careful house spoils nothing for the riders who are
   // yet to come, and a faulty one only spares them if they carry a fault that has since gone.
@@ -260,10 +275,40 @@ pub fn Empire.set_mischief(edit self, house: Site, mischief: Mischief?) {
     }
   }
 
-  if mischief is some(kind) { @mischief[house] = kind } else { _ = @mischief.swap_remove(house) }
-  @past = proof_only(Annals { ..@past, moments: @past.moments + [@mischief] })
-  (faults, now) = (@faults(), @time)
+  var changed = @mischief
+  if mischief is some(kind) { changed[house] = kind } else { _ = changed.swap_remove(house) }
+  @change_scribes(changed, @hunt)
+}
+
+// The old faults go and the new ones come in one moment, so they never stand together.
+fn Empire.change_scribes(edit self, take mischief: Map<Site, Mischief>, take hunt: Hunt?) {
+  (faults, now) = (faults_of(mischief, hunt), @time)
+  (@mischief, @hunt) = (mischief, hunt)
+  @past = proof_only(Annals { ..@past, moments: @past.moments + [faults] })
   for edit dispatch in @dispatches { dispatch.meet(faults, now) }
+}
+
+// ## The hunt
+
+pub fn Empire.is_hunting(self) -> Bool { @hunt is not none }
+
+// There are none outside a hunt.
+pub fn Empire.suspects(self) -> List<Site> {
+  if @hunt is some(chase) { chase.suspects } else { [] }
+}
+
+// Cleans every house, and hides a scribe in this one. `lot` gives his blot its shape.
+pub fn Empire.start_hunt(edit self, scribe: Site, lot: Size) {
+  require not @is_hunting()
+
+  @change_scribes(Map(), Hunt(scribe, edicts.blot(lot), @routes(), @next_number))
+}
+
+// Cleans the scribe's house, and tells which it was.
+pub fn Empire.end_hunt(edit self) -> Site {
+  scribe = @hunt?.scribe else panic("no hunt is on")
+  @change_scribes(Map(), none)
+  scribe
 }
 
 // ## Roads

@@ -210,3 +210,72 @@ test "whatever is smudged or cleaned, a rider's copy is only spoiled by a house 
     }
   }
 }
+
+// Tears up a road of some route, builds one, or changes the edict.
+fn change_the_ways(edit empire: Empire, edit rng: random.Rng) {
+  plan = empire.province(Site(rng.below(province_count)) + 1).plan
+  used = plan.routes.flat_map(route => empire.atlas.trails_along(route, plan.seat))
+  match rng.below(6) {
+    0 => if rng.choice(used) is some(road) { empire.demolish(road) }
+    1 => empire.decree(if rng.below(2) == 0 { Mosaic.plain(:jade) } else { none })
+    else => if rng.choice(empire.atlas.trails) is some(road) and empire.network.can_build(road) {
+      empire.build([road])
+    }
+  }
+}
+
+test "whatever becomes of the roads, the suspects are the houses that the scribe could be in" {
+  set_time_limit(120s)
+  seed = each(0..12)
+  var empire = Empire(u32(seed % 3)), rng = random.new(seed)
+  empire.set_mischief(great_pass, :forgery)
+  run(edit empire, 5)
+
+  // This model looks at no copy. A house is a suspect while it has been on just the routes that the
+  // scribe has, of the edicts that have set out and arrived.
+  var expected = Set.of(empire.routes().flat_map(route => route)).keys().sorted()
+  scribe = rng.choice(expected) else panic("no routes")
+  older = empire.dispatches.map(dispatch => dispatch.number)
+  empire.start_hunt(scribe, Size(seed))
+  for _ in 0..100 {
+    change_the_ways(edit empire, edit rng)
+    riding = copy empire.dispatches
+    empire.step(rng.float() * 0.6)
+    for dispatch in riding {
+      if older.has(dispatch.number) or not dispatch.riders(empire.time).is_empty() { continue }
+      for route in dispatch.plan.routes {
+        expected.retain(house => route.has(house) == route.has(scribe))
+      }
+    }
+
+    expect empire.suspects().sorted() == expected
+  }
+}
+
+test "an edict that's overtaken still counts, and one that's called back doesn't" {
+  var empire = Empire(1)
+  route = empire.province(2).plan.routes[0]
+  road = empire.atlas.trails_along(route, 2)[0]
+  empire.start_hunt(great_pass, 7)
+
+  // An edict sets out round a missing road, and the next goes straight along it.
+  empire.demolish(road)
+  detour = empire.province(2).plan.routes[0].filter(house => not route.has(house))
+  slow = empire.dispatches.first_where(one => one.plan.seat == 2) else panic("none was sent")
+  empire.build([road])
+  is_called_back = each(false, true)
+  if is_called_back {
+    empire.demolish(empire.atlas.trails_along(slow.plan.routes[0], 2)[0])
+  }
+
+  // Only Longmillet's edicts ride, so that no other clears anyone.
+  empire.dispatches.retain(one => one.plan.seat == 2)
+  empire.sent_count = 1000
+  while empire.province(2).number <= slow.number { empire.step(0.01) }
+  expect empire.suspects().sorted() == route.sorted() and not detour.is_empty()
+
+  run(edit empire, 20)
+  shared = route.filter(house => slow.plan.routes[0].has(house))
+  expect shared.size < route.size
+  expect empire.suspects().sorted() == (if is_called_back { route } else { shared }).sorted()
+}
