@@ -148,7 +148,7 @@ pub fn Empire.safe_count(self) -> Int {
 pub fn Empire.riders(self) -> List<Rider> {
   claim every rider in result { @network.joins(rider.from, rider.to) }
 
-  @dispatches.flat_map(dispatch => dispatch.riders(@time))
+  @dispatches.flat_map(dispatch => dispatch.riders(@time, is_sealed: @is_hunting()))
 }
 
 // ## Time

@@ -173,6 +173,8 @@ fn recopied_by(empire: Empire, house: Site, take picture: Mosaic) -> Mosaic {
   picture
 }
 
+fn picture_of(rider: Rider) -> Mosaic { rider.banner?.picture else panic("his scroll is sealed") }
+
 // Each rider, by his dispatch's number and the site that he's heading for or has left.
 fn riders_by(empire: Empire, site_of: fn(Rider) -> Site) -> Map<(Size, Site), Rider> {
   var riders = Map<(Size, Site), Rider>()
@@ -202,11 +204,11 @@ test "whatever is smudged or cleaned, a rider's copy is only spoiled by a house 
 
     empire.step(0.5)
     for (number, left), rider in riders_by(empire, rider => rider.from) {
-      before = arriving.get((number, left)) else continue
+      before = picture_of(arriving.get((number, left)) else continue)
 
       // A faulty house may spare an edict that set out before another was cleaned.
-      is_spared = number < last_cleaning and rider.picture == before.picture
-      expect is_spared or rider.picture == recopied_by(empire, left, before.picture)
+      is_spared = number < last_cleaning and picture_of(rider) == before
+      expect is_spared or picture_of(rider) == recopied_by(empire, left, before)
     }
   }
 }

@@ -93,6 +93,31 @@ test "no house can be spoiled during a hunt, and its end cleans his" {
   expect misled(empire).is_empty()
 }
 
+test "scrolls are sealed from the start of a hunt to its end, even those that were spoiled before" {
+  expect World(1).empire.riders().any(rider => rider.banner?.is_true == false)
+
+  var empire = hiding_in("Thunder Pass")
+  for _ in 0..2 {
+    expect empire.riders().size > 20 and empire.riders().all(rider => rider.banner is none)
+    watch(edit empire, "Thunder Pass", seconds: 15)
+  }
+
+  _ = empire.end_hunt()
+  expect empire.riders().all(rider => rider.banner is not none)
+  expect empire.riders().any(rider => rider.banner?.is_true == false)
+}
+
+test "until their copies differ, two hunts look the same" {
+  var one = hiding_in("Green Drum House"), other = hiding_in("Black Drum House")
+  for tenth in 0..900 {
+    expect one.riders() == other.riders() and one.mischief == other.mischief
+    expect one.suspects() == other.suspects()
+    expect tenth < 300 or one.provinces == other.provinces
+    one.step(0.1)
+    other.step(0.1)
+  }
+}
+
 test "his blot goes by the lot, and not by his house" {
   lot = Size(each(0, 7, 999_999))
   copies = ["Gray Hare House", "Blue Carp House", "Thunder Pass"].map(name => {

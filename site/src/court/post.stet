@@ -21,8 +21,12 @@ pub type Dispatch {
   claim @roads.size == @plan.routes.size
   claim every index, houses in @plan.routes { @roads[index].size == houses.size + 1 }
 
-// `progress` runs from 0 to 1 along the road that he's on, and `picture` is the copy in his hand.
-pub data Rider { from: Site, to: Site, progress: F32, picture: Mosaic, is_true: Bool }
+// `progress` runs from 0 to 1 along the road that he's on. He has no `banner` if his scroll is
+// sealed.
+pub data Rider { from: Site, to: Site, progress: F32, banner: Banner? }
+
+// The copy in a rider's hand, as anyone can see it.
+pub data Banner { picture: Mosaic, is_true: Bool }
 
 pub fn Dispatch.new(
   number: Size,
@@ -48,7 +52,7 @@ fn Dispatch.whereabouts(self, route: Size, now: F64) -> (Size, F32)? {
   none
 }
 
-pub fn Dispatch.riders(self, now: F64) -> List<Rider> {
+pub fn Dispatch.riders(self, now: F64, is_sealed: Bool = false) -> List<Rider> {
   claim every network: Network {
     if @plan.has_its_roads(network) {
       every rider in result { network.joins(rider.from, rider.to) }
@@ -58,17 +62,20 @@ pub fn Dispatch.riders(self, now: F64) -> List<Rider> {
   var riders = List<Rider>()
   for index, houses in @plan.routes {
     (passed, progress) = @whereabouts(index, now) else continue
-    picture = scribes.copy_along(@edict, houses[..passed], @faults)
     riders.push(Rider {
       from: if passed == 0 { capital } else { houses[passed - 1] },
       to: if passed == houses.size { @plan.seat } else { houses[passed] },
       progress,
-      picture,
-      is_true: picture == @edict,
+      banner: if is_sealed { none } else { @banner_after(houses[..passed]) },
     })
   }
 
   riders
+}
+
+fn Dispatch.banner_after(self, houses: [Site]) -> Banner {
+  picture = scribes.copy_along(@edict, houses, @faults)
+  Banner { picture, is_true: picture == @edict }
 }
 
 // The governor waits for the last rider before he compares the copies.

@@ -24,9 +24,9 @@ test "a rider's copy is true until he has passed the smudged house" {
   dispatch.meet(smudged(house), now: 0.1)
   moment = past_first_house(dispatch, 0)
   (before, after) = (dispatch.riders(moment - 0.02)[0], dispatch.riders(moment)[0])
-  expect (before.from, before.to, before.is_true) == (capital, house, true)
+  expect (before.from, before.to, before.banner?.is_true) == (capital, house, some(true))
     and before.progress > 0.98
-  expect (after.from, after.is_true) == (house, false) and after.progress < 0.02
+  expect (after.from, after.banner?.is_true) == (house, some(false)) and after.progress < 0.02
 }
 
 test "a smudge behind the rider comes too late to spoil his copy" {

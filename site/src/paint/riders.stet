@@ -1,4 +1,4 @@
-// Riders, each galloping under a banner of the copy that he carries.
+// Riders, each galloping under a banner of the copy that he carries, or a sealed scroll.
 import shading { Quad, Rgb, Rgba, Vec2, cos, direction, fract, random, sin, smoothstep, srgb, vec2 }
 import ../court/post { Rider }
 import ../land/atlas { Atlas }
@@ -7,7 +7,8 @@ import ./brush { Brush, Easel, Figure, block, disc, stroke }
 import ./palette
 import ./tiles { Tiles }
 
-// `facing` is 1 for right and -1 for left. `stride` is the angle that his gallop has reached.
+// `facing` is 1 for right and -1 for left. `stride` is the angle that his gallop has reached. One
+// with a sealed scroll looks true, whatever is in it.
 pub data Horseman {
   at: Vec2,
   facing: F32,
@@ -16,6 +17,7 @@ pub data Horseman {
   coat: Rgb,
   banner: Tiles,
   is_true: Bool,
+  is_sealed: Bool,
 }
 
 const coats: [Rgb; _] = [srgb(0x8a4a26), srgb(0x352b2a), srgb(0xb8783a), srgb(0x62351f)]
@@ -24,14 +26,17 @@ const coats: [Rgb; _] = [srgb(0x8a4a26), srgb(0x352b2a), srgb(0xb8783a), srgb(0x
 pub fn Horseman.of(rider: Rider, atlas: Atlas) -> Horseman {
   course = Course.between(atlas, rider.from, rider.to)
   to_door = min(rider.progress, 1 - rider.progress) * course.length()
+  coat = (random(rider.from * 97 + rider.to) * 4).to_int_clamped(0, 3)
+  is_sealed = rider.banner is none
   Horseman {
     at: course.point(rider.progress),
     facing: if course.to.x < course.from.x { -1 } else { 1 },
     scale: 0.5 + smoothstep(0, 20, to_door) * 0.65,
     stride: rider.progress * course.length() * 0.2,
-    coat: coats[(random(rider.from * 97 + rider.to) * 4).to_int_clamped(0, 3)],
-    banner: Tiles.of(rider.picture),
-    is_true: rider.is_true,
+    coat: coats[if is_sealed { 0 } else { coat }],
+    banner: rider.banner.map(banner => Tiles.of(banner.picture)) else Tiles {},
+    is_true: rider.banner?.is_true else true,
+    is_sealed,
   }
 }
 
@@ -59,12 +64,24 @@ pub Horseman is Figure {
 
     // The picture reads the same way round whichever way he's riding.
     on_banner = at - vec2(-9, -27 + sin(at.x * 0.3 + @stride) * at.x * 0.05)
-    brush.shape(
-      block(on_banner, Vec2.zero(), vec2(8, 8)),
-      @banner.glaze_at(on_banner * vec2(@facing, 1) / 16 + 0.5),
-    )
+    if @is_sealed {
+      paint_scroll(edit brush, on_banner)
+    } else {
+      brush.shape(
+        block(on_banner, Vec2.zero(), vec2(8, 8)),
+        @banner.glaze_at(on_banner * vec2(@facing, 1) / 16 + 0.5),
+      )
+    }
+
     brush.paint
   }
+}
+
+// A roll of paper on a wooden rod, with a red seal in the middle.
+fn paint_scroll(edit brush: Brush, at: Vec2) {
+  brush.shape(stroke(at, vec2(-9, 0), vec2(9, 0), 1.1), palette.timber)
+  brush.shape(block(at, Vec2.zero(), vec2(7.5, 3.8)), palette.plaster)
+  brush.fill(min(block(at, Vec2.zero(), vec2(0.7, 3.8)), disc(at, Vec2.zero(), 2.6)), palette.cinnabar)
 }
 
 // A rider with a spoiled copy leaves ink behind him, where the others leave dust.
