@@ -35,13 +35,13 @@ main { position: fixed; inset: 0; display: grid; grid-template: minmax(0, 1fr) /
 
 .no-gpu { position: absolute; inset: 0; display: grid; place-content: center; color: #33271f; font-size: 1.3rem; }
 
-aside { display: flex; flex-direction: column; gap: 11px; padding: 14px 16px; overflow-y: auto; background: #211a17; color: #f1e6cc; border-left: 3px double #b98c34; }
+aside { display: flex; flex-direction: column; gap: 9px; padding: 14px 16px; overflow-y: auto; background: #211a17; color: #f1e6cc; border-left: 3px double #b98c34; }
 aside h1 { margin: 0; font-size: 1.2rem; line-height: 1.2; color: #f2c14e; }
 aside h2 { margin: 0; font-size: 1.1rem; line-height: 1.25; }
 aside p { margin: 0; line-height: 1.35; }
 aside hgroup p { margin-top: 4px; color: #cbbd9f; font-size: 13px; }
 aside b { color: #f2c14e; }
-aside section, aside footer { padding-top: 11px; border-top: 1px solid #f1e6cc26; }
+aside section, aside footer { padding-top: 9px; border-top: 1px solid #f1e6cc26; }
 aside section { display: grid; gap: 7px; align-content: start; }
 aside footer { margin-top: auto; }
 aside .row { --gap: 6px; }
@@ -63,6 +63,10 @@ aside .edict { grid-template-columns: 76px 1fr; gap: 12px; align-items: center; 
 .belief.unsure, .belief.cut_off { color: #c5cedb; }
 .bottleneck button { border: 1px solid #ef6a4d; }
 .bottleneck button[aria-pressed="true"] { background: #7a1fa8; color: white; }
+
+.suspects button { border: 1px solid #7db4ff; }
+.score { color: #cbbd9f; }
+.outcome.caught { color: #8fdcab; }
 
 .workshop { width: min(380px, 94vw); }
 .workshop h2 { margin-bottom: 10px; }

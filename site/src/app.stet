@@ -7,9 +7,12 @@ import extra/gestures
 import ./game
 import ./keyboard
 import ./labels { Hint, Labels }
+import ./lots { FairLots, Lots }
 import ./paint/scene { Focus, Scene }
 import ./panel/panel { Panel }
 import ./pointer
+
+with Lots = FairLots {}
 
 var screen: HTMLCanvasElement? = none
 var has_gpu: Bool? = none

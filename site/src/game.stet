@@ -5,8 +5,10 @@ import ./court/edicts { Mischief }
 import ./court/works
 import ./court/world { World }
 import ./lens { Lens }
+import ./lots { Lots }
 import ./rules/mosaic { Mosaic }
 import ./rules/network { Road, Site }
+import ./rules/suspects
 
 pub table Pace | label: Str | speed: F64 {
   paused       | "Pause"    | 0.0
@@ -14,12 +16,16 @@ pub table Pace | label: Str | speed: F64 {
   fast         | "Fast"     | 3.0
 }
 
+// Only hunts that have ended are counted.
+pub data Score { catches: Int = 0, hunts: Int = 0 }
+
 pub var seed: u32 = 1
 pub var state = World(1)
 var first_roads = @state.empire.network.roads
 pub var lens = Lens {}
 pub var pace = Pace.steady
 pub var chosen_mischief = Mischief.smudge
+pub var score = Score {}
 
 // The province whose routes are shown. At first it's one beyond the great pass.
 pub var chosen_seat: Site = 2
@@ -30,10 +36,14 @@ pub live realm = @state.empire
 pub live atlas = @realm.atlas
 pub live network = @realm.network
 pub live has_changed_roads = @network.roads != @first_roads
+pub live routes = @realm.routes()
+pub live is_hunting = @realm.is_hunting()
+pub live suspected = @realm.suspects()
 
 // ## The world
 
 pub fn found_new_empire() {
+  if @is_hunting { end_hunt(none) }
   @seed = u32(Random.below(1_000_000))
   @state = World(@seed)
   @first_roads = @state.empire.network.roads
@@ -57,6 +67,18 @@ pub fn work_between(one: Site, other: Site) {
 }
 
 pub fn build(roads: [Road]) { @state.empire.build(roads) }
+
+// ## The hunt
+
+pub fn start_hunt() {
+  @state.start_hunt(Lots.house(suspects.hiding_places(@routes)), Lots.blot())
+}
+
+pub fn end_hunt(accused: Site?) {
+  @state.end_hunt(accused)
+  @score.hunts += 1
+  if @state.outcome?.is_caught == true { @score.catches += 1 }
+}
 
 // ## The player's choices
 

@@ -1,8 +1,10 @@
 // Helpers for tests that open the page on a GPU and look at its picture.
 import shading { Vec2, vec2 }
 import test_tabs { BrowserTab, TestColor, css, open_blank_tab, wait }
+import ./court/empire { Empire }
 import ./land/atlas { Atlas }
 import ./lens { Lens }
+import ./lots { Lots }
 import ./paint/marks
 import ./paint/tiles
 import ./rules/mosaic { Glaze, Mosaic, side }
@@ -132,4 +134,24 @@ pub fn site_named(atlas: Atlas, name: Str) -> Site {
 pub fn drag_between(tab: BrowserTab, atlas: Atlas, one: Str, other: Str) {
   drag_to(tab, atlas.at(site_named(atlas, one)), atlas.at(site_named(atlas, other)))
   tab.pointer_up()
+}
+
+// Lots that fall on one house of the first empire, and always give the same blot.
+pub data LoadedLots { scribe: Site }
+
+pub LoadedLots is Lots {
+  fn house(self, places: [Site]) -> Site {
+    if not places.has(@scribe) { panic("he wouldn't hide there") }
+    @scribe
+  }
+
+  fn blot(self) -> Size { 7 }
+}
+
+pub fn hiding_in(name: Str) -> LoadedLots { LoadedLots { scribe: site_named(Empire(1).atlas, name) } }
+
+// Lets time pass in a tab that isn't drawn.
+pub fn pass_time(tab: BrowserTab, time: Duration) {
+  tab.set_frame_rate(4)
+  wait(time)
 }

@@ -4,7 +4,11 @@ import ./edicts { Mischief }
 import ./empire { Empire }
 import ./fox { Fox }
 
-pub data World { empire: Empire, fox: Fox? }
+// How a hunt ended, and where the scribe was.
+pub data Outcome { house: Site, is_caught: Bool }
+
+// The last hunt's `outcome` is kept until there's new mischief of any kind.
+pub data World { empire: Empire, fox: Fox?, outcome: Outcome? = none }
 
 // It has already run for a while, so that the first picture has riders on the roads and shows what
 // one smudge can do.
@@ -22,7 +26,7 @@ pub fn World.step(edit self, seconds: F64) {
 }
 
 pub fn World.let_fox_loose(edit self) {
-  if @fox is none { @fox = Fox(@empire) }
+  if @fox is none and not @empire.is_hunting() { (@fox, @outcome) = (Fox(@empire), none) }
 }
 
 pub fn World.send_fox_away(edit self) {
@@ -42,4 +46,17 @@ pub fn World.toggle_mischief(edit self, house: Site, mischief: Mischief) {
   was_faulty = @empire.mischief.has(house)
   @send_fox_away()
   @empire.set_mischief(house, if was_faulty { none } else { mischief })
+  @outcome = none
+}
+
+pub fn World.start_hunt(edit self, scribe: Site, lot: Size) {
+  @send_fox_away()
+  @empire.start_hunt(scribe, lot)
+  @outcome = none
+}
+
+// If nobody is accused, the player has given up.
+pub fn World.end_hunt(edit self, accused: Site?) {
+  house = @empire.end_hunt()
+  @outcome = Outcome { house, is_caught: accused == house }
 }

@@ -96,3 +96,36 @@ test "after any game, each flag settles on what today's routes and houses make o
     }
   }
 }
+
+test "a hunt sends the fox away and cleans every house, and nobody can undo that until it ends" {
+  var world = World(1)
+  for house in 20..24 { world.toggle_mischief(house, :forgery) }
+  world.let_fox_loose()
+  world.step(0.1)
+  world.start_hunt(great_pass, 7)
+  before = copy world
+  world.let_fox_loose()
+  for house in [great_pass, 20, 30] { world.toggle_mischief(house, :smudge) }
+  expect world.fox is none and world.empire.mischief.is_empty()
+  expect world.empire.suspects() == before.empire.suspects() and world.outcome is none
+
+  world.end_hunt(none)
+  expect world.fox is none and world.empire.mischief.is_empty()
+}
+
+test "he's only caught if he's accused, and that's remembered until there's new mischief" {
+  var world = World(1)
+  (accused, is_caught) = each<(Site?, Bool)>((great_pass, true), (12, false), (none, false))
+  world.start_hunt(great_pass, 7)
+  world.end_hunt(accused)
+  for move in [Move.tear_up(0), :survey(0), :decree(true), :watch(100)] { play(edit world, move) }
+  expect world.outcome == Outcome { house: great_pass, is_caught }
+
+  match each(0..3) {
+    0 => world.toggle_mischief(30, :smudge)
+    1 => world.let_fox_loose()
+    else => world.start_hunt(12, 7)
+  }
+
+  expect world.outcome is none
+}

@@ -8,7 +8,9 @@ import ../rules/network { Site }
 import ../rules/routes
 
 pub fn about_empire(empire: Empire) -> Text {
-  if empire.safe_count() == province_count {
+  if empire.is_hunting() {
+    "Blue diamonds mark the suspects. Change a road to tell them apart, or accuse one."
+  } else if empire.safe_count() == province_count {
     "Three roads to every province! No single house can change a flag now. Can two?"
   } else {
     "Red rings mark the bottlenecks. Smudge one, or build a road round it."
@@ -42,6 +44,8 @@ fn listed(names: [Text]) -> Text {
 }
 
 fn what_a_click_does(world: World, house: Site, mischief: Mischief) -> Text {
+  if world.empire.suspects().has(house) { return "It's a suspect. Click to accuse it." }
+  if world.empire.is_hunting() { return "It's not a suspect." }
   if world.empire.mischief.has(house) { return "Click to clean it." }
   if not world.can_toggle(house) { return "To spoil it, clean another house first." }
 

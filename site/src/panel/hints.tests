@@ -54,3 +54,17 @@ test "whatever is faulty, and wherever the fox is, a click on a house does what 
     expect about_site(world, house, :smudge).ends_with(outcome)
   }
 }
+
+test "during a hunt, a house's hint says whether it's a suspect, and nothing of where he is" {
+  var one = World(1), other = World(1)
+  one.start_hunt(great_pass, 7)
+  other.start_hunt(great_pass + 1, 7)
+  expect about_site(one, great_pass, :forgery)
+    .ends_with("mercy. It's a suspect. Click to accuse it.")
+  expect about_empire(one.empire).starts_with("Blue diamonds")
+  for house in great_pass..one.empire.atlas.places.size {
+    hint = about_site(one, house, :smudge)
+    expect hint == about_site(other, house, :smudge)
+    expect hint.ends_with("is on no route. It's not a suspect.") != one.empire.suspects().has(house)
+  }
+}

@@ -8,8 +8,10 @@ import ../land/sites { province_count }
 import ../land/surveyor
 import ../rules/routes
 import ../pointer
+import ./hunting { HuntReport, HuntStarter }
 import ./picture { Picture }
 import ./province { ProvinceReport }
+import ./wording
 import ./workshop { Workshop }
 
 pub view Panel() {
@@ -50,31 +52,41 @@ view EdictCard() {
 }
 
 view Scribes() {
-  <section aria-label="Mischief">
-    <p><b>"Click a house"</b>" to spoil its copies in secret."</p>
-    <div class="row">
-      <div class="segmented" role="group" aria-label="Kind of mischief">
-        for mischief in Mischief.all {
-          <button
-            aria-pressed={game.chosen_mischief == mischief}
-            on.click={game.choose_mischief(mischief)}
-          >
-            if mischief == :smudge { "Smudge" } else { "Forge" }
-          </button>
-        }
-      </div>
-      <span class="stock faulty end">"{game.realm.mischief.size} of {most_faulty} faulty"</span>
-    </div>
-    <label>
-      <input
-        type="checkbox"
-        role="switch"
-        checked={game.state.fox is not none}
-        on.change={game.set_fox_loose(checked)}
-      />
-      "Let the fox do the smudging"
-    </label>
+  // It takes the focus when the button that had it goes.
+  <section aria-label={if game.is_hunting { "The hunt" } else { "Mischief" }} tabindex="-1">
+    if game.is_hunting {
+      <HuntReport/>
+    } else {
+      <MischiefControls/>
+      <HuntStarter/>
+    }
   </section>
+}
+
+view MischiefControls() {
+  <p><b>"Click a house"</b>" to spoil its copies in secret."</p>
+  <div class="row">
+    <div class="segmented" role="group" aria-label="Kind of mischief">
+      for mischief in Mischief.all {
+        <button
+          aria-pressed={game.chosen_mischief == mischief}
+          on.click={game.choose_mischief(mischief)}
+        >
+          if mischief == :smudge { "Smudge" } else { "Forge" }
+        </button>
+      }
+    </div>
+    <span class="stock faulty end">"{game.realm.mischief.size} of {most_faulty} faulty"</span>
+  </div>
+  <label>
+    <input
+      type="checkbox"
+      role="switch"
+      checked={game.state.fox is not none}
+      on.change={game.set_fox_loose(checked)}
+    />
+    "Let the fox do the smudging"
+  </label>
 }
 
 view Roadworks() {
@@ -113,10 +125,10 @@ view Timekeeping() {
 action start_over() {
   skip if running
 
-  if game.has_changed_roads {
+  if wording.about_leaving(game.is_hunting, game.has_changed_roads) is some(detail) {
     is_sure = await dialog.confirm(
       "Leave this empire?",
-      detail: "The roads that you've built will be lost.",
+      detail: detail,
       accept: "Found a new one",
       decline: "Keep this one",
       is_destructive: true,

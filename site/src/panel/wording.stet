@@ -1,4 +1,4 @@
-// The sentences that the page shows about a province.
+// The sentences that the page shows about a province, a hunt, and leaving an empire.
 import ../rules/mosaic { Mosaic }
 import ../rules/routes { Plan }
 import ../rules/scribes { Report }
@@ -41,4 +41,20 @@ pub fn about_belief(report: Report) -> Text {
       "It flies the exact edict, in spite of {bad_copies.with_noun("bad copy", "bad copies")}."
     :exact => "It flies the exact edict."
   }
+}
+
+pub fn about_outcome(is_caught: Bool, house: Str) -> Text {
+  if is_caught {
+    "Caught! The scribe was in {house}."
+  } else {
+    "He escaped. The scribe was in {house}."
+  }
+}
+
+// What a new empire would cost the player, if anything.
+pub table about_leaving(is_hunting: Bool, has_changed_roads: Bool) -> Str? {
+  true  | true  => "The scribe will escape, and the roads that you've built will be lost."
+  true  | false => "The scribe will escape."
+  false | true  => "The roads that you've built will be lost."
+  false | false => none
 }

@@ -1,0 +1,114 @@
+// These tests play hunts on the page, with loaded lots, and read the panel.
+import test_tabs { BrowserTab, css, open_tab }
+import ../court/world { World }
+import ../lots { Lots }
+import ../viewer { hiding_in, drag_between, open_undrawn, pass_time }
+
+with test_tabs
+
+const start = "Hunt a hidden scribe"
+const advice = "These routes can't tell them apart. Try building a road, or tearing one up."
+
+// The count of suspects, and then any buttons for them and any advice.
+fn suspects_in(tab: BrowserTab) -> List<Text> {
+  tab.texts(css(".count, .suspects button, .advice"))
+}
+
+fn results_in(tab: BrowserTab) -> List<Text> { tab.texts(css(".score, .outcome")) }
+
+test "a hunt's controls take the place of mischief's, until the player gives up"
+    with Lots = hiding_in("Needle Pass") {
+  tab = open_tab("/")
+  old_controls = ["Smudge", "Forge", "Let the fox do the smudging", "1 of 5 faulty", start]
+  expect old_controls.all(label => tab.is_visible(label)) and results_in(tab).is_empty()
+  tab.click("Pause")
+  tab.click(start)
+  expect not old_controls.any(label => tab.is_visible(label)) and tab.count(css(".faulty")) == 0
+  expect suspects_in(tab) == ["43 suspects"] and results_in(tab).is_empty()
+  expect tab.texts(css(".tally"))[0] == "7 of 10 fly a true edict"
+
+  tab.click("Give up")
+  expect results_in(tab) == ["Caught 0 of 1", "He escaped. The scribe was in Needle Pass."]
+  expect tab.is_visible("0 of 5 faulty") and not tab.is_checked("Let the fox do the smudging")
+
+  tab.click("Let the fox do the smudging")
+  expect results_in(tab) == ["Caught 0 of 1"]
+  tab.reload()
+  expect results_in(tab).is_empty()
+}
+
+test "a new empire asks before it ends a hunt, and counts as an escape" {
+  tab = open_tab("/")
+  has_built = each(false, true)
+  if has_built { tab.click("Surveyor's roads: 32 stone") }
+  tab.click(start)
+  before = suspects_in(tab)
+  tab.click("New empire")
+  expect tab.has_text(css("dialog"), "The scribe will escape")
+  expect tab.has_text(css("dialog"), "will be lost") == has_built
+  tab.click("Keep this one")
+  expect suspects_in(tab) == before and results_in(tab).is_empty()
+
+  tab.click("New empire")
+  tab.click("Found a new one")
+  expect suspects_in(tab).is_empty() and results_in(tab) == ["Caught 0 of 1"]
+  expect tab.is_checked("Let the fox do the smudging")
+
+  // With no hunt on, another costs nothing.
+  tab.click("New empire")
+  expect tab.count(css("dialog")) == 0 and results_in(tab) == ["Caught 0 of 1"]
+}
+
+test "a hunt needs a route" {
+  set_time_limit(1200s)
+  (tab, empire) = (open_undrawn(), World(1).empire)
+  gates = empire.network.roads.filter(road => road.a == 0)
+  expect gates.size == 5
+  for road in gates {
+    expect tab.is_enabled(start)
+    drag_between(tab, empire.atlas, "the capital", empire.atlas.places[road.b].name)
+  }
+
+  expect tab.is_disabled(start)
+  drag_between(tab, empire.atlas, "the capital", "Old Hare House")
+  tab.click(start)
+  expect tab.is_visible("Give up")
+}
+
+test "two suspects that ride together are listed, and a new road tells them apart"
+    with Lots = hiding_in("Black Drum House") {
+  set_time_limit(1200s)
+  tab = open_undrawn()
+  tab.click(start)
+  pass_time(tab, 1m)
+  expect suspects_in(tab) == ["2 suspects", "Black Drum House", "Green Drum House", advice]
+  expect tab.texts(css(".tally"))[0] == "10 of 10 fly a true edict"
+  for name in ["Bellwater", "Oxbow"] {
+    tab.click(name)
+    expect tab.has_text(css(".belief"), "It flies the exact edict, in spite of 1 bad copy.")
+  }
+
+  drag_between(tab, World(1).empire.atlas, "Green Drum House", "Green Kettle House")
+  expect tab.texts(css(".stone")) == ["99 in store"]
+  expect suspects_in(tab) == ["2 suspects", "Black Drum House", "Green Drum House"]
+
+  pass_time(tab, 1m)
+  expect suspects_in(tab) == ["1 suspect", "Black Drum House"]
+  expect tab.count(css(".copy:not(.missing)")) == 3 and not tab.has_text(css(".belief"), "bad")
+}
+
+test "fair lots hide him in each of the 23 houses, sooner or later" {
+  (tab, empire) = (open_tab("/"), World(1).empire)
+  var seen = Set<Text>()
+  for _ in 0..200 {
+    tab.click(start)
+    tab.click("Give up")
+    seen.add(tab.texts(css(".outcome"))[0])
+  }
+
+  places = suspects.hiding_places(empire.routes())
+  expect seen.size == 23 and tab.texts(css(".score")) == ["Caught 0 of 200"]
+  expect places.all(
+    house => seen.has(wording.about_outcome(false, empire.atlas.places[house].name))
+  )
+}
