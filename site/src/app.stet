@@ -63,6 +63,8 @@ view Page() {
         on.pointerdown={pointer.press(event)}
         on.pointermove={pointer.move(event)}
         on.pointerup={pointer.lift(event)}
+        // A tap is followed by a click, which could land on the question that it has just opened.
+        on.touchend={if game.is_hunting { event.prevent_default() }}
         on.pointerleave={pointer.leave()}
         class.on-site={pointer.hovered is not none}
         on.pointercancel={pointer.cancel(event)}

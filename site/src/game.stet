@@ -1,6 +1,8 @@
 // The page's state, and all of the ways in which it changes.
 import shading { Vec2 }
 import extra/gestures { Motion }
+import widgets/dialog
+import widgets/toasts
 import ./court/edicts { Mischief }
 import ./court/works
 import ./court/world { World }
@@ -54,7 +56,12 @@ pub fn advance(seconds: F64) {
   if @pace != :paused { @state.step(seconds * @pace.speed) }
 }
 
-pub fn toggle_mischief(house: Site) { @state.toggle_mischief(house, @chosen_mischief) }
+pub fn can_click(house: Site) -> Bool { @suspected.has(house) or @state.can_toggle(house) }
+
+// The pointer, the keyboard and a house's buttons all do this.
+pub fn click_house(house: Site) {
+  if @suspected.has(house) { ask_to_accuse(house) } else { @state.toggle_mischief(house, @chosen_mischief) }
+}
 
 pub fn decree(picture: Mosaic?) { @state.empire.decree(picture) }
 
@@ -72,6 +79,27 @@ pub fn build(roads: [Road]) { @state.empire.build(roads) }
 
 pub fn start_hunt() {
   @state.start_hunt(Lots.house(suspects.hiding_places(@routes)), Lots.blot())
+}
+
+action ask_to_accuse(house: Site) {
+  skip if running
+
+  name = @atlas.places[house].name
+  is_sure = await dialog.confirm(
+    "Accuse {name}?",
+    detail: "That ends the hunt. If he's somewhere else, he escapes.",
+    accept: "Accuse",
+    decline: "Keep hunting",
+    is_destructive: true,
+  )
+  if not is_sure { return }
+
+  // Edicts go on arriving while the player thinks.
+  if @suspected.has(house) {
+    end_hunt(house)
+  } else {
+    toasts.show("{name} has just been cleared, so the hunt goes on.")
+  }
 }
 
 pub fn end_hunt(accused: Site?) {

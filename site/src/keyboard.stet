@@ -54,7 +54,7 @@ pub fn click() {
     if held.to is some(to) { game.work_between(held.from, to) }
     @road_start = none
   } else if game.network.is_house(@cursor) {
-    game.toggle_mischief(@cursor)
+    game.click_house(@cursor)
   } else {
     game.choose(@cursor)
   }

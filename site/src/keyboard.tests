@@ -5,8 +5,9 @@ import ./court/works
 import ./court/world { World }
 import ./land/atlas { Atlas }
 import ./land/sites { great_pass }
+import ./lots { Lots }
 import ./panel/hints
-import ./viewer { open_undrawn }
+import ./viewer { hiding_in, open_undrawn, site_named }
 
 with test_tabs
 
@@ -111,4 +112,27 @@ test "a half-dragged road is dropped with the focus, and a new empire's cursor i
 
   tab.press_in("New empire", "enter")
   expect tab.name_of(css(".cursor")) == "Map cursor, on the capital"
+}
+
+test "Enter accuses a suspect after asking, and does nothing on any other house"
+    with Lots = hiding_in("Needle Pass") {
+  set_time_limit(1200s)
+  (tab, atlas) = (open_undrawn(), World(1).empire.atlas)
+  tab.press_in("Pause", "enter")
+  tab.press_in("Hunt a hidden scribe", "enter")
+  expect tab.name_of(css(":focus")) == "The hunt"
+
+  tab.focus(css(".cursor"))
+  walk_to(tab, atlas, site_named(atlas, "Black Carp House"))
+  expect tab.has_text(css(".hint"), "It's not a suspect.")
+  tab.press("enter")
+  expect tab.count(css("dialog")) == 0
+
+  // A second Enter declines, and the cursor gets the focus back.
+  walk_to(tab, atlas, site_named(atlas, "Needle Pass"))
+  for key in ["enter", "enter"] { tab.press(key) }
+  expect tab.is_visible("43 suspects") and tab.count(css("dialog")) == 0
+  tab.press("enter")
+  tab.press_in("Accuse", "enter")
+  expect tab.is_visible("Caught 1 of 1") and tab.is_focused(css(".cursor"))
 }

@@ -60,7 +60,7 @@ pub fn lift(event: PointerEvent) {
 
 fn tap(event: PointerEvent) {
   match site_under(event) {
-    some(site) if game.network.is_house(site) => game.toggle_mischief(site)
+    some(site) if game.network.is_house(site) => game.click_house(site)
     else => game.choose(game.atlas.town_ruling(on_map(event)))
   }
 }

@@ -1,10 +1,20 @@
 // The panel's part in a hunt: starting one, its suspects, how it ended, and the score.
 import ../game
+import ../land/atlas { Atlas }
+import ../rules/network { Site }
 import ../rules/suspects
 import ./wording
 
 // Any more suspects than this are only counted.
 const most_listed = 8
+
+fn listed(atlas: Atlas, suspected: [Site]) -> List<Site> {
+  if suspected.size > most_listed {
+    []
+  } else {
+    suspected.sorted_by(house => atlas.places[house].name)
+  }
+}
 
 pub view HuntStarter() {
   <div class="row">
@@ -22,6 +32,7 @@ pub view HuntStarter() {
 
 pub view HuntReport() {
   live count = game.suspected.size
+  live houses = listed(game.atlas, game.suspected)
 
   <div class="row">
     <p class="count" role="status"><b>{@count.with_noun("suspect", "suspects")}</b></p>
@@ -29,10 +40,12 @@ pub view HuntReport() {
     <button class="small end" on.click={game.end_hunt(none)}>"Give up"</button>
   </div>
   <p>"A true copy clears its route, and a spoiled one clears every other house."</p>
-  if @count <= most_listed {
+  if not @houses.is_empty() {
     <div class="row suspects">
-      for house in game.suspected.sorted_by(house => game.atlas.places[house].name) {
-        <button class="small">{game.atlas.places[house].name}</button>
+      for house in @houses {
+        <button class="small" on.click={game.click_house(house)}>
+          {game.atlas.places[house].name}
+        </button>
       }
     </div>
   }

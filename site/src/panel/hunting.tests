@@ -1,8 +1,12 @@
 // These tests play hunts on the page, with loaded lots, and read the panel.
-import test_tabs { BrowserTab, css, open_tab }
+import shading { vec2 }
+import test_tabs { BrowserTab, css, open_tab, wait }
 import ../court/world { World }
+import ../land/terrain { map_size }
 import ../lots { Lots }
-import ../viewer { hiding_in, drag_between, open_undrawn, pass_time }
+import ../viewer {
+  click_on, on_canvas, site_named, hiding_in, drag_between, open_undrawn, pass_time,
+}
 
 with test_tabs
 
@@ -111,4 +115,108 @@ test "fair lots hide him in each of the 23 houses, sooner or later" {
   expect places.all(
     house => seen.has(wording.about_outcome(false, empire.atlas.places[house].name))
   )
+}
+
+fn click_house(tab: BrowserTab, name: Str) {
+  atlas = World(1).empire.atlas
+  click_on(tab, atlas.at(site_named(atlas, name)))
+}
+
+test "a click on the last suspect catches him, if the player is sure"
+    with Lots = hiding_in("Green Drum House") {
+  set_time_limit(1200s)
+  tab = open_undrawn()
+  tab.click(start)
+  pass_time(tab, 1m)
+  drag_between(tab, World(1).empire.atlas, "Green Drum House", "Green Kettle House")
+  pass_time(tab, 1m)
+  before = tab.texts(css("aside"))
+  expect suspects_in(tab) == ["1 suspect", "Green Drum House"]
+  click_house(tab, "Black Drum House")
+  expect tab.count(css("dialog")) == 0 and tab.texts(css(".province h2")) == ["Longmillet"]
+
+  click_house(tab, "Green Drum House")
+  expect tab.is_visible("Accuse Green Drum House?")
+  tab.click("Keep hunting")
+  expect tab.texts(css("aside")) == before and tab.count(css("dialog")) == 0
+
+  click_house(tab, "Green Drum House")
+  tab.click("Accuse")
+  expect results_in(tab) == ["Caught 1 of 1", "Caught! The scribe was in Green Drum House."]
+  expect tab.is_visible("0 of 5 faulty")
+
+  click_house(tab, "Black Drum House")
+  expect tab.is_visible("1 of 5 faulty") and results_in(tab) == ["Caught 1 of 1"]
+}
+
+test "either button for the wrong suspect lets him escape, and a cleared house's is disabled"
+    with Lots = hiding_in("Gray Hare House") {
+  set_time_limit(1200s)
+  tab = open_undrawn()
+  tab.click(start)
+  expect tab.is_enabled("Thunder Pass")
+  pass_time(tab, 1m)
+  expect suspects_in(tab) == ["2 suspects", "Blue Carp House", "Gray Hare House", advice]
+  expect tab.texts(css(".tally"))[0] == "9 of 10 fly a true edict"
+
+  tab.click("Cinnabar")
+  expect tab.count(css(".belief.misled")) == 1 and tab.is_disabled("Thunder Pass")
+  expect tab.is_enabled(css(".bottleneck button", text: "Gray Hare House"))
+  expect tab.count(css(".bottleneck [aria-pressed=true]")) == 0
+  tab.click(css(each(".suspects button", ".bottleneck button"), text: "Blue Carp House"))
+  tab.click("Accuse")
+  expect results_in(tab) == ["Caught 0 of 1", "He escaped. The scribe was in Gray Hare House."]
+
+  tab.click(start)
+  expect results_in(tab) == ["Caught 0 of 1"]
+  tab.click("New empire")
+  tab.click("Found a new one")
+  expect suspects_in(tab).is_empty() and results_in(tab) == ["Caught 0 of 2"]
+}
+
+test "a house that's cleared while the player is asked isn't accused"
+    with Lots = hiding_in("Gray Hare House") {
+  set_time_limit(1200s)
+  tab = open_undrawn()
+  tab.click(start)
+  tab.click("Thunder Pass")
+  pass_time(tab, 30s)
+  tab.click("Accuse")
+  expect tab.is_visible("Thunder Pass has just been cleared, so the hunt goes on.")
+  expect tab.is_visible("2 suspects") and results_in(tab).is_empty()
+}
+
+test "a tap on a suspect doesn't also press a button that the question puts under the finger" {
+  set_time_limit(1200s)
+  (tab, empire) = (open_undrawn(has_touch_screen: true), World(1).empire)
+  tab.tap("Pause")
+  tab.tap(start)
+  tab.tap("Thunder Pass")
+  button = tab.bounding_box(each("Accuse", "Keep hunting"))
+  tab.tap("Keep hunting")
+
+  // The map is zoomed in as far as it goes, and dragged until a house is where that button will be.
+  (x, y) = (button.x + button.width / 2.0, button.y + button.height / 2.0)
+  house = empire.atlas.places[
+    empire.atlas.site_near(map_size / 2 + vec2(0, 70), 9) else panic("no house")
+  ]
+  for _ in 0..6 { tab.scroll_by(css("canvas"), 0.0, -400.0) }
+  (from_x, from_y) = on_canvas(tab, map_size / 2 + (house.at - map_size / 2) * 4)
+  tab.finger_down(css("canvas"), from_x, from_y - 150.0)
+  tab.finger_move(css("canvas"), x, y - 150.0)
+  tab.finger_up()
+  wait(1s)
+
+  tab.finger_down(css("canvas"), x, y)
+  tab.finger_up()
+  wait(1s)
+  expect tab.is_visible("Accuse {house.name}?")
+}
+
+test "eight suspects are listed, in alphabetical order, and nine aren't" {
+  atlas = World(1).empire.atlas
+  nine = List.filled_by(9, index => Site(index + 20))
+  names = nine[..8].map(house => atlas.places[house].name)
+  expect listed(atlas, nine).is_empty() and names != names.sorted()
+  expect listed(atlas, nine[..8]).map(house => atlas.places[house].name) == names.sorted()
 }

@@ -1,5 +1,6 @@
 // The panel beside the map.
 import widgets/dialog
+import widgets/toasts
 import ../court/edicts { Mischief }
 import ../court/empire { most_faulty }
 import ../game { Pace }
@@ -29,6 +30,7 @@ pub view Panel() {
     <Timekeeping/>
   </aside>
   <dialog.ConfirmDialog/>
+  <toasts.ToastList/>
 }
 
 view EdictCard() {

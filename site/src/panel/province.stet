@@ -57,8 +57,8 @@ view HouseButtons(houses: [Site]) {
       <button
         class="small"
         aria-pressed={game.realm.mischief.has(house)}
-        disabled={not game.state.can_toggle(house)}
-        on.click={game.toggle_mischief(house)}
+        disabled={not game.can_click(house)}
+        on.click={game.click_house(house)}
       >
         {game.atlas.places[house].name}
       </button>
