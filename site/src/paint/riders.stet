@@ -65,7 +65,7 @@ pub Horseman is Figure {
     // The picture reads the same way round whichever way he's riding.
     on_banner = at - vec2(-9, -27 + sin(at.x * 0.3 + @stride) * at.x * 0.05)
     if @is_sealed {
-      paint_scroll(edit brush, on_banner)
+      paint_scroll(edit brush, at - vec2(-4.5, -28))
     } else {
       brush.shape(
         block(on_banner, Vec2.zero(), vec2(8, 8)),
@@ -77,11 +77,13 @@ pub Horseman is Figure {
   }
 }
 
-// A roll of paper on a wooden rod, with a red seal in the middle.
+// A roll of paper that hangs from the pole, with a gold band and a red seal.
 fn paint_scroll(edit brush: Brush, at: Vec2) {
-  brush.shape(stroke(at, vec2(-9, 0), vec2(9, 0), 1.1), palette.timber)
-  brush.shape(block(at, Vec2.zero(), vec2(7.5, 3.8)), palette.plaster)
-  brush.fill(min(block(at, Vec2.zero(), vec2(0.7, 3.8)), disc(at, Vec2.zero(), 2.6)), palette.cinnabar)
+  brush.shape(stroke(at, vec2(0, -7), vec2(0, 9), 1), palette.timber)
+  roll = block(at, vec2(0, 1), vec2(3.2, 6.5))
+  brush.shape(roll, palette.plaster.mix(palette.ochre, smoothstep(0.5, 4, at.x.abs())))
+  brush.fill(max(roll, (at.y - 1).abs() - 1), palette.gilt)
+  brush.fill(disc(at, vec2(0, 1), 2), palette.cinnabar)
 }
 
 // A rider with a spoiled copy leaves ink behind him, where the others leave dust.
