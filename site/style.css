@@ -19,6 +19,9 @@ main { position: fixed; inset: 0; display: grid; grid-template: minmax(0, 1fr) /
 }
 .label[aria-pressed="true"] { background: #33271f; color: #ffd873; }
 
+.suspect { position: absolute; translate: -50% -50%; width: 23px; fill: none; stroke: white; stroke-width: 1.6; stroke-linecap: round; }
+.suspect .diamond { fill: #1240c8; stroke-width: 1.3; }
+
 .cursor {
   position: absolute; translate: -50% -50%; min-width: 0; min-height: 0; padding: 0; aspect-ratio: 1; opacity: 0; outline: 0;
   border: 3px solid #211a17; border-radius: 8px; box-shadow: 0 0 0 2px #fbf3df, inset 0 0 0 2px #fbf3df; pointer-events: none;
@@ -81,5 +84,6 @@ aside .edict { grid-template-columns: 76px 1fr; gap: 12px; align-items: center; 
   aside { border-left: 0; border-top: 3px double #b98c34; }
   .hint { bottom: 3px; }
   .hint, .keys { padding: 1px 8px; font-size: 11px; }
+  .suspect { width: 15px; }
   .label { font-size: 9px; line-height: 12px; padding: 0 3px; }
 }

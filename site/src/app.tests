@@ -8,6 +8,7 @@ import ./court/world { World }
 import ./land/course { Course }
 import ./land/surveyor
 import ./land/terrain { Terrain }
+import ./lots { Lots }
 import ./paint/drifters
 import ./paint/fireworks
 import ./paint/flags
@@ -18,7 +19,7 @@ import ./rules/mosaic { Mosaic }
 import ./viewer {
   click_on, skip_ahead, is_gray, is_purple, color_at, glaze_at, is_gold, is_paving, is_red,
   is_slate, is_water, mosaic_at, open_world, is_orange, point_to, drag_to, route_color, is_dark_red,
-  drag_between, site_named,
+  drag_between, site_named, hiding_in, open_undrawn, pass_time, on_canvas,
 }
 
 with test_tabs
@@ -420,6 +421,44 @@ test "finishing every province sets off fireworks, and a new empire starts over"
   for label in tab.bounding_boxes(css(".label")) {
     expect is_red(tab.color_at(css("canvas"), label.x + label.width / 2.0, label.y - 30.0 * 0.72))
   }
+}
+
+// The houses that have a suspect's mark on them, in alphabetical order.
+fn marked(tab: BrowserTab) -> List<Text> {
+  boxes = tab.bounding_boxes(css(".suspect"))
+  under_a_mark = World(1).empire.atlas.places.filter(place => {
+    (x, y) = on_canvas(tab, place.at - vec2(0, 10))
+    boxes.any(box => box.x < x < box.x + box.width and box.y < y < box.y + box.height)
+  })
+
+  under_a_mark.map(place => place.name).sorted()
+}
+
+test "on a phone, a suspect shows both its mark and its ring, and a cleared house only its ring"
+    with Lots = hiding_in("Red Plum House") {
+  set_time_limit(1200s)
+  tab = open_undrawn()
+  tab.resize(390, 800)
+  tab.click("Hunt a hidden scribe")
+  wait(20ms)
+  expect marked(tab).size == 43
+  pass_time(tab, 5s)
+  for step in ["Lay your own edict", "jade", "Fill", "Send", "Goldreed"] { tab.click(step) }
+  skip_ahead(tab, 1m)
+
+  suspected: List<Text> = ["Red Plum House", "Silver Bell House", "White Kettle House"]
+  expect tab.texts(css(".suspects button")) == suspected and marked(tab) == suspected
+  expect tab.is_disabled("Old Ox House") and ring_round(tab, "Old Ox House") == :middling
+  for name in suspected { expect ring_round(tab, name) == :middling }
+
+  // A mark is large enough to see, and its corners stop short of the ring.
+  scale = 390.0 / 1400.0
+  expect tab.bounding_boxes(css(".suspect"))
+    .all(box => 14.0 <= box.width < 2.0 * F64(marks.ring_radius) * scale)
+  expect not tab.overflows_horizontally(css("aside"))
+
+  tab.click("Give up")
+  expect tab.count(css(".suspect")) == 0
 }
 
 test "the player's work outlasts a lost GPU" {

@@ -60,7 +60,11 @@ pub fn can_click(house: Site) -> Bool { @suspected.has(house) or @state.can_togg
 
 // The pointer, the keyboard and a house's buttons all do this.
 pub fn click_house(house: Site) {
-  if @suspected.has(house) { ask_to_accuse(house) } else { @state.toggle_mischief(house, @chosen_mischief) }
+  if @suspected.has(house) {
+    ask_to_accuse(house)
+  } else {
+    @state.toggle_mischief(house, @chosen_mischief)
+  }
 }
 
 pub fn decree(picture: Mosaic?) { @state.empire.decree(picture) }

@@ -1,10 +1,11 @@
-// The words that lie over the canvas: the provinces' names, which are buttons, the keyboard's
-// cursor and a hint.
-import shading { vec2 }
+// The words that lie over the canvas: the provinces' names, which are buttons, the suspects'
+// marks, the keyboard's cursor and a hint.
+import shading { clamp, vec2 }
 import ./game
 import ./keyboard
 import ./land/sites { province_count }
 import ./court/works
+import ./paint/marks
 import ./panel/hints
 import ./pointer
 import ./rules/network { Site }
@@ -20,6 +21,7 @@ pub view Labels() {
   >
     <Cursor/>
     for seat in 1..=province_count { <Label seat={seat}/> }
+    for house in game.suspected { <SuspectMark house={house}/> }
   </div>
 }
 
@@ -63,6 +65,25 @@ view Label(seat: Site) {
   >
     {@name}
   </button>
+}
+
+// It isn't painted with the rings, since on a small map a province's name could cover it there. A
+// pointer goes through it, to the house.
+view SuspectMark(house: Site) {
+  // It stands on the roof, and sinks as the map shrinks, so that it stays inside any ring.
+  live height = 5 + clamp(marks.ring_radius - 11 / game.lens.scale(), 0, 17)
+  live at = game.lens.to_canvas(game.atlas.at(house) - vec2(0, @height))
+
+  <svg
+    class="suspect"
+    viewBox="-10 -10 20 20"
+    aria-hidden="true"
+    style.left="{F64(@at.x)}px"
+    style.top="{F64(@at.y)}px"
+  >
+    <path class="diamond" d="M0 -9 9 0 0 9 -9 0Z"/>
+    <path d="M-2.2 -2A2.2 2.2 0 1 1 1 0Q0 0.5 0 1.5M0 4.3V4.4"/>
+  </svg>
 }
 
 pub view Hint() {

@@ -148,7 +148,9 @@ pub LoadedLots is Lots {
   fn blot(self) -> Size { 7 }
 }
 
-pub fn hiding_in(name: Str) -> LoadedLots { LoadedLots { scribe: site_named(Empire(1).atlas, name) } }
+pub fn hiding_in(name: Str) -> LoadedLots {
+  LoadedLots { scribe: site_named(Empire(1).atlas, name) }
+}
 
 // Lets time pass in a tab that isn't drawn.
 pub fn pass_time(tab: BrowserTab, time: Duration) {

@@ -9,7 +9,7 @@ import ../rules/routes
 
 pub fn about_empire(empire: Empire) -> Text {
   if empire.is_hunting() {
-    "Blue diamonds mark the suspects. Change a road to tell them apart, or accuse one."
+    "Blue diamonds mark the suspects. Change a road, or accuse one."
   } else if empire.safe_count() == province_count {
     "Three roads to every province! No single house can change a flag now. Can two?"
   } else {
