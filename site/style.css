@@ -68,7 +68,7 @@ aside .edict { grid-template-columns: 76px 1fr; gap: 12px; align-items: center; 
 .bottleneck button[aria-pressed="true"] { background: #7a1fa8; color: white; }
 
 .suspects button { border: 1px solid #7db4ff; }
-.score { color: #cbbd9f; }
+.score { margin-left: auto; color: #cbbd9f; }
 .outcome.caught { color: #8fdcab; }
 
 .workshop { width: min(380px, 94vw); }

@@ -47,7 +47,7 @@ task play {
     game.advance(seconds)
 
     // The picture keeps up with a fast game, and still answers a click in a paused one.
-    picture.follow(game.realm, F32(seconds * max(game.pace.speed, 1.0)))
+    picture.follow(game.state, F32(seconds * max(game.pace.speed, 1.0)))
     focus = Focus { chosen_seat: game.chosen_seat, drag: keyboard.drag else pointer.drag }
     picture.draw(canvas, game.state, focus, game.lens)
   }

@@ -1,4 +1,5 @@
 // These tests open the page on a GPU, and look for each kind of thing in the picture.
+import math { tau }
 import shading { Vec2, direction }
 import test_tabs { BrowserTab, TestColor, css, open_tab, wait }
 import ./court/edicts
@@ -459,6 +460,65 @@ test "on a phone, a suspect shows both its mark and its ring, and a cleared hous
 
   tab.click("Give up")
   expect tab.count(css(".suspect")) == 0
+}
+
+// How many of the four arrows are painted round a house.
+fn arrows_round(tab: BrowserTab, house: Vec2) -> Int {
+  [vec2(1, 1), vec2(1, -1), vec2(-1, 1), vec2(-1, -1)].count(
+    corner => is_gold(color_at(tab, house - vec2(0, 5) + corner * 31))
+  )
+}
+
+// Whether the first of a catch's bursts is painted, as it is after 1.25 seconds.
+fn has_fireworks(tab: BrowserTab, house: Vec2) -> Bool {
+  burst = fireworks.for_a_catch(house, 1.25)[0]
+  rays = List.filled_by(18, ray => burst.center + vec2(0, 4) + direction(F32(ray) * tau / 18) * 49)
+  rays.count(at => is_red(color_at(tab, at))) >= 9
+}
+
+test "arrows point out his house until another is spoiled, with fireworks only if he's caught"
+    with Lots = hiding_in("Gray Hare House") {
+  set_time_limit(1200s)
+  (tab, atlas) = (open_undrawn(), World(1).empire.atlas)
+  (accused, is_caught) = each(("Gray Hare House", true), ("Blue Carp House", false))
+  house = atlas.at(site_named(atlas, "Gray Hare House"))
+  tab.click("Hunt a hidden scribe")
+  pass_time(tab, 1m)
+  tab.click("Pause")
+  click_on(tab, atlas.at(site_named(atlas, accused)))
+  tab.click("Accuse")
+  skip_ahead(tab, 1s)
+  expect has_fireworks(tab, house) == is_caught
+
+  skip_ahead(tab, 7s)
+  expect arrows_round(tab, house) == 4 and not has_fireworks(tab, house)
+  expect is_slate(color_at(tab, house - vec2(0, 5)))
+
+  click_on(tab, atlas.at(60))
+  skip_ahead(tab, 0s)
+  expect arrows_round(tab, house) == 0
+}
+
+test "the end of a hunt is brought into view, on a zoomed map and in a phone's panel"
+    with Lots = hiding_in("Gray Hare House") {
+  set_time_limit(1200s)
+  tab = open_undrawn()
+  tab.resize(390, 800)
+  tab.click("Hunt a hidden scribe")
+  tab.scroll_by(css("aside"), 0.0, -5000.0)
+  for _ in 0..3 { tab.press("+") }
+  wait(500ms)
+
+  // His house is beside Cinnabar's name. The keyboard accuses one that's far from it.
+  map = tab.bounding_box(css("canvas"))
+  expect not tab.bounding_box("Cinnabar").overlaps(map)
+  tab.press_in(css(".cursor"), "right")
+  tab.press("enter")
+  tab.press_in("Accuse", "enter")
+  wait(500ms)
+  expect tab.bounding_box("Map cursor, on Gray Hare House").overlaps(map)
+  words = tab.bounding_box(css(".outcome"))
+  expect words.y >= map.height and words.y + words.height <= 801.0
 }
 
 test "the player's work outlasts a lost GPU" {

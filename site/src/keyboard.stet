@@ -40,13 +40,17 @@ pub fn press(event: KeyEvent) {
   if event.ctrl or event.alt or event.meta { return }
   if direction_of(event.key) is some(direction) {
     event.prevent_default()
-    @cursor = game.atlas.site_toward(@cursor, direction) else return
-    game.bring_into_view(@cursor)
+    go_to(game.atlas.site_toward(@cursor, direction) else return)
   } else if event.key is "r" | "R" {
     @road_start = @cursor
   } else if event.key == "Escape" {
     @road_start = none
   }
+}
+
+pub fn go_to(site: Site) {
+  @cursor = site
+  game.bring_into_view(site)
 }
 
 pub fn click() {

@@ -1,12 +1,12 @@
-// What the court draws over the map: a ribbon along each chosen route, and a ring round each house
-// of a bottleneck.
+// What the court draws over the map: a ribbon along each chosen route, a ring round each house of a
+// bottleneck, and arrows at the house where a scribe hid.
 import shading { Quad, Rgb, Rgba, Vec2, clamp, fract, sin, smoothstep, srgb, vec2 }
 import ../court/rings { Strength }
 import ../land/atlas { Atlas }
 import ../land/course { Course }
 import ../rules/network { Site, capital }
 import ../rules/routes { Plan }
-import ./brush { Easel, Figure }
+import ./brush { Easel, Figure, stroke }
 import ./palette
 
 // The panel shows each route's copy in the same color.
@@ -82,6 +82,33 @@ pub Ring is Figure {
       }
     }
 
+    brush.paint
+  }
+}
+
+// Four arrows, which close in on a house from its corners. They're `size` times as large as
+// written.
+pub data Arrows { center: Vec2, size: F32 }
+
+// Like a ring's lines, they grow as the map shrinks.
+pub fn arrows_at(house: Vec2, scale: F32) -> Arrows {
+  Arrows { center: house - vec2(0, 5), size: clamp(0.5 / scale, 1, 1.8) }
+}
+
+pub Arrows is Figure {
+  fn quad(self) -> Quad { Quad.square(@center, 25 + 38 * @size) }
+
+  fn color_at(self, on_map: Vec2, easel: Easel) -> Rgba {
+    var brush = easel.brush(@size)
+
+    // Each is a mirror image of the one whose tip is at (0, 0), and whose tail is down the
+    // diagonal.
+    at = ((on_map - @center).abs() - (22 + sin(easel.time * 5) * 2)) / @size
+    head = max(-min(at.x, at.y), (at.x + at.y - 25) * 0.707)
+    arrow = min(head, stroke(at, vec2(11, 11), vec2(29, 29), 4.2))
+    brush.fill(arrow - 3.4, palette.plaster)
+    brush.fill(arrow - 2, palette.outline)
+    brush.fill(arrow, palette.gilt)
     brush.paint
   }
 }

@@ -38,6 +38,7 @@ pub type Scene {
   flags: List<Flag>,
   buildings: List<Building>,
   seconds_finished: F32 = 0,
+  seconds_caught: F32 = 0,
 }
 
 pub fn Scene.new(empire: Empire) -> Scene {
@@ -64,8 +65,9 @@ fn flown_at(empire: Empire, town: Site) -> Mosaic {
   if town == capital { empire.edict.picture } else { empire.province(town).report.belief }
 }
 
-// Moves the picture toward the empire as it now is.
-pub fn Scene.follow(edit self, empire: Empire, seconds: F32) {
+// Moves the picture toward the world as it now is.
+pub fn Scene.follow(edit self, world: World, seconds: F32) {
+  empire = world.empire
   roads = empire.network.roads
   if @paved.keys() != roads {
     @paved = Map.of(roads, road => (road, @paved.get(road) else paving_of(empire, road, age: 0)))
@@ -79,6 +81,7 @@ pub fn Scene.follow(edit self, empire: Empire, seconds: F32) {
     0
   }
 
+  @seconds_caught = if world.outcome?.is_caught == true { @seconds_caught + seconds } else { 0 }
   for town, edit flag in @flags { flag.fly(flown_at(empire, town), seconds) }
   for site, edit building in @buildings { building.show(empire.mischief.get(site), seconds) }
   for province in empire.provinces {
@@ -139,6 +142,11 @@ fn Scene.draw_signs(
   draw_all(edit pass, marks.rings_for(ringed, empire.atlas, scale), easel)
   if world.fox is some(fox) { draw_all(edit pass, [Vixen.of(fox, empire)], easel) }
   draw_all(edit pass, fireworks.bursts(@flags.map(flag => flag.center), @seconds_finished), easel)
+  if world.outcome is some(outcome) {
+    house = empire.atlas.at(outcome.house)
+    draw_all(edit pass, fireworks.for_a_catch(house, @seconds_caught), easel)
+    draw_all(edit pass, [marks.arrows_at(house, scale)], easel)
+  }
 }
 
 fn draw_all<T: Figure + Plain>(edit pass: RenderPass, figures: [T], easel: Easel) {

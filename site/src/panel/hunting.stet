@@ -1,5 +1,6 @@
 // The panel's part in a hunt: starting one, its suspects, how it ended, and the score.
 import ../game
+import ../keyboard
 import ../land/atlas { Atlas }
 import ../rules/network { Site }
 import ../rules/suspects
@@ -16,6 +17,12 @@ fn listed(atlas: Atlas, suspected: [Site]) -> List<Site> {
   }
 }
 
+// The cursor goes too, since the map would pan back to it when it next got the focus.
+fn point_out(house: Site) {
+  keyboard.go_to(house)
+  Window.scroll_into_view("outcome")
+}
+
 pub view HuntStarter() {
   <div class="row">
     <button class="small" disabled={game.routes.is_empty()} on.click={game.start_hunt()}>
@@ -24,7 +31,13 @@ pub view HuntStarter() {
     <Score/>
   </div>
   if game.state.outcome is some(outcome) {
-    <p class="outcome" class.caught={outcome.is_caught} role="status">
+    <p
+      id="outcome"
+      class="outcome"
+      class.caught={outcome.is_caught}
+      role="status"
+      on.mount={point_out(outcome.house)}
+    >
       {wording.about_outcome(outcome.is_caught, game.atlas.places[outcome.house].name)}
     </p>
   }
