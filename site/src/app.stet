@@ -4,6 +4,8 @@ import gpu
 import graphics
 import shading { vec2 }
 import extra/gestures
+import widgets/dialog
+import ./court/world { World }
 import ./game
 import ./keyboard
 import ./labels { Hint, Labels }
@@ -11,6 +13,9 @@ import ./lots { FairLots, Lots }
 import ./paint/scene { Focus, Scene }
 import ./panel/panel { Panel }
 import ./pointer
+
+// Nobody is accused unless the player has been asked, and has said yes.
+claim before World.end_hunt(accused: accused) { accused is none or dialog.confirm returned true }
 
 with Lots = FairLots {}
 

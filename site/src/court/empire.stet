@@ -6,6 +6,7 @@ import ../rules/mosaic { Mosaic }
 import ../rules/network { Network, Road, Site }
 import ../rules/routes { Plan, Route }
 import ../rules/scribes { Faults, Report }
+import ../rules/suspects
 import ./annals { Annals, Departure }
 import ./edicts { Edict, Mischief }
 import ./hunt { Hunt }
@@ -40,6 +41,20 @@ pub type Empire {
 }
   claim @mischief.size <= most_faulty
   claim every house, _ in @mischief { @network.is_house(house) }
+  // During a hunt no house shows as faulty, and nothing has changed since its first edict set out.
+  claim if @hunt is some(chase) {
+    @mischief.size == 0
+      and @network.is_house(chase.scribe)
+      and chase.first_number <= @next_number
+      and every number, sent in @past.departures {
+        number < chase.first_number or sent.moment == @past.moments.size - 1
+      }
+  }
+  claim every dispatch in @dispatches { not dispatch.edict.tiles.has(:ink) }
+  // Only an arrival clears a suspect, and he stays where he is.
+  claim every method except [step, receive, start_hunt, end_hunt, change_scribes] {
+    identical(@hunt, old @hunt)
+  }
   // Each province has a plan of its own, which is true of the roads as they are now.
   claim @provinces.size == province_count
   claim every index, province in @provinces {
@@ -101,6 +116,12 @@ pub proof fn one_house_is_outvoted(empire: Empire, seat: Site) {
   }
 }
 
+// That goes for every edict that sets out during a hunt, however many houses were faulty before it.
+pub proof fn a_hunt_has_one_fault(empire: Empire, number: Size) {
+  require empire.hunt is some(chase) and chase.first_number <= number < empire.next_number
+  claim empire.past.have_one_fault_at_a_time(number)
+}
+
 pub fn Empire.new(seed: u32) -> Empire {
   (atlas, network) = founding.found(seed)
   edict = edicts.all[0]
@@ -147,6 +168,7 @@ pub fn Empire.safe_count(self) -> Int {
 
 pub fn Empire.riders(self) -> List<Rider> {
   claim every rider in result { @network.joins(rider.from, rider.to) }
+  claim every rider in result { (rider.banner is none) == @is_hunting() }
 
   @dispatches.flat_map(dispatch => dispatch.riders(@time, is_sealed: @is_hunting()))
 }
@@ -172,6 +194,29 @@ pub fn Empire.step(edit self, seconds: F64) {
       }
   }
 
+  // A suspect is cleared if an edict that doesn't fit arrives, and not otherwise. `receive` says
+  // the same in one claim, for these edicts and any that set out in this step.
+  claim @is_hunting() == old @is_hunting()
+  claim if old @hunt is some(was) and @hunt is some(chase) {
+    chase.continues(was) and every house in chase.suspects {
+      was.suspects.has(house) and every dispatch in old @dispatches {
+        if dispatch.has_arrived(@time) { was.allows(house, dispatch) }
+      }
+    }
+  }
+
+  claim if old @hunt is some(was) and @hunt is some(chase) {
+    every house in was.suspects {
+      chase.suspects.has(house) or any dispatch: Dispatch {
+        (dispatch.number >= old @next_number
+            or any riding in old @dispatches { identical(riding, dispatch) })
+          and @past.account_for_dispatch(dispatch)
+          and dispatch.has_arrived(@time)
+          and not was.allows(house, dispatch)
+      }
+    }
+  }
+
   @time += seconds
   while F64(@sent_count) * seconds_between_dispatches <= @time {
     invariant every dispatch in @dispatches {
@@ -181,10 +226,19 @@ pub fn Empire.step(edit self, seconds: F64) {
     @send_next()
   }
 
+  @receive()
+}
+
+// Takes in each edict whose last rider has arrived.
+fn Empire.receive(edit self) {
+  claim hunt.follows_from(@hunt, old @hunt, old @dispatches, @time)
+
   for index, dispatch in @dispatches {
     invariant every done in @dispatches[..index] {
       if done.has_arrived(@time) { @provinces[done.plan.seat - 1].number >= done.number }
     }
+
+    invariant hunt.follows_from(@hunt, old @hunt, @dispatches[..index], @time)
 
     if not dispatch.has_arrived(@time) { continue }
     if edit @hunt is some(chase) { chase.weigh(dispatch) }
@@ -238,8 +292,8 @@ fn Empire.send(edit self, seat: Site) {
 
 // ## Faulty houses
 
-fn faults_of(mischief: Map<Site, Mischief>, hunt: Hunt?) -> Faults {
-  if hunt is some(chase) { chase.faults() } else { edicts.faults_of(mischief) }
+fn faults_of(mischief: Map<Site, Mischief>, hidden: Hunt?) -> Faults {
+  if hidden is some(chase) { chase.faults() } else { edicts.faults_of(mischief) }
 }
 
 fn Empire.faults(self) -> Faults { faults_of(@mischief, @hunt) }
@@ -250,21 +304,10 @@ pub fn Empire.can_corrupt(self, house: Site) -> Bool {
     and (@mischief.has(house) or @mischief.size < most_faulty)
 }
 
-// Makes a house faulty, or careful again if `mischief` is none. It's secret, so no route changes.
-pub fn Empire.set_mischief(edit self, house: Site, mischief: Mischief?) {
-  require mischief is none or @can_corrupt(house)
-  claim identical(@provinces, old @provinces)
-  claim @mischief.get(house) == mischief
-  claim every other: Site {
-    other == house or @mischief.get(other) == (old @mischief).get(other)
-  }
-
-  claim identical(@past.moments, old @past.moments + [@faults()])
-
-  // What a house has copied stays as it is. A careful house spoils nothing for the riders who are
-  // yet to come, and a faulty one only spares them if they carry a fault that has since gone.
-  claim @dispatches.size == old @dispatches.size
-  claim every index, was in old @dispatches {
+// What a house has copied stays as it is. A careful house spoils nothing for the riders who are yet
+// to come, and a faulty one only spares them if they carry a fault that has since gone.
+spec fn Empire.has_caught_up(self, before: [Dispatch]) -> Bool {
+  @dispatches.size == before.size and every index, was in before {
     every site: Site {
       met = @dispatches[index].faults.get(site)
       if was.has_passed(site, @time) {
@@ -274,16 +317,36 @@ pub fn Empire.set_mischief(edit self, house: Site, mischief: Mischief?) {
       }
     }
   }
+}
+
+// Makes a house faulty, or careful again if `mischief` is none. It's secret, so no route changes.
+pub fn Empire.set_mischief(edit self, house: Site, mischief: Mischief?) {
+  require not @is_hunting() and (mischief is none or @can_corrupt(house))
+  claim identical(@provinces, old @provinces)
+  claim @mischief.get(house) == mischief
+  claim every other: Site {
+    other == house or @mischief.get(other) == (old @mischief).get(other)
+  }
+
+  claim identical(@past.moments, old @past.moments + [@faults()])
+
+  claim @has_caught_up(old @dispatches)
 
   var changed = @mischief
   if mischief is some(kind) { changed[house] = kind } else { _ = changed.swap_remove(house) }
-  @change_scribes(changed, @hunt)
+  @change_scribes(changed, none)
 }
 
 // The old faults go and the new ones come in one moment, so they never stand together.
-fn Empire.change_scribes(edit self, take mischief: Map<Site, Mischief>, take hunt: Hunt?) {
-  (faults, now) = (faults_of(mischief, hunt), @time)
-  (@mischief, @hunt) = (mischief, hunt)
+fn Empire.change_scribes(edit self, take mischief: Map<Site, Mischief>, take hidden: Hunt?) {
+  proved require mischief.size <= most_faulty
+    and every house, _ in mischief { @network.is_house(house) }
+  proved require if hidden is some(chase) {
+    mischief.size == 0 and @network.is_house(chase.scribe) and chase.first_number == @next_number
+  }
+
+  (faults, now) = (faults_of(mischief, hidden), @time)
+  (@mischief, @hunt) = (mischief, hidden)
   @past = proof_only(Annals { ..@past, moments: @past.moments + [faults] })
   for edit dispatch in @dispatches { dispatch.meet(faults, now) }
 }
@@ -300,12 +363,26 @@ pub fn Empire.suspects(self) -> List<Site> {
 // Cleans every house, and hides a scribe in this one. `lot` gives his blot its shape.
 pub fn Empire.start_hunt(edit self, scribe: Site, lot: Size) {
   require not @is_hunting()
+  claim @hunt is some(chase)
+    and chase.scribe == scribe
+    and chase.first_number == @next_number
+    and chase.blot == edicts.blot(lot)
+  claim every house: Site {
+    @suspects().has(house) == suspects.is_on_any(@routes(), house)
+  }
+
+  claim identical(@provinces, old @provinces) and @has_caught_up(old @dispatches)
+  claim identical(@past.moments, old @past.moments + [@faults()]) and @faults().size == 1
 
   @change_scribes(Map(), Hunt(scribe, edicts.blot(lot), @routes(), @next_number))
 }
 
 // Cleans the scribe's house, and tells which it was.
 pub fn Empire.end_hunt(edit self) -> Site {
+  claim old @hunt?.scribe == result and not @is_hunting() and @mischief.size == 0
+  claim identical(@provinces, old @provinces) and @has_caught_up(old @dispatches)
+  claim identical(@past.moments, old @past.moments + [@faults()]) and @faults().size == 0
+
   scribe = @hunt?.scribe else panic("no hunt is on")
   @change_scribes(Map(), none)
   scribe

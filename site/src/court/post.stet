@@ -59,6 +59,8 @@ pub fn Dispatch.riders(self, now: F64, is_sealed: Bool = false) -> List<Rider> {
     }
   }
 
+  claim every rider in result { (rider.banner is none) == is_sealed }
+
   var riders = List<Rider>()
   for index, houses in @plan.routes {
     (passed, progress) = @whereabouts(index, now) else continue

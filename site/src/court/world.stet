@@ -57,6 +57,10 @@ pub fn World.start_hunt(edit self, scribe: Site, lot: Size) {
 
 // If nobody is accused, the player has given up.
 pub fn World.end_hunt(edit self, accused: Site?) {
+  claim @outcome is some(outcome)
+    and (old @empire).suspects().has(outcome.house)
+    and outcome.is_caught == (accused == outcome.house)
+
   house = @empire.end_hunt()
   @outcome = Outcome { house, is_caught: accused == house }
 }

@@ -56,6 +56,37 @@ spec fn is_clean(houses: [Site], faults: Faults) -> Bool {
   every house in houses { not faults.has(house) }
 }
 
+// Whether this is the only faulty house, and it spills ink on an edict that has none.
+pub spec fn blots_alone(house: Site, edict: Mosaic, faults: Faults) -> Bool {
+  faults.get(house) is some(fault)
+    and fault.marks.has(some(:ink))
+    and (every other, _ in faults { other == house })
+    and not edict.tiles.has(:ink)
+}
+
+// Such a house spoils every copy that goes through it, and no other.
+pub proof fn a_lone_blot_shows(house: Site, edict: Mosaic, route: [Site], faults: Faults) {
+  require blots_alone(house, edict, faults)
+  claim (copy_along(edict, route, faults) != edict) == route.has(house)
+
+  if faults.get(house) is some(fault) and fault.marks.find(some(:ink)) is some(tile) {
+    a_lone_mark_stays(house, route, faults, tile)
+  }
+}
+
+proof fn a_lone_mark_stays(house: Site, route: [Site], faults: Faults, tile: Tile) {
+  require every other, _ in faults { other == house }
+  claim if route.has(house)
+      and faults.get(house) is some(fault)
+      and fault.marks[tile] is some(glaze) {
+    last_mark(route, faults, tile) == glaze
+  }
+
+  if route.size > 0 {
+    a_lone_mark_stays(house, route[..route.size - 1], faults, tile)
+  }
+}
+
 // One edict as a province received it: a copy for each route, and what the governor rebuilt.
 pub type Report {
   pub readonly edict: Mosaic,
