@@ -11,3 +11,7 @@ test "a smudge is big enough to see, and leaves at least half of the picture" {
 
 expect fault_of(12, :forgery) == fault_of(40, :forgery)
 expect fault_of(12, :smudge) != fault_of(40, :smudge)
+
+test "whatever the lot, a hidden scribe's blot has ink in it" (lot: u32) {
+  expect blot(lot).marks.count(mark => mark == some(:ink)) >= 8
+}
