@@ -37,11 +37,11 @@ The panel lists the nearest bottleneck and then the other houses, route by route
 - Each copy is compared with the edict that it set out as, and speaks of the route that it really took, even if it's outvoted.
 - A true copy clears every house on its route. A spoiled copy clears every house off its route. A cleared house stays cleared.
 
-A suspect has a blue diamond with a question mark, and a house's hint says whether it's one. The panel counts them, and at eight or fewer lists them alphabetically as buttons. When there are several, and each of today's routes has all of them or none, it says that these routes can't tell them apart, and suggests changing a road.
+A suspect has a blue diamond with a question mark, which lies inside any ring and over any province's name. A house's hint says whether it's a suspect. The panel counts them, and at eight or fewer lists them alphabetically as buttons. When there are several, and each of today's routes has all of them or none, it says that these routes can't tell them apart, and suggests changing a road.
 
 **Meanwhile** roads, the surveyor, rings, the workshop and the pace work as ever. Nobody can smudge, forge, clean or loose the fox. A click on a suspect, Enter on it, or any button for it accuses it, after asking. For a cleared house these do nothing, and its bottleneck button is disabled. Time goes on while you're asked, and if the house is cleared before you accept, nobody is accused and a notice says why.
 
-**The end.** One accusation ends the hunt. He's caught if it's right, with fireworks, and escapes if it's wrong. "Give up" lets him escape, without asking. His house is cleaned, the scrolls are unsealed, and the fox stays away. The panel says what happened and names his house, and gold arrows point at it, on a map that pans there if it's zoomed in. The words and the arrows stay until you next spoil a house, loose the fox, or start a hunt or an empire.
+**The end.** One accusation ends the hunt. He's caught if it's right, with fireworks, and escapes if it's wrong. "Give up" lets him escape, without asking. His house is cleaned, the scrolls are unsealed, and the fox stays away. The panel says what happened and names his house, and gold arrows point at it. The keyboard's cursor goes there, and so does a map that's zoomed in. The words and the arrows stay until you next spoil a house, loose the fox, or start a hunt or an empire.
 
 **The score,** such as "Caught 2 of 3", counts the hunts that have ended. It outlasts the empire, but not a reload. "New empire" during a hunt asks first, and counts as an escape.
 
@@ -63,10 +63,16 @@ The search for routes isn't proved. Its answer goes through a check, which panic
 - **A flag is never replaced by an older one.** Time passing neither loses nor changes an edict, and one that arrives is flown, with the copies that it carried, unless a later one already is.
 - **Riders are only on roads that are there.** Road works only call them back if a road of their edict's routes has gone, even behind them, or if their province now has more routes or fewer.
 - **A house copies as it stands when the rider comes.** Cleaning one takes effect for every rider who hasn't passed it, and nothing changes what a house has already copied. A new smudge catches those riders too, unless their edict bears the mark of a fault that has since gone. Which houses a rider has passed is only tested.
+- **The hidden house is always a suspect,** and he stays in it until the hunt ends. That rests on his blot having ink and edicts having none, which is checked as each is made.
+- **The suspects are exactly the first ones that fit every copy that counts.** At first they're the houses on today's routes. Nothing changes them but an edict's arrival, and then just those go that don't fit its copies, if it set out during the hunt. When an edict arrives is only tested.
+- **During a hunt no house shows as faulty, and no rider shows his copy.** Starting or ending one changes no flag and no route. That nothing else gives him away is only tested.
+- **He's the one faulty house.** He comes in the same moment that the others are cleaned, so the rules for three routes and for two hold across a hunt's start and end. They hold for every edict that sets out during it, for as long as it lasts, however many houses were faulty before.
+- **His hiding places are those in the rules above,** for the routes that are given. Drawing one of them is only tested.
+- **Nobody is accused until you've said yes,** and he's caught just if the accused house is his.
 - **Only relay houses are faulty, and five at most.** Spoiling or cleaning one changes no other house, and no route.
 - **Stone is conserved** between the store and the roads. Building or tearing up a road changes no other.
 
-These proofs stop at the `Empire` that the page holds, and the rings that it's due. None says what's drawn of it, or which change a click asks for.
+But for the one about asking, these proofs stop at the `World` that the page holds, and the rings that it's due. None says what's drawn of it, or which change a click asks for.
 
 ### Only tested
 - That the search always passes its check. Its count of routes, its nearest bottleneck and the other houses are compared with brute force on every network of four houses, and on random ones of seven.
@@ -76,6 +82,8 @@ These proofs stop at the `Empire` that the page holds, and the rings that it's d
 - That a new empire has its passes as bottlenecks, and enough stone to be finished.
 - The fox, the mouse, fingers and the keyboard. A pinch on the map zooms, and neither smudges nor builds, even if it begins on a house or a province's name. A drag that's let go over the panel does nothing, the arrows reach every site, and a click on a house does what its hint says.
 - That the panel lists the bottleneck houses, that their buttons work, and that a long list covers no control.
+- The hunt's secret. Two hunts whose copies agree have the same riders and flags, the same words on the page, and the same picture round the two houses, by day and night. One lot gives the same blot in any house.
+- The hunt's controls, hints, list, advice and score, its marks, arrows and fireworks, and that the fox stays away. After random road works, the suspects are also compared with a model that looks at no copy.
 - That the workshop keeps its tiles, and that a new empire asks before it replaces the player's roads.
 - The picture and the page's words. Tests on a software GPU look for the land, roads, buildings, riders, flags, stains, fog, routes, rings, the fox, night and the fireworks. They tell the three kinds of ring apart, also in a window of 390 by 800. Nothing checks the mist or the foothills, and the page hasn't been tried on a real GPU or a real touch screen.
 
@@ -91,11 +99,12 @@ It's all in site/src.
 
 | Where | What |
 |-|-|
-| rules/ | mosaics, the road network, routes, bottlenecks and copying, in whole numbers, with their proofs |
+| rules/ | mosaics, the road network, routes, bottlenecks, copying and suspects, in whole numbers, with their proofs |
 | land/ | the terrain, the sites, the first roads and the surveyor |
-| court/ | the running empire: edicts, riders, road works, rings and the fox. Its claims are on `Empire`, and annals.stet has the past that they speak of |
+| court/ | the running empire: edicts, riders, road works, rings, the fox and the hunt. Its claims are on `Empire`, and annals.stet has the past that they speak of |
 | paint/ | the shaders, starting from scene.stet. There are no images, since each shape is a formula |
 | panel/ | the panel beside the map, and its wording |
 | app.stet, game.stet, pointer.stet, keyboard.stet | the page, its state and its input |
+| labels.stet, lots.stet | the names and marks that lie over the canvas, and a hunt's random draws |
 
-Of Stet's own parts, the page uses the look, widgets/dialog and extra/gestures. It leaves extra/zoomable, which would scale a finished canvas where this one is painted afresh at each zoom, and would take the drags that build roads. It also leaves widgets/tooltips, since a house isn't an element; widgets/shortcuts, since its keys are those of extra/gestures and of one control, the cursor; and widgets/list_keys, since the sites aren't in a row or a column.
+Of Stet's own parts, the page uses the look, widgets/dialog, widgets/toasts and extra/gestures. It leaves extra/zoomable, which would scale a finished canvas where this one is painted afresh at each zoom, and would take the drags that build roads. It also leaves widgets/tooltips, since a house isn't an element; widgets/shortcuts, since its keys are those of extra/gestures and of one control, the cursor; and widgets/list_keys, since the sites aren't in a row or a column.
