@@ -13,7 +13,15 @@ An emperor's edict is a small mosaic. Riders carry it out to ten provinces, and 
 - **With the keyboard,** Tab to the map for a cursor. The arrows move it from site to site, Enter clicks, and R starts a drag, which Enter finishes and Escape gives up.
 - You can also lay an edict of your own, change the pace, and found a new empire, which asks first if you've changed a road. The workshop keeps the tiles that you lay. Drag open land to pan, and zoom with the wheel, a pinch, or + and -. 0 shows the whole map.
 
+## A question for the owner
+**What should the hidden scribe do to an edict that's purple wherever his blot falls?** Ink would leave his copy true, and a true copy would clear his own house. For now he spills soot on such an edict, so that every rule of the hunt holds as it was. The other way is to let purple hide him. But then the court couldn't trust a true copy of a purple edict without knowing his secret blot, and would have to clear fewer houses.
+
 ## The rules
+### Purple in an edict
+The workshop has eight glazes: ivory, gold, vermilion, jade, lapis, sky, soot and ink. Vermilion is in hand when it opens, and a bare tile can't be laid. **Ink** is the very purple that a smudge spills and that the forger's skull stands on. It goes on any number of tiles, like the others. The emperor's own edicts have none.
+
+A tile is right or wrong only by what its edict had there. So purple that the edict has is true: it stains no province, spoils no rider, and counts toward no false tile, bare tile or bad copy. A forger, or a house that you or the fox have smudged, lays the same glazes on the same tiles whatever the edict. Where the edict has that glaze already, no harm is done, though the house still shows as faulty.
+
 ### Bottlenecks and their rings
 For a province with one or two routes, a **bottleneck** is any set of that many houses such that every way to the province goes through one of them. A **bottleneck house** is a house in any such set. A province with three routes, or with none, has no bottleneck houses.
 
@@ -31,6 +39,8 @@ The panel lists the nearest bottleneck and then the other houses, route by route
 **Starting.** "Hunt a hidden scribe" sends the fox away, cleans every house, and secretly smudges one for the whole hunt. It's drawn at random from the houses that are on some route, and on exactly the same routes as another house. If there's none such, any house on a route will do. With no routes, the button is disabled.
 
 **The secret.** His house looks, reads and answers like any other, and his blot is drawn by a lot of its own. All riders look alike, and carry sealed scrolls. Copies that have arrived, flags, stains and fog show as ever.
+
+**His blot always shows.** It's ink, like any smudge. But if the edict has ink on every tile of it, he spills soot on those tiles instead, so no edict lets a true copy through his house.
 
 **Suspects.** At first, every house on a route is a suspect.
 - An edict counts if it set out after the hunt began, once its last rider arrives, even if a later one overtook it. Older edicts, and those called back, count for nothing.
@@ -89,7 +99,7 @@ But for the one about asking, these proofs stop at the `World` that the page hol
 
 ### Other rules and limits
 - **Edicts take time.** A flag shows the last edict that arrived, so a new road or a cleaned house only mends it once fresh riders get there, which can take twenty seconds. Until then even a province that has just got its third route keeps a false flag, since a governor can only believe what has reached him. If the routes have changed meanwhile, the panel says so, and a copy whose route has gone is underlined in gray.
-- **Moving one smudge about never counts as two.** Once a house that spoiled a copy has been cleaned, that edict picks up no new fault. So for a few seconds, its riders can be seen to pass a freshly smudged house unharmed. Three routes beating one faulty house comes first.
+- **Moving one smudge about never counts as two.** Once a faulty house that a rider has passed is cleaned, that edict picks up no new fault, even if the house did it no harm. So for a few seconds, its riders can be seen to pass a freshly smudged house unharmed. Three routes beating one faulty house comes first.
 - **Nothing is saved.** A reload starts afresh, and "Fill" in the workshop has no undo.
 - **A finger on the panel isn't half of a pinch,** so another finger can still tap the map.
 - A route can't go through another province's seat, and every road has a relay house on at least one end. Roads that cross don't join.
