@@ -77,8 +77,8 @@ pub fn fault_of(house: Site, mischief: Mischief) -> Fault {
 }
 
 // A hidden scribe's blot is a smudge whose shape goes by a lot, since his house's own would give
-// him away.
-pub fn blot(lot: Size) -> Fault { fault_of(lot, :smudge) }
+// him away. It's soot on an edict that would hide ink, since a true copy would clear his house.
+pub fn blot(lot: Size) -> Fault { Fault { ..fault_of(lot, :smudge), spare: :soot } }
 
 // Just these houses are faulty, each in its own way.
 pub fn faults_of(mischief: Map<Site, Mischief>) -> Faults {

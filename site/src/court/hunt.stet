@@ -13,10 +13,11 @@ pub type Hunt {
   pub readonly suspects: List<Site>,
 }
   claim @suspects.has(@scribe)
-  claim @blot.marks.has(some(:ink))
+  claim @blot.marks.has(some(:ink)) and @blot.spare == :soot
 
 pub fn Hunt.new(scribe: Site, blot: Fault, routes: [Route], first_number: Size) -> Hunt {
-  require routes.any(route => route.has(scribe)) and blot.marks.has(some(:ink))
+  require routes.any(route => route.has(scribe))
+  require blot.marks.has(some(:ink)) and blot.spare == :soot
 
   Hunt { scribe, blot, first_number, suspects: suspects.houses_on(routes) }
 }
@@ -56,8 +57,7 @@ pub spec fn follows_from(after: Hunt?, before: Hunt?, dispatches: [Dispatch], no
 // Takes in an edict that has arrived. An older one may bear the marks of other houses, or have
 // passed his before he came, so it says nothing.
 pub fn Hunt.weigh(edit self, dispatch: Dispatch) {
-  proved require dispatch.number < @first_number
-    or scribes.blots_alone(@scribe, dispatch.edict, dispatch.faults)
+  proved require dispatch.number < @first_number or scribes.blots_alone(@scribe, dispatch.faults)
   claim @continues(old self)
   claim every house: Site {
     @suspects.has(house) == ((old @suspects).has(house) and (old self).allows(house, dispatch))

@@ -4,7 +4,8 @@ import ./network { Site }
 import ./routes { Plan, Route }
 
 // What a faulty house does to each copy. It lays these glazes, and copies the other tiles truly.
-pub data Fault { marks: [Glaze?; tile_count] }
+// If it has a `spare` glaze, it lays that in their place on an edict that would hide them all.
+pub data Fault { marks: [Glaze?; tile_count], spare: Glaze? = none }
 
 pub type Faults = Map<Site, Fault>
 
@@ -12,14 +13,38 @@ pub spec fn are_among(few: Faults, all: Faults) -> Bool {
   every house, fault in few { all.get(house) == fault }
 }
 
-fn Fault.recopy(self, original: Mosaic) -> Mosaic {
-  claim every tile in 0..tile_count {
-    result.tiles[tile] == (@marks[tile] else original.tiles[tile])
+// Whether the edict already has this fault's glaze on each tile that it marks.
+spec fn Fault.is_hidden_by(self, edict: Mosaic) -> Bool {
+  every tile in 0..tile_count { @marks[tile] is none or @marks[tile] == edict.tiles[tile] }
+}
+
+// What it lays on this tile of a copy of the edict, if anything.
+spec fn Fault.mark_on(self, edict: Mosaic, tile: Tile) -> Glaze? {
+  glaze = try @marks[tile]
+  if @is_hidden_by(edict) { @spare else glaze } else { glaze }
+}
+
+// The spare glaze, if this edict calls for it.
+fn Fault.spare_for(self, edict: Mosaic) -> Glaze? {
+  claim result == (if @is_hidden_by(edict) { @spare } else { none })
+
+  spare = try @spare
+  for tile, mark in @marks {
+    if mark is some(glaze) and glaze != edict.tiles[tile] { return none }
   }
 
+  spare
+}
+
+fn Fault.recopy(self, original: Mosaic, edict: Mosaic) -> Mosaic {
+  claim every tile in 0..tile_count {
+    result.tiles[tile] == (@mark_on(edict, tile) else original.tiles[tile])
+  }
+
+  spare = @spare_for(edict)
   var spoiled = original
   for tile, mark in @marks {
-    if mark is some(glaze) { spoiled.tiles[tile] = glaze }
+    if mark is some(glaze) { spoiled.tiles[tile] = spare else glaze }
   }
 
   spoiled
@@ -32,7 +57,7 @@ pub fn copy_along(edict: Mosaic, houses: [Site], faults: Faults) -> Mosaic {
 
   var carried = edict
   for house in houses {
-    if faults.get(house) is some(fault) { carried = fault.recopy(carried) }
+    if faults.get(house) is some(fault) { carried = fault.recopy(carried, edict) }
   }
 
   carried
@@ -41,49 +66,52 @@ pub fn copy_along(edict: Mosaic, houses: [Site], faults: Faults) -> Mosaic {
 // Whether this is the copy that these houses make of the edict, one after another.
 pub spec fn is_made_by(made: Mosaic, edict: Mosaic, houses: [Site], faults: Faults) -> Bool {
   every tile in 0..tile_count {
-    made.tiles[tile] == (last_mark(houses, faults, tile) else edict.tiles[tile])
+    made.tiles[tile] == (last_mark(edict, houses, faults, tile) else edict.tiles[tile])
   }
 }
 
 // What's laid on a tile by the last of these houses that marks it, if any does.
-spec fn last_mark(houses: [Site], faults: Faults, tile: Tile) -> Glaze? {
+spec fn last_mark(edict: Mosaic, houses: [Site], faults: Faults, tile: Tile) -> Glaze? {
   house = try houses.last()
-  if faults.get(house) is some(fault) and fault.marks[tile] is some(glaze) { return glaze }
-  last_mark(houses[..houses.size - 1], faults, tile)
+  if faults.get(house) is some(fault) and fault.mark_on(edict, tile) is some(glaze) { return glaze }
+  last_mark(edict, houses[..houses.size - 1], faults, tile)
 }
 
 spec fn is_clean(houses: [Site], faults: Faults) -> Bool {
   every house in houses { not faults.has(house) }
 }
 
-// Whether this is the only faulty house, and it spills ink on an edict that has none.
-pub spec fn blots_alone(house: Site, edict: Mosaic, faults: Faults) -> Bool {
+// Whether this is the only faulty house, and it spills ink, or soot where ink wouldn't show.
+pub spec fn blots_alone(house: Site, faults: Faults) -> Bool {
   faults.get(house) is some(fault)
     and fault.marks.has(some(:ink))
-    and (every other, _ in faults { other == house })
-    and not edict.tiles.has(:ink)
+    and fault.spare == :soot
+    and every other, _ in faults { other == house }
 }
 
-// Such a house spoils every copy that goes through it, and no other.
+// Such a house spoils every copy that goes through it, and no other, whatever the edict.
 pub proof fn a_lone_blot_shows(house: Site, edict: Mosaic, route: [Site], faults: Faults) {
-  require blots_alone(house, edict, faults)
+  require blots_alone(house, faults)
   claim (copy_along(edict, route, faults) != edict) == route.has(house)
 
-  if faults.get(house) is some(fault) and fault.marks.find(some(:ink)) is some(tile) {
-    a_lone_mark_stays(house, route, faults, tile)
+  prove every tile in 0..tile_count {
+    if route.has(house) and faults.get(house) is some(fault) {
+      last_mark(edict, route, faults, tile) == fault.mark_on(edict, tile)
+    }
+  } by {
+    a_lone_mark_stays(house, edict, route, faults, tile)
   }
 }
 
-proof fn a_lone_mark_stays(house: Site, route: [Site], faults: Faults, tile: Tile) {
+proof fn a_lone_mark_stays(house: Site, edict: Mosaic, route: [Site], faults: Faults, tile: Tile) {
   require every other, _ in faults { other == house }
-  claim if route.has(house)
-      and faults.get(house) is some(fault)
-      and fault.marks[tile] is some(glaze) {
-    last_mark(route, faults, tile) == glaze
+  claim if faults.get(house) is some(fault) {
+    last_mark(edict, route, faults, tile)
+      == (if route.has(house) { fault.mark_on(edict, tile) } else { none })
   }
 
   if route.size > 0 {
-    a_lone_mark_stays(house, route[..route.size - 1], faults, tile)
+    a_lone_mark_stays(house, edict, route[..route.size - 1], faults, tile)
   }
 }
 

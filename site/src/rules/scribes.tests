@@ -43,3 +43,16 @@ test "two smudged routes mislead a province just where their blots overlap" {
   expect report.verdict() == :misled and report.false_tiles() == 1
   expect report.belief.tiles[..3] == [:gold, :ink, :gold]
 }
+
+test "a spare glaze is laid only if the edict would hide every mark, and on just those tiles" {
+  faults = faults_of([(2, Fault { ..spill([0, 1]), spare: :soot })])
+  var inked = edict
+  expect copy_along(inked, [2], faults).tiles[..3] == [:ink, :ink, :gold]
+
+  inked.tiles[0] = :ink
+  expect copy_along(inked, [2], faults).tiles[..3] == [:ink, :ink, :gold]
+
+  (inked.tiles[1], inked.tiles[2]) = (:ink, :ink)
+  expect copy_along(inked, [2], faults).tiles[..4] == [:soot, :soot, :ink, :gold]
+  expect copy_along(inked, [2], faults_of([(2, spill([0, 1]))])) == inked
+}
