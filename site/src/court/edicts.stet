@@ -4,8 +4,7 @@ import ../rules/mosaic { Glaze, Mosaic, side, tile_count }
 import ../rules/network { Site }
 import ../rules/scribes { Fault, Faults }
 
-// It has no ink, so a blot always shows on it.
-pub data Edict { title: Text, picture: Mosaic } where not picture.tiles.has(:ink)
+pub data Edict { title: Text, picture: Mosaic }
 
 table glaze_for(letter: u8) -> Glaze {
   'i'  => :ivory

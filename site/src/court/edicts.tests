@@ -1,4 +1,4 @@
-test "no edict has ink or a gap in it, so either is always a mistake" {
+test "none of the emperor's edicts has ink or a gap in it" {
   for one in all {
     expect not one.picture.tiles.has(:ink) and not one.picture.tiles.has(:bare)
   }

@@ -50,7 +50,6 @@ pub type Empire {
         number < chase.first_number or sent.moment == @past.moments.size - 1
       }
   }
-  claim every dispatch in @dispatches { not dispatch.edict.tiles.has(:ink) }
   // Only an arrival clears a suspect, and he stays where he is.
   claim every method except [step, receive, start_hunt, end_hunt, change_scribes] {
     identical(@hunt, old @hunt)

@@ -1,6 +1,7 @@
 import random
 import ../land/sites { great_pass }
 import ../land/surveyor
+import ../rules/mosaic { Glaze }
 import ../rules/scribes { Verdict }
 
 fn run(edit empire: Empire, seconds: Int) {
@@ -72,6 +73,21 @@ test "with three roads everywhere, one forger fools nobody, however he's moved a
     empire.step(rng.float())
     expect verdicts(empire) == List.filled(10, :exact)
   }
+}
+
+test "purple that the edict has spoils no rider and misleads nobody, even past a smudge" {
+  var empire = Empire(1)
+  empire.decree(Mosaic.plain(:ink))
+  empire.set_mischief(great_pass, :smudge)
+  for _ in 0..60 {
+    run(edit empire, 1)
+    expect empire.riders().all(rider => rider.banner?.is_true == true)
+    expect verdicts(empire) == List.filled(10, :exact)
+  }
+
+  expect empire.provinces.all(
+    province => province.report.copies.all(one => one == Mosaic.plain(:ink))
+  )
 }
 
 test "two forgers on different routes fool a province that has three" {
@@ -213,13 +229,13 @@ test "whatever is smudged or cleaned, a rider's copy is only spoiled by a house 
   }
 }
 
-// Tears up a road of some route, builds one, or changes the edict.
-fn change_the_ways(edit empire: Empire, edit rng: random.Rng) {
+// Tears up a road of some route, builds one, or changes the edict to or from one of this glaze.
+fn change_the_ways(edit empire: Empire, edit rng: random.Rng, glaze: Glaze) {
   plan = empire.province(Site(rng.below(province_count)) + 1).plan
   used = plan.routes.flat_map(route => empire.atlas.trails_along(route, plan.seat))
   match rng.below(6) {
     0 => if rng.choice(used) is some(road) { empire.demolish(road) }
-    1 => empire.decree(if rng.below(2) == 0 { Mosaic.plain(:jade) } else { none })
+    1 => empire.decree(if rng.below(2) == 0 { Mosaic.plain(glaze) } else { none })
     else => if rng.choice(empire.atlas.trails) is some(road) and empire.network.can_build(road) {
       empire.build([road])
     }
@@ -228,7 +244,7 @@ fn change_the_ways(edit empire: Empire, edit rng: random.Rng) {
 
 test "whatever becomes of the roads, the suspects are the houses that the scribe could be in" {
   set_time_limit(120s)
-  seed = each(0..12)
+  (seed, glaze) = (each(0..12), each(Glaze.jade, :ink))
   var empire = Empire(u32(seed % 3)), rng = random.new(seed)
   empire.set_mischief(great_pass, :forgery)
   run(edit empire, 5)
@@ -240,7 +256,7 @@ test "whatever becomes of the roads, the suspects are the houses that the scribe
   older = empire.dispatches.map(dispatch => dispatch.number)
   empire.start_hunt(scribe, Size(seed))
   for _ in 0..100 {
-    change_the_ways(edit empire, edit rng)
+    change_the_ways(edit empire, edit rng, glaze)
     riding = copy empire.dispatches
     empire.step(rng.float() * 0.6)
     for dispatch in riding {

@@ -1,11 +1,12 @@
 import random
 import ../land/sites { great_pass }
 import ../land/surveyor
-import ../rules/mosaic { Mosaic }
+import ../rules/mosaic { Glaze, Mosaic }
 import ../viewer { site_named }
 import ./empire { Empire }
 import ./works
 import ./world { World }
+import ./edicts
 
 // The first empire, as the page opens, with a scribe just hidden in this house.
 fn hiding_in(name: Str) -> Empire {
@@ -82,6 +83,40 @@ test "a copy is compared with the edict that it set out as" {
   expect suspected(empire) == ["Red Plum House", "Silver Bell House", "White Kettle House"]
 }
 
+test "an edict that would hide his ink gets soot, and the hunt goes as it would have" {
+  blot = edicts.blot(7).marks
+  var edict = Mosaic.plain(each(Glaze.ink, :gold, :soot))
+  for tile, mark in blot {
+    if mark is not none { edict.tiles[tile] = :ink }
+  }
+
+  // It may be sent before the hunt starts, or during it.
+  var empire = World(1).empire
+  if each(false, true) {
+    empire.decree(edict)
+    empire.step(5.0)
+  }
+
+  empire.start_hunt(site_named(empire.atlas, "Gray Hare House"), 7)
+  empire.decree(edict)
+  watch(edit empire, "Gray Hare House")
+  expect suspected(empire) == ["Blue Carp House", "Gray Hare House"]
+  expect misled(empire) == ["Cinnabar"]
+  for tile, glaze in empire.province(site_named(empire.atlas, "Cinnabar")).report.belief.tiles {
+    expect glaze == (if blot[tile] is none { edict.tiles[tile] } else { :soot })
+  }
+}
+
+test "an edict that hides all but one tile of his blot gets ink there, and that's enough" {
+  var empire = hiding_in("Gray Hare House"), edict = Mosaic.plain(:ink)
+  edict.tiles[edicts.blot(7).marks.find(some(:ink)) else panic("no blot")] = :gold
+  empire.decree(edict)
+  watch(edit empire, "Gray Hare House")
+  expect suspected(empire) == ["Blue Carp House", "Gray Hare House"]
+  report = empire.province(site_named(empire.atlas, "Cinnabar")).report
+  expect report.belief == Mosaic.plain(:ink) and report.false_tiles() == 1
+}
+
 test "no house can be spoiled during a hunt, and its end cleans his" {
   var empire = hiding_in("Gray Hare House")
   expect not empire.can_corrupt(great_pass)
@@ -109,6 +144,9 @@ test "scrolls are sealed from the start of a hunt to its end, even those that we
 
 test "until their copies differ, two hunts look the same" {
   var one = hiding_in("Green Drum House"), other = hiding_in("Black Drum House")
+  edict = each<Mosaic?>(none, Mosaic.plain(:ink))
+  one.decree(edict)
+  other.decree(edict)
   for tenth in 0..900 {
     expect one.riders() == other.riders() and one.mischief == other.mischief
     expect one.suspects() == other.suspects()
@@ -135,6 +173,7 @@ test "three routes beat one faulty house, however quickly hunts and forgers come
   set_time_limit(120s)
   seed = each(0..4)
   var empire = Empire(u32(seed)), rng = random.new(seed)
+  empire.decree(each<Mosaic?>(none, Mosaic.plain(:ink)))
   for _ in 0..10 {
     empire.build(surveyor.next_works(empire.atlas, empire.network))
   }

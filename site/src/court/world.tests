@@ -1,6 +1,6 @@
 import ../land/sites { great_pass }
 import ../land/surveyor
-import ../rules/mosaic { Glaze, Mosaic }
+import ../rules/mosaic { Glaze, Mosaic, tile_count }
 import ./works
 
 test "a world opens with the marches misled by the fox" {
@@ -83,16 +83,28 @@ fn plain_vote(empire: Empire, routes: [List<Site>], tile: Size) -> Glaze {
 
 test "after any game, each flag settles on what today's routes and houses make of the edict" (
   moves: Moves,
+  is_inked: [Bool; tile_count],
 ) {
   set_time_limit(120s)
   var world = World(1)
   for move in moves { play(edit world, move) }
 
-  world.empire.decree(Mosaic.plain(:gold))
-  for _ in 0..60 { world.empire.step(1.0) }
-  for province in world.empire.provinces {
-    for tile, glaze in province.report.belief.tiles {
-      expect glaze == plain_vote(world.empire, province.plan.routes, tile)
+  var purpled = Mosaic.plain(:gold)
+  for tile in 0..tile_count {
+    if is_inked[tile] { purpled.tiles[tile] = :ink }
+  }
+
+  for edict in [Mosaic.plain(:gold), purpled] {
+    world.empire.decree(edict)
+    for _ in 0..60 { world.empire.step(1.0) }
+    for province in world.empire.provinces {
+      var is_stained = false
+      for tile, glaze in province.report.belief.tiles {
+        expect glaze == plain_vote(world.empire, province.plan.routes, tile)
+        if glaze != :bare and glaze != edict.tiles[tile] { is_stained = true }
+      }
+
+      expect (province.report.verdict() == :misled) == is_stained
     }
   }
 }

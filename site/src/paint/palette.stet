@@ -20,7 +20,8 @@ pub const cinnabar: Rgb = srgb(0xd2391f)
 pub const lacquer: Rgb = srgb(0x7c1216)
 pub const gilt: Rgb = srgb(0xf2b632)
 
-// Purple is kept for mistakes, so that one can be followed from a house to a rider to a flag.
+// Outside a mosaic, purple is kept for mistakes, so that one can be followed from a house to a
+// rider to a province.
 pub const spilled_ink: Rgb = srgb(0x7a1fa8)
 pub const thin_ink: Rgb = srgb(0xc8a2ea)
 pub const fog: Rgb = srgb(0xb4bcc8)

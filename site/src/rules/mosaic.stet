@@ -6,7 +6,8 @@ pub const tile_count = side * side
 // Tiles are numbered in rows, from the top left.
 pub type Tile = Int where 0 <= it < tile_count
 
-// No edict uses `ink`, which is what a careless scribe spills. A `bare` place has no tile at all.
+// `ink` is what a careless scribe spills, though an edict may have it too. A `bare` place has no
+// tile at all.
 pub type Glaze = bare | ink | ivory | gold | vermilion | jade | lapis | sky | soot
 
 pub data Mosaic { tiles: [Glaze; tile_count] }
