@@ -74,7 +74,7 @@ aside .edict { grid-template-columns: 76px 1fr; gap: 12px; align-items: center; 
 .workshop { width: min(380px, 94vw); }
 .workshop h2 { margin-bottom: 10px; }
 .glazes, .draft { display: grid; gap: 2px; margin-bottom: 12px; }
-.glazes { grid-template-columns: repeat(7, 1fr); gap: 8px; }
+.glazes { grid-template-columns: repeat(8, 1fr); gap: 8px; }
 .draft { grid-template-columns: repeat(8, 1fr); }
 .swatch { min-width: 0; min-height: 0; padding: 0; aspect-ratio: 1; border-radius: 2px; box-shadow: inset 0 0 0 1px #ffffff30; }
 .swatch[aria-pressed="true"] { outline: 2px solid #f1e6cc; outline-offset: 2px; }

@@ -6,7 +6,6 @@ import ./palette
 // The page's own pictures of mosaics take their colors from here too.
 pub table color_code(glaze: Glaze) -> u32 {
   :bare      => 0x8f8a80
-  :ink       => 0x9427d0
   :ivory     => 0xfdf4dc
   :gold      => 0xf5b92e
   :vermilion => 0xdc3d1f
@@ -14,6 +13,7 @@ pub table color_code(glaze: Glaze) -> u32 {
   :lapis     => 0x1d5aa0
   :sky       => 0xa5dbe8
   :soot      => 0x2b2420
+  :ink       => 0x9427d0
 }
 
 const colors: List<Rgb> = Glaze.all.map(glaze => srgb(color_code(glaze)))

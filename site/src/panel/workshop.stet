@@ -5,8 +5,8 @@ import ../paint/tiles
 import ../rules/mosaic { Glaze, Mosaic, Tile, side }
 import ./picture { channels }
 
-// Ink and gaps are left out, so that they always mean a mistake.
-const glazes: List<Glaze> = Glaze.all.filter(glaze => glaze is not :ink | :bare)
+// A gap is left out, so that it always means that the copies disagreed.
+const glazes: List<Glaze> = Glaze.all.filter(glaze => glaze != :bare)
 
 // What the player has laid. It outlasts the dialog and the empire.
 var laid: Mosaic? = none

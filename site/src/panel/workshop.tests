@@ -1,4 +1,4 @@
-import test_tabs { BrowserTab, css, open_tab }
+import test_tabs { BrowserTab, css, open_tab, wait }
 
 with test_tabs
 
@@ -10,6 +10,39 @@ test "a half-laid edict is still there after Escape" {
   tab.press("escape")
   tab.click("Lay your own edict")
   expect color_of(tab, "Row 1, column 1") == color_of(tab, "jade")
+}
+
+const names: List<Text> = ["ivory", "gold", "vermilion", "jade", "lapis", "sky", "soot", "ink"]
+
+test "ink is the eighth glaze, and is kept like the others" {
+  tab = open_tab("/")
+  tab.click("Lay your own edict")
+  expect tab.count(css(".glazes button")) == 8
+  for index, name in names {
+    expect tab.attribute(css(".glazes button:nth-child({index + 1})"), "aria-label") == name
+    expect tab.attribute(name, "aria-pressed") == "{name == "vermilion"}"
+  }
+
+  expect color_of(tab, "ink") == "background-color: rgb(148, 39, 208);"
+  for step in ["ink", "Row 1, column 1"] { tab.click(step) }
+  tab.press("escape")
+  tab.click("Lay your own edict")
+  expect color_of(tab, "Row 1, column 1") == color_of(tab, "ink")
+  expect color_of(tab, "Row 1, column 2") == color_of(tab, "sky")
+  expect tab.attribute("vermilion", "aria-pressed") == "true"
+}
+
+test "the glazes fit on one row, on a wide screen and on a phone" {
+  set_time_limit(120s)
+  (width, height) = each((1328, 720), (390, 800))
+  tab = open_tab("/")
+  tab.resize(width, height)
+  tab.click("Lay your own edict")
+  wait(1s)
+  boxes = tab.bounding_boxes(css(".glazes button"))
+  expect boxes.size == 8 and boxes.all(box => box.y == boxes[0].y and box.width >= 24.0)
+  expect boxes[0].x >= 0.0 and boxes[7].x + boxes[7].width <= F64(width)
+  expect not tab.overflows_horizontally(css("dialog"))
 }
 
 type Exit = escape | click_outside | send | leave_it_to_the_emperor

@@ -8,7 +8,7 @@ pub type Tile = Int where 0 <= it < tile_count
 
 // `ink` is what a careless scribe spills, though an edict may have it too. A `bare` place has no
 // tile at all.
-pub type Glaze = bare | ink | ivory | gold | vermilion | jade | lapis | sky | soot
+pub type Glaze = bare | ivory | gold | vermilion | jade | lapis | sky | soot | ink
 
 pub data Mosaic { tiles: [Glaze; tile_count] }
 
