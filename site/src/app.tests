@@ -392,6 +392,45 @@ test "an edict that the player lays is flown by the capital, and then by the pro
   expect mosaic_at(tab, places[9].flag()) == laid
 }
 
+// The seats whose land is painted like this, just below the town.
+fn seats_where(tab: BrowserTab, is_so: fn(TestColor) -> Bool) -> List<Int> {
+  atlas = World(1).empire.atlas
+  List
+    .filled_by(10, index => index + 1)
+    .filter(seat => is_so(color_at(tab, atlas.at(seat) + vec2(0, 40))))
+}
+
+test "an all-purple edict stains no land, until a forger changes it" {
+  set_time_limit(1200s)
+  tab = open_undrawn()
+  atlas = World(1).empire.atlas
+  for step in ["Let the fox do the smudging", "Lay your own edict", "ink", "Fill", "Send"] {
+    tab.click(step)
+  }
+
+  skip_ahead(tab, 1m)
+  for town in 0..=10 {
+    expect mosaic_at(tab, atlas.places[town].flag()) == Mosaic.plain(:ink)
+  }
+
+  expect seats_where(tab, is_purple).is_empty() and seats_where(tab, is_gray).is_empty()
+
+  click_on(tab, atlas.at(great_pass))
+  skip_ahead(tab, 2s)
+  expect is_purple(color_at(tab, atlas.at(great_pass) + vec2(0, 15)))
+
+  tab.click("Forge")
+  for _ in 0..2 { click_on(tab, atlas.at(great_pass)) }
+  skip_ahead(tab, 16s)
+  expect seats_where(tab, is_purple) == [1, 2, 3]
+  skull = edicts.fault_of(great_pass, :forgery).marks
+  for seat in 1..=3 {
+    for tile, glaze in mosaic_at(tab, atlas.places[seat].flag()).tiles {
+      expect skull[tile] == glaze
+    }
+  }
+}
+
 test "finishing every province sets off fireworks, and a new empire starts over" {
   set_time_limit(1200s)
   tab = open_world()

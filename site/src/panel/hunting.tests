@@ -101,6 +101,23 @@ test "two suspects that ride together are listed, and a new road tells them apar
   expect tab.count(css(".copy:not(.missing)")) == 3 and not tab.has_text(css(".belief"), "bad")
 }
 
+test "an all-purple edict that's sent during a hunt doesn't save him"
+    with Lots = hiding_in("Gray Hare House") {
+  set_time_limit(1200s)
+  tab = open_undrawn()
+  for step in ["Pause", start, "Lay your own edict", "ink", "Fill", "Send", "Play"] {
+    tab.click(step)
+  }
+
+  pass_time(tab, 1m)
+  expect suspects_in(tab) == ["2 suspects", "Blue Carp House", "Gray Hare House", advice]
+  expect tab.texts(css(".tally"))[0] == "9 of 10 fly a true edict"
+
+  tab.click(css(".suspects button", text: "Gray Hare House"))
+  tab.click("Accuse")
+  expect results_in(tab) == ["Caught 1 of 1", "Caught! The scribe was in Gray Hare House."]
+}
+
 test "fair lots hide him in each of the 23 houses, sooner or later" {
   (tab, empire) = (open_tab("/"), World(1).empire)
   var seen = Set<Text>()
