@@ -62,6 +62,8 @@ const skull = picture("##iiii## #iiiiii# #kkiikk# #kkiikk# #iikkii# ##iiii## ##i
 
 // Each house has a blot of its own, which it spills in the same place every time.
 pub fn fault_of(house: Site, mischief: Mischief) -> Fault {
+  claim result.spare is none  // So it lays the same glazes on any edict.
+
   center = vec2(random(house * 2), random(house * 2 + 1)) * 5 + 1
   var fault = Fault { marks: [none; tile_count] }
   for tile in 0..tile_count {

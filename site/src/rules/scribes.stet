@@ -41,6 +41,13 @@ fn Fault.recopy(self, original: Mosaic, edict: Mosaic) -> Mosaic {
     result.tiles[tile] == (@mark_on(edict, tile) else original.tiles[tile])
   }
 
+  // Without a spare glaze, the edict makes no difference to what's laid.
+  claim if @spare is none {
+    every tile in 0..tile_count {
+      result.tiles[tile] == (@marks[tile] else original.tiles[tile])
+    }
+  }
+
   spare = @spare_for(edict)
   var spoiled = original
   for tile, mark in @marks {
@@ -79,6 +86,21 @@ spec fn last_mark(edict: Mosaic, houses: [Site], faults: Faults, tile: Tile) -> 
 
 spec fn is_clean(houses: [Site], faults: Faults) -> Bool {
   every house in houses { not faults.has(house) }
+}
+
+// Houses that only lay what the edict has on a tile already do that tile no harm.
+pub proof fn true_marks_do_no_harm(edict: Mosaic, route: [Site], faults: Faults, tile: Tile) {
+  require every house, fault in faults {
+    if route.has(house) and fault.marks[tile] is some(glaze) {
+      glaze == edict.tiles[tile] and fault.spare is none
+    }
+  }
+
+  claim copy_along(edict, route, faults).tiles[tile] == edict.tiles[tile]
+
+  if route.size > 0 {
+    true_marks_do_no_harm(edict, route[..route.size - 1], faults, tile)
+  }
 }
 
 // Whether this is the only faulty house, and it spills ink, or soot where ink wouldn't show.
