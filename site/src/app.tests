@@ -431,6 +431,41 @@ test "an all-purple edict stains no land, until a forger changes it" {
   }
 }
 
+test "riders under a true purple banner wear red, even past a smudged house" {
+  set_time_limit(1200s)
+  tab = open_undrawn()
+  var world = World(1)
+  atlas = world.empire.atlas
+
+  // This world keeps step with the page's. After four frames, no edict is due just on a later one.
+  wait(20ms)
+  world.step(4.0 / 60.0)
+  for step in ["Pause", "Lay your own edict", "ink", "Fill", "Send"] { tab.click(step) }
+  world.empire.decree(Mosaic.plain(:ink))
+
+  // Play starts on a whole second, so that there are 80 whole frames.
+  pass_time(tab, 930ms)
+  tab.click("Play")
+  wait(20s)
+  for _ in 0..80 { world.step(0.25) }
+  tab.click("Pause")
+  tab.resize(1328, 720, pixel_ratio: 2.0)  // A robe is only three pixels wide.
+  skip_ahead(tab, 0s)
+
+  in_the_open = world.empire.riders()
+    .filter(rider => 0.3 < rider.progress < 0.7)
+    .map(rider => Horseman.of(rider, atlas))
+    .filter(horseman => atlas.places[..11].all(town => (town.flag() - horseman.at).length() > 70))
+  for horseman in in_the_open {
+    robe = vec2(0.5 * horseman.facing, -11.5 - sin(horseman.stride) * 0.9)
+    expect is_red(color_at(tab, horseman.at + robe * horseman.scale))
+    expect glaze_at(tab, horseman.middle_of_banner()) == :ink
+  }
+
+  expect in_the_open.size >= 4 and world.empire.mischief.has(great_pass)
+  expect in_the_open.any(horseman => horseman.at.x < atlas.at(great_pass).x)
+}
+
 test "finishing every province sets off fireworks, and a new empire starts over" {
   set_time_limit(1200s)
   tab = open_world()
