@@ -11,7 +11,7 @@ An emperor's edict is a small mosaic. Riders carry it out to ten provinces, and 
 - **Drag between two sites** to build a road or tear one up. Stone is scarce, and mountains cost the most. The surveyor will build the cheapest roads that the chosen province needs, and with care there's enough stone to give every province three.
 - **Hunt a hidden scribe,** who smudges in secret. The court reasons from the copies that arrive, and you change roads to corner him, and then accuse a house.
 - **With the keyboard,** Tab to the map for a cursor. The arrows move it from site to site, Enter clicks, and R starts a drag, which Enter finishes and Escape gives up.
-- You can also lay an edict of your own, change the pace, and found a new empire, which asks first if you've changed a road. The workshop keeps the tiles that you lay. Drag open land to pan, and zoom with the wheel, a pinch, or + and -. 0 shows the whole map.
+- You can also lay an edict of your own, in eight glazes that include the smudge's purple. And you can change the pace, or found a new empire, which asks first if you've changed a road. The workshop keeps the tiles that you lay. Drag open land to pan, and zoom with the wheel, a pinch, or + and -. 0 shows the whole map.
 
 ## A question for the owner
 **What should the hidden scribe do to an edict that's purple wherever his blot falls?** Ink would leave his copy true, and a true copy would clear his own house. For now he spills soot on such an edict, so that every rule of the hunt holds as it was. The other way is to let purple hide him. But then the court couldn't trust a true copy of a purple edict without knowing his secret blot, and would have to clear fewer houses.
@@ -65,15 +65,16 @@ The search for routes isn't proved. Its answer goes through a check, which panic
 - **No bottleneck house is missing, and none is extra.** A province's nearest bottleneck and its other houses are exactly its bottleneck houses on today's roads, each once. The others are in the order of its routes, and from the capital outward.
 - **Each house is due the ring in the table above.** So the bold and middling rings are on just the chosen province's bottleneck houses, and a pass that's in any province's bottleneck has a ring, whichever is chosen. Painting those rings and listing the houses are only tested.
 - **Each copy is the one that its own route made.** It's matched with that route among today's, or with none if the route has been dropped. A faulty house changes just the tiles that it marks, a later one writes over an earlier, and a careful one changes nothing.
+- **Laying what the edict has already does no harm.** A smudge or a forger that you can see lays the same glazes on any edict. A tile of a copy is true if those on its route lay nothing there but the edict's own glaze.
 - **A tile goes to the majority.** It gets the glaze that more than half of the copies have, and is left bare if there's none.
 - **A flag is the vote on an edict that was sent to that province.** The faults that its copies met all stood together at one moment since it set out, and they include each one that has stood all along. As it goes up, it has a copy for each route that the province then has.
-- **Three routes beat one faulty house.** A flag that came by three routes is the exact edict, if no two houses have been faulty at once since it set out. The fault may be moved about meanwhile, and the roads may change. A delivery also survives any number of faulty houses, if two of its routes avoid them all.
+- **Three routes beat one faulty house.** A flag that came by three routes is the exact edict, whatever its glazes, if no two houses have been faulty at once since it set out. The fault may be moved about meanwhile, and the roads may change. A delivery also survives any number of faulty houses, if two of its routes avoid them all.
 - **Two routes can't be lied to by one house.** On the same terms, it can leave a tile of the flag bare, but can't pass off a false one.
-- **The verdict fits the flag.** A province is cut off if it has no copies. Otherwise it's exact if it flies the edict, misled if any tile is false, and unsure if it only has gaps.
+- **The verdict fits the flag.** A province is cut off if it has no copies. Otherwise it's exact if it flies the edict, misled if any tile has a glaze that its edict didn't have there, and unsure if it only has gaps. Painting a misled province's stain is only tested.
 - **A flag is never replaced by an older one.** Time passing neither loses nor changes an edict, and one that arrives is flown, with the copies that it carried, unless a later one already is.
 - **Riders are only on roads that are there.** Road works only call them back if a road of their edict's routes has gone, even behind them, or if their province now has more routes or fewer.
-- **A house copies as it stands when the rider comes.** Cleaning one takes effect for every rider who hasn't passed it, and nothing changes what a house has already copied. A new smudge catches those riders too, unless their edict bears the mark of a fault that has since gone. Which houses a rider has passed is only tested.
-- **The hidden house is always a suspect,** and he stays in it until the hunt ends. That rests on his blot having ink and edicts having none, which is checked as each is made.
+- **A house copies as it stands when the rider comes.** Cleaning one takes effect for every rider who hasn't passed it, and nothing changes what a house has already copied. A new smudge catches those riders too, unless their edict has passed a fault that has since gone. Which houses a rider has passed is only tested.
+- **The hidden house is always a suspect,** and he stays in it until the hunt ends. That holds for any edict, however purple. It rests on his blot having some ink, which is checked as a hunt starts.
 - **The suspects are exactly the first ones that fit every copy that counts.** At first they're the houses on today's routes. Nothing changes them but an edict's arrival, and then just those go that don't fit its copies, if it set out during the hunt. When an edict arrives is only tested.
 - **During a hunt no house shows as faulty, and no rider shows his copy.** Starting or ending one changes no flag and no route. That nothing else gives him away is only tested.
 - **He's the one faulty house.** He comes in the same moment that the others are cleaned, so the rules for three routes and for two hold across a hunt's start and end. They hold for every edict that sets out during it, for as long as it lasts, however many houses were faulty before.
@@ -94,6 +95,7 @@ But for the one about asking, these proofs stop at the `World` that the page hol
 - That the panel lists the bottleneck houses, that their buttons work, and that a long list covers no control.
 - The hunt's secret. Two hunts whose copies agree have the same riders and flags, the same words on the page, and the same picture round the two houses, by day and night. One lot gives the same blot in any house.
 - The hunt's controls, hints, list, advice and score, its marks, arrows and fireworks, and that the fox stays away. After random road works, the suspects are also compared with a model that looks at no copy.
+- Purple on the page: that the eight glazes fit on a row, also at 390 by 800, that true purple colors no land and no robe, and the panel's counts for purple edicts.
 - That the workshop keeps its tiles, and that a new empire asks before it replaces the player's roads.
 - The picture and the page's words. Tests on a software GPU look for the land, roads, buildings, riders, flags, stains, fog, routes, rings, the fox, night and the fireworks. They tell the three kinds of ring apart, also in a window of 390 by 800. Nothing checks the mist or the foothills, and the page hasn't been tried on a real GPU or a real touch screen.
 
