@@ -62,28 +62,36 @@ The search for routes isn't proved. Its answer goes through a check, which panic
 - **It's the nearest to the capital.** No house that comes before it on a route is part of another bottleneck of that size.
 
 ### Proved
-- **No bottleneck house is missing, and none is extra.** A province's nearest bottleneck and its other houses are exactly its bottleneck houses on today's roads, each once. The others are in the order of its routes, and from the capital outward.
-- **Each house is due the ring in the table above.** So the bold and middling rings are on just the chosen province's bottleneck houses, and a pass that's in any province's bottleneck has a ring, whichever is chosen. Painting those rings and listing the houses are only tested.
-- **Each copy is the one that its own route made.** It's matched with that route among today's, or with none if the route has been dropped. A faulty house changes just the tiles that it marks, a later one writes over an earlier, and a careful one changes nothing.
-- **Laying what the edict has already does no harm.** A smudge or a forger that you can see lays the same glazes on any edict. A tile of a copy is true if those on its route lay nothing there but the edict's own glaze.
-- **A tile goes to the majority.** It gets the glaze that more than half of the copies have, and is left bare if there's none.
-- **A flag is the vote on an edict that was sent to that province.** The faults that its copies met all stood together at one moment since it set out, and they include each one that has stood all along. As it goes up, it has a copy for each route that the province then has.
-- **Three routes beat one faulty house.** A flag that came by three routes is the exact edict, whatever its glazes, if no two houses have been faulty at once since it set out. The fault may be moved about meanwhile, and the roads may change. A delivery also survives any number of faulty houses, if two of its routes avoid them all.
-- **Two routes can't be lied to by one house.** On the same terms, it can leave a tile of the flag bare, but can't pass off a false one.
-- **The verdict fits the flag.** A province is cut off if it has no copies. Otherwise it's exact if it flies the edict, misled if any tile has a glaze that its edict didn't have there, and unsure if it only has gaps. Painting a misled province's stain is only tested.
-- **A flag is never replaced by an older one.** Time passing neither loses nor changes an edict, and one that arrives is flown, with the copies that it carried, unless a later one already is.
-- **Riders are only on roads that are there.** Road works only call them back if a road of their edict's routes has gone, even behind them, or if their province now has more routes or fewer.
-- **A house copies as it stands when the rider comes.** Cleaning one takes effect for every rider who hasn't passed it, and nothing changes what a house has already copied. A new smudge catches those riders too, unless their edict has passed a fault that has since gone. Which houses a rider has passed is only tested.
-- **The hidden house is always a suspect,** and he stays in it until the hunt ends. That holds for any edict, however purple. It rests on his blot having some ink, which is checked as a hunt starts.
-- **The suspects are exactly the first ones that fit every copy that counts.** At first they're the houses on today's routes. Nothing changes them but an edict's arrival, and then just those go that don't fit its copies, if it set out during the hunt. When an edict arrives is only tested.
-- **During a hunt no house shows as faulty, and no rider shows his copy.** Starting or ending one changes no flag and no route. That nothing else gives him away is only tested.
-- **He's the one faulty house.** He comes in the same moment that the others are cleaned, so the rules for three routes and for two hold across a hunt's start and end. They hold for every edict that sets out during it, for as long as it lasts, however many houses were faulty before.
-- **His hiding places are those in the rules above,** for the routes that are given. Drawing one of them is only tested.
-- **Nobody is accused until you've said yes,** and he's caught just if the accused house is his.
-- **Only relay houses are faulty, and five at most.** Spoiling or cleaning one changes no other house, and no route.
-- **Stone is conserved** between the store and the roads. Building or tearing up a road changes no other.
+These proofs are about the empire's rules. What's drawn and listed on the page, which change a click asks for, and how far each rider has got are only tested.
 
-But for the one about asking, these proofs stop at the `World` that the page holds, and the rings that it's due. None says what's drawn of it, or which change a click asks for.
+**Bottlenecks**
+- **No bottleneck house is missing, and none is extra.** A province's nearest bottleneck and its other houses are exactly its bottleneck houses on today's roads, each once. The others are in the order of its routes, and from the capital outward.
+- **Each house is due the ring in the table above.** So the bold and middling rings are for just the chosen province's bottleneck houses, and a pass that's in any province's bottleneck is due a ring, whichever is chosen.
+
+**Copies and flags**
+- **Each copy is the one that its own route made.** A faulty house changes just the tiles that it marks, a later one writes over an earlier, and a careful one changes nothing. A copy is never put down to a route that it didn't take.
+- **Laying what the edict has already does no harm.** A smudge or a forger, other than the hidden scribe, lays the same glazes on any edict. If such houses lay only the edict's own glaze on a tile, it stays true.
+- **A tile goes to the majority.** It gets the glaze that more than half of the copies have, and is left bare if there's none.
+- **A flag is the vote on an edict that was sent to that province.** When it goes up, it has as many copies as the province has routes.
+- **Copies are only changed by houses that were faulty together,** at some moment since their edict set out. A house that has had the same fault all that time is never skipped.
+- **Three routes beat one faulty house.** A flag that came by three routes is exactly the edict that set out, whatever its glazes, if no two houses have been faulty at once since then. The fault may be moved about meanwhile, and the roads may change. An edict also survives any number of faulty houses, if two of its routes avoid them all.
+- **Two routes can't be lied to by one house.** On the same terms, it can leave a tile of the flag bare, but can't pass off a false one.
+- **Each province is judged by its flag.** It's cut off if it has no copies. Otherwise it's exact if it flies the edict that was sent, misled if any tile has a glaze that the edict didn't have there, and unsure if it only has gaps.
+- **A flag is never replaced by an older one.** Time passing neither loses nor changes an edict. One that arrives is flown, with the copies that it carried, unless a later one already is.
+
+**Roads and houses**
+- **Riders are only on roads that are there.** Road works only call them back if a road of their edict's routes has gone, even behind them, or if their province now has more routes or fewer.
+- **A house copies as it stands when the rider comes.** Cleaning one takes effect for every rider who hasn't passed it, and nothing changes what a house has already copied. A new smudge catches those riders too, unless their edict has passed a faulty house that has since been cleaned.
+- **Only relay houses are faulty, and five at most.** Spoiling or cleaning one changes no route, and by itself no other house. Your click also sends the fox away, and her smudge with her, which is only tested.
+- **No stone is made or lost.** It's all in the store or in the roads. Building or tearing up a road changes no other.
+
+**The hunt**
+- **The hidden house is always a suspect,** and he stays in it until the hunt ends. That holds for any edict, however purple. It rests on his blot having some ink, which is checked as a hunt starts.
+- **A suspect is cleared just when a copy rules it out.** At first the suspects are the houses on the routes. When an edict arrives that set out during the hunt, just those go that its copies clear. Nothing else changes them.
+- **During a hunt no house is marked as faulty, and every rider's scroll is sealed.** Starting or ending one changes no flag and no route. That nothing else gives him away is only tested.
+- **He's the one faulty house.** He comes in the same moment that the others are cleaned, so he never counts as a second. While the hunt lasts, the rules for three routes and for two hold for every edict that set out during it, however many houses were faulty before.
+- **The houses that he could hide in are those in the rules above.** That he's drawn from them, on today's routes, is only tested.
+- **Nobody is accused until you've said yes,** and he's caught just if the accused house is the suspect that the panel then names. That this is really his house, and that the accused is the one you were asked about, are only tested.
 
 ### Only tested
 - That the search always passes its check. Its count of routes, its nearest bottleneck and the other houses are compared with brute force on every network of four houses, and on random ones of seven.
