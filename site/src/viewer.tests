@@ -1,6 +1,6 @@
 // Helpers for tests that open the page on a GPU and look at its picture.
 import shading { Vec2, vec2 }
-import test_tabs { BrowserTab, TestColor, css, open_blank_tab, wait }
+import test_tabs { BoundingBox, BrowserTab, TestColor, css, open_blank_tab, wait }
 import ./court/empire { Empire }
 import ./land/atlas { Atlas }
 import ./lens { Lens }
@@ -29,6 +29,32 @@ pub fn open_undrawn(has_touch_screen: Bool = false) -> BrowserTab {
   tab.visit("/")
   wait(50ms)
   tab
+}
+
+// A paused page with a touch screen and no fox, in a window of this size.
+pub fn open_paused(width: Int, height: Int) -> BrowserTab {
+  tab = open_undrawn(has_touch_screen: true)
+  tab.click("Pause")
+  tab.click("Let the fox do the smudging")
+  tab.resize(width, height)
+  pass_time(tab, 1s)
+  tab
+}
+
+pub fn middle_of(box: BoundingBox) -> (F64, F64) {
+  (box.x + box.width / 2.0, box.y + box.height / 2.0)
+}
+
+// These two press a point of the window, whatever is there.
+pub fn tap_at(tab: BrowserTab, at: (F64, F64)) {
+  tab.finger_down(css("main"), at.0, at.1)
+  tab.finger_up()
+}
+
+pub fn click_at(tab: BrowserTab, at: (F64, F64)) {
+  tab.point_at(css("main"), at.0, at.1)
+  tab.pointer_down()
+  tab.pointer_up()
 }
 
 pub fn on_canvas(tab: BrowserTab, on_map: Vec2) -> (F64, F64) {
