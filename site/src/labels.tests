@@ -1,5 +1,6 @@
 // These tests press small maps, where the provinces' names crowd the sites.
-import test_tabs { BrowserTab, css, wait }
+import test_tabs { BoundingBox, BrowserTab, css, wait }
+import ./court/works
 import ./court/world { World }
 import ./land/sites { great_pass }
 import ./viewer { click_at, middle_of, on_canvas, open_paused, site_named, tap_at }
@@ -73,5 +74,97 @@ test "on a phone, a finger drags a road from a seat, or from a house beside a na
     tab.finger_move(css(".map"), to_x, to_y)
     tab.finger_up()
     expect standing(tab) == ["Longmillet", "0 of 5 faulty", "{stone} in store"]
+  }
+}
+
+// Goes down at one point of the window, and comes up at another or at the same one.
+fn stroke(tab: BrowserTab, has_mouse: Bool, from: (F64, F64), to: (F64, F64)) {
+  if has_mouse {
+    tab.point_at(css("main"), from.0, from.1)
+    tab.pointer_down()
+    if to != from { tab.point_at(css("main"), to.0, to.1) }
+    tab.pointer_up()
+  } else {
+    tab.finger_down(css("main"), from.0, from.1)
+    if to != from { tab.finger_move(css("main"), to.0, to.1) }
+    tab.finger_up()
+  }
+}
+
+fn distance(one: (F64, F64), other: (F64, F64)) -> F64 {
+  ((one.0 - other.0).powi(2) + (one.1 - other.1).powi(2)).sqrt()
+}
+
+fn standing_of(world: World, chosen: Int) -> List<Text> {
+  [
+    world.empire.atlas.places[chosen].name,
+    "{world.empire.mischief.size} of 5 faulty",
+    "{world.empire.network.stone} in store",
+  ]
+}
+
+test "a press on any site's middle goes to the site, and one elsewhere on a name to its province" {
+  set_time_limit(1200s)
+  (width, height, has_mouse) = each((360, 640, false), (800, 360, false), (360, 640, true))
+  tab = open_paused(width, height)
+  var world = World(1), chosen = 2
+  world.send_fox_away()
+  atlas = copy world.empire.atlas
+  (middles, names) =
+    (atlas.places.map(place => on_canvas(tab, place.at)), tab.bounding_boxes(css(".label")))
+
+  var crowded = 0
+  for site, middle in middles {
+    reach = BoundingBox { x: middle.0 - 12.0, y: middle.1 - 12.0, width: 24.0, height: 24.0 }
+    if not names.any(name => name.overlaps(reach)) { continue }
+    crowded += 1
+    road = world.empire.network.roads.first_where(one => one.a == site or one.b == site)
+    other = road.map(one => one.a + one.b - site) else panic("no road reaches it")
+
+    // The second turn undoes the first.
+    for _ in 0..2 {
+      stroke(tab, has_mouse, middle, middle)
+      if world.empire.network.is_seat(site) { chosen = site }
+      if world.empire.network.is_house(site) { world.toggle_mischief(site, :smudge) }
+      stroke(tab, has_mouse, middle, middles[other])
+      works.between(world.empire, site, other).carry_out(edit world.empire)
+      expect standing(tab) == standing_of(world, chosen)
+    }
+  }
+
+  // The names take turns, so that each press has to change the chosen province.
+  var on_names = 0
+  for share in [0.05, 0.25, 0.5, 0.75, 0.95] {
+    for index, name in names {
+      at = (name.x + name.width * share, name.y + name.height / 2.0)
+      if middles.any(middle => distance(middle, at) < 9.0) { continue }
+      on_names += 1
+      stroke(tab, has_mouse, at, at)
+      expect standing(tab) == standing_of(world, index + 1)
+    }
+  }
+
+  expect crowded >= 20 and on_names >= 40
+}
+
+test "in new empires too, a finger on each diamond near a name asks about a house of its own" {
+  set_time_limit(1200s)
+  tab = open_paused(360, 640)
+  for _ in 0..3 {
+    for step in ["New empire", "Hunt a hidden scribe"] { tab.click(step) }
+    names = tab.bounding_boxes(css(".label"))
+    crowded =
+      tab.bounding_boxes(css(".suspect")).filter(box => names.any(name => name.overlaps(box)))
+    var asked = Set<Text>()
+    for box in crowded {
+      wait(600ms)
+      tap_at(tab, middle_of(box))
+      wait(600ms)
+      for question in tab.texts(css("dialog h2")) { asked.add(question) }
+      tab.press("escape")
+    }
+
+    expect asked.size == crowded.size and crowded.size > 0
+    tab.click("Give up")
   }
 }
