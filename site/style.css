@@ -9,7 +9,7 @@ main { position: fixed; inset: 0; display: grid; grid-template: minmax(0, 1fr) /
 
 .map { position: relative; overflow: clip; background: #e9d8ab; }
 .map canvas { position: absolute; inset: 0; width: 100%; height: 100%; touch-action: none; }
-.map canvas.on-site { cursor: pointer; }
+.map.on-site { cursor: pointer; }
 
 .labels { position: absolute; inset: 0; pointer-events: none; }
 .label {

@@ -60,19 +60,22 @@ task play {
 
 view Page() {
   <main class="dark" on.keydown={keyboard.steer(event)}>
-    <div class="map" on.wheel.prevent={game.move_lens(gestures.wheel(event, always_zooms: true))}>
+    <div
+      class="map"
+      class.on-site={pointer.hovered is not none}
+      on.wheel.prevent={game.move_lens(gestures.wheel(event, always_zooms: true))}
+      on.pointerdown={pointer.press(event)}
+      on.pointermove={pointer.move(event)}
+      on.pointerup={pointer.lift(event)}
+      // A tap is followed by a click, which could land on the question that it has just opened.
+      on.touchend={if game.is_hunting and not pointer.is_for_name { event.prevent_default() }}
+      on.pointerleave={pointer.leave()}
+      on.pointercancel={pointer.cancel(event)}
+    >
       <canvas
         role="img"
         aria-label="A map of the empire, with riders carrying the edict from the capital to ten provinces"
         on.mount={@screen = element}
-        on.pointerdown={pointer.press(event)}
-        on.pointermove={pointer.move(event)}
-        on.pointerup={pointer.lift(event)}
-        // A tap is followed by a click, which could land on the question that it has just opened.
-        on.touchend={if game.is_hunting { event.prevent_default() }}
-        on.pointerleave={pointer.leave()}
-        class.on-site={pointer.hovered is not none}
-        on.pointercancel={pointer.cancel(event)}
       ></canvas>
       if @has_gpu == true {
         <Labels/>

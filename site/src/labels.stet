@@ -1,6 +1,8 @@
 // The words that lie over the canvas: the provinces' names, which are buttons, the suspects'
 // marks, the keyboard's cursor and a hint.
+import browser
 import shading { clamp, vec2 }
+import ./aim
 import ./game
 import ./keyboard
 import ./land/sites { province_count }
@@ -10,15 +12,8 @@ import ./panel/hints
 import ./pointer
 import ./rules/network { Site }
 
-// Their layer is just the canvas's size, so a finger has the same position on both.
 pub view Labels() {
-  <div
-    class="labels"
-    on.pointerdown={pointer.press_label(event)}
-    on.pointermove={if event.touch { pointer.move(event) }}
-    on.pointerup={pointer.cancel(event)}
-    on.pointercancel={pointer.cancel(event)}
-  >
+  <div class="labels">
     <Cursor/>
     for seat in 1..=province_count { <Label seat={seat}/> }
     for house in game.suspected { <SuspectMark house={house}/> }
@@ -28,7 +23,7 @@ pub view Labels() {
 // It only shows while it has the focus, and a pointer goes through it.
 view Cursor() {
   live place = game.atlas.places[keyboard.cursor]
-  live at = game.lens.to_canvas(@place.at - vec2(0, 4))
+  live at = game.lens.to_canvas(@place.middle())
 
   <button
     class="cursor plain"
@@ -52,16 +47,25 @@ view Cursor() {
   </p>
 }
 
+fn watch_size(seat: Site, name: HTMLElement) {
+  ResizeObserver(_ => {
+    box = name.get_bounding_client_rect()
+    pointer.set_name_size(seat, vec2(F32(box.width), F32(box.height)))
+  }).observe(name)
+}
+
 view Label(seat: Site) {
   live name = game.atlas.places[seat].name
-  live at = game.lens.to_canvas(game.atlas.at(seat) + vec2(0, 15))
+  live at = aim.name_spot(game.atlas, game.lens, seat)
 
   <button
     class="label plain"
     style.left="{F64(@at.x)}px"
     style.top="{F64(@at.y)}px"
     aria-pressed={game.chosen_seat == seat}
-    on.click={game.choose(seat)}
+    on.mount={watch_size(seat, element)}
+    // A click that a key makes has no count.
+    on.click={if pointer.is_for_name or event.click_count == 0 { game.choose(seat) }}
   >
     {@name}
   </button>

@@ -111,7 +111,7 @@ test "a press on any site's middle goes to the site, and one elsewhere on a name
   world.send_fox_away()
   atlas = copy world.empire.atlas
   (middles, names) =
-    (atlas.places.map(place => on_canvas(tab, place.at)), tab.bounding_boxes(css(".label")))
+    (atlas.places.map(place => on_canvas(tab, place.middle())), tab.bounding_boxes(css(".label")))
 
   var crowded = 0
   for site, middle in middles {

@@ -1,67 +1,67 @@
-// Turns presses on the canvas into changes to the game.
+// Turns presses on the map, or on the names over it, into changes to the game.
 import shading { Vec2, vec2 }
 import extra/gestures
+import ./aim { Target }
 import ./game
 import ./paint/sketches { Drag }
 import ./rules/network { Site }
 
-// How far outside a site, in pixels on the canvas, a press still counts as on it.
-const slack: F32 = 9
-
 var pointers = gestures.Pointers.new()
+var name_sizes = Map<Site, Vec2>()
+
+// Whether the last press began on a province's name, whose button then gets its click.
+pub var is_for_name = false
 
 // The site that a press began on. It becomes a drag once the pointer has moved.
 var pressed: Site? = none
 pub var drag: Drag? = none
 pub var hovered: Site? = none
 
-fn on_map(event: PointerEvent) -> Vec2 { game.lens.to_map(vec2(F32(event.x), F32(event.y))) }
+pub fn set_name_size(seat: Site, size: Vec2) { @name_sizes[seat] = size }
 
-// A drag is still heard once it has left the canvas, where no site can be seen.
-fn site_under(event: PointerEvent) -> Site? {
-  if not game.lens.shows(on_map(event)) { return none }
-  game.atlas.site_near(on_map(event), slack / game.lens.scale())
+fn position_of(event: PointerEvent) -> Vec2 { vec2(F32(event.x), F32(event.y)) }
+
+fn on_map(event: PointerEvent) -> Vec2 { game.lens.to_map(position_of(event)) }
+
+fn target_of(event: PointerEvent) -> Target {
+  aim.target_at(game.atlas, game.lens, @name_sizes, position_of(event))
 }
 
 pub fn press(event: PointerEvent) {
   if event.button != 0 { return }
-  @pointers.press(event)
-  @pressed = if @pointers.count() == 1 { site_under(event) } else { none }
-  @drag = none
-}
+  target = target_of(event)
+  @is_for_name = target is :name
 
-// A finger on a province's name can be half of a pinch. A tap there is left to the name's button.
-pub fn press_label(event: PointerEvent) {
-  if not event.touch { return }
+  // A finger on a name can still pan the map, or be half of a pinch.
+  if @is_for_name and not event.touch { return }
   @pointers.press(event)
-  (@pressed, @drag) = (none, none)
+  @pressed = if @pointers.count() == 1 { target.as_site() } else { none }
+  @drag = none
 }
 
 // A drag from a site lays a road, and any other drag or a pinch moves the map.
 pub fn move(event: PointerEvent) {
-  @hovered = site_under(event)
+  @hovered = target_of(event).as_site()
   motion = @pointers.move(event) else return
   if @pressed is some(from) {
-    @drag = Drag {
-      from,
-      to: if @hovered == from { none } else { @hovered },
-      pointer: on_map(event),
-    }
+    to = aim.site_at(game.atlas, game.lens, position_of(event))
+    @drag = Drag { from, to: if to == from { none } else { to }, pointer: on_map(event) }
   } else {
     game.move_lens(motion)
   }
 }
 
 pub fn lift(event: PointerEvent) {
-  if @pointers.lift(event) { tap(event) }
+  if @pointers.lift(event) and not @is_for_name { tap(event) }
   if @drag is some(held) and held.to is some(to) { game.work_between(held.from, to) }
   (@pressed, @drag) = (none, none)
 }
 
 fn tap(event: PointerEvent) {
-  match site_under(event) {
+  match @pressed {
     some(site) if game.network.is_house(site) => game.click_house(site)
-    else => game.choose(game.atlas.town_ruling(on_map(event)))
+    some(town) => game.choose(town)
+    none => game.choose(game.atlas.town_ruling(on_map(event)))
   }
 }
 

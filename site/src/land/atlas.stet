@@ -1,5 +1,5 @@
 // All that never changes about one empire: its land, its sites, and where a road could go.
-import shading { Vec2, saturate, vec2 }
+import shading { Vec2, saturate }
 import ../rules/network { Road, Site, capital }
 import ./sites { Place, province_count }
 import ./terrain { Terrain }
@@ -40,7 +40,7 @@ pub fn Atlas.at(self, site: Site) -> Vec2 { @places[site].at }
 pub fn Atlas.site_near(self, at: Vec2, slack: F32) -> Site? {
   var nearest: Site? = none, least = slack
   for site, place in @places {
-    gap = (place.at - vec2(0, 4) - at).length() - place.radius()
+    gap = (place.middle() - at).length() - place.radius()
     if gap < least { (nearest, least) = (site, gap) }
   }
 

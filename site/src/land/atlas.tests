@@ -1,3 +1,4 @@
+import shading { vec2 }
 import ../rules/network { Kind }
 
 // An atlas of just these sites, on land that isn't mirrored.

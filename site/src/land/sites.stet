@@ -8,6 +8,9 @@ import ./terrain { Terrain, map_size }
 
 pub data Place { at: Vec2, kind: Kind, name: Text, is_pass: Bool = false }
 
+// The middle of its buildings, which stand on `at`.
+pub fn Place.middle(self) -> Vec2 { @at - vec2(0, 4) }
+
 // About how far its buildings spread.
 pub fn Place.radius(self) -> F32 {
   match @kind {
