@@ -3,7 +3,7 @@ import test_tabs { BrowserTab, css, wait }
 import ./court/world { World }
 import ./land/sites { great_pass }
 import ./lots { Lots }
-import ./viewer { click_at, click_on, hiding_in, middle_of, open_paused }
+import ./viewer { click_at, click_on, hiding_in, middle_of, open_paused, tap_at }
 
 with test_tabs
 
@@ -17,7 +17,7 @@ test "a double click on Accuse leaves the hunt's end on show, and a later click 
     tab.double_click("Accuse")
   } else {
     button = middle_of(tab.bounding_box("Accuse"))
-    click_at(tab, button)
+    tab.click("Accuse")
     wait(120ms)
     click_at(tab, button)
   }
@@ -53,4 +53,65 @@ test "a double click that closes the workshop, or keeps a hunt going, does nothi
   tab.click("Hunt a hidden scribe")
   double_click_in(tab, "Thunder Pass", "Keep hunting")
   expect tab.texts(css(".province h2, .count, dialog")) == ["Longmillet", "43 suspects"]
+}
+
+// Each button that closes a dialog, after the steps that open it.
+const ways_out: List<(List<Text>, Text)> = [
+  (["Lay your own edict"], "Send"),
+  (["Lay your own edict"], "Leave it to the emperor"),
+  (["Hunt a hidden scribe", "Thunder Pass"], "Keep hunting"),
+  (["New empire"], "Keep this one"),
+  (["Thunder Pass"], "Accuse"),
+  (["Hunt a hidden scribe", "New empire"], "Found a new one"),
+]
+
+fn press(tab: BrowserTab, has_mouse: Bool, button: Str) {
+  if has_mouse { tab.click(button) } else { tab.tap(button) }
+}
+
+fn press_at(tab: BrowserTab, has_mouse: Bool, at: (F64, F64)) {
+  if has_mouse { click_at(tab, at) } else { tap_at(tab, at) }
+}
+
+// In the smaller windows some of the buttons lie over the panel's own.
+test "whatever is behind a button that closes a dialog, a second press changes nothing" {
+  set_time_limit(1200s)
+  (width, height, has_mouse) =
+    each((1328, 720, true), (844, 390, true), (844, 390, false), (390, 800, false))
+  tab = open_paused(width, height)
+  for (steps, button) in ways_out {
+    for step in steps {
+      tab.click(step)
+      wait(1s)
+    }
+
+    (x, y) = middle_of(tab.bounding_box(button))
+    press(tab, has_mouse, button)
+    after_one = (tab.screen(), tab.texts(css(":focus")))
+    expect tab.count(css("dialog")) == 0
+
+    // No hand is quite steady.
+    wait(400ms)
+    press_at(tab, has_mouse, if has_mouse { (x + 2.0, y - 1.0) } else { (x + 12.0, y - 8.0) })
+    wait(1s)
+    expect (tab.screen(), tab.texts(css(":focus"))) == after_one
+  }
+}
+
+test "a press that comes a second later, or at once but elsewhere, is a press of its own" {
+  set_time_limit(1200s)
+  (tab, has_mouse) = (open_paused(1328, 720), each(true, false))
+  tab.click("Lay your own edict")
+  wait(1s)
+  button = middle_of(tab.bounding_box("Send"))
+  press(tab, has_mouse, "Send")
+  wait(1s)
+  press_at(tab, has_mouse, button)
+  expect tab.texts(css(".province h2")) == ["Quince"]
+
+  tab.click("Lay your own edict")
+  wait(1s)
+  press(tab, has_mouse, "Send")
+  press_at(tab, has_mouse, middle_of(tab.bounding_box("Tealeaf")))
+  expect tab.texts(css(".province h2")) == ["Tealeaf"]
 }
