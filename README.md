@@ -20,6 +20,8 @@ An emperor's edict is a small mosaic. Riders carry it out to ten provinces, and 
 ### Presses
 One press does one thing, to what was pressed. A tap, click or drag that begins on the middle of a site or a diamond goes to that site, even where a province's name is beside it or overlaps it. Elsewhere a name chooses its province, and a finger can begin a pan or a pinch on it.
 
+A double click or double tap on a button that closes a question or the workshop does just what a single one does. So for half a second, the map takes no press within 24 pixels of that one.
+
 ### Purple in an edict
 The workshop has eight glazes: ivory, gold, vermilion, jade, lapis, sky, soot and ink. Vermilion is in hand when it opens, and a bare tile can't be laid. **Ink** is the very purple that a smudge spills and that the forger's skull stands on. It goes on any number of tiles, like the others. The emperor's own edicts have none.
 
@@ -104,6 +106,7 @@ These proofs are about the empire's rules. What's drawn and listed on the page, 
 - That a new empire has its passes as bottlenecks, and enough stone to be finished.
 - The fox, the mouse, fingers and the keyboard. A pinch on the map zooms, and neither smudges nor builds, even if it begins on a house or a province's name. A drag that's let go over the panel does nothing, the arrows reach every site, and a click on a house does what its hint says.
 - That a press on a site's middle goes to the site, and one elsewhere on a name to its province, on small maps too. A finger tries every diamond of the first empire in four windows.
+- That a second press on any button that closes a dialog changes nothing, whether the map or the panel is behind it.
 - That the panel lists the bottleneck houses, that their buttons work, and that a long list covers no control.
 - The hunt's secret. Two hunts whose copies agree have the same riders and flags, the same words on the page, and the same picture round the two houses, by day and night. One lot gives the same blot in any house.
 - The hunt's controls, hints, list, advice and score, its marks, arrows and fireworks, and that the fox stays away. After random road works, the suspects are also compared with a model that looks at no copy.
@@ -129,7 +132,7 @@ It's all in site/src.
 | paint/ | the shaders, starting from scene.stet. There are no images, since each shape is a formula |
 | panel/ | the panel beside the map, and its wording |
 | app.stet, game.stet, pointer.stet, keyboard.stet | the page, its state and its input |
-| aim.stet | what a point of the canvas is on |
+| aim.stet, double_clicks.stet | what a point of the canvas is on, and which presses the map ignores |
 | labels.stet, lots.stet | the names and marks that lie over the canvas, and a hunt's random draws |
 
 Of Stet's own parts, the page uses the look, widgets/dialog, widgets/toasts and extra/gestures. It leaves extra/zoomable, which would scale a finished canvas where this one is painted afresh at each zoom, and would take the drags that build roads. It also leaves widgets/tooltips, since a house isn't an element; widgets/shortcuts, since its keys are those of extra/gestures and of one control, the cursor; and widgets/list_keys, since the sites aren't in a row or a column.

@@ -6,6 +6,7 @@ import shading { vec2 }
 import extra/gestures
 import widgets/dialog
 import ./court/world { World }
+import ./double_clicks
 import ./game
 import ./keyboard
 import ./labels { Hint, Labels }
@@ -59,7 +60,13 @@ task play {
 }
 
 view Page() {
-  <main class="dark" on.keydown={keyboard.steer(event)}>
+  <main
+    class="dark"
+    on.pointerup={double_clicks.note_lift(event)}
+    // The focus stays where a closing dialog has put it, and no words are selected.
+    on.mousedown={if double_clicks.is_second_half(event) { event.prevent_default() }}
+    on.keydown={keyboard.steer(event)}
+  >
     <div
       class="map"
       class.on-site={pointer.hovered is not none}

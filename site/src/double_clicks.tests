@@ -85,6 +85,7 @@ test "whatever is behind a button that closes a dialog, a second press changes n
       wait(1s)
     }
 
+    tab.focus(button)  // In a low window, that scrolls to it.
     (x, y) = middle_of(tab.bounding_box(button))
     press(tab, has_mouse, button)
     after_one = (tab.screen(), tab.texts(css(":focus")))

@@ -2,6 +2,7 @@
 import shading { Vec2, vec2 }
 import extra/gestures
 import ./aim { Target }
+import ./double_clicks
 import ./game
 import ./paint/sketches { Drag }
 import ./rules/network { Site }
@@ -28,7 +29,7 @@ fn target_of(event: PointerEvent) -> Target {
 }
 
 pub fn press(event: PointerEvent) {
-  if event.button != 0 { return }
+  if event.button != 0 or double_clicks.is_second_half(event) { return }
   target = target_of(event)
   @is_for_name = target is :name
 
@@ -41,7 +42,8 @@ pub fn press(event: PointerEvent) {
 
 // A drag from a site lays a road, and any other drag or a pinch moves the map.
 pub fn move(event: PointerEvent) {
-  @hovered = target_of(event).as_site()
+  // The hint mustn't offer a click that would be dropped.
+  @hovered = if double_clicks.is_second_half(event) { none } else { target_of(event).as_site() }
   motion = @pointers.move(event) else return
   if @pressed is some(from) {
     to = aim.site_at(game.atlas, game.lens, position_of(event))
