@@ -22,6 +22,9 @@ One press does one thing, to what was pressed. A tap, click or drag that begins 
 
 A double click or double tap on a button that closes a question or the workshop does just what a single one does. So for half a second, the map takes no press within 24 pixels of that one.
 
+### The hint
+The hint follows the mouse or the keyboard's cursor, whichever was used last. However the map has moved, it's about the site that's there now, or about none. When it names a house, the next click or Enter by the mouse or cursor that it follows does what it says. The wheel counts as the mouse, and a key counts as the cursor while that has the focus.
+
 ### Purple in an edict
 The workshop has eight glazes: ivory, gold, vermilion, jade, lapis, sky, soot and ink. Vermilion is in hand when it opens, and a bare tile can't be laid. **Ink** is the very purple that a smudge spills and that the forger's skull stands on. It goes on any number of tiles, like the others. The emperor's own edicts have none.
 
@@ -107,6 +110,7 @@ These proofs are about the empire's rules. What's drawn and listed on the page, 
 - The fox, the mouse, fingers and the keyboard. A pinch on the map zooms, and neither smudges nor builds, even if it begins on a house or a province's name. A drag that's let go over the panel does nothing, the arrows reach every site, and a click on a house does what its hint says.
 - That a press on a site's middle goes to the site, and one elsewhere on a name to its province, on small maps too. A finger tries every diamond of the first empire in four windows.
 - That a second press on any button that closes a dialog changes nothing, whether the map or the panel is behind it.
+- Which site the hint is about, after random moves of the mouse, the wheel, the keys and the window.
 - That the panel lists the bottleneck houses, that their buttons work, and that a long list covers no control.
 - The hunt's secret. Two hunts whose copies agree have the same riders and flags, the same words on the page, and the same picture round the two houses, by day and night. One lot gives the same blot in any house.
 - The hunt's controls, hints, list, advice and score, its marks, arrows and fireworks, and that the fox stays away. After random road works, the suspects are also compared with a model that looks at no copy.

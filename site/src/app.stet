@@ -54,7 +54,7 @@ task play {
 
     // The picture keeps up with a fast game, and still answers a click in a paused one.
     picture.follow(game.state, F32(seconds * max(game.pace.speed, 1.0)))
-    focus = Focus { chosen_seat: game.chosen_seat, drag: keyboard.drag else pointer.drag }
+    focus = Focus { chosen_seat: game.chosen_seat, drag: pointer.drag else keyboard.drag }
     picture.draw(canvas, game.state, focus, game.lens)
   }
 }
@@ -62,7 +62,11 @@ task play {
 view Page() {
   <main
     class="dark"
-    on.pointerup={double_clicks.note_lift(event)}
+    on.pointermove={keyboard.give_way()}
+    on.pointerup={
+      keyboard.give_way()
+      double_clicks.note_lift(event)
+    }
     // The focus stays where a closing dialog has put it, and no words are selected.
     on.mousedown={if double_clicks.is_second_half(event) { event.prevent_default() }}
     on.keydown={keyboard.steer(event)}
@@ -70,7 +74,10 @@ view Page() {
     <div
       class="map"
       class.on-site={pointer.hovered is not none}
-      on.wheel.prevent={game.move_lens(gestures.wheel(event, always_zooms: true))}
+      on.wheel.prevent={
+        keyboard.give_way()
+        game.move_lens(gestures.wheel(event, always_zooms: true))
+      }
       on.pointerdown={pointer.press(event)}
       on.pointermove={pointer.move(event)}
       on.pointerup={pointer.lift(event)}

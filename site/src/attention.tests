@@ -75,6 +75,7 @@ test "after any moves, the hint is about the site at the mouse or the cursor, wh
         follows_cursor = false
       }
       :wheel => {
+        tab.point_at(css("main"), mouse.x, mouse.y)  // Otherwise the step would move the mouse.
         tab.scroll_by(css("main"), 0.0, if rng.below(2) == 0 { -200.0 } else { 300.0 })
         follows_cursor = false
       }
@@ -146,10 +147,10 @@ test "a drag's hint and its road go by where the mouse is now, even if the curso
   point_to(tab, atlas.at(great_pass))
   expect hint_in(tab).starts_with("Thunder Pass")
 
-  // The zoom takes the road's far end away from the mouse.
+  // The zoom leaves the mouse over open land.
   drag_to(tab, atlas.at(great_pass), atlas.at(site_named(atlas, "Old Ox House")))
   expect hint_in(tab).starts_with("Let go to tear up")
-  tab.press("+")
+  for _ in 0..2 { tab.press("+") }
   expect not hint_in(tab).starts_with("Let go")
   tab.pointer_up()
   expect tab.is_visible("105 in store")

@@ -91,8 +91,13 @@ view SuspectMark(house: Site) {
 }
 
 pub view Hint() {
-  live attended = if keyboard.has_focus { some(keyboard.cursor) } else { pointer.hovered }
-  live text = match (keyboard.drag else pointer.drag, @attended) {
+  live attended = if keyboard.is_in_use {
+    (keyboard.drag, some(keyboard.cursor))
+  } else {
+    (pointer.drag, pointer.hovered)
+  }
+
+  live text = match @attended {
     (some(drag), _) => match drag.to {
       some(to) => hints.about_works(works.between(game.realm, drag.from, to))
       none => "Drag to the end of a dotted line to build a road."

@@ -15,55 +15,59 @@ pub var is_for_name = false
 
 // The site that a press began on. It becomes a drag once the pointer has moved.
 var pressed: Site? = none
-pub var drag: Drag? = none
-pub var hovered: Site? = none
+
+// These are points of the canvas and not sites, since the map can move under a still pointer.
+var pointed_at: Vec2? = none
+var dragged_to: Vec2? = none
+
+// The site that a click would go to.
+pub live hovered = @pressed else @pointed_at.map(at => target_at(at))?.as_site()
+
+pub live drag = match (@pressed, @dragged_to) {
+  (some(from), some(at)) => {
+    to = aim.site_at(game.atlas, game.lens, at)
+    some(Drag { from, to: if to == from { none } else { to }, pointer: game.lens.to_map(at) })
+  }
+  else => none
+}
 
 pub fn set_name_size(seat: Site, size: Vec2) { @name_sizes[seat] = size }
 
 fn position_of(event: PointerEvent) -> Vec2 { vec2(F32(event.x), F32(event.y)) }
 
-fn on_map(event: PointerEvent) -> Vec2 { game.lens.to_map(position_of(event)) }
-
-fn target_of(event: PointerEvent) -> Target {
-  aim.target_at(game.atlas, game.lens, @name_sizes, position_of(event))
-}
+fn target_at(at: Vec2) -> Target { aim.target_at(game.atlas, game.lens, @name_sizes, at) }
 
 pub fn press(event: PointerEvent) {
   if event.button != 0 or double_clicks.is_second_half(event) { return }
-  target = target_of(event)
-  @is_for_name = target is :name
+  target = target_at(position_of(event))
+  (@is_for_name, @pointed_at) = (target is :name, position_of(event))
 
   // A finger on a name can still pan the map, or be half of a pinch.
   if @is_for_name and not event.touch { return }
   @pointers.press(event)
   @pressed = if @pointers.count() == 1 { target.as_site() } else { none }
-  @drag = none
+  @dragged_to = none
 }
 
 // A drag from a site lays a road, and any other drag or a pinch moves the map.
 pub fn move(event: PointerEvent) {
   // The hint mustn't offer a click that would be dropped.
-  @hovered = if double_clicks.is_second_half(event) { none } else { target_of(event).as_site() }
+  @pointed_at = if double_clicks.is_second_half(event) { none } else { position_of(event) }
   motion = @pointers.move(event) else return
-  if @pressed is some(from) {
-    to = aim.site_at(game.atlas, game.lens, position_of(event))
-    @drag = Drag { from, to: if to == from { none } else { to }, pointer: on_map(event) }
-  } else {
-    game.move_lens(motion)
-  }
+  if @pressed is none { game.move_lens(motion) } else { @dragged_to = position_of(event) }
 }
 
 pub fn lift(event: PointerEvent) {
   if @pointers.lift(event) and not @is_for_name { tap(event) }
   if @drag is some(held) and held.to is some(to) { game.work_between(held.from, to) }
-  (@pressed, @drag) = (none, none)
+  (@pressed, @dragged_to) = (none, none)
 }
 
 fn tap(event: PointerEvent) {
   match @pressed {
     some(site) if game.network.is_house(site) => game.click_house(site)
     some(town) => game.choose(town)
-    none => game.choose(game.atlas.town_ruling(on_map(event)))
+    none => game.choose(game.atlas.town_ruling(game.lens.to_map(position_of(event))))
   }
 }
 
@@ -72,7 +76,7 @@ pub fn cancel(event: PointerEvent) {
   forget()
 }
 
-pub fn leave() { @hovered = none }
+pub fn leave() { @pointed_at = none }
 
 // No site may be remembered once its pointer has gone, or its empire has.
-pub fn forget() { (@pressed, @drag, @hovered) = (none, none, none) }
+pub fn forget() { (@pressed, @dragged_to, @pointed_at) = (none, none, none) }
