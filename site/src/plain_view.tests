@@ -1,0 +1,67 @@
+// These tests check that the hint leaves the whole map in view, in windows of many shapes.
+import shading { Vec2, vec2 }
+import test_tabs { BoundingBox, BrowserTab, css, wait }
+import ./court/world { World }
+import ./land/course { Course }
+import ./land/surveyor
+import ./viewer { on_canvas, open_paused, point_to, site_named }
+
+with test_tabs
+
+// The part of the window that shows this rectangle of the map.
+fn box_of(tab: BrowserTab, top_left: Vec2, bottom_right: Vec2) -> BoundingBox {
+  ((x, y), (right, bottom)) = (on_canvas(tab, top_left), on_canvas(tab, bottom_right))
+  BoundingBox { x, y, width: right - x, height: bottom - y }
+}
+
+fn is_inside(inner: BoundingBox, outer: BoundingBox) -> Bool {
+  outer.x <= inner.x
+    and outer.y <= inner.y
+    and inner.x + inner.width <= outer.x + outer.width
+    and inner.y + inner.height <= outer.y + outer.height
+}
+
+fn is_in_plain_view(tab: BrowserTab, box: BoundingBox) -> Bool {
+  is_inside(box, tab.bounding_box(css("canvas")))
+    and not tab.bounding_box(css(".hint")).overlaps(box)
+}
+
+test "in a low window, the hint leaves every diamond and all of Goldreed's routes in view" {
+  set_time_limit(1200s)
+  tab = open_paused(844, 390)
+  var empire = World(1).empire
+  atlas = copy empire.atlas
+  for name in ["Tealeaf", "Goldreed"] {
+    tab.click(name)
+    tab.click(css("button.primary"))
+    empire.build(surveyor.roads_needed(atlas, empire.network, site_named(atlas, name)) else [])
+  }
+
+  tab.click("Hunt a hidden scribe")
+  wait(1s)
+  diamonds = tab.bounding_boxes(css(".suspect"))
+  expect diamonds.size == 50 and diamonds.all(box => is_in_plain_view(tab, box))
+  expect is_inside(tab.bounding_box(css(".hint")), tab.bounding_box(css("main")))
+
+  plan = empire.province(site_named(atlas, "Goldreed")).plan
+  expect plan.routes.size == 3
+  for road in plan.routes.flat_map(route => atlas.trails_along(route, plan.seat)) {
+    for quarter in 0..=4 {
+      at = Course.between(atlas, road.a, road.b).point(F32(quarter) / 4)
+      expect is_in_plain_view(tab, box_of(tab, at - 6, at + 6))
+    }
+  }
+}
+
+test "the houses at the map's foot are in view, whichever site the hint is about" {
+  set_time_limit(1200s)
+  (width, height) = each((1366, 650), (1328, 720))
+  (tab, atlas) = (open_paused(width, height), World(1).empire.atlas)
+  lowest = ["Black Ox House", "Black Carp House"]
+    .map(name => atlas.places[site_named(atlas, name)].middle())
+    .map(middle => box_of(tab, middle - 18, middle + 18))
+  for place in atlas.places {
+    point_to(tab, place.at)
+    expect lowest.all(box => is_in_plain_view(tab, box))
+  }
+}
