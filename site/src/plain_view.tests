@@ -1,10 +1,11 @@
 // These tests check that the hint leaves the whole map in view, in windows of many shapes.
-import shading { Vec2, vec2 }
+import shading { Vec2 }
 import test_tabs { BoundingBox, BrowserTab, css, wait }
 import ./court/world { World }
 import ./land/course { Course }
 import ./land/surveyor
-import ./viewer { on_canvas, open_paused, point_to, site_named }
+import ./land/terrain { map_size }
+import ./viewer { click_on, drag_between, on_canvas, open_paused, point_to, site_named }
 
 with test_tabs
 
@@ -63,5 +64,49 @@ test "the houses at the map's foot are in view, whichever site the hint is about
   for place in atlas.places {
     point_to(tab, place.at)
     expect lowest.all(box => is_in_plain_view(tab, box))
+  }
+}
+
+// The words about the map lie in the window, clear of the whole map and of the panel.
+fn has_clear_words(tab: BrowserTab) -> Bool {
+  (whole_map, panel) = (box_of(tab, Vec2.zero(), map_size), tab.bounding_box(css("aside")))
+  tab.bounding_boxes(css(".hint, .keys")).all(
+    words => is_inside(words, tab.bounding_box(css("main")))
+      and not words.overlaps(whole_map)
+      and not words.overlaps(panel)
+  )
+}
+
+test "in any window, neither the longest hint nor the shortest covers the map, or moves it" {
+  set_time_limit(1200s)
+  (tab, empire) = (open_paused(1328, 720), World(1).empire)
+
+  // One house is left with every province at its mercy, and five others are faulty.
+  for road in empire.network.roads {
+    gate = empire.atlas.places[road.b].name
+    if road.a == 0 and gate != "Gray Drum House" {
+      drag_between(tab, empire.atlas, "the capital", gate)
+    }
+  }
+
+  for house in 20..25 { click_on(tab, empire.atlas.at(house)) }
+  for (width, height) in [
+    (1920, 1080), (1328, 720), (1366, 650), (1024, 500), (844, 390), (761, 360), (760, 900),
+    (667, 375), (390, 800), (360, 640), (320, 568),
+  ] {
+    tab.resize(width, height)
+    tab.click("Pause")
+    wait(1s)
+    still = tab.bounding_boxes(css("canvas, .label"))
+    expect has_clear_words(tab)
+
+    tab.press_in("Cinnabar", "shift+tab")
+    for (key, ending) in [("right", "another house first."), ("left", "every edict begins.")] {
+      tab.press(key)
+      wait(500ms)
+      expect tab.texts(css(".hint"))[0].ends_with(ending) and tab.is_visible(css(".keys"))
+      expect tab.has_text(css(".hint"), "Quince and Eastwind at its mercy") == (key == "right")
+      expect has_clear_words(tab) and tab.bounding_boxes(css("canvas, .label")) == still
+    }
   }
 }
