@@ -25,6 +25,8 @@ A double click or double tap on a button that closes a question or the workshop 
 ### The hint
 The hint follows the mouse or the keyboard's cursor, whichever was used last. However the map has moved, it's about the site that's there now, or about none. When it names a house, the next click or Enter by the mouse or cursor that it follows does what it says. The wheel counts as the mouse, and a key counts as the cursor while that has the focus.
 
+It has a strip of its own below the map, which it shares with the line about the cursor's keys, so neither covers anything. The strip has room for the empire's longest hint, and the map doesn't move when the words change.
+
 ### Purple in an edict
 The workshop has eight glazes: ivory, gold, vermilion, jade, lapis, sky, soot and ink. Vermilion is in hand when it opens, and a bare tile can't be laid. **Ink** is the very purple that a smudge spills and that the forger's skull stands on. It goes on any number of tiles, like the others. The emperor's own edicts have none.
 
@@ -111,6 +113,7 @@ These proofs are about the empire's rules. What's drawn and listed on the page, 
 - That a press on a site's middle goes to the site, and one elsewhere on a name to its province, on small maps too. A finger tries every diamond of the first empire in four windows.
 - That a second press on any button that closes a dialog changes nothing, whether the map or the panel is behind it.
 - Which site the hint is about, after random moves of the mouse, the wheel, the keys and the window.
+- That the hint is clear of the whole map and doesn't move it, in windows from 320 by 568 to 1920 by 1080.
 - That the panel lists the bottleneck houses, that their buttons work, and that a long list covers no control.
 - The hunt's secret. Two hunts whose copies agree have the same riders and flags, the same words on the page, and the same picture round the two houses, by day and night. One lot gives the same blot in any house.
 - The hunt's controls, hints, list, advice and score, its marks, arrows and fireworks, and that the fox stays away. After random road works, the suspects are also compared with a model that looks at no copy.
@@ -137,6 +140,6 @@ It's all in site/src.
 | panel/ | the panel beside the map, and its wording |
 | app.stet, game.stet, pointer.stet, keyboard.stet | the page, its state and its input |
 | aim.stet, double_clicks.stet | what a point of the canvas is on, and which presses the map ignores |
-| labels.stet, lots.stet | the names and marks that lie over the canvas, and a hunt's random draws |
+| labels.stet, lots.stet | the names and marks that lie over the canvas, the hint, and a hunt's random draws |
 
 Of Stet's own parts, the page uses the look, widgets/dialog, widgets/toasts and extra/gestures. It leaves extra/zoomable, which would scale a finished canvas where this one is painted afresh at each zoom, and would take the drags that build roads. It also leaves widgets/tooltips, since a house isn't an element; widgets/shortcuts, since its keys are those of extra/gestures and of one control, the cursor; and widgets/list_keys, since the sites aren't in a row or a column.

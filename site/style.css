@@ -7,6 +7,7 @@
 html, body { height: 100%; margin: 0; overflow: hidden; }
 main { position: fixed; inset: 0; display: grid; grid-template: minmax(0, 1fr) / minmax(0, 1fr) 320px; }
 
+.stage { display: grid; grid-template: minmax(0, 1fr) auto / minmax(0, 1fr); }
 .map { position: relative; overflow: clip; background: #e9d8ab; }
 .map canvas { position: absolute; inset: 0; width: 100%; height: 100%; touch-action: none; }
 .map.on-site { cursor: pointer; }
@@ -27,14 +28,13 @@ main { position: fixed; inset: 0; display: grid; grid-template: minmax(0, 1fr) /
   border: 3px solid #211a17; border-radius: 8px; box-shadow: 0 0 0 2px #fbf3df, inset 0 0 0 2px #fbf3df; pointer-events: none;
 }
 .cursor:focus { opacity: 1; }
-.cursor:not(:focus) + .keys { display: none; }
 
-.hint { bottom: 10px; }
-.keys { top: 10px; z-index: 1; }
-.hint, .keys {
-  position: absolute; left: 50%; translate: -50% 0; width: max-content; max-width: 94%; margin: 0; padding: 4px 14px;
-  border-radius: 4px; background: #211a17e0; color: #f1e6cc; text-align: center; pointer-events: none;
-}
+.caption { position: relative; background: #211a17; color: #f1e6cc; line-height: 1.25; text-align: center; }
+.caption p { margin: 0; padding: 3px 10px; }
+.longest { visibility: hidden; }
+.words { position: absolute; inset: 0; align-content: center; }
+.keys { color: #f2c14e; }
+.stage:not(:has(.cursor:focus)) .keys { display: none; }
 
 .no-gpu { position: absolute; inset: 0; display: grid; place-content: center; color: #33271f; font-size: 1.3rem; }
 
@@ -82,8 +82,10 @@ aside .edict { grid-template-columns: 76px 1fr; gap: 12px; align-items: center; 
 @media (max-width: 760px) {
   main { grid-template: minmax(0, 5fr) minmax(0, 4fr) / minmax(0, 1fr); }
   aside { border-left: 0; border-top: 3px double #b98c34; }
-  .hint { bottom: 3px; }
-  .hint, .keys { padding: 1px 8px; font-size: 11px; }
-  .suspect { width: 15px; }
   .label { font-size: 9px; line-height: 12px; padding: 0 3px; }
+}
+
+@media (max-width: 760px), (max-height: 500px) {
+  .caption { font-size: 11px; }
+  .suspect { width: 15px; }
 }

@@ -71,32 +71,36 @@ view Page() {
     on.mousedown={if double_clicks.is_second_half(event) { event.prevent_default() }}
     on.keydown={keyboard.steer(event)}
   >
-    <div
-      class="map"
-      class.on-site={pointer.hovered is not none}
-      on.wheel.prevent={
-        keyboard.give_way()
-        game.move_lens(gestures.wheel(event, always_zooms: true))
-      }
-      on.pointerdown={pointer.press(event)}
-      on.pointermove={pointer.move(event)}
-      on.pointerup={pointer.lift(event)}
-      // A tap is followed by a click, which could land on the question that it has just opened.
-      on.touchend={if game.is_hunting and not pointer.is_for_name { event.prevent_default() }}
-      on.pointerleave={pointer.leave()}
-      on.pointercancel={pointer.cancel(event)}
-    >
-      <canvas
-        role="img"
-        aria-label="A map of the empire, with riders carrying the edict from the capital to ten provinces"
-        on.mount={@screen = element}
-      ></canvas>
-      if @has_gpu == true {
-        <Labels/>
-        <Hint/>
-      }
-      if @has_gpu == false { <p class="no-gpu">"This page needs WebGPU."</p> }
+    <div class="stage">
+      <MapView/>
+      if @has_gpu == true { <Hint/> }
     </div>
     <Panel/>
   </main>
+}
+
+view MapView() {
+  <div
+    class="map"
+    class.on-site={pointer.hovered is not none}
+    on.wheel.prevent={
+      keyboard.give_way()
+      game.move_lens(gestures.wheel(event, always_zooms: true))
+    }
+    on.pointerdown={pointer.press(event)}
+    on.pointermove={pointer.move(event)}
+    on.pointerup={pointer.lift(event)}
+    // A tap is followed by a click, which could land on the question that it has just opened.
+    on.touchend={if game.is_hunting and not pointer.is_for_name { event.prevent_default() }}
+    on.pointerleave={pointer.leave()}
+    on.pointercancel={pointer.cancel(event)}
+  >
+    <canvas
+      role="img"
+      aria-label="A map of the empire, with riders carrying the edict from the capital to ten provinces"
+      on.mount={@screen = element}
+    ></canvas>
+    if @has_gpu == true { <Labels/> }
+    if @has_gpu == false { <p class="no-gpu">"This page needs WebGPU."</p> }
+  </div>
 }

@@ -108,7 +108,7 @@ test "a press that comes a second later, or at once but elsewhere, is a press of
   press(tab, has_mouse, "Send")
   wait(1s)
   press_at(tab, has_mouse, button)
-  expect tab.texts(css(".province h2")) == ["Quince"]
+  expect tab.texts(css(".province h2")) == ["Eastwind"]
 
   tab.click("Lay your own edict")
   wait(1s)

@@ -1,5 +1,5 @@
-// The words that lie over the canvas: the provinces' names, which are buttons, the suspects'
-// marks, the keyboard's cursor and a hint.
+// What lies over the canvas: the provinces' names, which are buttons, the suspects' marks and the
+// keyboard's cursor. The hint is below it.
 import browser
 import shading { clamp, vec2 }
 import ./aim
@@ -38,13 +38,6 @@ view Cursor() {
     on.keydown={keyboard.press(event)}
     on.click={keyboard.click()}
   ></button>
-  <p id="keys" class="keys">
-    if keyboard.drag is none {
-      "The arrows move, Enter clicks, and R drags from here."
-    } else {
-      "The arrows drag, Enter lets go, and Escape gives up."
-    }
-  </p>
 }
 
 fn watch_size(seat: Site, name: HTMLElement) {
@@ -90,6 +83,9 @@ view SuspectMark(house: Site) {
   </svg>
 }
 
+const cursor_keys = "The arrows move, Enter clicks, and R drags from here."
+const drag_keys = "The arrows drag, Enter lets go, and Escape gives up."
+
 pub view Hint() {
   live attended = if keyboard.is_in_use {
     (keyboard.drag, some(keyboard.cursor))
@@ -106,5 +102,15 @@ pub view Hint() {
     (none, none) => hints.about_empire(game.realm)
   }
 
-  <p class="hint" role="status">{@text}</p>
+  // The longest words are there unseen, and keep the strip at one height.
+  <div class="caption">
+    <p class="longest">"{hints.longest(game.atlas)} {cursor_keys}"</p>
+    <p class="words">
+      <span class="hint" role="status">{@text}</span>
+      " "
+      <span id="keys" class="keys">
+        if keyboard.drag is none { {cursor_keys} } else { {drag_keys} }
+      </span>
+    </p>
+  </div>
 }

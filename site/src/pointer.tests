@@ -199,6 +199,8 @@ test "on a zoomed map, a drag along any road changes it just when it ends on the
 test "a finger that's dragged from a province's name pans the map, and leaves no hint behind" {
   set_time_limit(1200s)
   tab = open_undrawn(has_touch_screen: true)
+  tab.resize(1328, 800)  // That's high enough for Quince to show once the map is zoomed.
+  wait(50ms)
   _ = zoom_in(tab)
   box = tab.bounding_box("Quince")
   before = (stocks(tab), chosen(tab), tab.texts(css(".hint")))

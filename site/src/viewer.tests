@@ -10,16 +10,17 @@ import ./paint/tiles
 import ./rules/mosaic { Glaze, Mosaic, side }
 import ./rules/network { Site }
 
+// The canvas is 1008 by 720, with the hint below it.
 pub fn open_world() -> BrowserTab {
   tab = open_blank_tab()
   tab.add_gpu()
-  tab.resize(1328, 720)
+  tab.resize(1328, 761)
   tab.visit("/")
   wait(50ms)
   tab
 }
 
-// The same with nothing drawn, which is much quicker.
+// A page with nothing drawn, which is much quicker.
 pub fn open_undrawn(has_touch_screen: Bool = false) -> BrowserTab {
   tab = open_blank_tab()
   tab.add_gpu()

@@ -3,9 +3,19 @@ import ../court/edicts { Mischief }
 import ../court/empire { Empire }
 import ../court/works { Works }
 import ../court/world { World }
+import ../land/atlas { Atlas }
 import ../land/sites { province_count }
 import ../rules/network { Site }
 import ../rules/routes
+
+const too_many_faulty = "To spoil it, clean another house first."
+
+// No hint in this empire is longer.
+pub fn longest(atlas: Atlas) -> Text {
+  names = atlas.places.map(place => place.name)
+  house = names.max_by(name => name.size) else panic("there are no sites")
+  "{house} {mercy_over(names[1..=province_count])}. {too_many_faulty}"
+}
 
 pub fn about_empire(empire: Empire) -> Text {
   if empire.is_hunting() {
@@ -33,10 +43,12 @@ fn duties_of(empire: Empire, house: Site) -> Text {
     .filter(plan => plan.routes.any(route => route.has(house)))
   at_its_mercy =
     served.filter(plan => plan.routes.size == 1).map(plan => empire.atlas.places[plan.seat].name)
-  if not at_its_mercy.is_empty() { return "has {listed(at_its_mercy)} at its mercy" }
+  if not at_its_mercy.is_empty() { return mercy_over(at_its_mercy) }
   if served.is_empty() { return "is on no route" }
   "copies for {served.size.with_noun("province", "provinces")}"
 }
+
+fn mercy_over(provinces: [Text]) -> Text { "has {listed(provinces)} at its mercy" }
 
 fn listed(names: [Text]) -> Text {
   last = names.size - 1
@@ -47,7 +59,7 @@ fn what_a_click_does(world: World, house: Site, mischief: Mischief) -> Text {
   if world.empire.suspects().has(house) { return "It's a suspect. Click to accuse it." }
   if world.empire.is_hunting() { return "It's not a suspect." }
   if world.empire.mischief.has(house) { return "Click to clean it." }
-  if not world.can_toggle(house) { return "To spoil it, clean another house first." }
+  if not world.can_toggle(house) { return too_many_faulty }
 
   if mischief == :smudge { "Click to smudge it." } else { "Click to hire a forger." }
 }

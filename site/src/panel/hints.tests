@@ -68,3 +68,17 @@ test "during a hunt, a house's hint says whether it's a suspect, and nothing of 
     expect hint.ends_with("is on no route. It's not a suspect.") != one.empire.suspects().has(house)
   }
 }
+
+test "no hint is longer than the one that there's room for, even at a house that all depend on" {
+  var world = World(each(1, 2, 3))
+  for road in world.empire.network.roads.filter(one => one.a == 0)[1..] {
+    world.empire.demolish(road)
+  }
+
+  for house in 20..25 { world.toggle_mischief(house, :smudge) }
+  if each(false, true) { world.start_hunt(great_pass, 7) }
+  room = longest(world.empire.atlas).size
+  sizes =
+    List.filled_by(world.empire.atlas.places.size, site => about_site(world, site, :forgery).size)
+  expect sizes.all(size => size <= room) and sizes.any(size => size > room - 15)
+}
