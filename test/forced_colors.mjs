@@ -66,13 +66,16 @@ function click(name) {
   }, name)
 }
 
-// The color on the screen for each match, at its middle or this many pixels below its bottom edge.
-async function colorsOf(selector, below = null) {
-  await inPage(async () => {
+function settle() {
+  return inPage(async () => {
     await new Promise(requestAnimationFrame)
     await Promise.allSettled(document.getAnimations().map((animation) => animation.finished))
   })
+}
 
+// The color on the screen for each match, at its middle or this many pixels below its bottom edge.
+async function colorsOf(selector, below = null) {
+  await settle()
   const { data } = await send("Page.captureScreenshot")
   return inPage(async (data, selector, below) => {
     const bytes = Uint8Array.from(atob(data), (letter) => letter.charCodeAt(0))
@@ -116,6 +119,29 @@ async function checkWorkshop() {
   assert.deepEqual(await outlined(), [3])
 }
 
+// A color that the page's code sets, and not its style sheet, stands for a glaze or a route.
+function meaningfulColors() {
+  return inPage(() =>
+    [...document.querySelectorAll('[style*="rgb("], [fill]')].flatMap((element) => {
+      const names = [...element.style].filter((name) => name.endsWith("color"))
+      if (element.hasAttribute("fill")) names.push("fill")
+      const shown = getComputedStyle(element)
+      return names.map((name) => `${element.classList} ${name} ${shown.getPropertyValue(name)}`)
+    })
+  )
+}
+
+async function checkMeaningfulColors(scheme) {
+  await setTheme(scheme, "none")
+  await settle()
+  const usual = await meaningfulColors()
+  await setTheme(scheme, "active")
+  await settle()
+  const forced = await meaningfulColors()
+  assert.ok(usual.length >= 8 + 64 * 4)
+  assert.deepEqual(new Set(usual.filter((color, at) => color !== forced[at])), new Set())
+}
+
 try {
   const { targetId } = await send("Target.createTarget", { url: "about:blank" })
   ;({ sessionId } = await send("Target.attachToTarget", { targetId, flatten: true }))
@@ -126,6 +152,7 @@ try {
     await setTheme(scheme, "active")
     await send("Page.navigate", { url: `http://127.0.0.1:${server.address().port}/` })
     await click("Lay your own edict")
+    await checkMeaningfulColors(scheme)
     await checkWorkshop()
   }
 } finally {
