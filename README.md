@@ -4,7 +4,7 @@ An emperor's edict is a small mosaic. Riders carry it out to ten provinces, and 
 
     stet run     # serves it at http://127.0.0.1:8080, for a browser that has WebGPU
     stet prove   # proves the claims
-    stet test    # runs the tests, of which the page's take a few minutes
+    stet test    # runs the tests, of which the page's take a few minutes. Add --scripts for those in test/
 
 - **Click a house** to smudge its copies or to hire a forger, in up to five houses at once. Until you do, a fox goes about smudging one house after another.
 - **Click a province** to see its routes, its last three copies and their vote. Every house that's in one of its bottlenecks is ringed, and has a button in the panel.
@@ -31,6 +31,9 @@ It has a strip of its own below the map, which it shares with the line about the
 The workshop has eight glazes: ivory, gold, vermilion, jade, lapis, sky, soot and ink. Vermilion is in hand when it opens, and a bare tile can't be laid. **Ink** is the very purple that a smudge spills and that the forger's skull stands on. It goes on any number of tiles, like the others. The emperor's own edicts have none.
 
 A tile is right or wrong only by what its edict had there. So purple that the edict has is true: it stains no province, spoils no rider, and counts toward no false tile, bare tile or bad copy. A forger, or a house that you or the fox have smudged, lays the same glazes on the same tiles whatever the edict. Where the edict has that glaze already, no harm is done, though the house still shows as faulty.
+
+### High contrast
+With forced colors, light or dark, each glaze and tile keeps its own color, and so does the line under each copy. The glaze in hand has a thick outline in the theme's color.
 
 ### Bottlenecks and their rings
 For a province with one or two routes, a **bottleneck** is any set of that many houses such that every way to the province goes through one of them. A **bottleneck house** is a house in any such set. A province with three routes, or with none, has no bottleneck houses.
@@ -118,6 +121,7 @@ These proofs are about the empire's rules. What's drawn and listed on the page, 
 - The hunt's secret. Two hunts whose copies agree have the same riders and flags, the same words on the page, and the same picture round the two houses, by day and night. One lot gives the same blot in any house.
 - The hunt's controls, hints, list, advice and score, its marks, arrows and fireworks, and that the fox stays away. After random road works, the suspects are also compared with a model that looks at no copy.
 - Purple on the page: that the eight glazes fit on a row, also at 390 by 800, that true purple colors no land and no robe, and the panel's counts for purple edicts.
+- The colors in a high-contrast theme, which test/forced_colors.mjs has Chromium emulate.
 - That the workshop keeps its tiles, and that a new empire asks before it replaces the player's roads.
 - The picture and the page's words. Tests on a software GPU look for the land, roads, buildings, riders, flags, stains, fog, routes, rings, the fox, night and the fireworks. They tell the three kinds of ring apart, also in a window of 390 by 800. Nothing checks the mist or the foothills, and the page hasn't been tried on a real GPU or a real touch screen.
 

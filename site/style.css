@@ -79,6 +79,14 @@ aside .edict { grid-template-columns: 76px 1fr; gap: 12px; align-items: center; 
 .swatch { min-width: 0; min-height: 0; padding: 0; aspect-ratio: 1; border-radius: 2px; box-shadow: inset 0 0 0 1px #ffffff30; }
 .swatch[aria-pressed="true"] { outline: 2px solid #f1e6cc; outline-offset: 2px; }
 
+/* These colors say which glaze or route a thing is, so a high-contrast theme only draws the lines round them. */
+@media (forced-colors: active) {
+  .swatch, .copy:not(.missing) { forced-color-adjust: none; }
+  .swatch { outline: 0; box-shadow: inset 0 0 0 1px CanvasText; }
+  .swatch[aria-pressed="true"] { outline: 3px solid CanvasText; }
+  .swatch:focus-visible { box-shadow: inset 0 0 0 3px CanvasText, inset 0 0 0 6px Canvas; }
+}
+
 @media (max-width: 760px) {
   main { grid-template: minmax(0, 5fr) minmax(0, 4fr) / minmax(0, 1fr); }
   aside { border-left: 0; border-top: 3px double #b98c34; }
