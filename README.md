@@ -13,9 +13,6 @@ An emperor's edict is a small mosaic. Riders carry it out to ten provinces, and 
 - **With the keyboard,** Tab to the map for a cursor. The arrows move it from site to site, Enter clicks, and R starts a drag, which Enter finishes and Escape gives up.
 - You can also lay an edict of your own, in eight glazes that include the smudge's purple. And you can change the pace, or found a new empire, which asks first if you've changed a road. The workshop keeps the tiles that you lay. Drag open land to pan, and zoom with the wheel, a pinch, or + and -. 0 shows the whole map.
 
-## A question for the owner
-**What should the hidden scribe do to an edict that's purple wherever his blot falls?** Ink would leave his copy true, and a true copy would clear his own house. For now he spills soot on such an edict, so that every rule of the hunt holds as it was. The other way is to let purple hide him. But then the court couldn't trust a true copy of a purple edict without knowing his secret blot, and would have to clear fewer houses.
-
 ## The rules
 ### Presses
 One press does one thing, to what was pressed. A tap, click or drag that begins on the middle of a site or a diamond goes to that site, even where a province's name is beside it or overlaps it. Elsewhere a name chooses its province, and a finger can begin a pan or a pinch on it.
