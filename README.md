@@ -110,7 +110,7 @@ These proofs are about the empire's rules. What's drawn and listed on the page, 
 - When riders set out, with which edict, where they've got to, and the copy in each one's hand. So it's only tested that a flag catches up: after random games, each settles on a plain vote over today's routes and houses.
 - That a new empire has its passes as bottlenecks, and enough stone to be finished.
 - The fox, the mouse, fingers and the keyboard. A pinch on the map zooms, and neither smudges nor builds, even if it begins on a house or a province's name. A drag that's let go over the panel does nothing, the arrows reach every site, and a click on a house does what its hint says.
-- That a press on a site's middle goes to the site, and one elsewhere on a name to its province, on small maps too. A finger tries every diamond of the first empire in four windows.
+- That a press on a site's middle goes to the site, and one elsewhere on a name to its province, on small maps too. A finger tries every diamond of the first empire in four windows, and what's at each middle is worked out for 30 empires.
 - That a second press on any button that closes a dialog changes nothing, whether the map or the panel is behind it.
 - Which site the hint is about, after random moves of the mouse, the wheel, the keys and the window.
 - That the hint is clear of the whole map and doesn't move it, in windows from 320 by 568 to 1920 by 1080.
