@@ -1,4 +1,5 @@
 # Reviews
+The four bugs below have since been fixed, and so has the hint that hid the foot of the map. The owner has chosen soot for a purple edict.
 
 ## 2027-01-09, of a2fa417
 The review found two bugs, both in how a press reaches the map. It found none in the routes, the vote, the hunt's reasoning or purple edicts.
