@@ -4,12 +4,11 @@ import shading { Vec2, direction, sin }
 import test_tabs { BrowserTab, TestColor, css, open_tab, wait }
 import ./court/edicts
 import ./court/rings { Strength }
-import ./land/sites { great_pass }
-import ./court/world { World }
 import ./land/course { Course }
+import ./land/sites { great_pass }
 import ./land/surveyor
 import ./land/terrain { Terrain }
-import ./lots { Lots }
+import ./lots { falling_on }
 import ./paint/drifters
 import ./paint/fireworks
 import ./paint/flags
@@ -18,11 +17,14 @@ import ./paint/riders { Horseman }
 import ./paint/scenery
 import ./rules/mosaic { Mosaic }
 import ./rules/network { Site }
-import ./viewer {
-  click_on, skip_ahead, is_gray, is_purple, color_at, glaze_at, is_gold, is_paving, is_red,
-  is_slate, is_water, mosaic_at, open_world, is_orange, point_to, drag_to, route_color, is_dark_red,
-  drag_between, site_named, hiding_in, open_undrawn, pass_time, on_canvas,
+import ./testing/empires { site_named }
+import ./testing/hands { click_on, drag_between, drag_to, point_to }
+import ./testing/pixels {
+  color_at, glaze_at, is_dark_red, is_gold, is_gray, is_orange, is_paving, is_purple, is_red,
+  is_slate, is_water, mosaic_at, route_color,
 }
+import ./testing/places { on_canvas }
+import ./testing/tabs { open_undrawn, open_world, pass_time, skip_ahead }
 
 with test_tabs
 
@@ -500,7 +502,7 @@ test "finishing every province sets off fireworks, and a new empire starts over"
 }
 
 test "a hunt that starts while paused leaves no fox and no purple house, and seals the scrolls"
-    with Lots = hiding_in("Green Drum House") {
+    with Lots = falling_on("Green Drum House") {
   set_time_limit(1200s)
   tab = open_undrawn()
   var world = World(1)
@@ -593,7 +595,7 @@ fn marked(tab: BrowserTab) -> List<Text> {
 }
 
 test "on a phone, a suspect shows both its mark and its ring, and a cleared house only its ring"
-    with Lots = hiding_in("Red Plum House") {
+    with Lots = falling_on("Red Plum House") {
   set_time_limit(1200s)
   tab = open_undrawn()
   tab.resize(390, 800)
@@ -634,7 +636,7 @@ fn has_fireworks(tab: BrowserTab, house: Vec2) -> Bool {
 }
 
 test "arrows point out his house until another is spoiled, with fireworks only if he's caught"
-    with Lots = hiding_in("Gray Hare House") {
+    with Lots = falling_on("Gray Hare House") {
   set_time_limit(1200s)
   (tab, atlas) = (open_undrawn(), World(1).empire.atlas)
   (accused, is_caught) = each(("Gray Hare House", true), ("Blue Carp House", false))
@@ -657,7 +659,7 @@ test "arrows point out his house until another is spoiled, with fireworks only i
 }
 
 test "the end of a hunt is brought into view, on a zoomed map and in a phone's panel"
-    with Lots = hiding_in("Gray Hare House") {
+    with Lots = falling_on("Gray Hare House") {
   set_time_limit(1200s)
   tab = open_undrawn()
   tab.resize(390, 800)

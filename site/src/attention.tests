@@ -6,7 +6,10 @@ import ./court/world { World }
 import ./land/sites { great_pass }
 import ./panel/hints
 import ./rules/network { Site }
-import ./viewer { drag_to, lens_of, open_paused, point_to, site_named }
+import ./testing/empires { site_named }
+import ./testing/hands { drag_to, point_to }
+import ./testing/places { lens_of }
+import ./testing/tabs { open_paused }
 
 with test_tabs
 

@@ -2,13 +2,15 @@
 import test_tabs { BrowserTab, css, wait }
 import ./court/world { World }
 import ./land/sites { great_pass }
-import ./lots { Lots }
-import ./viewer { click_at, click_on, hiding_in, middle_of, open_paused, tap_at }
+import ./lots { Lots, falling_on }
+import ./testing/hands { click_at, click_on, tap_at }
+import ./testing/places { middle_of }
+import ./testing/tabs { open_paused }
 
 with test_tabs
 
 test "a double click on Accuse leaves the hunt's end on show, and a later click still smudges"
-    with Lots = hiding_in("Silver Bell House") {
+    with Lots = falling_on("Silver Bell House") {
   set_time_limit(1200s)
   tab = open_paused(1920, 1080)
   for step in ["Hunt a hidden scribe", "Thunder Pass"] { tab.click(step) }

@@ -5,9 +5,10 @@ import ./court/works
 import ./court/world { World }
 import ./land/atlas { Atlas }
 import ./land/sites { great_pass }
-import ./lots { Lots }
+import ./lots { Lots, falling_on }
 import ./panel/hints
-import ./viewer { hiding_in, open_undrawn, site_named }
+import ./testing/empires { site_named }
+import ./testing/tabs { open_undrawn }
 
 with test_tabs
 
@@ -115,7 +116,7 @@ test "a half-dragged road is dropped with the focus, and a new empire's cursor i
 }
 
 test "Enter accuses a suspect after asking, and does nothing on any other house"
-    with Lots = hiding_in("Needle Pass") {
+    with Lots = falling_on("Needle Pass") {
   set_time_limit(1200s)
   (tab, atlas) = (open_undrawn(), World(1).empire.atlas)
   tab.press_in("Pause", "enter")

@@ -1,9 +1,11 @@
 // These tests press small maps, where the provinces' names crowd the sites.
 import test_tabs { BoundingBox, BrowserTab, css, wait }
-import ./court/works
 import ./court/world { World }
 import ./land/sites { great_pass }
-import ./viewer { click_at, middle_of, on_canvas, open_paused, site_named, tap_at }
+import ./testing/empires { site_named }
+import ./testing/hands { click_at, tap_at }
+import ./testing/places { middle_of, on_canvas }
+import ./testing/tabs { open_paused }
 
 with test_tabs
 

@@ -5,7 +5,10 @@ import ./court/world { World }
 import ./land/course { Course }
 import ./land/surveyor
 import ./land/terrain { map_size }
-import ./viewer { click_on, drag_between, on_canvas, open_paused, point_to, site_named }
+import ./testing/empires { site_named }
+import ./testing/hands { click_on, drag_between, point_to }
+import ./testing/places { on_canvas }
+import ./testing/tabs { open_paused }
 
 with test_tabs
 

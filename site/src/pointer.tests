@@ -1,9 +1,9 @@
 // These tests play the page with fingers or a mouse, and read what came of it from the panel.
-import shading { Vec2, vec2 }
 import test_tabs { BrowserTab, css, wait }
 import ./court/world { World }
 import ./lens { Lens }
-import ./viewer { on_canvas, open_undrawn }
+import ./testing/places { on_canvas }
+import ./testing/tabs { open_undrawn }
 
 with test_tabs
 

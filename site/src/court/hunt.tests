@@ -2,11 +2,11 @@ import random
 import ../land/sites { great_pass }
 import ../land/surveyor
 import ../rules/mosaic { Glaze, Mosaic }
-import ../viewer { site_named }
+import ../testing/empires { site_named }
+import ./edicts
 import ./empire { Empire }
 import ./works
 import ./world { World }
-import ./edicts
 
 // The first empire, as the page opens, with a scribe just hidden in this house.
 fn hiding_in(name: Str) -> Empire {

@@ -1,5 +1,5 @@
 import ../land/surveyor
-import ../viewer { site_named }
+import ../testing/empires { site_named }
 
 // The names of the houses that have this ring while a province is chosen, in alphabetical order.
 fn ringed(empire: Empire, chosen: Str, wanted: Strength) -> List<Text> {

@@ -3,10 +3,11 @@ import shading { vec2 }
 import test_tabs { BrowserTab, css, open_tab, wait }
 import ../court/world { World }
 import ../land/terrain { map_size }
-import ../lots { Lots }
-import ../viewer {
-  click_on, on_canvas, site_named, hiding_in, drag_between, open_undrawn, pass_time,
-}
+import ../lots { Lots, falling_on }
+import ../testing/empires { site_named }
+import ../testing/hands { click_on, drag_between }
+import ../testing/places { on_canvas }
+import ../testing/tabs { open_undrawn, pass_time }
 
 with test_tabs
 
@@ -21,7 +22,7 @@ fn suspects_in(tab: BrowserTab) -> List<Text> {
 fn results_in(tab: BrowserTab) -> List<Text> { tab.texts(css(".score, .outcome")) }
 
 test "a hunt's controls take the place of mischief's, until the player gives up"
-    with Lots = hiding_in("Needle Pass") {
+    with Lots = falling_on("Needle Pass") {
   tab = open_tab("/")
   old_controls = ["Smudge", "Forge", "Let the fox do the smudging", "1 of 5 faulty", start]
   expect old_controls.all(label => tab.is_visible(label)) and results_in(tab).is_empty()
@@ -80,7 +81,7 @@ test "a hunt needs a route" {
 }
 
 test "two suspects that ride together are listed, and a new road tells them apart"
-    with Lots = hiding_in("Black Drum House") {
+    with Lots = falling_on("Black Drum House") {
   set_time_limit(1200s)
   tab = open_undrawn()
   tab.click(start)
@@ -102,7 +103,7 @@ test "two suspects that ride together are listed, and a new road tells them apar
 }
 
 test "an all-purple edict that's sent during a hunt doesn't save him"
-    with Lots = hiding_in("Gray Hare House") {
+    with Lots = falling_on("Gray Hare House") {
   set_time_limit(1200s)
   tab = open_undrawn()
   for step in ["Pause", start, "Lay your own edict", "ink", "Fill", "Send", "Play"] {
@@ -140,7 +141,7 @@ fn click_house(tab: BrowserTab, name: Str) {
 }
 
 test "a click on the last suspect catches him, if the player is sure"
-    with Lots = hiding_in("Green Drum House") {
+    with Lots = falling_on("Green Drum House") {
   set_time_limit(1200s)
   tab = open_undrawn()
   tab.click(start)
@@ -167,7 +168,7 @@ test "a click on the last suspect catches him, if the player is sure"
 }
 
 test "either button for the wrong suspect lets him escape, and a cleared house's is disabled"
-    with Lots = hiding_in("Gray Hare House") {
+    with Lots = falling_on("Gray Hare House") {
   set_time_limit(1200s)
   tab = open_undrawn()
   tab.click(start)
@@ -192,7 +193,7 @@ test "either button for the wrong suspect lets him escape, and a cleared house's
 }
 
 test "a house that's cleared while the player is asked isn't accused"
-    with Lots = hiding_in("Gray Hare House") {
+    with Lots = falling_on("Gray Hare House") {
   set_time_limit(1200s)
   tab = open_undrawn()
   tab.click(start)

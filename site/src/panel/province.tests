@@ -5,7 +5,8 @@ import ../court/world { World }
 import ../land/sites { great_pass }
 import ../land/surveyor
 import ../rules/network { Road }
-import ../viewer { click_on, drag_between, open_undrawn }
+import ../testing/hands { click_on, drag_between }
+import ../testing/tabs { open_undrawn }
 
 with test_tabs
 

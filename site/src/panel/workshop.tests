@@ -1,7 +1,9 @@
 import test_tabs { BrowserTab, css, open_tab, wait }
 import ../court/edicts { Mischief }
 import ../court/world { World }
-import ../viewer { click_on, open_undrawn, pass_time, site_named }
+import ../testing/empires { site_named }
+import ../testing/hands { click_on }
+import ../testing/tabs { open_undrawn, pass_time }
 
 with test_tabs
 
