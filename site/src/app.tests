@@ -17,8 +17,8 @@ import ./paint/riders { Horseman }
 import ./paint/scenery
 import ./rules/mosaic { Mosaic }
 import ./rules/network { Site }
-import ./testing/empires { site_named }
-import ./testing/hands { click_on, drag_between, drag_to, point_to }
+import ./testing/empires { site_named, spot_of }
+import ./testing/hands { click_on, drag_between, mouse, point_to, sketch_road }
 import ./testing/pixels {
   color_at, glaze_at, is_dark_red, is_gold, is_gray, is_orange, is_paving, is_purple, is_red,
   is_slate, is_water, mosaic_at, route_color,
@@ -210,7 +210,7 @@ test "choosing a province colors each of its routes, and rings its bottleneck" {
 // The ring that's painted round a house of the first empire: all red, dark red, or dashed.
 fn ring_round(tab: BrowserTab, name: Str) -> Strength? {
   atlas = World(1).empire.atlas
-  colors = colors_round(tab, atlas.at(site_named(atlas, name)))
+  colors = colors_round(tab, spot_of(atlas, name))
   if colors.all(is_red) { return :bold }
   if colors.count(is_dark_red) >= 18 { return :middling }
   if colors.count(is_red) >= 7 { :faint } else { none }
@@ -292,7 +292,7 @@ test "a drag sketches a road over the mountains, builds it, and tears it up" {
   course = Course.between(atlas, trail.a, trail.b)
   expect colors_along(tab, course).count(color => is_paving(color) or is_gold(color)) == 0
 
-  drag_to(tab, course.from, course.to)
+  sketch_road(tab, course.from, course.to)
   expect colors_along(tab, course).count(is_gold) >= 4
   expect tab.texts(css(".hint")) == ["Let go to build this road, for {trail.cost} stone."]
   tab.pointer_up()
@@ -301,7 +301,7 @@ test "a drag sketches a road over the mountains, builds it, and tears it up" {
   expect colors_along(tab, course).count(is_paving) >= 7
   expect tab.texts(css(".stock")) == ["1 of 5 faulty", "{stone - trail.cost} in store"]
 
-  drag_to(tab, course.to, course.from)
+  sketch_road(tab, course.to, course.from)
   expect colors_along(tab, course).count(is_red) >= 4
   tab.pointer_up()
   wait(300ms)
@@ -339,10 +339,7 @@ test "the wheel zooms in, a drag on open land pans, and 0 shows the whole map ag
   zoomed = tab.bounding_box(name)
   expect zoomed.y > before.y + 20.0
 
-  tab.point_at(css("canvas"), 900.0, 700.0)
-  tab.pointer_down()
-  tab.point_at(css("canvas"), 850.0, 670.0)
-  tab.pointer_up()
+  mouse.drag(tab, vec2(900, 700), vec2(850, 670))
   wait(20ms)
   panned = tab.bounding_box(name)
   expect (panned.x - zoomed.x + 50.0).abs() < 1.0 and (panned.y - zoomed.y + 30.0).abs() < 1.0
@@ -514,7 +511,7 @@ test "a hunt that starts while paused leaves no fox and no purple house, and sea
   skip_ahead(tab, 1s)
   expect not is_orange(color_at(tab, (world.fox else panic("there's no fox")).at + vec2(-3, -9)))
   expect is_slate(color_at(tab, atlas.at(great_pass) - vec2(0, 15)))
-  expect is_slate(color_at(tab, atlas.at(site_named(atlas, "Green Drum House")) - vec2(0, 5)))
+  expect is_slate(color_at(tab, spot_of(atlas, "Green Drum House") - vec2(0, 5)))
   expect mosaic_at(tab, atlas.places[2].flag()).tiles.has(:ink)
 
   // Even those who carry the fox's blot wear red, under a scroll's seal.
@@ -587,8 +584,8 @@ test "two houses that the copies can't tell apart give the same page and picture
 fn marked(tab: BrowserTab) -> List<Text> {
   boxes = tab.bounding_boxes(css(".suspect"))
   under_a_mark = World(1).empire.atlas.places.filter(place => {
-    (x, y) = on_canvas(tab, place.at - vec2(0, 10))
-    boxes.any(box => box.x < x < box.x + box.width and box.y < y < box.y + box.height)
+    at = on_canvas(tab, place.at - vec2(0, 10))
+    boxes.any(box => box.x < at.x < box.x + box.width and box.y < at.y < box.y + box.height)
   })
 
   under_a_mark.map(place => place.name).sorted()
@@ -640,11 +637,11 @@ test "arrows point out his house until another is spoiled, with fireworks only i
   set_time_limit(1200s)
   (tab, atlas) = (open_undrawn(), World(1).empire.atlas)
   (accused, is_caught) = each(("Gray Hare House", true), ("Blue Carp House", false))
-  house = atlas.at(site_named(atlas, "Gray Hare House"))
+  house = spot_of(atlas, "Gray Hare House")
   tab.click("Hunt a hidden scribe")
   pass_time(tab, 1m)
   tab.click("Pause")
-  click_on(tab, atlas.at(site_named(atlas, accused)))
+  click_on(tab, spot_of(atlas, accused))
   tab.click("Accuse")
   skip_ahead(tab, 1s)
   expect has_fireworks(tab, house) == is_caught

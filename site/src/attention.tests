@@ -6,21 +6,23 @@ import ./court/world { World }
 import ./land/sites { great_pass }
 import ./panel/hints
 import ./rules/network { Site }
-import ./testing/empires { site_named }
-import ./testing/hands { drag_to, point_to }
+import ./testing/empires { spot_of }
+import ./testing/hands { mouse, point_to, sketch_road }
 import ./testing/places { lens_of }
+import ./testing/readings { hint_in }
 import ./testing/tabs { open_paused }
 
 with test_tabs
-
-fn hint_in(tab: BrowserTab) -> Text { tab.texts(css(".hint"))[0] }
 
 test "when the wheel moves the map under a still mouse, a click smudges the house in the hint" {
   set_time_limit(1200s)
   (tab, atlas) = (open_paused(1328, 720), World(1).empire.atlas)
   for _ in 0..2 { tab.press("+") }
-  at = lens_of(tab, atlas).to_canvas(atlas.at(site_named(atlas, "Black Drum House")))
-  tab.point_at(css("canvas"), at.x, at.y)
+  mouse.move_to(
+    tab,
+    lens_of(tab, atlas).to_canvas(spot_of(atlas, "Black Drum House")),
+    on: "canvas",
+  )
   expect hint_in(tab).starts_with("Black Drum House")
   for _ in 0..6 { tab.scroll_by(css("canvas"), 0.0, 400.0) }
   wait(2s)
@@ -61,10 +63,10 @@ fn site_in_hint(tab: BrowserTab, world: World) -> Site? {
 test "after any moves, the hint is about the site at the mouse or the cursor, whichever was used last" {
   set_time_limit(1200s)
   tab = open_paused(1328, 720)
-  var world = World(1), rng = random.new(each(1, 2)), mouse = vec2(300, 300), follows_cursor = false
+  var world = World(1), rng = random.new(each(1, 2)), aimed = vec2(300, 300), follows_cursor = false
   world.send_fox_away()
   atlas = copy world.empire.atlas
-  tab.point_at(css("main"), mouse.x, mouse.y)
+  mouse.move_to(tab, aimed, on: "main")
   for _ in 0..60 {
     has_focus = tab.is_focused(css(".cursor"))
     match rng.choice(Move.all) else panic("no move") {
@@ -72,13 +74,13 @@ test "after any moves, the hint is about the site at the mouse or the cursor, wh
         // It stays within the smallest map that the window will have.
         lens = lens_of(tab, atlas)
         spots = atlas.places.map(place => lens.to_canvas(place.middle()))
-        mouse = rng.choice(spots.filter(at => 0 < at.x < 800 and 0 < at.y < 550 and at != mouse))
+        aimed = rng.choice(spots.filter(at => 0 < at.x < 800 and 0 < at.y < 550 and at != aimed))
           else panic("no site shows")
-        tab.point_at(css("main"), mouse.x, mouse.y)
+        mouse.move_to(tab, aimed, on: "main")
         follows_cursor = false
       }
       :wheel => {
-        tab.point_at(css("main"), mouse.x, mouse.y)  // Otherwise the step would move the mouse.
+        mouse.move_to(tab, aimed, on: "main")  // Otherwise the step would move the mouse.
         tab.scroll_by(css("main"), 0.0, if rng.below(2) == 0 { -200.0 } else { 300.0 })
         follows_cursor = false
       }
@@ -105,7 +107,7 @@ test "after any moves, the hint is about the site at the mouse or the cursor, wh
     } else {
       lens = lens_of(tab, atlas)
       for site, place in atlas.places {
-        pixels = (lens.to_canvas(place.middle()) - mouse).length()
+        pixels = (lens.to_canvas(place.middle()) - aimed).length()
         if pixels < 5 { expect named == site }
         if pixels > place.radius() * lens.scale() + 10 { expect named != site }
       }
@@ -151,7 +153,7 @@ test "a drag's hint and its road go by where the mouse is now, even if the curso
   expect hint_in(tab).starts_with("Thunder Pass")
 
   // The zoom leaves the mouse over open land.
-  drag_to(tab, atlas.at(great_pass), atlas.at(site_named(atlas, "Old Ox House")))
+  sketch_road(tab, atlas.at(great_pass), spot_of(atlas, "Old Ox House"))
   expect hint_in(tab).starts_with("Let go to tear up")
   for _ in 0..2 { tab.press("+") }
   expect not hint_in(tab).starts_with("Let go")

@@ -1,9 +1,10 @@
 // These tests press a dialog's buttons twice, and look at what was behind them.
+import shading { vec2 }
 import test_tabs { BrowserTab, css, wait }
 import ./court/world { World }
 import ./land/sites { great_pass }
 import ./lots { Lots, falling_on }
-import ./testing/hands { click_at, click_on, tap_at }
+import ./testing/hands { click_on, finger, mouse }
 import ./testing/places { middle_of }
 import ./testing/tabs { open_paused }
 
@@ -21,7 +22,7 @@ test "a double click on Accuse leaves the hunt's end on show, and a later click 
     button = middle_of(tab.bounding_box("Accuse"))
     tab.click("Accuse")
     wait(120ms)
-    click_at(tab, button)
+    mouse.press(tab, button)
   }
 
   expect tab.texts(css(".province h2, .faulty, .score, .outcome")) == [
@@ -67,19 +68,11 @@ const ways_out: List<(List<Text>, Text)> = [
   (["Hunt a hidden scribe", "New empire"], "Found a new one"),
 ]
 
-fn press(tab: BrowserTab, has_mouse: Bool, button: Str) {
-  if has_mouse { tab.click(button) } else { tab.tap(button) }
-}
-
-fn press_at(tab: BrowserTab, has_mouse: Bool, at: (F64, F64)) {
-  if has_mouse { click_at(tab, at) } else { tap_at(tab, at) }
-}
-
 // In the smaller windows some of the buttons lie over the panel's own.
 test "whatever is behind a button that closes a dialog, a second press changes nothing" {
   set_time_limit(1200s)
-  (width, height, has_mouse) =
-    each((1328, 720, true), (844, 390, true), (844, 390, false), (390, 800, false))
+  (width, height, hand) =
+    each((1328, 720, mouse), (844, 390, mouse), (844, 390, finger), (390, 800, finger))
   tab = open_paused(width, height)
   for (steps, button) in ways_out {
     for step in steps {
@@ -88,14 +81,14 @@ test "whatever is behind a button that closes a dialog, a second press changes n
     }
 
     tab.focus(button)  // In a low window, that scrolls to it.
-    (x, y) = middle_of(tab.bounding_box(button))
-    press(tab, has_mouse, button)
+    middle = middle_of(tab.bounding_box(button))
+    hand.press_button(tab, button)
     after_one = (tab.screen(), tab.texts(css(":focus")))
     expect tab.count(css("dialog")) == 0
 
     // No hand is quite steady.
     wait(400ms)
-    press_at(tab, has_mouse, if has_mouse { (x + 2.0, y - 1.0) } else { (x + 12.0, y - 8.0) })
+    hand.press(tab, middle + (if hand == mouse { vec2(2, -1) } else { vec2(12, -8) }), on: "main")
     wait(1s)
     expect (tab.screen(), tab.texts(css(":focus"))) == after_one
   }
@@ -103,18 +96,18 @@ test "whatever is behind a button that closes a dialog, a second press changes n
 
 test "a press that comes a second later, or at once but elsewhere, is a press of its own" {
   set_time_limit(1200s)
-  (tab, has_mouse) = (open_paused(1328, 720), each(true, false))
+  (tab, hand) = (open_paused(1328, 720), each(mouse, finger))
   tab.click("Lay your own edict")
   wait(1s)
   button = middle_of(tab.bounding_box("Send"))
-  press(tab, has_mouse, "Send")
+  hand.press_button(tab, "Send")
   wait(1s)
-  press_at(tab, has_mouse, button)
+  hand.press(tab, button)
   expect tab.texts(css(".province h2")) == ["Eastwind"]
 
   tab.click("Lay your own edict")
   wait(1s)
-  press(tab, has_mouse, "Send")
-  press_at(tab, has_mouse, middle_of(tab.bounding_box("Tealeaf")))
+  hand.press_button(tab, "Send")
+  hand.press(tab, middle_of(tab.bounding_box("Tealeaf")))
   expect tab.texts(css(".province h2")) == ["Tealeaf"]
 }

@@ -8,11 +8,10 @@ import ./land/sites { great_pass }
 import ./lots { Lots, falling_on }
 import ./panel/hints
 import ./testing/empires { site_named }
+import ./testing/readings { standing, standing_of }
 import ./testing/tabs { open_undrawn }
 
 with test_tabs
-
-fn stocks(tab: BrowserTab) -> List<Text> { tab.texts(css(".stock")) }
 
 // Presses whichever arrow points most nearly at the site, until the cursor is on it.
 fn walk_to(tab: BrowserTab, atlas: Atlas, goal: Site) {
@@ -38,18 +37,19 @@ test "the keyboard can clean a house that's no bottleneck, and tear up a road" {
   tab = open_undrawn()
   empire = World(1).empire
   tab.press_in(css("button.primary"), "enter")
-  expect stocks(tab) == ["1 of 5 faulty", "73 in store"] and not tab.is_visible("Thunder Pass")
+  expect standing(tab) == ["Longmillet", "1 of 5 faulty", "73 in store"]
+    and not tab.is_visible("Thunder Pass")
 
   tab.press_in(empire.atlas.places[1].name, "shift+tab")
   walk_to(tab, empire.atlas, great_pass)
   tab.press("enter")
-  expect stocks(tab) == ["0 of 5 faulty", "73 in store"]
+  expect standing(tab) == ["Longmillet", "0 of 5 faulty", "73 in store"]
 
   road = empire.network.roads.first_where(one => one.a == great_pass) else panic("no road")
   tab.press("r")
   walk_to(tab, empire.atlas, road.b)
   tab.press("enter")
-  expect stocks(tab) == ["0 of 5 faulty", "{73 + road.cost} in store"]
+  expect standing(tab) == ["Longmillet", "0 of 5 faulty", "{73 + road.cost} in store"]
 }
 
 test "+ and 0 zoom the map while a button has the focus" {
@@ -95,9 +95,7 @@ test "on a zoomed map, the keys do to any site or trail what a click or a drag w
       }
     }
 
-    (faulty, stone) = (world.empire.mischief.size, world.empire.network.stone)
-    expect stocks(tab) == ["{faulty} of 5 faulty", "{stone} in store"]
-    expect tab.texts(css(".province h2")) == [atlas.places[chosen].name]
+    expect standing(tab) == standing_of(world, chosen)
   }
 }
 

@@ -1,19 +1,18 @@
 // These tests press small maps, where the provinces' names crowd the sites.
+import shading { Vec2 }
 import test_tabs { BoundingBox, BrowserTab, css, wait }
 import ./court/world { World }
 import ./land/sites { great_pass }
-import ./testing/empires { site_named }
-import ./testing/hands { click_at, tap_at }
+import ./testing/empires { spot_of }
+import ./testing/hands { finger, mouse }
 import ./testing/places { middle_of, on_canvas }
+import ./testing/readings { standing, standing_of }
 import ./testing/tabs { open_paused }
 
 with test_tabs
 
-// The chosen province, the count of faulty houses and the stone.
-fn standing(tab: BrowserTab) -> List<Text> { tab.texts(css(".province h2, .stock")) }
-
 // The name of each suspect in the first empire, and the middle of its diamond.
-fn diamonds(tab: BrowserTab) -> List<(Text, (F64, F64))> {
+fn diamonds(tab: BrowserTab) -> List<(Text, Vec2)> {
   var world = World(1)
   world.start_hunt(great_pass, 7)
   (suspected, boxes) = (world.empire.suspects(), tab.bounding_boxes(css(".suspect")))
@@ -30,9 +29,9 @@ test "a tap on the middle of any diamond asks about its house, and so does a cli
   tab.click("Hunt a hidden scribe")
   expect diamonds(tab).size == 43
   for (name, middle) in diamonds(tab) {
-    for has_mouse in [false, true] {
-      if has_mouse and name != "Black Moth House" { continue }
-      if has_mouse { click_at(tab, middle) } else { tap_at(tab, middle) }
+    for hand in [finger, mouse] {
+      if hand == mouse and name != "Black Moth House" { continue }
+      hand.press(tab, middle)
       wait(600ms)
       expect tab.texts(css("dialog h2")) == ["Accuse {name}?"]
       tab.tap("Keep hunting")
@@ -50,14 +49,14 @@ test "on a phone, a tap on any house smudges or cleans it, and one on a name onl
   expect houses.size == 73
   for house in houses {
     for faulty in [1, 0] {
-      tap_at(tab, on_canvas(tab, house.at))
+      finger.press(tab, on_canvas(tab, house.at))
       expect standing(tab) == ["Longmillet", "{faulty} of 5 faulty", "105 in store"]
       wait(1s)
     }
   }
 
   for seat in atlas.places[1..great_pass] {
-    tap_at(tab, middle_of(tab.bounding_box(seat.name)))
+    finger.press(tab, middle_of(tab.bounding_box(seat.name)))
     expect standing(tab) == [seat.name, "0 of 5 faulty", "105 in store"]
   }
 }
@@ -70,46 +69,16 @@ test "on a phone, a finger drags a road from a seat, or from a house beside a na
     ("Gray Hare House", "Cinnabar", 105),
     ("Gray Hare House", "Blue Carp House", 109),
   ] {
-    (from_x, from_y) = on_canvas(tab, atlas.at(site_named(atlas, from)))
-    (to_x, to_y) = on_canvas(tab, atlas.at(site_named(atlas, to)))
-    tab.finger_down(css(".map"), from_x, from_y)
-    tab.finger_move(css(".map"), to_x, to_y)
-    tab.finger_up()
+    finger.drag(tab, on_canvas(tab, spot_of(atlas, from)), on_canvas(tab, spot_of(atlas, to)))
     expect standing(tab) == ["Longmillet", "0 of 5 faulty", "{stone} in store"]
   }
 }
 
-// Goes down at one point of the window, and comes up at another or at the same one.
-fn stroke(tab: BrowserTab, has_mouse: Bool, from: (F64, F64), to: (F64, F64)) {
-  if has_mouse {
-    tab.point_at(css("main"), from.0, from.1)
-    tab.pointer_down()
-    if to != from { tab.point_at(css("main"), to.0, to.1) }
-    tab.pointer_up()
-  } else {
-    tab.finger_down(css("main"), from.0, from.1)
-    if to != from { tab.finger_move(css("main"), to.0, to.1) }
-    tab.finger_up()
-  }
-}
-
-fn distance(one: (F64, F64), other: (F64, F64)) -> F64 {
-  ((one.0 - other.0).powi(2) + (one.1 - other.1).powi(2)).sqrt()
-}
-
-fn standing_of(world: World, chosen: Int) -> List<Text> {
-  [
-    world.empire.atlas.places[chosen].name,
-    "{world.empire.mischief.size} of 5 faulty",
-    "{world.empire.network.stone} in store",
-  ]
-}
-
 test "a press on any site's middle goes to the site, and one elsewhere on a name to its province" {
   set_time_limit(1200s)
-  (width, height, has_mouse) = each((360, 640, false), (800, 360, false), (360, 640, true))
+  (width, height, hand) = each((360, 640, finger), (800, 360, finger), (360, 640, mouse))
   tab = open_paused(width, height)
-  var world = World(1), chosen = 2
+  var world = World(1), chosen: Site = 2
   world.send_fox_away()
   atlas = copy world.empire.atlas
   (middles, names) =
@@ -117,7 +86,7 @@ test "a press on any site's middle goes to the site, and one elsewhere on a name
 
   var crowded = 0
   for site, middle in middles {
-    reach = BoundingBox { x: middle.0 - 12.0, y: middle.1 - 12.0, width: 24.0, height: 24.0 }
+    reach = BoundingBox { x: middle.x - 12, y: middle.y - 12, width: 24.0, height: 24.0 }
     if not names.any(name => name.overlaps(reach)) { continue }
     crowded += 1
     road = world.empire.network.roads.first_where(one => one.a == site or one.b == site)
@@ -125,10 +94,10 @@ test "a press on any site's middle goes to the site, and one elsewhere on a name
 
     // The second turn undoes the first.
     for _ in 0..2 {
-      stroke(tab, has_mouse, middle, middle)
+      hand.press(tab, middle)
       if world.empire.network.is_seat(site) { chosen = site }
       if world.empire.network.is_house(site) { world.toggle_mischief(site, :smudge) }
-      stroke(tab, has_mouse, middle, middles[other])
+      hand.drag(tab, middle, middles[other])
       works.between(world.empire, site, other).carry_out(edit world.empire)
       expect standing(tab) == standing_of(world, chosen)
     }
@@ -138,10 +107,10 @@ test "a press on any site's middle goes to the site, and one elsewhere on a name
   var on_names = 0
   for share in [0.05, 0.25, 0.5, 0.75, 0.95] {
     for index, name in names {
-      at = (name.x + name.width * share, name.y + name.height / 2.0)
-      if middles.any(middle => distance(middle, at) < 9.0) { continue }
+      at = vec2(F32(name.x + name.width * share), middle_of(name).y)
+      if middles.any(middle => (middle - at).length() < 9) { continue }
       on_names += 1
-      stroke(tab, has_mouse, at, at)
+      hand.press(tab, at)
       expect standing(tab) == standing_of(world, index + 1)
     }
   }
@@ -160,7 +129,7 @@ test "in new empires too, a finger on each diamond near a name asks about a hous
     var asked = Set<Text>()
     for box in crowded {
       wait(600ms)
-      tap_at(tab, middle_of(box))
+      finger.press(tab, middle_of(box))
       wait(600ms)
       for question in tab.texts(css("dialog h2")) { asked.add(question) }
       tab.press("escape")

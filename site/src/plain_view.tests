@@ -8,14 +8,15 @@ import ./land/terrain { map_size }
 import ./testing/empires { site_named }
 import ./testing/hands { click_on, drag_between, point_to }
 import ./testing/places { on_canvas }
+import ./testing/readings { hint_in }
 import ./testing/tabs { open_paused }
 
 with test_tabs
 
 // The part of the window that shows this rectangle of the map.
 fn box_of(tab: BrowserTab, top_left: Vec2, bottom_right: Vec2) -> BoundingBox {
-  ((x, y), (right, bottom)) = (on_canvas(tab, top_left), on_canvas(tab, bottom_right))
-  BoundingBox { x, y, width: right - x, height: bottom - y }
+  (from, to) = (on_canvas(tab, top_left), on_canvas(tab, bottom_right))
+  BoundingBox { x: from.x, y: from.y, width: to.x - from.x, height: to.y - from.y }
 }
 
 fn is_inside(inner: BoundingBox, outer: BoundingBox) -> Bool {
@@ -107,7 +108,7 @@ test "in any window, neither the longest hint nor the shortest covers the map, o
     for (key, ending) in [("right", "another house first."), ("left", "every edict begins.")] {
       tab.press(key)
       wait(500ms)
-      expect tab.texts(css(".hint"))[0].ends_with(ending) and tab.is_visible(css(".keys"))
+      expect hint_in(tab).ends_with(ending) and tab.is_visible(css(".keys"))
       expect tab.has_text(css(".hint"), "Quince and Eastwind at its mercy") == (key == "right")
       expect has_clear_words(tab) and tab.bounding_boxes(css("canvas, .label")) == still
     }

@@ -1,8 +1,11 @@
 // These tests play the page with fingers or a mouse, and read what came of it from the panel.
 import test_tabs { BrowserTab, css, wait }
 import ./court/world { World }
+import ./land/terrain { map_size }
 import ./lens { Lens }
-import ./testing/places { on_canvas }
+import ./testing/hands { finger, mouse, other_finger }
+import ./testing/places { lens_of, on_canvas }
+import ./testing/readings { standing }
 import ./testing/tabs { open_undrawn }
 
 with test_tabs
@@ -14,34 +17,20 @@ fn open_tablet() -> BrowserTab {
   tab
 }
 
-// Two houses that a road could join, and the stone that would be left.
-fn building_site() -> (Vec2, Vec2, Int) {
+// Two houses on the canvas that a road could join, and the stone that would be left.
+fn building_site(tab: BrowserTab) -> (Vec2, Vec2, Int) {
   empire = World(1).empire
   (atlas, network) = (empire.atlas, empire.network)
   trail = atlas.trails.last_where(
     one => network.can_build(one) and network.is_house(one.a) and network.is_house(one.b)
   ) else panic("no trail")
-  (atlas.at(trail.a), atlas.at(trail.b), network.stone - trail.cost)
-}
-
-fn touch(tab: BrowserTab, at: Vec2, finger: Int = 1) {
-  (x, y) = on_canvas(tab, at)
-  tab.finger_down(css(".map"), x, y, finger: finger)
-}
-
-fn slide(tab: BrowserTab, to: Vec2, finger: Int = 1) {
-  (x, y) = on_canvas(tab, to)
-  tab.finger_move(css(".map"), x, y, finger: finger)
+  (on_canvas(tab, atlas.at(trail.a)), on_canvas(tab, atlas.at(trail.b)), network.stone - trail.cost)
 }
 
 // One turn of the wheel only goes so far.
 fn zoom_out(tab: BrowserTab) {
   for _ in 0..6 { tab.scroll_by(css(".map"), 0.0, 400.0) }
 }
-
-fn stocks(tab: BrowserTab) -> List<Text> { tab.texts(css(".stock")) }
-
-fn chosen(tab: BrowserTab) -> List<Text> { tab.texts(css(".province h2")) }
 
 // How far one province's name is below another's, which grows with the zoom.
 fn spread(tab: BrowserTab) -> F64 {
@@ -52,56 +41,52 @@ fn spread(tab: BrowserTab) -> F64 {
 test "one finger smudges a house, chooses a province, and builds a road unless it's interrupted" {
   set_time_limit(1200s)
   tab = open_tablet()
-  ((house, neighbor, stone_left), atlas) = (building_site(), World(1).empire.atlas)
-  before = stocks(tab)
-  touch(tab, house)
-  slide(tab, neighbor)
+  ((house, neighbor, stone_left), atlas) = (building_site(tab), World(1).empire.atlas)
+  before = standing(tab)
+  finger.put_down(tab, house)
+  finger.move_to(tab, neighbor)
   expect tab.has_text(css(".hint"), "Let go to build")
   tab.cancel_touch()
-  expect stocks(tab) == before and not tab.has_text(css(".hint"), "Let go to build")
+  expect standing(tab) == before and not tab.has_text(css(".hint"), "Let go to build")
 
-  touch(tab, house)
-  slide(tab, neighbor)
-  tab.finger_up()
-  expect stocks(tab) == ["0 of 5 faulty", "{stone_left} in store"]
+  finger.drag(tab, house, neighbor)
+  expect standing(tab) == ["Longmillet", "0 of 5 faulty", "{stone_left} in store"]
 
-  touch(tab, house)
-  tab.finger_up()
-  expect stocks(tab) == ["1 of 5 faulty", "{stone_left} in store"]
+  finger.press(tab, house)
+  expect standing(tab) == ["Longmillet", "1 of 5 faulty", "{stone_left} in store"]
 
   tab.tap(atlas.places[9].name)
-  expect chosen(tab) == [atlas.places[9].name]
-  touch(tab, atlas.at(4) - vec2(0, 30))
-  tab.finger_up()
-  expect chosen(tab) == [atlas.places[4].name]
+  expect standing(tab)[0] == atlas.places[9].name
+  finger.press(tab, on_canvas(tab, atlas.at(4) - vec2(0, 30)))
+  expect standing(tab)[0] == atlas.places[4].name
 }
 
 test "a pinch that begins on a house zooms the map, and does nothing else" {
   set_time_limit(1200s)
   tab = open_tablet()
-  (house, neighbor, _) = building_site()
-  before = (stocks(tab), chosen(tab))
+  (house, neighbor, _) = building_site(tab)
+  before = standing(tab)
   whole_map = spread(tab)
-  for lifted in [[1, 2], [2, 1]] {
+  for lifted in [[finger, other_finger], [other_finger, finger]] {
     // Neither finger moves.
-    touch(tab, house)
-    touch(tab, neighbor, finger: 2)
-    for finger in lifted { tab.finger_up(finger: finger) }
-    expect (stocks(tab), chosen(tab)) == before
+    finger.put_down(tab, house)
+    other_finger.put_down(tab, neighbor)
+    for one in lifted { one.lift(tab) }
+    expect standing(tab) == before
 
     // The first has sketched a road by the time that the second comes down.
-    touch(tab, house)
-    slide(tab, neighbor)
-    touch(tab, house, finger: 2)
-    for finger in lifted { tab.finger_up(finger: finger) }
-    expect (stocks(tab), chosen(tab)) == before
+    finger.put_down(tab, house)
+    finger.move_to(tab, neighbor)
+    other_finger.put_down(tab, house)
+    for one in lifted { one.lift(tab) }
+    expect standing(tab) == before
 
     // They end twice as far apart, and the first has gone just where a road would.
-    touch(tab, house)
-    touch(tab, house * 2 - neighbor, finger: 2)
-    slide(tab, neighbor)
-    for finger in lifted { tab.finger_up(finger: finger) }
-    expect (stocks(tab), chosen(tab)) == before
+    finger.put_down(tab, house)
+    other_finger.put_down(tab, house * 2 - neighbor)
+    finger.move_to(tab, neighbor)
+    for one in lifted { one.lift(tab) }
+    expect standing(tab) == before
     expect (spread(tab) - 2.0 * whole_map).abs() < 2.0
     zoom_out(tab)
     expect spread(tab) == whole_map
@@ -111,48 +96,26 @@ test "a pinch that begins on a house zooms the map, and does nothing else" {
 test "a pinch with one finger on a province's name zooms too, and neither smudges nor builds" {
   set_time_limit(1200s)
   tab = open_tablet()
-  (house, neighbor, _) = building_site()
-  (name, before) = (World(1).empire.atlas.at(9) + vec2(0, 26), stocks(tab))
+  (house, neighbor, _) = building_site(tab)
+  (name, before) = (on_canvas(tab, World(1).empire.atlas.at(9) + vec2(0, 26)), standing(tab))
   whole_map = spread(tab)
-  for landed in [[1, 2], [2, 1]] {
+  for landed in [[finger, other_finger], [other_finger, finger]] {
     for does_slide in [false, true] {
-      for finger in landed {
-        touch(tab, if finger == 1 { house } else { name }, finger: finger)
+      for one in landed {
+        one.put_down(tab, if one == finger { house } else { name })
       }
 
-      if does_slide { slide(tab, neighbor) }
-      for finger in landed { tab.finger_up(finger: finger) }
-      expect stocks(tab) == before
+      if does_slide { finger.move_to(tab, neighbor) }
+      for one in landed { one.lift(tab) }
+      expect standing(tab) == before
       zoom_out(tab)
     }
   }
 
-  touch(tab, name)
-  touch(tab, name - vec2(0, 100), finger: 2)
-  slide(tab, name - vec2(0, 200), finger: 2)
+  finger.put_down(tab, name)
+  other_finger.put_down(tab, name - vec2(0, 68))
+  other_finger.move_to(tab, name - vec2(0, 136))
   expect (spread(tab) - 2.0 * whole_map).abs() < 2.0
-}
-
-// Zooms in on the middle of the map, and gives the lens that the page should then have.
-fn zoom_in(tab: BrowserTab) -> Lens {
-  box = tab.bounding_box(css("canvas"))
-  var lens = Lens { canvas_size: vec2(F32(box.width), F32(box.height)) }
-  whole_map = spread(tab)
-  tab.press("+")
-  lens.follow(gestures.Motion {
-    x: box.width / 2.0,
-    y: box.height / 2.0,
-    scale: spread(tab) / whole_map,
-  })
-
-  lens
-}
-
-fn drag_on_canvas(tab: BrowserTab, from: Vec2, to: Vec2) {
-  tab.point_at(css(".map"), from.x, from.y)
-  tab.pointer_down()
-  tab.point_at(css(".map"), to.x, to.y)
-  tab.pointer_up()
 }
 
 // The ends of each road between two houses on the canvas, once from each end.
@@ -167,12 +130,14 @@ fn roads_through(lens: Lens) -> List<(Vec2, Vec2)> {
 test "a drag that's let go over the panel leaves the roads alone" {
   set_time_limit(1200s)
   tab = open_undrawn()
-  (before, lens) = (stocks(tab), zoom_in(tab))
+  tab.press("+")
+  (before, lens) = (standing(tab), lens_of(tab, World(1).empire.atlas))
+  expect (lens.center - map_size / 2).length() < 1
   (from, to) = roads_through(lens).first_where(
     ((one, other)) => one.x < 1006 and other.x > 1020 and 0 < one.y < 720 and 0 < other.y < 720
   ) else panic("no road runs under the panel")
-  drag_on_canvas(tab, from, to)
-  expect stocks(tab) == before
+  mouse.drag(tab, from, to)
+  expect standing(tab) == before
 }
 
 fn is_within(at: Vec2, size: Vec2) -> Bool { 0 <= at.x < size.x and 0 <= at.y < size.y }
@@ -183,13 +148,14 @@ test "on a zoomed map, a drag along any road changes it just when it ends on the
   (tab, (width, height)) = (open_undrawn(), each((1328, 720), (700, 900)))
   tab.resize(width, height)
   wait(50ms)
-  (lens, window) = (zoom_in(tab), vec2(F32(width), F32(height)))
+  tab.press("+")
+  (lens, window) = (lens_of(tab, World(1).empire.atlas), vec2(F32(width), F32(height)))
   var changed = 0, left_alone = 0
   for (from, to) in roads_through(lens) {
     if not is_within(from, lens.canvas_size) or not is_within(to, window) { continue }
-    (before, is_in_sight) = (stocks(tab), is_within(to, lens.canvas_size))
-    drag_on_canvas(tab, from, to)
-    expect (stocks(tab) != before) == is_in_sight
+    (before, is_in_sight) = (standing(tab), is_within(to, lens.canvas_size))
+    mouse.drag(tab, from, to)
+    expect (standing(tab) != before) == is_in_sight and standing(tab)[0] == "Longmillet"
     if is_in_sight { changed += 1 } else { left_alone += 1 }
   }
 
@@ -201,14 +167,13 @@ test "a finger that's dragged from a province's name pans the map, and leaves no
   tab = open_undrawn(has_touch_screen: true)
   tab.resize(1328, 800)  // That's high enough for Quince to show once the map is zoomed.
   wait(50ms)
-  _ = zoom_in(tab)
+  tab.press("+")
   box = tab.bounding_box("Quince")
-  before = (stocks(tab), chosen(tab), tab.texts(css(".hint")))
-  tab.finger_down(css(".map"), box.x + 20.0, box.y + 5.0)
-  tab.finger_move(css(".map"), box.x + 70.0, box.y + 5.0)
-  tab.finger_up()
+  before = (standing(tab), tab.texts(css(".hint")))
+  start = vec2(F32(box.x), F32(box.y)) + vec2(20, 5)
+  finger.drag(tab, start, start + vec2(50, 0))
   expect (tab.bounding_box("Quince").x - box.x - 50.0).abs() < 1.0
-  expect (stocks(tab), chosen(tab), tab.texts(css(".hint"))) == before
+  expect (standing(tab), tab.texts(css(".hint"))) == before
 }
 
 test "wherever a finger begins and however it goes, the hint is about the empire again afterward" {
@@ -218,9 +183,9 @@ test "wherever a finger begins and however it goes, the hint is about the empire
   (its_name, open_land) = (town + vec2(0, 26), vec2(1080, 20))
   for start in [town, open_land, its_name] {
     for is_interrupted in [false, true] {
-      touch(tab, start)
-      slide(tab, town - vec2(0, 30))
-      if is_interrupted { tab.cancel_touch() } else { tab.finger_up() }
+      finger.put_down(tab, on_canvas(tab, start))
+      finger.move_to(tab, on_canvas(tab, town - vec2(0, 30)))
+      if is_interrupted { tab.cancel_touch() } else { finger.lift(tab) }
       expect tab.texts(css(".hint")) == hint
     }
   }

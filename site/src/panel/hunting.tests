@@ -4,9 +4,10 @@ import test_tabs { BrowserTab, css, open_tab, wait }
 import ../court/world { World }
 import ../land/terrain { map_size }
 import ../lots { Lots, falling_on }
-import ../testing/empires { site_named }
-import ../testing/hands { click_on, drag_between }
-import ../testing/places { on_canvas }
+import ../testing/empires { spot_of }
+import ../testing/hands { click_on, drag_between, finger }
+import ../testing/places { middle_of, on_canvas }
+import ../testing/readings { tally_in }
 import ../testing/tabs { open_undrawn, pass_time }
 
 with test_tabs
@@ -30,7 +31,7 @@ test "a hunt's controls take the place of mischief's, until the player gives up"
   tab.click(start)
   expect not old_controls.any(label => tab.is_visible(label)) and tab.count(css(".faulty")) == 0
   expect suspects_in(tab) == ["43 suspects"] and results_in(tab).is_empty()
-  expect tab.texts(css(".tally"))[0] == "7 of 10 fly a true edict"
+  expect tally_in(tab) == "7 of 10 fly a true edict"
 
   tab.click("Give up")
   expect results_in(tab) == ["Caught 0 of 1", "He escaped. The scribe was in Needle Pass."]
@@ -87,7 +88,7 @@ test "two suspects that ride together are listed, and a new road tells them apar
   tab.click(start)
   pass_time(tab, 1m)
   expect suspects_in(tab) == ["2 suspects", "Black Drum House", "Green Drum House", advice]
-  expect tab.texts(css(".tally"))[0] == "10 of 10 fly a true edict"
+  expect tally_in(tab) == "10 of 10 fly a true edict"
   for name in ["Bellwater", "Oxbow"] {
     tab.click(name)
     expect tab.has_text(css(".belief"), "It flies the exact edict, in spite of 1 bad copy.")
@@ -112,7 +113,7 @@ test "an all-purple edict that's sent during a hunt doesn't save him"
 
   pass_time(tab, 1m)
   expect suspects_in(tab) == ["2 suspects", "Blue Carp House", "Gray Hare House", advice]
-  expect tab.texts(css(".tally"))[0] == "9 of 10 fly a true edict"
+  expect tally_in(tab) == "9 of 10 fly a true edict"
 
   tab.click(css(".suspects button", text: "Gray Hare House"))
   tab.click("Accuse")
@@ -137,7 +138,7 @@ test "fair lots hide him in each of the 23 houses, sooner or later" {
 
 fn click_house(tab: BrowserTab, name: Str) {
   atlas = World(1).empire.atlas
-  click_on(tab, atlas.at(site_named(atlas, name)))
+  click_on(tab, spot_of(atlas, name))
 }
 
 test "a click on the last suspect catches him, if the player is sure"
@@ -175,7 +176,7 @@ test "either button for the wrong suspect lets him escape, and a cleared house's
   expect tab.is_enabled("Thunder Pass")
   pass_time(tab, 1m)
   expect suspects_in(tab) == ["2 suspects", "Blue Carp House", "Gray Hare House", advice]
-  expect tab.texts(css(".tally"))[0] == "9 of 10 fly a true edict"
+  expect tally_in(tab) == "9 of 10 fly a true edict"
 
   tab.click("Cinnabar")
   expect tab.count(css(".belief.misled")) == 1 and tab.is_disabled("Thunder Pass")
@@ -210,23 +211,19 @@ test "a tap on a suspect doesn't also press a button that the question puts unde
   tab.tap("Pause")
   tab.tap(start)
   tab.tap("Thunder Pass")
-  button = tab.bounding_box(each("Accuse", "Keep hunting"))
+  button = middle_of(tab.bounding_box(each("Accuse", "Keep hunting")))
   tab.tap("Keep hunting")
 
   // The map is zoomed in as far as it goes, and dragged until a house is where that button will be.
-  (x, y) = (button.x + button.width / 2.0, button.y + button.height / 2.0)
   house = empire.atlas.places[
     empire.atlas.site_near(map_size / 2 + vec2(0, 70), 9) else panic("no house")
   ]
   for _ in 0..6 { tab.scroll_by(css("canvas"), 0.0, -400.0) }
-  (from_x, from_y) = on_canvas(tab, map_size / 2 + (house.at - map_size / 2) * 4)
-  tab.finger_down(css("canvas"), from_x, from_y - 150.0)
-  tab.finger_move(css("canvas"), x, y - 150.0)
-  tab.finger_up()
+  zoomed = on_canvas(tab, map_size / 2 + (house.at - map_size / 2) * 4)
+  finger.drag(tab, zoomed - vec2(0, 150), button - vec2(0, 150))
   wait(1s)
 
-  tab.finger_down(css("canvas"), x, y)
-  tab.finger_up()
+  finger.press(tab, button, on: "canvas")
   wait(1s)
   expect tab.is_visible("Accuse {house.name}?")
 }

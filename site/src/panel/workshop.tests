@@ -1,8 +1,10 @@
+import shading { vec2 }
 import test_tabs { BrowserTab, css, open_tab, wait }
 import ../court/edicts { Mischief }
 import ../court/world { World }
-import ../testing/empires { site_named }
-import ../testing/hands { click_on }
+import ../testing/empires { spot_of }
+import ../testing/hands { click_on, mouse }
+import ../testing/readings { tally_in }
 import ../testing/tabs { open_undrawn, pass_time }
 
 with test_tabs
@@ -55,11 +57,7 @@ type Exit = escape | click_outside | send | leave_it_to_the_emperor
 fn leave(tab: BrowserTab, exit: Exit) {
   match exit {
     :escape => tab.press("escape")
-    :click_outside => {
-      tab.point_at(css("dialog"), -20.0, 20.0)
-      tab.pointer_down()
-      tab.pointer_up()
-    }
+    :click_outside => mouse.press(tab, vec2(-20, 20), on: "dialog")
     :send => tab.click("Send")
     :leave_it_to_the_emperor => tab.click("Leave it to the emperor")
   }
@@ -118,15 +116,13 @@ fn steps_for(rows: Str) -> List<Text> {
 fn toggle(tab: BrowserTab, house: Str, mischief: Mischief) {
   atlas = World(1).empire.atlas
   tab.click(if mischief == :smudge { "Smudge" } else { "Forge" })
-  click_on(tab, atlas.at(site_named(atlas, house)))
+  click_on(tab, spot_of(atlas, house))
 }
 
 fn belief_of(tab: BrowserTab, province: Str) -> Text {
   tab.click(province)
   tab.texts(css(".belief"))[0]
 }
-
-fn tally_in(tab: BrowserTab) -> Text { tab.texts(css(".tally"))[0] }
 
 test "a smudge does an all-purple edict no harm, but spoils the emperor's next" {
   set_time_limit(1200s)

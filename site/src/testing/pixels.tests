@@ -7,8 +7,8 @@ import ../rules/mosaic { Glaze, Mosaic, side }
 import ./places { on_canvas }
 
 pub fn color_at(tab: BrowserTab, on_map: Vec2) -> TestColor {
-  (x, y) = on_canvas(tab, on_map)
-  tab.color_at(css("canvas"), x, y)
+  at = on_canvas(tab, on_map)
+  tab.color_at(css("canvas"), at.x, at.y)
 }
 
 // The glaze whose color is nearest to what's painted there.
