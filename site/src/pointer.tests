@@ -3,10 +3,11 @@ import test_tabs { BrowserTab, css, wait }
 import ./court/world { World }
 import ./land/terrain { map_size }
 import ./lens { Lens }
-import ./testing/hands { finger, mouse, other_finger }
+import ./testing/hands { finger, mouse, other_finger, point_to }
+import ./testing/pixels { mosaic_at }
 import ./testing/places { lens_of, on_canvas }
 import ./testing/readings { standing }
-import ./testing/tabs { open_undrawn }
+import ./testing/tabs { open_undrawn, open_world }
 
 with test_tabs
 
@@ -189,4 +190,26 @@ test "wherever a finger begins and however it goes, the hint is about the empire
       expect tab.texts(css(".hint")) == hint
     }
   }
+}
+
+test "the wheel zooms in, a drag on open land pans, and 0 shows the whole map again" {
+  set_time_limit(1200s)
+  tab = open_world()
+  empire = World(1).empire
+  (flag, name) = (empire.atlas.places[9].flag(), empire.atlas.places[9].name)
+  before = tab.bounding_box(name)
+  point_to(tab, flag)
+  tab.scroll_by(css("canvas"), 0.0, -400.0)
+  zoomed = tab.bounding_box(name)
+  expect zoomed.y > before.y + 20.0
+
+  mouse.drag(tab, vec2(900, 700), vec2(850, 670))
+  wait(20ms)
+  panned = tab.bounding_box(name)
+  expect (panned.x - zoomed.x + 50.0).abs() < 1.0 and (panned.y - zoomed.y + 30.0).abs() < 1.0
+  expect mosaic_at(tab, flag) != empire.edict.picture
+
+  tab.press("0")
+  wait(20ms)
+  expect tab.bounding_box(name) == before and mosaic_at(tab, flag) == empire.edict.picture
 }

@@ -235,3 +235,25 @@ test "eight suspects are listed, in alphabetical order, and nine aren't" {
   expect listed(atlas, nine).is_empty() and names != names.sorted()
   expect listed(atlas, nine[..8]).map(house => atlas.places[house].name) == names.sorted()
 }
+
+test "the end of a hunt is brought into view, on a zoomed map and in a phone's panel"
+    with Lots = falling_on("Gray Hare House") {
+  set_time_limit(1200s)
+  tab = open_undrawn()
+  tab.resize(390, 800)
+  tab.click("Hunt a hidden scribe")
+  tab.scroll_by(css("aside"), 0.0, -5000.0)
+  for _ in 0..3 { tab.press("+") }
+  wait(500ms)
+
+  // His house is beside Cinnabar's name. The keyboard accuses one that's far from it.
+  map = tab.bounding_box(css("canvas"))
+  expect not tab.bounding_box("Cinnabar").overlaps(map)
+  tab.press_in(css(".cursor"), "right")
+  tab.press("enter")
+  tab.press_in("Accuse", "enter")
+  wait(500ms)
+  expect tab.bounding_box("Map cursor, on Gray Hare House").overlaps(map)
+  words = tab.bounding_box(css(".outcome"))
+  expect words.y >= map.height and words.y + words.height <= 801.0
+}

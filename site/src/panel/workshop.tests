@@ -1,11 +1,9 @@
 import shading { vec2 }
 import test_tabs { BrowserTab, css, open_tab, wait }
-import ../court/edicts { Mischief }
 import ../court/world { World }
-import ../testing/empires { spot_of }
-import ../testing/hands { click_on, mouse }
-import ../testing/readings { tally_in }
-import ../testing/tabs { open_undrawn, pass_time }
+import ../testing/hands { mouse }
+import ../testing/pixels { mosaic_at }
+import ../testing/tabs { open_world, skip_ahead }
 
 with test_tabs
 
@@ -83,105 +81,23 @@ test "however the workshop is left, and in whatever empire it's opened again, it
   }
 }
 
-// ## What becomes of an edict with purple in it
-
-// Sends the fox away, and then an edict that's filled with ink before these steps. A minute passes.
-fn send_purple(steps: [Text] = []) -> BrowserTab {
-  tab = open_undrawn()
-  for step in ["Let the fox do the smudging", "Lay your own edict", "ink", "Fill"] {
+test "an edict that the player lays is flown by the capital, and then by the provinces" {
+  set_time_limit(1200s)
+  tab = open_world()
+  places = World(1).empire.atlas.places
+  tab.set_gpu_drawing(false)
+  for step in ["Lay your own edict", "jade", "Fill", "gold", "Row 2, column 3", "Send"] {
     tab.click(step)
   }
 
-  for step in steps { tab.click(step) }
-  tab.click("Send")
-  pass_time(tab, 1m)
-  tab
-}
+  var own = Mosaic.plain(:jade)
+  own.tiles[10] = :gold
 
-// The steps that lay these rows over the ink, with gold for g, ivory for i and soot for k.
-fn steps_for(rows: Str) -> List<Text> {
-  var steps = List<Text>()
-  for (letter, glaze) in [('g', Glaze.gold), ('i', :ivory), ('k', :soot)] {
-    steps.push(glaze.name)
-    for tile in 0..side * side {
-      (row, column) = (tile / side, tile % side)
-      if Char(rows[tile + row]) == letter { steps.push("Row {row + 1}, column {column + 1}") }
-    }
-  }
+  skip_ahead(tab, 1s)
+  expect tab.texts(css(".edict h2")) == ["“Do as I say”"]
+  expect tab.has_text(css(".belief"), "A newer one is on its way.")
+  expect mosaic_at(tab, places[0].flag()) == own and mosaic_at(tab, places[9].flag()) != own
 
-  steps
-}
-
-// Spoils a house, or cleans a faulty one.
-fn toggle(tab: BrowserTab, house: Str, mischief: Mischief) {
-  atlas = World(1).empire.atlas
-  tab.click(if mischief == :smudge { "Smudge" } else { "Forge" })
-  click_on(tab, spot_of(atlas, house))
-}
-
-fn belief_of(tab: BrowserTab, province: Str) -> Text {
-  tab.click(province)
-  tab.texts(css(".belief"))[0]
-}
-
-test "a smudge does an all-purple edict no harm, but spoils the emperor's next" {
-  set_time_limit(1200s)
-  tab = send_purple()
-  expect tally_in(tab) == "10 of 10 fly a true edict"
-  toggle(tab, "Thunder Pass", :smudge)
-  expect tab.is_visible("1 of 5 faulty")
-  pass_time(tab, 1m)
-  expect tally_in(tab) == "10 of 10 fly a true edict"
-  expect belief_of(tab, "Longmillet") == "It flies the exact edict."
-
-  tab.click("Lay your own edict")
-  tab.click("Leave it to the emperor")
-  pass_time(tab, 1m)
-  expect belief_of(tab, "Longmillet").starts_with("It believes 17 false tiles.")
-}
-
-test "of a forger's skull, only the tiles that aren't purple are false" {
-  set_time_limit(1200s)
-  tab = send_purple()
-  toggle(tab, "Thunder Pass", :forgery)
-  pass_time(tab, 1m)
-  expect tally_in(tab) == "7 of 10 fly a true edict"
-  for name in ["Cinnabar", "Longmillet", "Goldreed"] {
-    expect belief_of(tab, name) == "It believes 36 false tiles."
-  }
-}
-
-test "three routes outvote a forger of a purple edict, and a smudge makes no bad copy of it" {
-  set_time_limit(1200s)
-  tab = send_purple()
-  toggle(tab, "Green Drum House", :forgery)
-  pass_time(tab, 1m)
-  expect tally_in(tab) == "10 of 10 fly a true edict"
-  for name in ["Bellwater", "Oxbow"] {
-    expect belief_of(tab, name) == "It flies the exact edict, in spite of 1 bad copy."
-  }
-
-  for _ in 0..2 { toggle(tab, "Green Drum House", :smudge) }
-  pass_time(tab, 1m)
-  expect tab.is_visible("1 of 5 faulty")
-  for name in ["Bellwater", "Oxbow"] { expect belief_of(tab, name) == "It flies the exact edict." }
-}
-
-test "a smudge only harms the half of an edict that isn't purple" {
-  set_time_limit(1200s)
-  tab = send_purple(steps_for("####gggg ".repeat(8)))
-  for pass in ["Thunder Pass", "Goose Pass"] { toggle(tab, pass, :smudge) }
-  pass_time(tab, 1m)
-  expect belief_of(tab, "Longmillet") == "It believes 7 false tiles."
-  expect belief_of(tab, "Peachgate") == "The copies disagree, which leaves 16 tiles bare."
-}
-
-test "a forger does no harm to an edict of his own skull" {
-  set_time_limit(1200s)
-  tab = send_purple(
-    steps_for("##iiii## #iiiiii# #kkiikk# #kkiikk# #iikkii# ##iiii## ##ikik## ########")
-  )
-  toggle(tab, "Thunder Pass", :forgery)
-  pass_time(tab, 1m)
-  expect tab.is_visible("1 of 5 faulty") and tally_in(tab) == "10 of 10 fly a true edict"
+  skip_ahead(tab, 14s)
+  expect mosaic_at(tab, places[9].flag()) == own
 }

@@ -1,9 +1,14 @@
 // Helpers that read colors from the picture that the GPU has painted.
-import shading { Vec2, vec2 }
+import shading { Vec2, direction, vec2 }
 import test_tabs { BrowserTab, TestColor, css }
+import ../court/empire { Empire }
+import ../court/rings { Strength }
+import ../court/world { World }
 import ../paint/marks
+import ../paint/riders { Horseman }
 import ../paint/tiles
 import ../rules/mosaic { Glaze, Mosaic, side }
+import ./empires { spot_of }
 import ./places { on_canvas }
 
 pub fn color_at(tab: BrowserTab, on_map: Vec2) -> TestColor {
@@ -64,4 +69,29 @@ pub fn is_gray(color: TestColor) -> Bool {
 // Which of the three routes' colors this is, if it's any.
 pub fn route_color(color: TestColor) -> Size? {
   marks.route_color_codes.find_where(code => difference(color, code) < 30)
+}
+
+// ## Things in the picture
+
+// The riders who are near the middle of a road, where no building hides them.
+pub fn horsemen_in_the_open(empire: Empire) -> List<Horseman> {
+  empire.riders()
+    .filter(rider => 0.3 < rider.progress < 0.7)
+    .map(rider => Horseman.of(rider, empire.atlas))
+}
+
+// The colors at 24 points on a house's ring.
+pub fn colors_round(tab: BrowserTab, house: Vec2) -> List<TestColor> {
+  List
+    .filled_by(24, turn => house - vec2(0, 5) + direction(F32(turn) * 0.26) * marks.ring_radius)
+    .map(at => color_at(tab, at))
+}
+
+// The ring that's painted round a house of the first empire: all red, dark red, or dashed.
+pub fn ring_round(tab: BrowserTab, name: Str) -> Strength? {
+  atlas = World(1).empire.atlas
+  colors = colors_round(tab, spot_of(atlas, name))
+  if colors.all(is_red) { return :bold }
+  if colors.count(is_dark_red) >= 18 { return :middling }
+  if colors.count(is_red) >= 7 { :faint } else { none }
 }

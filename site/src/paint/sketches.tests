@@ -1,0 +1,39 @@
+// This test watches a road in the picture as it's dragged, built and torn up.
+import test_tabs { BrowserTab, TestColor, css, wait }
+import ../court/world { World }
+import ../testing/hands { sketch_road }
+import ../testing/pixels { color_at, is_gold, is_paving, is_red }
+import ../testing/tabs { open_world, skip_ahead }
+
+with test_tabs
+
+fn colors_along(tab: BrowserTab, course: Course) -> List<TestColor> {
+  List.filled_by(9, step => color_at(tab, course.point(0.42 + F32(step) * 0.02)))
+}
+
+test "a drag sketches a road over the mountains, builds it, and tears it up" {
+  set_time_limit(1200s)
+  tab = open_world()
+  empire = World(1).empire
+  (atlas, stone) = (empire.atlas, empire.network.stone)
+  trail =
+    atlas.trails.first_where(one => atlas.crosses_mountains(one.a, one.b)) else panic("no trail")
+  course = Course.between(atlas, trail.a, trail.b)
+  expect colors_along(tab, course).count(color => is_paving(color) or is_gold(color)) == 0
+
+  sketch_road(tab, course.from, course.to)
+  expect colors_along(tab, course).count(is_gold) >= 4
+  expect tab.texts(css(".hint")) == ["Let go to build this road, for {trail.cost} stone."]
+  tab.pointer_up()
+  tab.click("Pause")
+  skip_ahead(tab, 5s)
+  expect colors_along(tab, course).count(is_paving) >= 7
+  expect tab.texts(css(".stock")) == ["1 of 5 faulty", "{stone - trail.cost} in store"]
+
+  sketch_road(tab, course.to, course.from)
+  expect colors_along(tab, course).count(is_red) >= 4
+  tab.pointer_up()
+  wait(300ms)
+  expect colors_along(tab, course).count(is_paving) == 0
+  expect tab.texts(css(".stone")) == ["{stone} in store"]
+}
