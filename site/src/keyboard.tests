@@ -8,8 +8,8 @@ import ./land/sites { great_pass }
 import ./lots { Lots, falling_on }
 import ./panel/hints
 import ./testing/empires { site_named }
-import ./testing/readings { standing, standing_of }
-import ./testing/tabs { open_undrawn }
+import ./testing/readings { hint_in, standing, standing_of }
+import ./testing/tabs { open_paused, open_undrawn }
 
 with test_tabs
 
@@ -50,6 +50,25 @@ test "the keyboard can clean a house that's no bottleneck, and tear up a road" {
   walk_to(tab, empire.atlas, road.b)
   tab.press("enter")
   expect standing(tab) == ["Longmillet", "0 of 5 faulty", "{73 + road.cost} in store"]
+}
+
+test "the line about the keys follows a drag, Space clicks, and Ctrl with an arrow moves nothing" {
+  set_time_limit(1200s)
+  tab = open_paused(1328, 720)
+  at_rest = "The arrows move, Enter clicks, and R drags from here."
+  tab.press_in("Cinnabar", "shift+tab")
+  expect tab.texts(css(".hint, .keys")) == ["The capital, where every edict begins.", at_rest]
+  tab.press("ctrl+right")
+  expect tab.name_of(css(":focus")) == "Map cursor, on the capital"
+
+  for key in ["right", "space"] { tab.press(key) }
+  expect hint_in(tab).starts_with("Gray Drum House")
+    and hint_in(tab).ends_with("Click to clean it.")
+  tab.press("r")
+  expect tab.texts(css(".keys")) == ["The arrows drag, Enter lets go, and Escape gives up."]
+  tab.press("escape")
+  expect tab.texts(css(".keys")) == [at_rest]
+  expect standing(tab) == ["Longmillet", "1 of 5 faulty", "105 in store"]
 }
 
 test "+ and 0 zoom the map while a button has the focus" {

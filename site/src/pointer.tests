@@ -3,11 +3,12 @@ import test_tabs { BrowserTab, css, wait }
 import ./court/world { World }
 import ./land/terrain { map_size }
 import ./lens { Lens }
-import ./testing/hands { finger, mouse, other_finger, point_to }
+import ./testing/empires { spot_of }
+import ./testing/hands { click_on, finger, mouse, other_finger, point_to }
 import ./testing/pixels { mosaic_at }
 import ./testing/places { lens_of, on_canvas }
-import ./testing/readings { standing }
-import ./testing/tabs { open_undrawn, open_world }
+import ./testing/readings { hint_in, standing }
+import ./testing/tabs { open_paused, open_undrawn, open_world }
 
 with test_tabs
 
@@ -60,6 +61,29 @@ test "one finger smudges a house, chooses a province, and builds a road unless i
   expect standing(tab)[0] == atlas.places[9].name
   finger.press(tab, on_canvas(tab, atlas.at(4) - vec2(0, 30)))
   expect standing(tab)[0] == atlas.places[4].name
+}
+
+test "neither a right click on a name nor a click on the capital chooses anything" {
+  set_time_limit(1200s)
+  (tab, atlas) = (open_paused(1328, 720), World(1).empire.atlas)
+  untouched: List<Text> = ["Longmillet", "0 of 5 faulty", "105 in store"]
+  tab.right_click("Tealeaf")
+  expect standing(tab) == untouched
+  point_to(tab, spot_of(atlas, "Tealeaf"))
+  expect hint_in(tab) == "Tealeaf. Click to see its routes."
+  click_on(tab, spot_of(atlas, "the capital"))
+  expect standing(tab) == untouched
+}
+
+test "a new empire drops a press that began in the old one" {
+  set_time_limit(1200s)
+  (tab, atlas) = (open_paused(1328, 720), World(1).empire.atlas)
+  mouse.put_down(tab, on_canvas(tab, spot_of(atlas, "Old Ox House")))
+  expect hint_in(tab).starts_with("Old Ox House")
+  tab.press_in("New empire", "enter")
+  expect hint_in(tab).starts_with("Red rings")
+  mouse.lift(tab)
+  expect tab.is_checked("Let the fox do the smudging") and tab.is_visible("1 of 5 faulty")
 }
 
 test "a pinch that begins on a house zooms the map, and does nothing else" {

@@ -12,10 +12,46 @@ import ../rules/network { Site }
 import ../testing/empires { site_named, spot_of }
 import ../testing/hands { click_on, drag_between, mouse, point_to, sketch_road }
 import ../testing/places { lens_of, on_canvas }
-import ../testing/readings { hint_in }
+import ../testing/readings { hint_in, standing }
 import ../testing/tabs { open_paused }
 
 with test_tabs
+
+// ## What it says of a road that can't be built
+
+test "a drag that can't be a road says why, and letting go changes nothing" {
+  set_time_limit(1200s)
+  (tab, atlas) = (open_paused(1328, 720), World(1).empire.atlas)
+  open_sea = vec2(1150, 960)
+  for (from, to, hint) in [
+    ("the capital", spot_of(atlas, "Cinnabar"), "That's too far for one horse."),
+    ("Bellwater", spot_of(atlas, "Oxbow"), "A road needs a relay house at one end."),
+    ("Thunder Pass", spot_of(atlas, "Black Drum House"), "Something stands in the way."),
+    ("Thunder Pass", open_sea, "Drag to the end of a dotted line to build a road."),
+  ] {
+    sketch_road(tab, spot_of(atlas, from), to)
+    expect hint_in(tab) == hint
+    mouse.lift(tab)
+    expect standing(tab) == ["Longmillet", "0 of 5 faulty", "105 in store"]
+  }
+}
+
+test "a road that needs more stone than the store has says so, and isn't built" {
+  set_time_limit(1200s)
+  (tab, atlas) = (open_paused(1328, 720), World(1).empire.atlas)
+  for name in [
+    "Longmillet", "Cinnabar", "Goldreed", "Peachgate", "Ninesprings", "Tealeaf", "Eastwind",
+  ] {
+    tab.click(name)
+    if tab.is_enabled(css("button.primary")) { tab.click(css("button.primary")) }
+  }
+
+  expect tab.is_visible("12 in store")
+  sketch_road(tab, spot_of(atlas, "Old Ox House"), spot_of(atlas, "Old Gourd House"))
+  expect hint_in(tab) == "This road needs 16 stone. Tear up one that no rider uses."
+  mouse.lift(tab)
+  expect tab.is_visible("12 in store")
+}
 
 // ## Which site it's about, as the mouse and the keyboard take turns
 

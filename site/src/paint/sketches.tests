@@ -1,8 +1,10 @@
-// This test watches a road in the picture as it's dragged, built and torn up.
+// These tests watch a road in the picture as it's dragged, built and torn up.
 import test_tabs { BrowserTab, TestColor, css, wait }
 import ../court/world { World }
-import ../testing/hands { sketch_road }
+import ../testing/empires { site_named, spot_of }
+import ../testing/hands { point_to, sketch_road }
 import ../testing/pixels { color_at, is_gold, is_paving, is_red }
+import ../testing/readings { hint_in }
 import ../testing/tabs { open_world, skip_ahead }
 
 with test_tabs
@@ -36,4 +38,21 @@ test "a drag sketches a road over the mountains, builds it, and tears it up" {
   wait(300ms)
   expect colors_along(tab, course).count(is_paving) == 0
   expect tab.texts(css(".stone")) == ["{stone} in store"]
+}
+
+test "the cursor's drag stays in the picture when the mouse takes the hint, until that drags too" {
+  set_time_limit(1200s)
+  (tab, atlas) = (open_world(), World(1).empire.atlas)
+  road = Course.between(atlas, 0, site_named(atlas, "Gray Drum House"))
+  tab.set_gpu_drawing(false)
+  tab.click("Pause")
+  tab.press_in("Cinnabar", "shift+tab")
+  for key in ["r", "right"] { tab.press(key) }
+  point_to(tab, spot_of(atlas, "Thunder Pass"))
+  skip_ahead(tab, 0s)
+  expect hint_in(tab).starts_with("Thunder Pass") and colors_along(tab, road).count(is_red) >= 4
+
+  sketch_road(tab, spot_of(atlas, "Thunder Pass"), spot_of(atlas, "Old Ox House"))
+  wait(300ms)
+  expect colors_along(tab, road).count(is_red) == 0
 }

@@ -1,9 +1,9 @@
 import shading { vec2 }
-import test_tabs { css, open_tab }
+import test_tabs { BrowserTab, css, open_tab }
 import ../court/world { World }
 import ../land/sites { great_pass }
 import ../testing/pixels { glaze_at }
-import ../testing/tabs { open_world, skip_ahead }
+import ../testing/tabs { open_paused, open_world, skip_ahead }
 
 with test_tabs
 
@@ -24,6 +24,24 @@ test "the player is asked before a new empire replaces the roads that they've bu
   // Nothing has been built in this one.
   tab.click("New empire")
   expect tab.texts(css(".province h2, .stone, .tally")) != founded
+}
+
+fn names_in_view(tab: BrowserTab) -> Int {
+  map = tab.bounding_box(css("canvas"))
+  tab.bounding_boxes(css(".label")).count(name => name.overlaps(map))
+}
+
+test "a new empire shows its whole map and has its fox, and keeps the pace and the mischief" {
+  set_time_limit(1200s)
+  tab = open_paused(1328, 720)
+  for choice in ["Forge", "Fast"] { tab.click(choice) }
+  for _ in 0..2 { tab.press("+") }
+  expect names_in_view(tab) == 0
+
+  tab.click("New empire")
+  expect tab.count(css("dialog")) == 0 and names_in_view(tab) == 10
+  expect tab.texts(css(".segmented [aria-pressed=true]")) == ["Forge", "Fast"]
+  expect tab.is_checked("Let the fox do the smudging") and tab.is_visible("1 of 5 faulty")
 }
 
 test "the panel reports on the empire and the chosen province, as a forger does his work" {

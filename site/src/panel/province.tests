@@ -6,7 +6,7 @@ import ../land/sites { great_pass }
 import ../land/surveyor
 import ../rules/network { Road }
 import ../testing/hands { click_on, drag_between }
-import ../testing/tabs { open_undrawn }
+import ../testing/tabs { open_paused, open_undrawn }
 
 with test_tabs
 
@@ -30,6 +30,36 @@ test "a province that's still misled on its three new routes is told why" {
     "It believes 17 false tiles. That came by its old routes.",
     "Three independent routes, so no single house can mislead it.",
   ]
+}
+
+fn empty_places(tab: BrowserTab) -> List<Text> { tab.texts(css(".copy.missing")) }
+
+test "an empty place for a copy says whether there's a route for it" {
+  set_time_limit(1200s)
+  tab = open_paused(1328, 720)
+  expect empty_places(tab) == ["no route", "no route"]
+  tab.click("Surveyor's roads: 32 stone")
+  expect empty_places(tab) == ["on its way", "on its way"]
+
+  tab.click("Peachgate")
+  expect empty_places(tab) == ["no route"]
+  expect tab.texts(css(".routes"))
+    == ["Only two independent routes. Every way there goes through one of"]
+}
+
+test "a province that's cut off keeps its old copy, in gray, until time goes on" {
+  set_time_limit(1200s)
+  tab = open_paused(1328, 720)
+  drag_between(tab, World(1).empire.atlas, "Thunder Pass", "Blue Carp House")
+  tab.click("Cinnabar")
+  expect tab.attribute(css(".copy:not(.missing)"), "style") == "border-color: rgb(143, 138, 128);"
+  expect tab.texts(css(".province p"))
+    == ["It believes 17 false tiles. That came by its old routes.", "No road reaches it."]
+
+  tab.click("Play")
+  wait(1s)
+  expect empty_places(tab) == ["no route", "no route", "no route"]
+  expect tab.texts(css(".belief")) == ["It has no edict to fly."]
 }
 
 test "a bottleneck's button is disabled while five other houses are faulty" {
