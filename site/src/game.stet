@@ -4,8 +4,8 @@ import extra/gestures { Motion }
 import widgets/dialog
 import widgets/toasts
 import ./court/edicts { Mischief }
-import ./court/works
 import ./court/world { World }
+import ./drag { Drag }
 import ./lens { Lens }
 import ./lots { Lots }
 import ./rules/mosaic { Mosaic }
@@ -59,22 +59,25 @@ pub fn advance(seconds: F64) {
 pub fn can_click(house: Site) -> Bool { @suspected.has(house) or @state.can_toggle(house) }
 
 // The pointer, the keyboard and a house's buttons all do this.
-pub fn click_house(house: Site) {
-  if @suspected.has(house) {
-    ask_to_accuse(house)
+pub fn click(site: Site) {
+  if not @network.is_house(site) {
+    choose(site)
+  } else if @suspected.has(site) {
+    ask_to_accuse(site)
   } else {
-    @state.toggle_mischief(house, @chosen_mischief)
+    @state.toggle_mischief(site, @chosen_mischief)
   }
+}
+
+// The pointer and the keyboard both finish a drag with this.
+pub fn let_go(drag: Drag) {
+  if drag.works(@realm) is some(planned) { planned.carry_out(edit @state.empire) }
 }
 
 pub fn decree(picture: Mosaic?) { @state.empire.decree(picture) }
 
 pub fn set_fox_loose(is_loose: Bool) {
   if is_loose { @state.let_fox_loose() } else { @state.send_fox_away() }
-}
-
-pub fn work_between(one: Site, other: Site) {
-  works.between(@realm, one, other).carry_out(edit @state.empire)
 }
 
 pub fn build(roads: [Road]) { @state.empire.build(roads) }

@@ -3,8 +3,8 @@
 import page
 import shading { Vec2, vec2 }
 import extra/gestures
+import ./drag { Drag }
 import ./game
-import ./paint/sketches { Drag }
 import ./rules/network { Site, capital }
 
 pub var cursor: Site = capital
@@ -17,11 +17,7 @@ var is_behind_dialog = false
 
 pub live is_in_use = @has_focus and @is_last_used
 
-pub live drag = @road_start.map(from => Drag {
-  from,
-  to: if @cursor == from { none } else { @cursor },
-  pointer: game.atlas.at(@cursor),
-})
+pub live drag = @road_start.map(from => Drag(from, @cursor, game.atlas.at(@cursor)))
 
 table direction_of(key: Str) -> Vec2? {
   "ArrowLeft"  => vec2(-1, 0)
@@ -61,12 +57,10 @@ pub fn go_to(site: Site) {
 
 pub fn click() {
   if @drag is some(held) {
-    if held.to is some(to) { game.work_between(held.from, to) }
+    game.let_go(held)
     @road_start = none
-  } else if game.network.is_house(@cursor) {
-    game.click_house(@cursor)
   } else {
-    game.choose(@cursor)
+    game.click(@cursor)
   }
 }
 

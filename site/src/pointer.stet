@@ -3,8 +3,8 @@ import shading { Vec2, vec2 }
 import extra/gestures
 import ./aim { Target }
 import ./double_clicks
+import ./drag { Drag }
 import ./game
-import ./paint/sketches { Drag }
 import ./rules/network { Site }
 
 var pointers = gestures.Pointers.new()
@@ -24,10 +24,8 @@ var dragged_to: Vec2? = none
 pub live hovered = @pressed else @pointed_at.map(at => target_at(at))?.as_site()
 
 pub live drag = match (@pressed, @dragged_to) {
-  (some(from), some(at)) => {
-    to = aim.site_at(game.atlas, game.lens, at)
-    some(Drag { from, to: if to == from { none } else { to }, pointer: game.lens.to_map(at) })
-  }
+  (some(from), some(at)) =>
+    some(Drag(from, aim.site_at(game.atlas, game.lens, at), game.lens.to_map(at)))
   else => none
 }
 
@@ -59,14 +57,13 @@ pub fn move(event: PointerEvent) {
 
 pub fn lift(event: PointerEvent) {
   if @pointers.lift(event) and not @is_for_name { tap(event) }
-  if @drag is some(held) and held.to is some(to) { game.work_between(held.from, to) }
+  if @drag is some(held) { game.let_go(held) }
   (@pressed, @dragged_to) = (none, none)
 }
 
 fn tap(event: PointerEvent) {
   match @pressed {
-    some(site) if game.network.is_house(site) => game.click_house(site)
-    some(town) => game.choose(town)
+    some(site) => game.click(site)
     none => game.choose(game.atlas.town_ruling(game.lens.to_map(position_of(event))))
   }
 }

@@ -5,6 +5,7 @@ import graphics { Frame, RenderPass }
 import ../court/empire { Empire }
 import ../court/rings
 import ../court/world { World }
+import ../drag { Drag }
 import ../land/course { Course }
 import ../land/sites { province_count }
 import ../lens { Lens }
@@ -22,7 +23,7 @@ import ./palette
 import ./riders { Horseman }
 import ./roads { Paving }
 import ./scenery { Feature }
-import ./sketches { Drag, Sketch }
+import ./sketches { Sketch }
 import ./vixen { Vixen }
 
 // What the player is attending to.
@@ -136,7 +137,7 @@ fn Scene.draw_signs(
     province => flags.slots_under(@flags[province.plan.seat].center, province.report.copies)
   )
   ringed = rings.due(empire, focus.chosen_seat)
-  draw_all(edit pass, focus.drag?.sketches(empire) else [], easel)
+  draw_all(edit pass, focus.drag.map(drag => sketches.for_drag(drag, empire)) else [], easel)
   draw_all(edit pass, @flags, easel)
   draw_all(edit pass, slots, easel)
   draw_all(edit pass, marks.rings_for(ringed, empire.atlas, scale), easel)

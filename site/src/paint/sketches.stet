@@ -3,39 +3,36 @@
 import shading { Quad, Rgb, Rgba, Vec2, fract, vec2 }
 import ../court/empire { Empire }
 import ../court/works
+import ../drag { Drag }
 import ../land/course { Course }
-import ../rules/network { Site }
 import ./brush { Easel, Figure }
 import ./palette
 
-// A drag from a site. `to` is the other site that the pointer is on, if there is one.
-pub data Drag { from: Site, to: Site?, pointer: Vec2 }
-
 pub data Sketch { course: Course, color: Rgb, dot_radius: F32 }
 
-pub fn Drag.sketches(self, empire: Empire) -> List<Sketch> {
+pub fn for_drag(drag: Drag, empire: Empire) -> List<Sketch> {
   var sketches = List<Sketch>()
   for trail in empire.atlas.trails {
-    if (trail.a == @from or trail.b == @from) and empire.network.can_build(trail) {
-      course = Course.between(empire.atlas, @from, trail.a + trail.b - @from)
+    if (trail.a == drag.from or trail.b == drag.from) and empire.network.can_build(trail) {
+      course = Course.between(empire.atlas, drag.from, trail.a + trail.b - drag.from)
       sketches.push(Sketch { course, color: palette.timber, dot_radius: 1.8 })
     }
   }
 
-  sketches.push(@held(empire))
+  sketches.push(held(drag, empire))
   sketches
 }
 
-fn Drag.held(self, empire: Empire) -> Sketch {
-  loose = Course { from: empire.atlas.at(@from), to: @pointer }
-  to = @to else return Sketch { course: loose, color: palette.outline, dot_radius: 3 }
-  color = match works.between(empire, @from, to) {
+fn held(drag: Drag, empire: Empire) -> Sketch {
+  loose = Course { from: empire.atlas.at(drag.from), to: drag.pointer }
+  to = drag.to else return Sketch { course: loose, color: palette.outline, dot_radius: 3 }
+  color = match works.between(empire, drag.from, to) {
     :build(_) => palette.gilt
     :demolish(_) => palette.cinnabar
     :too_dear(_) | :blocked(_) => palette.fog
   }
 
-  Sketch { course: Course.between(empire.atlas, @from, to), color, dot_radius: 4.4 }
+  Sketch { course: Course.between(empire.atlas, drag.from, to), color, dot_radius: 4.4 }
 }
 
 pub Sketch is Figure {

@@ -56,9 +56,7 @@ pub view HuntReport() {
   if not @houses.is_empty() {
     <div class="row suspects">
       for house in @houses {
-        <button class="small" on.click={game.click_house(house)}>
-          {game.atlas.places[house].name}
-        </button>
+        <button class="small" on.click={game.click(house)}>{game.atlas.places[house].name}</button>
       }
     </div>
   }

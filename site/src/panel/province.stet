@@ -58,7 +58,7 @@ view HouseButtons(houses: [Site]) {
         class="small"
         aria-pressed={game.realm.mischief.has(house)}
         disabled={not game.can_click(house)}
-        on.click={game.click_house(house)}
+        on.click={game.click(house)}
       >
         {game.atlas.places[house].name}
       </button>
