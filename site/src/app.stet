@@ -3,17 +3,14 @@ import browser
 import gpu
 import graphics
 import shading { vec2 }
-import extra/gestures
 import widgets/dialog
 import ./court/world { World }
-import ./double_clicks
 import ./game
-import ./keyboard
+import ./input/input { MapInput, PageInput }
 import ./labels { Hint, Labels }
 import ./lots { FairLots, Lots }
 import ./paint/scene { Focus, Scene }
 import ./panel/panel { Panel }
-import ./pointer
 
 // Nobody is accused unless the player has been asked, and has said yes.
 claim before World.end_hunt(accused: accused) { accused is none or dialog.confirm returned true }
@@ -54,47 +51,23 @@ task play {
 
     // The picture keeps up with a fast game, and still answers a click in a paused one.
     picture.follow(game.state, F32(seconds * max(game.pace.speed, 1.0)))
-    focus = Focus { chosen_seat: game.chosen_seat, drag: pointer.drag else keyboard.drag }
+    focus = Focus { chosen_seat: game.chosen_seat, drag: input.sketched_drag }
     picture.draw(canvas, game.state, focus, game.lens)
   }
 }
 
 view Page() {
-  <main
-    class="dark"
-    on.pointermove={keyboard.give_way()}
-    on.pointerup={
-      keyboard.give_way()
-      double_clicks.note_lift(event)
-    }
-    // The focus stays where a closing dialog has put it, and no words are selected.
-    on.mousedown={if double_clicks.is_second_half(event) { event.prevent_default() }}
-    on.keydown={keyboard.steer(event)}
-  >
+  <PageInput>
     <div class="stage">
       <MapView/>
       if @has_gpu == true { <Hint/> }
     </div>
     <Panel/>
-  </main>
+  </PageInput>
 }
 
 view MapView() {
-  <div
-    class="map"
-    class.on-site={pointer.hovered is not none}
-    on.wheel.prevent={
-      keyboard.give_way()
-      game.move_lens(gestures.wheel(event, always_zooms: true))
-    }
-    on.pointerdown={pointer.press(event)}
-    on.pointermove={pointer.move(event)}
-    on.pointerup={pointer.lift(event)}
-    // A tap is followed by a click, which could land on the question that it has just opened.
-    on.touchend={if game.is_hunting and not pointer.is_for_name { event.prevent_default() }}
-    on.pointerleave={pointer.leave()}
-    on.pointercancel={pointer.cancel(event)}
-  >
+  <MapInput>
     <canvas
       role="img"
       aria-label="A map of the empire, with riders carrying the edict from the capital to ten provinces"
@@ -102,5 +75,5 @@ view MapView() {
     ></canvas>
     if @has_gpu == true { <Labels/> }
     if @has_gpu == false { <p class="no-gpu">"This page needs WebGPU."</p> }
-  </div>
+  </MapInput>
 }

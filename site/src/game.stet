@@ -6,6 +6,7 @@ import widgets/toasts
 import ./court/edicts { Mischief }
 import ./court/world { World }
 import ./drag { Drag }
+import ./input/input
 import ./lens { Lens }
 import ./lots { Lots }
 import ./rules/mosaic { Mosaic }
@@ -46,6 +47,7 @@ pub live suspected = @realm.suspects()
 
 pub fn found_new_empire() {
   if @is_hunting { end_hunt(none) }
+  input.forget()  // The new empire has other sites.
   @seed = u32(Random.below(1_000_000))
   @state = World(@seed)
   @first_roads = @state.empire.network.roads

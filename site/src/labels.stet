@@ -2,14 +2,15 @@
 // keyboard's cursor. The hint is below it.
 import browser
 import shading { clamp, vec2 }
-import ./aim
-import ./game
-import ./keyboard
-import ./land/sites { province_count }
 import ./court/works
+import ./game
+import ./input/aim
+import ./input/input { Cursor }
+import ./input/keyboard
+import ./input/pointer
+import ./land/sites { province_count }
 import ./paint/marks
 import ./panel/hints
-import ./pointer
 import ./rules/network { Site }
 
 pub view Labels() {
@@ -18,26 +19,6 @@ pub view Labels() {
     for seat in 1..=province_count { <Label seat={seat}/> }
     for house in game.suspected { <SuspectMark house={house}/> }
   </div>
-}
-
-// It only shows while it has the focus, and a pointer goes through it.
-view Cursor() {
-  live place = game.atlas.places[keyboard.cursor]
-  live at = game.lens.to_canvas(@place.middle())
-
-  <button
-    class="cursor plain"
-    aria-label="Map cursor, on {@place.name}"
-    aria-describedby="keys"
-    style.left="{F64(@at.x)}px"
-    style.top="{F64(@at.y)}px"
-    style.width="{F64((@place.radius() + 8) * 2 * game.lens.scale())}px"
-    on.mount={keyboard.blur()}
-    on.focus={keyboard.focus()}
-    on.blur={keyboard.blur()}
-    on.keydown={keyboard.press(event)}
-    on.click={keyboard.click()}
-  ></button>
 }
 
 fn watch_size(seat: Site, name: HTMLElement) {
@@ -57,8 +38,7 @@ view Label(seat: Site) {
     style.top="{F64(@at.y)}px"
     aria-pressed={game.chosen_seat == seat}
     on.mount={watch_size(seat, element)}
-    // A click that a key makes has no count.
-    on.click={if pointer.is_for_name or event.click_count == 0 { game.choose(seat) }}
+    on.click={pointer.click_name(seat, event)}
   >
     {@name}
   </button>
@@ -87,13 +67,7 @@ const cursor_keys = "The arrows move, Enter clicks, and R drags from here."
 const drag_keys = "The arrows drag, Enter lets go, and Escape gives up."
 
 pub view Hint() {
-  live attended = if keyboard.is_in_use {
-    (keyboard.drag, some(keyboard.cursor))
-  } else {
-    (pointer.drag, pointer.hovered)
-  }
-
-  live text = match @attended {
+  live text = match (input.hinted_drag, input.hinted_site) {
     (some(drag), _) => match drag.to {
       some(to) => hints.about_works(works.between(game.realm, drag.from, to))
       none => "Drag to the end of a dotted line to build a road."

@@ -1,6 +1,6 @@
 // The panel's part in a hunt: starting one, its suspects, how it ended, and the score.
 import ../game
-import ../keyboard
+import ../input/keyboard
 import ../land/atlas { Atlas }
 import ../rules/network { Site }
 import ../rules/suspects

@@ -4,11 +4,9 @@ import widgets/toasts
 import ../court/edicts { Mischief }
 import ../court/empire { most_faulty }
 import ../game { Pace }
-import ../keyboard
 import ../land/sites { province_count }
 import ../land/surveyor
 import ../rules/routes
-import ../pointer
 import ./hunting { HuntReport, HuntStarter }
 import ./picture { Picture }
 import ./province { ProvinceReport }
@@ -138,7 +136,5 @@ action start_over() {
     if not is_sure { return }
   }
 
-  pointer.forget()
-  keyboard.forget()
   game.found_new_empire()
 }

@@ -1,14 +1,14 @@
 // These tests ask what a point is on where the provinces' names crowd the sites, and then press
 // such points on small maps.
 import test_tabs { BoundingBox, BrowserTab, css, wait }
-import ./court/works
-import ./court/world { World }
-import ./land/sites { great_pass }
-import ./testing/empires { spot_of }
-import ./testing/hands { finger, mouse }
-import ./testing/places { middle_of, on_canvas }
-import ./testing/readings { standing, standing_of }
-import ./testing/tabs { open_paused }
+import ../court/works
+import ../court/world { World }
+import ../land/sites { great_pass }
+import ../testing/empires { spot_of }
+import ../testing/hands { finger, mouse }
+import ../testing/places { middle_of, on_canvas }
+import ../testing/readings { standing, standing_of }
+import ../testing/tabs { open_paused }
 
 // The canvases are those of a small phone, upright and on its side, and of a laptop. Every name is
 // given more room than the longest takes there.

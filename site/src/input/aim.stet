@@ -1,9 +1,9 @@
 // What a point of the canvas is on. The element that a browser gives a press to can't tell us,
 // since a name may cover a site, and a button draws in any finger that lands near it.
 import shading { Vec2, vec2 }
-import ./land/atlas { Atlas }
-import ./lens { Lens }
-import ./rules/network { Site }
+import ../land/atlas { Atlas }
+import ../lens { Lens }
+import ../rules/network { Site }
 
 pub type Target = site(Site) | name | land
 

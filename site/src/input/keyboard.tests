@@ -1,15 +1,15 @@
 // These tests play the page with the keyboard alone.
 import random
 import test_tabs { BrowserTab, css }
-import ./court/works
-import ./court/world { World }
-import ./land/atlas { Atlas }
-import ./land/sites { great_pass }
-import ./lots { Lots, falling_on }
-import ./panel/hints
-import ./testing/empires { site_named }
-import ./testing/readings { hint_in, standing, standing_of }
-import ./testing/tabs { open_paused, open_undrawn }
+import ../court/works
+import ../court/world { World }
+import ../land/atlas { Atlas }
+import ../land/sites { great_pass }
+import ../lots { Lots, falling_on }
+import ../panel/hints
+import ../testing/empires { site_named }
+import ../testing/readings { hint_in, standing, standing_of }
+import ../testing/tabs { open_paused, open_undrawn }
 
 with test_tabs
 

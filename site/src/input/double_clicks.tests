@@ -1,12 +1,12 @@
 // These tests press a dialog's buttons twice, and look at what was behind them.
 import shading { vec2 }
 import test_tabs { BrowserTab, css, wait }
-import ./court/world { World }
-import ./land/sites { great_pass }
-import ./lots { Lots, falling_on }
-import ./testing/hands { click_on, finger, mouse }
-import ./testing/places { middle_of }
-import ./testing/tabs { open_paused }
+import ../court/world { World }
+import ../land/sites { great_pass }
+import ../lots { Lots, falling_on }
+import ../testing/hands { click_on, finger, mouse }
+import ../testing/places { middle_of }
+import ../testing/tabs { open_paused }
 
 with test_tabs
 

@@ -1,17 +1,17 @@
 // Turns presses on the map, or on the names over it, into changes to the game.
 import shading { Vec2, vec2 }
 import extra/gestures
+import ../drag { Drag }
+import ../game
+import ../rules/network { Site }
 import ./aim { Target }
 import ./double_clicks
-import ./drag { Drag }
-import ./game
-import ./rules/network { Site }
 
 var pointers = gestures.Pointers.new()
 var name_sizes = Map<Site, Vec2>()
 
 // Whether the last press began on a province's name, whose button then gets its click.
-pub var is_for_name = false
+var is_for_name = false
 
 // The site that a press began on. It becomes a drag once the pointer has moved.
 var pressed: Site? = none
@@ -67,6 +67,20 @@ fn tap(event: PointerEvent) {
     none => game.choose(game.atlas.town_ruling(game.lens.to_map(position_of(event))))
   }
 }
+
+// A browser follows a tap with a click. During a hunt that could land on the question that the tap
+// has just opened, so it's dropped, unless a name is waiting for it.
+pub fn end_touch(event: BasicEvent) {
+  if game.is_hunting and not @is_for_name { event.prevent_default() }
+}
+
+// A name also gets the clicks that were aimed at a site beside it. One that a key makes has no
+// count.
+pub fn click_name(seat: Site, event: PointerEvent) {
+  if @is_for_name or event.click_count == 0 { game.choose(seat) }
+}
+
+pub fn turn_wheel(event: PointerEvent) { game.move_lens(gestures.wheel(event, always_zooms: true)) }
 
 pub fn cancel(event: PointerEvent) {
   @pointers.cancel(event)

@@ -1,14 +1,14 @@
 // These tests play the page with fingers or a mouse, and read what came of it from the panel.
 import test_tabs { BrowserTab, css, wait }
-import ./court/world { World }
-import ./land/terrain { map_size }
-import ./lens { Lens }
-import ./testing/empires { spot_of }
-import ./testing/hands { click_on, finger, mouse, other_finger, point_to }
-import ./testing/pixels { mosaic_at }
-import ./testing/places { lens_of, on_canvas }
-import ./testing/readings { hint_in, standing }
-import ./testing/tabs { open_paused, open_undrawn, open_world }
+import ../court/world { World }
+import ../land/terrain { map_size }
+import ../lens { Lens }
+import ../testing/empires { spot_of }
+import ../testing/hands { click_on, finger, mouse, other_finger, point_to }
+import ../testing/pixels { mosaic_at }
+import ../testing/places { lens_of, on_canvas }
+import ../testing/readings { hint_in, standing }
+import ../testing/tabs { open_paused, open_undrawn, open_world }
 
 with test_tabs
 

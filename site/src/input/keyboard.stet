@@ -1,21 +1,14 @@
 // Turns keys into changes to the game. A cursor goes from site to site, and does what a pointer
 // can.
-import page
 import shading { Vec2, vec2 }
 import extra/gestures
-import ./drag { Drag }
-import ./game
-import ./rules/network { Site, capital }
+import ../drag { Drag }
+import ../game
+import ../rules/network { Site, capital }
 
 pub var cursor: Site = capital
-var has_focus = false
+pub var has_focus = false
 var road_start: Site? = none
-
-// Whether the cursor has been used since the mouse or a finger last was.
-var is_last_used = false
-var is_behind_dialog = false
-
-pub live is_in_use = @has_focus and @is_last_used
 
 pub live drag = @road_start.map(from => Drag(from, @cursor, game.atlas.at(@cursor)))
 
@@ -38,8 +31,6 @@ pub fn steer(event: KeyEvent) {
 
 // A key that's pressed on the cursor. Enter and Space arrive as a click.
 pub fn press(event: KeyEvent) {
-  if event.ctrl or event.alt or event.meta { return }
-  @is_last_used = true
   if direction_of(event.key) is some(direction) {
     event.prevent_default()
     go_to(game.atlas.site_toward(@cursor, direction) else return)
@@ -64,18 +55,11 @@ pub fn click() {
   }
 }
 
-// Coming to the cursor is a use of it, unless a dialog has just given it back the focus.
 pub fn focus() {
   @has_focus = true
-  if not @is_behind_dialog { @is_last_used = true }
   game.bring_into_view(@cursor)
 }
 
-pub fn blur() {
-  (@has_focus, @is_behind_dialog, @road_start) = (false, page.exists("dialog"), none)
-}
+pub fn blur() { (@has_focus, @road_start) = (false, none) }
 
-pub fn give_way() { @is_last_used = false }
-
-// Another empire has other sites, so none of this one's may be remembered.
 pub fn forget() { (@cursor, @road_start) = (capital, none) }
