@@ -6,8 +6,9 @@ import shading { vec2 }
 import widgets/dialog
 import ./court/world { World }
 import ./game
+import ./hint/strip { Hint }
 import ./input/input { MapInput, PageInput }
-import ./labels { Hint, Labels }
+import ./labels { Labels }
 import ./lots { FairLots, Lots }
 import ./paint/scene { Focus, Scene }
 import ./panel/panel { Panel }

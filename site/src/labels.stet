@@ -1,16 +1,13 @@
 // What lies over the canvas: the provinces' names, which are buttons, the suspects' marks and the
-// keyboard's cursor. The hint is below it.
+// keyboard's cursor.
 import browser
 import shading { clamp, vec2 }
-import ./court/works
 import ./game
 import ./input/aim
 import ./input/input { Cursor }
-import ./input/keyboard
 import ./input/pointer
 import ./land/sites { province_count }
 import ./paint/marks
-import ./panel/hints
 import ./rules/network { Site }
 
 pub view Labels() {
@@ -61,30 +58,4 @@ view SuspectMark(house: Site) {
     <path class="diamond" d="M0 -9 9 0 0 9 -9 0Z"/>
     <path d="M-2.2 -2A2.2 2.2 0 1 1 1 0Q0 0.5 0 1.5M0 4.3V4.4"/>
   </svg>
-}
-
-const cursor_keys = "The arrows move, Enter clicks, and R drags from here."
-const drag_keys = "The arrows drag, Enter lets go, and Escape gives up."
-
-pub view Hint() {
-  live text = match (input.hinted_drag, input.hinted_site) {
-    (some(drag), _) => match drag.to {
-      some(to) => hints.about_works(works.between(game.realm, drag.from, to))
-      none => "Drag to the end of a dotted line to build a road."
-    }
-    (none, some(site)) => hints.about_site(game.state, site, game.chosen_mischief)
-    (none, none) => hints.about_empire(game.realm)
-  }
-
-  // The longest words are there unseen, and keep the strip at one height.
-  <div class="caption">
-    <p class="longest">"{hints.longest(game.atlas)} {cursor_keys}"</p>
-    <p class="words">
-      <span class="hint" role="status">{@text}</span>
-      " "
-      <span id="keys" class="keys">
-        if keyboard.drag is none { {cursor_keys} } else { {drag_keys} }
-      </span>
-    </p>
-  </div>
 }

@@ -7,7 +7,6 @@ import ../land/course { Course }
 import ../land/sites { great_pass }
 import ../land/surveyor
 import ../land/terrain { map_size }
-import ../panel/hints
 import ../rules/network { Site }
 import ../testing/empires { site_named, spot_of }
 import ../testing/hands { click_on, drag_between, mouse, point_to, sketch_road }

@@ -3,10 +3,10 @@ import random
 import test_tabs { BrowserTab, css }
 import ../court/works
 import ../court/world { World }
+import ../hint/hints
 import ../land/atlas { Atlas }
 import ../land/sites { great_pass }
 import ../lots { Lots, falling_on }
-import ../panel/hints
 import ../testing/empires { site_named }
 import ../testing/readings { hint_in, standing, standing_of }
 import ../testing/tabs { open_paused, open_undrawn }

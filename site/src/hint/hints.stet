@@ -1,4 +1,4 @@
-// The line under the map, which says what a click or a drag would do.
+// All of the words below the map, which say what a click, a drag or a key would do.
 import ../court/edicts { Mischief }
 import ../court/empire { Empire }
 import ../court/works { Works }
@@ -64,7 +64,9 @@ fn what_a_click_does(world: World, house: Site, mischief: Mischief) -> Text {
   if mischief == :smudge { "Click to smudge it." } else { "Click to hire a forger." }
 }
 
-pub fn about_works(plan: Works) -> Text {
+// A drag has no works until it has reached another site.
+pub fn about_works(works: Works?) -> Text {
+  plan = works else return "Drag to the end of a dotted line to build a road."
   match plan {
     :build(road) => "Let go to build this road, for {road.cost} stone."
     :demolish(road) => "Let go to tear up this road, and get {road.cost} stone back."
@@ -74,4 +76,9 @@ pub fn about_works(plan: Works) -> Text {
     :blocked(:sea) => "Horses can't cross the sea."
     :blocked(:site_in_the_way) => "Something stands in the way."
   }
+}
+
+pub table about_keys(is_dragging: Bool) -> Str {
+  false => "The arrows move, Enter clicks, and R drags from here."
+  true  => "The arrows drag, Enter lets go, and Escape gives up."
 }
