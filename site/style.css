@@ -20,7 +20,8 @@ main { position: fixed; inset: 0; display: grid; grid-template: minmax(0, 1fr) /
 }
 .label[aria-pressed="true"] { background: #33271f; color: #ffd873; }
 
-.suspect { position: absolute; translate: -50% -50%; width: 23px; fill: none; stroke: white; stroke-width: 1.6; stroke-linecap: round; }
+/* A diamond's two widths come from src/spots.stet, which keeps it inside its house's ring. */
+.suspect { position: absolute; translate: -50% -50%; width: var(--diamond-width); fill: none; stroke: white; stroke-width: 1.6; stroke-linecap: round; }
 .suspect .diamond { fill: #1240c8; stroke-width: 1.3; }
 
 .cursor {
@@ -95,5 +96,5 @@ aside .edict { grid-template-columns: 76px 1fr; gap: 12px; align-items: center; 
 
 @media (max-width: 760px), (max-height: 500px) {
   .caption { font-size: 11px; }
-  .suspect { width: 15px; }
+  .suspect { width: var(--small-diamond-width); }
 }

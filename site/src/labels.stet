@@ -1,20 +1,23 @@
-// What lies over the canvas: the provinces' names, which are buttons, the suspects' marks and the
-// keyboard's cursor.
+// What lies over the canvas: the provinces' names, which are buttons, the suspects' diamonds and
+// the keyboard's cursor.
 import browser
-import shading { clamp, vec2 }
+import shading { vec2 }
 import ./game
-import ./input/aim
 import ./input/input { Cursor }
 import ./input/pointer
 import ./land/sites { province_count }
-import ./paint/marks
 import ./rules/network { Site }
+import ./spots
 
 pub view Labels() {
-  <div class="labels">
+  <div
+    class="labels"
+    style.--diamond-width="{spots.diamond_width}px"
+    style.--small-diamond-width="{spots.small_diamond_width}px"
+  >
     <Cursor/>
     for seat in 1..=province_count { <Label seat={seat}/> }
-    for house in game.suspected { <SuspectMark house={house}/> }
+    for house in game.suspected { <Diamond house={house}/> }
   </div>
 }
 
@@ -27,7 +30,7 @@ fn watch_size(seat: Site, name: HTMLElement) {
 
 view Label(seat: Site) {
   live name = game.atlas.places[seat].name
-  live at = aim.name_spot(game.atlas, game.lens, seat)
+  live at = spots.name_spot(game.atlas, game.lens, seat)
 
   <button
     class="label plain"
@@ -43,10 +46,8 @@ view Label(seat: Site) {
 
 // It isn't painted with the rings, since on a small map a province's name could cover it there. A
 // pointer goes through it, to the house.
-view SuspectMark(house: Site) {
-  // It stands on the roof, and sinks as the map shrinks, so that it stays inside any ring.
-  live height = 5 + clamp(marks.ring_radius - 11 / game.lens.scale(), 0, 17)
-  live at = game.lens.to_canvas(game.atlas.at(house) - vec2(0, @height))
+view Diamond(house: Site) {
+  live at = spots.diamond_spot(game.atlas, game.lens, house)
 
   <svg
     class="suspect"

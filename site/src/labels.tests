@@ -39,7 +39,7 @@ test "on a phone, a suspect shows both its mark and its ring, and a cleared hous
   // A mark is large enough to see, and its corners stop short of the ring.
   scale = 390.0 / 1400.0
   expect tab.bounding_boxes(css(".suspect"))
-    .all(box => 14.0 <= box.width < 2.0 * F64(marks.ring_radius) * scale)
+    .all(box => 14.0 <= box.width < 2.0 * F64(spots.ring_radius) * scale)
   expect not tab.overflows_horizontally(css("aside"))
 
   tab.click("Give up")

@@ -1,24 +1,18 @@
 // What a point of the canvas is on. The element that a browser gives a press to can't tell us,
 // since a name may cover a site, and a button draws in any finger that lands near it.
-import shading { Vec2, vec2 }
+import shading { Vec2 }
 import ../land/atlas { Atlas }
 import ../lens { Lens }
 import ../rules/network { Site }
+import ../spots
 
 pub type Target = site(Site) | name | land
 
 // How far outside a site, in pixels on the canvas, a press still counts as on it.
 const slack: F32 = 9
 
-// A site's middle reaches this far on the map, and this many pixels more. That takes in a house and
-// the middle of its diamond, and hardly touches a seat's own name.
-const middle_radius: F32 = 18
+// The same for a site's middle.
 const middle_slack: F32 = 2
-
-// The middle of the top edge of a province's name, on the canvas.
-pub fn name_spot(atlas: Atlas, lens: Lens, seat: Site) -> Vec2 {
-  lens.to_canvas(atlas.at(seat) + vec2(0, 15))
-}
 
 // A drag is still heard once it has left the canvas, where no site can be seen.
 pub fn site_at(atlas: Atlas, lens: Lens, at: Vec2) -> Site? {
@@ -29,13 +23,13 @@ pub fn site_at(atlas: Atlas, lens: Lens, at: Vec2) -> Site? {
 // A site's middle comes first, then a name, and then the rest of a site.
 pub fn target_at(atlas: Atlas, lens: Lens, name_sizes: Map<Site, Vec2>, at: Vec2) -> Target {
   is_on_name = name_sizes.any((seat, size) => {
-    offset = at - name_spot(atlas, lens, seat)
+    offset = at - spots.name_spot(atlas, lens, seat)
     offset.x.abs() <= size.x / 2 and 0 <= offset.y <= size.y
   })
 
   if site_at(atlas, lens, at) is some(site) {
     from_middle = (lens.to_canvas(atlas.places[site].middle()) - at).length()
-    is_on_middle = from_middle <= middle_radius * lens.scale() + middle_slack
+    is_on_middle = from_middle <= spots.middle_radius * lens.scale() + middle_slack
     if is_on_middle or not is_on_name { return :site(site) }
   }
 

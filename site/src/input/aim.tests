@@ -1,5 +1,6 @@
 // These tests ask what a point is on where the provinces' names crowd the sites, and then press
 // such points on small maps.
+import shading { vec2 }
 import test_tabs { BoundingBox, BrowserTab, css, wait }
 import ../court/works
 import ../court/world { World }
@@ -29,7 +30,7 @@ test "in many empires, the middle of a site or its diamond is the site's, and a 
     }
 
     for seat, size in sizes {
-      at = name_spot(atlas, lens, seat) + vec2(0, size.y / 2)
+      at = spots.name_spot(atlas, lens, seat) + vec2(0, size.y / 2)
       expect target_at(atlas, lens, sizes, at) == :name
     }
   }

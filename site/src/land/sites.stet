@@ -8,8 +8,10 @@ import ./terrain { Terrain, map_size }
 
 pub data Place { at: Vec2, kind: Kind, name: Text, is_pass: Bool = false }
 
-// The middle of its buildings, which stand on `at`.
-pub fn Place.middle(self) -> Vec2 { @at - vec2(0, 4) }
+// Its buildings stand on `at`, and their middle is this far above that.
+pub const middle_rise: F32 = 4
+
+pub fn Place.middle(self) -> Vec2 { @at - vec2(0, middle_rise) }
 
 // About how far its buildings spread.
 pub fn Place.radius(self) -> F32 {

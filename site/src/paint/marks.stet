@@ -6,6 +6,7 @@ import ../land/atlas { Atlas }
 import ../land/course { Course }
 import ../rules/network { Site, capital }
 import ../rules/routes { Plan }
+import ../spots { ring_radius }
 import ./brush { Easel, Figure, stroke }
 import ./palette
 
@@ -51,10 +52,12 @@ pub data Ring { center: Vec2, strength: Strength, weight: F32 }
 // can still be seen, but not so heavy that they hide their houses.
 pub fn rings_for(due: Map<Site, Strength>, atlas: Atlas, scale: F32) -> List<Ring> {
   weight = clamp(0.7 / scale, 1, 2.5)
-  due.map((house, strength) => Ring { center: atlas.at(house) - vec2(0, 5), strength, weight })
+  due.map((house, strength) => Ring {
+    center: spots.ring_center(atlas.at(house)),
+    strength,
+    weight,
+  })
 }
-
-pub const ring_radius: F32 = 31
 
 pub Ring is Figure {
   fn quad(self) -> Quad { Quad.square(@center, ring_radius + 28) }
@@ -92,7 +95,7 @@ pub data Arrows { center: Vec2, size: F32 }
 
 // Like a ring's lines, they grow as the map shrinks.
 pub fn arrows_at(house: Vec2, scale: F32) -> Arrows {
-  Arrows { center: house - vec2(0, 5), size: clamp(0.5 / scale, 1, 1.8) }
+  Arrows { center: spots.ring_center(house), size: clamp(0.5 / scale, 1, 1.8) }
 }
 
 pub Arrows is Figure {

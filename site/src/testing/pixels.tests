@@ -8,6 +8,7 @@ import ../paint/marks
 import ../paint/riders { Horseman }
 import ../paint/tiles
 import ../rules/mosaic { Glaze, Mosaic, side }
+import ../spots
 import ./empires { spot_of }
 import ./places { on_canvas }
 
@@ -83,7 +84,7 @@ pub fn horsemen_in_the_open(empire: Empire) -> List<Horseman> {
 // The colors at 24 points on a house's ring.
 pub fn colors_round(tab: BrowserTab, house: Vec2) -> List<TestColor> {
   List
-    .filled_by(24, turn => house - vec2(0, 5) + direction(F32(turn) * 0.26) * marks.ring_radius)
+    .filled_by(24, turn => house - vec2(0, 5) + direction(F32(turn) * 0.26) * spots.ring_radius)
     .map(at => color_at(tab, at))
 }
 
