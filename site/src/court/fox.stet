@@ -58,7 +58,7 @@ fn Fox.next_house(edit self, empire: Empire) -> Site {
   var choices = List<Site>()
   for province in empire.provinces {
     choices.extend(province.plan.routes.filter_map(route => route.first()))
-    for _ in 0..2 { choices.extend(province.plan.bottleneck) }
+    for _ in 0..2 { choices.extend(province.plan.nearest_bottleneck) }
   }
 
   here = @house

@@ -15,7 +15,7 @@ spec fn holds_up(empire: Empire, house: Site, province: Province) -> Bool {
 
 // Whether a province has this house ringed even when it isn't chosen.
 spec fn is_marked_by(empire: Empire, house: Site, province: Province) -> Bool {
-  province.plan.bottleneck.has(house)
+  province.plan.nearest_bottleneck.has(house)
     or (empire.atlas.places.get(house)?.is_pass == true and holds_up(empire, house, province))
 }
 
@@ -24,7 +24,7 @@ pub fn due(empire: Empire, chosen_seat: Site) -> Map<Site, Strength> {
   require 1 <= chosen_seat <= province_count
   spec own = empire.provinces[chosen_seat - 1]
   claim every house: Site {
-    if own.plan.bottleneck.has(house) {
+    if own.plan.nearest_bottleneck.has(house) {
       result.get(house) == :bold
     } else if holds_up(empire, house, own) {
       result.get(house) == :middling
@@ -63,7 +63,7 @@ pub fn due(empire: Empire, chosen_seat: Site) -> Map<Site, Strength> {
 
   chosen = empire.province(chosen_seat).plan
   put(edit rings, chosen.other_houses, :middling)
-  put(edit rings, chosen.bottleneck, :bold)
+  put(edit rings, chosen.nearest_bottleneck, :bold)
   rings
 }
 
@@ -72,7 +72,7 @@ fn marked_by(empire: Empire, province: Province) -> List<Site> {
   claim every house: Site { result.has(house) == is_marked_by(empire, house, province) }
 
   passes = province.plan.other_houses.filter(house => empire.atlas.places[house].is_pass)
-  province.plan.bottleneck + passes
+  province.plan.nearest_bottleneck + passes
 }
 
 fn put(edit rings: Map<Site, Strength>, houses: [Site], strength: Strength) {

@@ -42,8 +42,8 @@ fn has_a_story(atlas: Atlas, network: Network) -> Bool {
   plans = plans_for(network)
   plans.count(plan => plan.routes.size == routes.wanted) >= 3 and plans.all(plan => {
     match atlas.terrain.region(atlas.at(plan.seat)) {
-      :marches => plan.bottleneck == [great_pass]
-      :highlands => plan.bottleneck == [great_pass + 1, great_pass + 2]
+      :marches => plan.nearest_bottleneck == [great_pass]
+      :highlands => plan.nearest_bottleneck == [great_pass + 1, great_pass + 2]
       :heartland => plan.routes.size >= 2
     }
   })

@@ -50,7 +50,8 @@ test "choosing a province colors each of its routes, and rings its bottleneck" {
   wait(20ms)
   expect not has_bold_ring(tab, atlas.at(great_pass))
   expect red_points_round(tab, atlas.at(great_pass)) >= 4  // It keeps a dashed ring.
-  expect empire.province(4).plan.bottleneck.map(house => has_bold_ring(tab, atlas.at(house)))
+  expect empire.province(4).plan.nearest_bottleneck
+      .map(house => has_bold_ring(tab, atlas.at(house)))
     == [true, true]
 
   tab.click(atlas.places[9].name)

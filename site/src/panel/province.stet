@@ -41,7 +41,7 @@ pub view ProvinceReport() {
       }
     </p>
     <p class="routes">{wording.about_routes(@plan)}</p>
-    <HouseButtons houses={@plan.bottleneck}/>
+    <HouseButtons houses={@plan.nearest_bottleneck}/>
     if wording.about_other_houses(@plan) is some(words) {
       <div class="others">
         <p>{words}</p>

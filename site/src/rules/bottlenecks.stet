@@ -2,10 +2,10 @@
 //
 // A bottleneck has one house on each route. So each house of a route is tried in turn, together
 // with each house of the other route if there are two.
-import ./nearest { fall_short, is_short_of }
+import ./nearest { are_too_few, is_short_of }
 import ./network { Network, Site, capital }
 import ./routes {
-  Route, are_independent, cuts_off, is_sealed, leads_to, leaks, meets_the_bottleneck, wanted,
+  Route, are_independent, cuts_off, is_fenced_in, leads_to, leaks, meets_the_bottleneck, wanted,
 }
 
 part bottlenecks_proof
@@ -39,45 +39,54 @@ pub spec fn are_exactly(network: Network, seat: Site, route_count: Size, houses:
   }
 }
 
-// Those of these houses that are in some bottleneck but not in `closest`, in the same order.
+// Those of these houses that are in some bottleneck but not in the nearest, in the same order.
 pub spec fn others_among(
   network: Network,
   seat: Site,
   route_count: Size,
-  closest: [Site],
+  nearest_bottleneck: [Site],
   houses: [Site],
 ) -> [Site] {
   houses.filter(
-    house => not closest.has(house) and is_bottleneck_house(network, seat, route_count, house)
+    house => not nearest_bottleneck.has(house)
+      and is_bottleneck_house(network, seat, route_count, house)
   )
 }
 
-// The bottleneck houses that aren't in `closest`, route by route and from the capital outward.
-pub fn others(network: Network, seat: Site, routes: [Route], closest: [Site]) -> List<Site> {
-  proved require fall_short(network, seat, routes)
+// The bottleneck houses that aren't in the nearest, route by route and from the capital outward.
+pub fn others(
+  network: Network,
+  seat: Site,
+  routes: [Route],
+  nearest_bottleneck: [Site],
+) -> List<Site> {
+  proved require are_too_few(network, seat, routes)
   proved require every route in routes { route.all_distinct(house => house) }
-  proved require closest.size == routes.size and cuts_off(network, closest, seat)
-  claim are_exactly(network, seat, routes.size, closest + result)
-  claim result == others_among(network, seat, routes.size, closest, routes.flat_map(route => route))
+  proved require nearest_bottleneck.size == routes.size
+    and cuts_off(network, nearest_bottleneck, seat)
+  claim are_exactly(network, seat, routes.size, nearest_bottleneck + result)
+  claim result
+    == others_among(network, seat, routes.size, nearest_bottleneck, routes.flat_map(route => route))
 
   on_routes = routes.flat_map(route => route)
   var found = List<Site>()
   for index, house in on_routes {
-    invariant found == others_among(network, seat, routes.size, closest, on_routes[..index])
+    invariant found
+      == others_among(network, seat, routes.size, nearest_bottleneck, on_routes[..index])
 
-    if not closest.has(house) and is_in_a_bottleneck(network, seat, routes, house) {
+    if not nearest_bottleneck.has(house) and is_in_a_bottleneck(network, seat, routes, house) {
       found.push(house)
     }
   }
 
   proof pass_each_house_once(routes)
   prove found.all_distinct(house => house)
-  proof complete_the_closest(network, seat, routes, closest, found)
+  proof complete_the_nearest(network, seat, routes, nearest_bottleneck, found)
   found
 }
 
 fn is_in_a_bottleneck(network: Network, seat: Site, routes: [Route], house: Site) -> Bool {
-  proved require fall_short(network, seat, routes) and any route in routes { route.has(house) }
+  proved require are_too_few(network, seat, routes) and any route in routes { route.has(house) }
   claim result == is_bottleneck_house(network, seat, routes.size, house)
 
   if routes.size == 1 { return is_cut_off(network, [house], seat) }
@@ -99,7 +108,7 @@ fn is_cut_off(network: Network, houses: [Site], seat: Site) -> Bool {
     invariant are_short_of(network, houses, is_near)
 
     // A round that reaches nothing new has found that no road leads out.
-    invariant has_grown or is_sealed(network, is_near, houses, seat)
+    invariant has_grown or is_fenced_in(network, is_near, houses, seat)
 
     for index, road in network.roads {
       invariant has_grown or every done in network.roads[..index] {

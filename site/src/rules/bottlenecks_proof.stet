@@ -12,7 +12,7 @@ spec fn are_short_of(network: Network, houses: [Site], is_near: [Bool]) -> Bool 
 
 // As few houses as there are routes can only cut a province off if each is on a route of its own.
 proof fn is_on_the_routes(network: Network, seat: Site, routes: [Route], houses: [Site]) {
-  require fall_short(network, seat, routes)
+  require are_too_few(network, seat, routes)
   require houses.size == routes.size and cuts_off(network, houses, seat)
   claim every house in houses {
     any route in routes { route.has(house) }
@@ -37,7 +37,7 @@ proof fn names_a_house(network: Network, seat: Site, route_count: Size, houses: 
 }
 
 proof fn are_found_on_the_routes(network: Network, seat: Site, routes: [Route]) {
-  require fall_short(network, seat, routes)
+  require are_too_few(network, seat, routes)
   claim every site: Site {
     if is_bottleneck_house(network, seat, routes.size, site) {
       any route in routes { route.has(site) }
@@ -63,7 +63,7 @@ proof fn has_a_partner(
   house: Site,
   other_route: Route,
 ) {
-  require fall_short(network, seat, routes) and routes.size == 2
+  require are_too_few(network, seat, routes) and routes.size == 2
   require other_route == (if routes[0].has(house) { routes[1] } else { routes[0] })
   claim if is_bottleneck_house(network, seat, 2, house) {
     any partner in other_route { cuts_off(network, [house, partner], seat) }
@@ -89,31 +89,34 @@ proof fn pass_each_house_once(routes: [Route]) {
   if routes.size == 2 { prove routes == [routes[0], routes[1]] }
 }
 
-// The closest bottleneck and the houses that were found on the routes make up all that there are.
-proof fn complete_the_closest(
+// The nearest bottleneck and the houses that were found on the routes make up all that there are.
+proof fn complete_the_nearest(
   network: Network,
   seat: Site,
   routes: [Route],
-  closest: List<Site>,
+  nearest_bottleneck: List<Site>,
   found: [Site],
 ) {
-  require fall_short(network, seat, routes)
-  require closest.size == routes.size and cuts_off(network, closest, seat)
+  require are_too_few(network, seat, routes)
+  require nearest_bottleneck.size == routes.size and cuts_off(network, nearest_bottleneck, seat)
   require found.all_distinct(house => house)
   require every site: Site {
     found.has(site)
-      == (not closest.has(site)
+      == (not nearest_bottleneck.has(site)
         and is_bottleneck_house(network, seat, routes.size, site)
         and any route in routes { route.has(site) })
   }
 
-  claim are_exactly(network, seat, routes.size, closest + found)
+  claim are_exactly(network, seat, routes.size, nearest_bottleneck + found)
 
-  is_on_the_routes(network, seat, routes, closest)
+  is_on_the_routes(network, seat, routes, nearest_bottleneck)
   are_found_on_the_routes(network, seat, routes)
-  if routes.size > 0 { names_a_house(network, seat, routes.size, closest) }
-  prove (closest + found).all_distinct(house => house)
+  if routes.size > 0 {
+    names_a_house(network, seat, routes.size, nearest_bottleneck)
+  }
+
+  prove (nearest_bottleneck + found).all_distinct(house => house)
   prove every site: Site {
-    (closest + found).has(site) == is_bottleneck_house(network, seat, routes.size, site)
+    (nearest_bottleneck + found).has(site) == is_bottleneck_house(network, seat, routes.size, site)
   }
 }

@@ -24,39 +24,40 @@ pub spec fn is_nearest(network: Network, seat: Site, routes: [Route], bottleneck
   }
 }
 
-// Clears one house after another, outward from the capital, until no more can be cleared.
+// A house is near if it lies between the capital and every rival. This marks one after another,
+// outward from the capital, until there are no more.
 pub fn confirm(network: Network, seat: Site, routes: [Route], bottleneck: [Site]) -> Bool {
-  proved require fall_short(network, seat, routes)
+  proved require are_too_few(network, seat, routes)
   claim if result { is_nearest(network, seat, routes, bottleneck) }
   claim if result {
     every route in routes { route.all_distinct(house => house) }
   }
 
   if routes.any(route => doubles_back(route)) { return false }
-  var is_cleared = List.filled_by(network.kinds.size, site => site == capital)
+  var is_near = List.filled_by(network.kinds.size, site => site == capital)
   proof capital_is_short(network, seat, routes)
   var has_grown = true
   while replace(edit has_grown, false) {
-    invariant are_short_of_every_rival(network, seat, routes, is_cleared)
+    invariant are_short_of_every_rival(network, seat, routes, is_near)
 
     for road in network.roads {
-      (from, to) = if is_cleared[road.a] { (road.a, road.b) } else { (road.b, road.a) }
-      if not is_cleared[from] or is_cleared[to] or not network.is_house(to) { continue }
-      houses = cleared_by_reaching(to, routes)
-      proof clears_rightly(network, seat, routes, from, to, houses)
+      (from, to) = if is_near[road.a] { (road.a, road.b) } else { (road.b, road.a) }
+      if not is_near[from] or is_near[to] or not network.is_house(to) { continue }
+      houses = shown_near_by(to, routes)
+      proof are_near_indeed(network, seat, routes, from, to, houses)
       for house in houses {
-        if not replace(edit is_cleared[house], true) { has_grown = true }
+        if not replace(edit is_near[house], true) { has_grown = true }
       }
     }
   }
 
   prove every rival: List<Site> {
     if is_rival(network, seat, routes, rival) {
-      every house in rival { is_cleared.get(house) != true }
+      every house in rival { is_near.get(house) != true }
     }
   }
 
-  routes.all(route => is_cleared_up_to(bottleneck, route, is_cleared))
+  routes.all(route => is_near_up_to(bottleneck, route, is_near))
 }
 
 fn doubles_back(route: [Site]) -> Bool {
@@ -70,8 +71,8 @@ fn doubles_back(route: [Site]) -> Bool {
 }
 
 // The houses before this one on its route, or the house itself if it's on none.
-fn cleared_by_reaching(house: Site, routes: [Route]) -> List<Site> {
-  claim are_cleared_by_reaching(house, routes, result)
+fn shown_near_by(house: Site, routes: [Route]) -> List<Site> {
+  claim are_shown_near_by(house, routes, result)
 
   for route in routes {
     if route.find(house) is some(step) { return route[..step] }
@@ -80,13 +81,13 @@ fn cleared_by_reaching(house: Site, routes: [Route]) -> List<Site> {
   [house]
 }
 
-fn is_cleared_up_to(bottleneck: [Site], route: [Site], is_cleared: [Bool]) -> Bool {
+fn is_near_up_to(bottleneck: [Site], route: [Site], is_near: [Bool]) -> Bool {
   claim if result {
     every step, house in route {
-      is_cleared.get(house) == true or any passed in route[..step + 1] { bottleneck.has(passed) }
+      is_near.get(house) == true or any passed in route[..step + 1] { bottleneck.has(passed) }
     }
   }
 
   stop = route.find_where(house => bottleneck.has(house)) else return false
-  route[..stop].all(house => is_cleared[house])
+  route[..stop].all(house => is_near[house])
 }

@@ -1,8 +1,8 @@
-// Why each house that `confirm` clears lies between the capital and every rival bottleneck.
+// Why each house that `confirm` marks as near lies between the capital and every rival bottleneck.
 part of nearest
 
 // Whether these are real and independent routes, but fewer than are wanted.
-pub spec fn fall_short(network: Network, seat: Site, routes: [Route]) -> Bool {
+pub spec fn are_too_few(network: Network, seat: Site, routes: [Route]) -> Bool {
   network.is_seat(seat)
     and routes.size < wanted
     and are_independent(routes)
@@ -38,14 +38,14 @@ spec fn are_short_of_every_rival(
   network: Network,
   seat: Site,
   routes: [Route],
-  is_cleared: [Bool],
+  is_near: [Bool],
 ) -> Bool {
-  every site in 0..is_cleared.size {
-    if is_cleared[site] { is_short_of_every_rival(network, seat, routes, site) }
+  every site in 0..is_near.size {
+    if is_near[site] { is_short_of_every_rival(network, seat, routes, site) }
   }
 }
 
-spec fn are_cleared_by_reaching(house: Site, routes: [Route], houses: [Site]) -> Bool {
+spec fn are_shown_near_by(house: Site, routes: [Route], houses: [Site]) -> Bool {
   (houses == [house] and every route in routes { not route.has(house) }) or any route in routes {
     route.get(houses.size) == house and houses == route[..houses.size]
   }
@@ -59,7 +59,7 @@ proof fn capital_is_short(network: Network, seat: Site, routes: [Route]) {
   }
 }
 
-proof fn clears_rightly(
+proof fn are_near_indeed(
   network: Network,
   seat: Site,
   routes: [Route],
@@ -67,11 +67,11 @@ proof fn clears_rightly(
   to: Site,
   houses: [Site],
 ) {
-  require fall_short(network, seat, routes)
+  require are_too_few(network, seat, routes)
   require every route in routes { route.all_distinct(house => house) }
   require is_short_of_every_rival(network, seat, routes, from)
   require network.joins(from, to) and network.is_house(to)
-  require are_cleared_by_reaching(to, routes, houses)
+  require are_shown_near_by(to, routes, houses)
   claim every house in houses { is_short_of_every_rival(network, seat, routes, house) }
 
   prove every rival: List<Site> {
@@ -81,7 +81,7 @@ proof fn clears_rightly(
   } by {
     has_one_house_on_each_route(network, seat, routes, rival)
     if routes.first_where(route => route.has(to)) is some(route) {
-      detour_clears(network, seat, rival, route, from, houses.size)
+      detour_goes_round(network, seat, rival, route, from, houses.size)
     } else {
       rides_on(network, rival, from, to)
     }
@@ -94,7 +94,7 @@ pub proof fn has_one_house_on_each_route(
   routes: [Route],
   rival: [Site],
 ) {
-  require fall_short(network, seat, routes) and is_rival(network, seat, routes, rival)
+  require are_too_few(network, seat, routes) and is_rival(network, seat, routes, rival)
   claim every house in rival {
     any route in routes { route.has(house) }
   }
@@ -120,7 +120,7 @@ spec fn meets_once(route: [Site], rival: [Site]) -> Bool {
 
 // If the rival's house came before the detour's end, the detour and the rest of the route would be
 // a way round it.
-proof fn detour_clears(
+proof fn detour_goes_round(
   network: Network,
   seat: Site,
   rival: [Site],

@@ -9,16 +9,16 @@ pub const wanted = 3
 // The relay houses that an edict passes, from the capital outward.
 pub type Route = List<Site>
 
-// `bottleneck` is the nearest one, and `other_houses` are the rest of the bottleneck houses.
+// `other_houses` are the bottleneck houses that aren't in the one that's nearest the capital.
 pub type Plan {
   pub readonly seat: Site,
   pub readonly routes: List<Route>,
-  pub readonly bottleneck: List<Site>,
+  pub readonly nearest_bottleneck: List<Site>,
   pub readonly other_houses: List<Site>,
 }
   claim @routes.size <= wanted and are_independent(@routes)
   // Each route that's short of three is explained by a bottleneck with one house for each route.
-  claim @bottleneck.size == (if @routes.size < wanted { @routes.size } else { 0 })
+  claim @nearest_bottleneck.size == (if @routes.size < wanted { @routes.size } else { 0 })
 
 // Whether no two of the routes share a relay house.
 pub spec fn are_independent(routes: [Route]) -> Bool {
@@ -51,14 +51,14 @@ pub spec fn cuts_off(network: Network, houses: [Site], seat: Site) -> Bool {
 // the nearest, and the other houses are the rest of the bottleneck houses, in the routes' order.
 pub spec fn Plan.suits(self, network: Network) -> Bool {
   (every route in @routes { leads_to(network, route, @seat) })
-    and (@routes.size == wanted or cuts_off(network, @bottleneck, @seat))
-    and (@routes.size == wanted or is_nearest(network, @seat, @routes, @bottleneck))
-    and bottlenecks.are_exactly(network, @seat, @routes.size, @bottleneck + @other_houses)
+    and (@routes.size == wanted or cuts_off(network, @nearest_bottleneck, @seat))
+    and (@routes.size == wanted or is_nearest(network, @seat, @routes, @nearest_bottleneck))
+    and bottlenecks.are_exactly(network, @seat, @routes.size, @nearest_bottleneck + @other_houses)
     and @other_houses == bottlenecks.others_among(
       network,
       @seat,
       @routes.size,
-      @bottleneck,
+      @nearest_bottleneck,
       @routes.flat_map(route => route),
     )
 }
@@ -67,22 +67,22 @@ pub fn Plan.new(network: Network, seat: Site) -> Plan {
   require network.is_seat(seat)
   claim result.seat == seat
   claim every route in result.routes { leads_to(network, route, seat) }
-  claim if result.routes.size < wanted { cuts_off(network, result.bottleneck, seat) }
+  claim if result.routes.size < wanted { cuts_off(network, result.nearest_bottleneck, seat) }
   claim if result.routes.size < wanted {
-    is_nearest(network, seat, result.routes, result.bottleneck)
+    is_nearest(network, seat, result.routes, result.nearest_bottleneck)
   }
 
   claim bottlenecks.are_exactly(
     network,
     seat,
     result.routes.size,
-    result.bottleneck + result.other_houses,
+    result.nearest_bottleneck + result.other_houses,
   )
   claim result.other_houses == bottlenecks.others_among(
     network,
     seat,
     result.routes.size,
-    result.bottleneck,
+    result.nearest_bottleneck,
     result.routes.flat_map(route => route),
   )
 
@@ -91,10 +91,10 @@ pub fn Plan.new(network: Network, seat: Site) -> Plan {
   if routes.size > wanted or share_a_house(routes) { panic("the routes aren't independent") }
   if not routes.all(route => can_ride(network, route, seat)) { panic("a route leaves the road") }
   if routes.size == wanted {
-    return Plan { seat, routes, bottleneck: [], other_houses: [] }
+    return Plan { seat, routes, nearest_bottleneck: [], other_houses: [] }
   }
 
-  if bottleneck.size != routes.size or not is_sealed(network, is_near, bottleneck, seat) {
+  if bottleneck.size != routes.size or not is_fenced_in(network, is_near, bottleneck, seat) {
     panic("there's a way round the bottleneck")
   }
 
@@ -109,7 +109,7 @@ pub fn Plan.new(network: Network, seat: Site) -> Plan {
   }
 
   other_houses = bottlenecks.others(network, seat, routes, bottleneck)
-  Plan { seat, routes, bottleneck, other_houses }
+  Plan { seat, routes, nearest_bottleneck: bottleneck, other_houses }
 }
 
 pub fn Plan.has_its_roads(self, network: Network) -> Bool {
@@ -125,7 +125,7 @@ pub proof fn finds_all_there_are(network: Network, seat: Site, rival: [Route]) {
   claim if Plan(network, seat) returns plan { plan.routes.size >= rival.size }
 
   if Plan(network, seat) returns plan and plan.routes.size < rival.size {
-    needs_a_house_each(network, seat, rival, plan.bottleneck)
+    needs_a_house_each(network, seat, rival, plan.nearest_bottleneck)
   }
 }
 
@@ -175,7 +175,7 @@ fn can_ride(network: Network, route: [Site], seat: Site) -> Bool {
 
 // Whether the near sites include the capital but not the seat, and every road out of them ends at
 // the bottleneck or at some other province's seat.
-pub fn is_sealed(network: Network, is_near: [Bool], bottleneck: [Site], seat: Site) -> Bool {
+pub fn is_fenced_in(network: Network, is_near: [Bool], bottleneck: [Site], seat: Site) -> Bool {
   proved require network.is_seat(seat)
   claim never panics
 
@@ -211,7 +211,7 @@ pub proof fn meets_the_bottleneck(
   way: Route,
 ) {
   require network.is_seat(seat)
-    and is_sealed(network, is_near, bottleneck, seat)
+    and is_fenced_in(network, is_near, bottleneck, seat)
     and leads_to(network, way, seat)
   claim any house in bottleneck { way.has(house) }
 

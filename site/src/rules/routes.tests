@@ -18,17 +18,17 @@ fn network_of(pairs: [(Site, Site)], lengths: [u16] = []) -> Network {
 
 test "three routes need no bottleneck" {
   plan = Plan(network_of([(0, 3), (0, 4), (0, 5), (3, 1), (4, 1), (5, 6), (6, 1)]), seat)
-  expect plan.routes == [[3], [4], [5, 6]] and plan.bottleneck.is_empty()
+  expect plan.routes == [[3], [4], [5, 6]] and plan.nearest_bottleneck.is_empty()
 }
 
 test "a province that no road reaches has no routes, and no house is to blame" {
   plan = Plan(network_of([(0, 3), (4, 1)]), seat)
-  expect plan.routes.is_empty() and plan.bottleneck.is_empty()
+  expect plan.routes.is_empty() and plan.nearest_bottleneck.is_empty()
 }
 
 test "a route can't go through another province's seat" {
   plan = Plan(network_of([(0, 3), (3, 1), (0, 4), (4, 2), (2, 5), (5, 1)]), seat)
-  expect plan.routes == [[3]] and plan.bottleneck == [3]
+  expect plan.routes == [[3]] and plan.nearest_bottleneck == [3]
 }
 
 // The capital and the houses that it reaches, once those whose bits are set in `closed` are shut.
@@ -68,7 +68,7 @@ fn check_by_brute_force(network: Network) {
   (plan, fewest) = (Plan(network, seat), fewest_houses_that_cut_off(network))
   expect plan.routes.size == fewest
   if fewest == wanted {
-    expect plan.bottleneck.is_empty() and plan.other_houses.is_empty()
+    expect plan.nearest_bottleneck.is_empty() and plan.other_houses.is_empty()
     return
   }
 
@@ -76,16 +76,16 @@ fn check_by_brute_force(network: Network) {
     .filled_by(1 << (site_count - 3), houses => houses << 3)
     .filter(closed => closed.count_ones() == fewest and not is_reachable(network, closed))
   nearest = smallest.min_by(closed => reached_despite(network, closed).size)
-  expect nearest == plan.bottleneck.sum(house => 1 << house)
+  expect nearest == plan.nearest_bottleneck.sum(house => 1 << house)
 
   in_any = List
     .filled_by(site_count, site => Site(site))
     .filter(site => smallest.any(closed => (closed >> site) & 1 == 1))
-  expect (plan.bottleneck + plan.other_houses).sorted() == in_any
+  expect (plan.nearest_bottleneck + plan.other_houses).sorted() == in_any
 }
 
 test "of several bottlenecks, the one nearest the capital is shown" {
-  expect Plan(network_of([(0, 5), (5, 3), (3, 4), (4, 1)]), seat).bottleneck == [5]
+  expect Plan(network_of([(0, 5), (5, 3), (3, 4), (4, 1)]), seat).nearest_bottleneck == [5]
 
   // House 9 is a way round 3, and nothing goes round 6.
   two_lanes: List<(Site, Site)> = [
@@ -93,7 +93,7 @@ test "of several bottlenecks, the one nearest the capital is shown" {
   ]
   network = network_of(two_lanes)
   plan = Plan(network, seat)
-  expect plan.bottleneck == [4, 6]
+  expect plan.nearest_bottleneck == [4, 6]
   expect not nearest.confirm(network, seat, plan.routes, [5, 6])
   expect not nearest.confirm(network, seat, plan.routes, [4, 7])
 }
@@ -115,7 +115,7 @@ test "a house may only be in a bottleneck with a partner that isn't the nearest"
   // The road from 3 to 7 goes round 4 and 6 at once, so 4 needs 7.
   lanes: List<(Site, Site)> = [(0, 3), (3, 4), (4, 1), (0, 6), (6, 7), (7, 1), (3, 7)]
   plan = Plan(network_of(lanes), seat)
-  expect plan.bottleneck == [3, 6] and plan.other_houses == [4, 7]
+  expect plan.nearest_bottleneck == [3, 6] and plan.other_houses == [4, 7]
 }
 
 test "on any roads, the search passes its check and agrees with trying every set of houses" (
