@@ -2,11 +2,9 @@
 //
 // A bottleneck has one house on each route. So each house of a route is tried in turn, together
 // with each house of the other route if there are two.
-import ./nearest { are_too_few, is_short_of }
+import ./cuts { cuts_off, is_fenced_in, is_short_of, leaks }
 import ./network { Network, Site, capital }
-import ./routes {
-  Route, are_independent, cuts_off, is_fenced_in, leads_to, leaks, meets_the_bottleneck, wanted,
-}
+import ./routes { Route, are_independent, are_too_few, leads_to, wanted }
 
 part bottlenecks_proof
 
@@ -101,7 +99,7 @@ fn is_cut_off(network: Network, houses: [Site], seat: Site) -> Bool {
   proved require network.is_seat(seat) and every house in houses { network.is_house(house) }
   claim result == cuts_off(network, houses, seat)
 
-  proof nearest.ends_short(network, houses, [])
+  proof cuts.ends_short(network, houses, [])
   var is_near = List.filled_by(network.kinds.size, site => site == capital)
   var has_grown = true
   while replace(edit has_grown, false) {
@@ -121,7 +119,7 @@ fn is_cut_off(network: Network, houses: [Site], seat: Site) -> Bool {
       if to == seat {
         prove not cuts_off(network, houses, seat) by {
           if cuts_off(network, houses, seat) {
-            nearest.stops_short_of_the_seat(network, seat, houses, from)
+            cuts.stops_short_of_the_seat(network, seat, houses, from)
           }
         }
 
@@ -129,7 +127,7 @@ fn is_cut_off(network: Network, houses: [Site], seat: Site) -> Bool {
       }
 
       if network.is_house(to) and not houses.has(to) {
-        proof nearest.rides_on(network, houses, from, to)
+        proof cuts.rides_on(network, houses, from, to)
         (is_near[to], has_grown) = (true, true)
       }
     }
@@ -140,7 +138,7 @@ fn is_cut_off(network: Network, houses: [Site], seat: Site) -> Bool {
       any house in houses { way.has(house) }
     }
   } by {
-    meets_the_bottleneck(network, is_near, houses, seat, way)
+    cuts.meets_the_bottleneck(network, is_near, houses, seat, way)
   }
 
   true

@@ -24,7 +24,7 @@ proof fn is_on_the_routes(network: Network, seat: Site, routes: [Route], houses:
       or (routes[0].has(houses[1]) and routes[1].has(houses[0]))
   }
 
-  nearest.has_one_house_on_each_route(network, seat, routes, houses)
+  cuts.has_one_house_on_each_route(network, seat, routes, houses)
   if routes.size == 2 {
     prove any house in houses { routes[0].has(house) }
     prove any house in houses { routes[1].has(house) }

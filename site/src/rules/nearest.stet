@@ -3,8 +3,9 @@
 //
 // Such a rival has one house on each route, and no others. So a house that's on no route can't be
 // part of it, and nor can one that a detour goes round.
+import ./cuts { cuts_off, is_short_of, meets_once }
 import ./network { Network, Site, capital }
-import ./routes { Route, are_independent, cuts_off, leads_to, wanted }
+import ./routes { Route, are_too_few, leads_to }
 
 part nearest_proof
 

@@ -1,5 +1,6 @@
 // The court's plan for reaching one province. The search proposes it, and it's checked here.
 import ./bottlenecks
+import ./cuts { cuts_off }
 import ./nearest { is_nearest }
 import ./network { Network, Site, capital }
 import ./search
@@ -38,13 +39,12 @@ pub spec fn leads_to(network: Network, route: [Site], seat: Site) -> Bool {
     and (every step in 1..route.size { network.joins(route[step - 1], route[step]) })
 }
 
-// Whether every way from the capital to the seat goes through one of these houses.
-pub spec fn cuts_off(network: Network, houses: [Site], seat: Site) -> Bool {
-  every way: Route {
-    if leads_to(network, way, seat) {
-      any house in houses { way.has(house) }
-    }
-  }
+// Whether these are real and independent routes, but fewer than are wanted.
+pub spec fn are_too_few(network: Network, seat: Site, routes: [Route]) -> Bool {
+  network.is_seat(seat)
+    and routes.size < wanted
+    and are_independent(routes)
+    and every route in routes { leads_to(network, route, seat) }
 }
 
 // Whether the plan is true of these roads: each route can be ridden, any bottleneck is real and is
@@ -65,26 +65,7 @@ pub spec fn Plan.suits(self, network: Network) -> Bool {
 
 pub fn Plan.new(network: Network, seat: Site) -> Plan {
   require network.is_seat(seat)
-  claim result.seat == seat
-  claim every route in result.routes { leads_to(network, route, seat) }
-  claim if result.routes.size < wanted { cuts_off(network, result.nearest_bottleneck, seat) }
-  claim if result.routes.size < wanted {
-    is_nearest(network, seat, result.routes, result.nearest_bottleneck)
-  }
-
-  claim bottlenecks.are_exactly(
-    network,
-    seat,
-    result.routes.size,
-    result.nearest_bottleneck + result.other_houses,
-  )
-  claim result.other_houses == bottlenecks.others_among(
-    network,
-    seat,
-    result.routes.size,
-    result.nearest_bottleneck,
-    result.routes.flat_map(route => route),
-  )
+  claim result.seat == seat and result.suits(network)
 
   search.Proposal { routes, bottleneck, is_near } =
     search.propose(network.kinds, network.roads, seat, wanted)
@@ -94,7 +75,7 @@ pub fn Plan.new(network: Network, seat: Site) -> Plan {
     return Plan { seat, routes, nearest_bottleneck: [], other_houses: [] }
   }
 
-  if bottleneck.size != routes.size or not is_fenced_in(network, is_near, bottleneck, seat) {
+  if bottleneck.size != routes.size or not cuts.is_fenced_in(network, is_near, bottleneck, seat) {
     panic("there's a way round the bottleneck")
   }
 
@@ -105,7 +86,7 @@ pub fn Plan.new(network: Network, seat: Site) -> Plan {
       any house in bottleneck { way.has(house) }
     }
   } by {
-    meets_the_bottleneck(network, is_near, bottleneck, seat, way)
+    cuts.meets_the_bottleneck(network, is_near, bottleneck, seat, way)
   }
 
   other_houses = bottlenecks.others(network, seat, routes, bottleneck)
@@ -171,51 +152,4 @@ fn can_ride(network: Network, route: [Site], seat: Site) -> Bool {
   }
 
   network.joins(capital, route[0]) and network.joins(route[route.size - 1], seat)
-}
-
-// Whether the near sites include the capital but not the seat, and every road out of them ends at
-// the bottleneck or at some other province's seat.
-pub fn is_fenced_in(network: Network, is_near: [Bool], bottleneck: [Site], seat: Site) -> Bool {
-  proved require network.is_seat(seat)
-  claim never panics
-
-  is_near.size == network.kinds.size
-    and is_near[capital]
-    and not is_near[seat]
-    and bottleneck.all(house => network.is_house(house))
-    and network.roads.all(
-      road => not leaks(network, is_near, bottleneck, seat, road.a, road.b)
-        and not leaks(network, is_near, bottleneck, seat, road.b, road.a)
-    )
-}
-
-pub fn leaks(
-  network: Network,
-  is_near: [Bool],
-  bottleneck: [Site],
-  seat: Site,
-  from: Site,
-  to: Site,
-) -> Bool {
-  is_near[from]
-    and not is_near[to]
-    and (to == seat or (network.is_house(to) and not bottleneck.has(to)))
-}
-
-// A way that avoided the bottleneck would stay among the near sites, and so never reach the seat.
-pub proof fn meets_the_bottleneck(
-  network: Network,
-  is_near: [Bool],
-  bottleneck: [Site],
-  seat: Site,
-  way: Route,
-) {
-  require network.is_seat(seat)
-    and is_fenced_in(network, is_near, bottleneck, seat)
-    and leads_to(network, way, seat)
-  claim any house in bottleneck { way.has(house) }
-
-  if not bottleneck.any(house => way.has(house)) {
-    prove every step in 0..way.size { is_near[way[step]] }
-  }
 }
