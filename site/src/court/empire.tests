@@ -3,6 +3,7 @@ import ../land/sites { great_pass }
 import ../land/surveyor
 import ../rules/mosaic { Glaze }
 import ../rules/scribes { Verdict }
+import ../testing/empires { finish_roads }
 
 fn run(edit empire: Empire, seconds: Int) {
   for _ in 0..seconds * 4 { empire.step(0.25) }
@@ -10,12 +11,6 @@ fn run(edit empire: Empire, seconds: Int) {
 
 fn verdicts(empire: Empire) -> List<Verdict> {
   empire.provinces.map(province => province.report.verdict())
-}
-
-fn finish_roads(edit empire: Empire) {
-  for _ in 0..province_count {
-    empire.build(surveyor.next_works(empire.atlas, empire.network))
-  }
 }
 
 test "one smudge at the pass misleads all of the marches, until it's cleaned" {
@@ -109,11 +104,7 @@ test "only relay houses can be corrupted, and only five at once" {
 
 // Builds or tears up a road, or moves the one forger to a house on some route.
 fn meddle(edit empire: Empire, edit rng: random.Rng) {
-  used = empire.provinces.flat_map(
-    province => province.plan.routes.flat_map(
-      route => empire.atlas.trails_along(route, province.plan.seat)
-    )
-  )
+  used = empire.provinces.flat_map(province => empire.atlas.trails_ridden(province.plan))
   match rng.below(4) {
     0 => if rng.choice(used) is some(road) { empire.demolish(road) }
     1 => if rng.choice(used) is some(road) and empire.network.is_house(road.b) {
@@ -232,7 +223,7 @@ test "whatever is smudged or cleaned, a rider's copy is only spoiled by a house 
 // Tears up a road of some route, builds one, or changes the edict to or from one of this glaze.
 fn change_the_ways(edit empire: Empire, edit rng: random.Rng, glaze: Glaze) {
   plan = empire.province(Site(rng.below(province_count)) + 1).plan
-  used = plan.routes.flat_map(route => empire.atlas.trails_along(route, plan.seat))
+  used = empire.atlas.trails_ridden(plan)
   match rng.below(6) {
     0 => if rng.choice(used) is some(road) { empire.demolish(road) }
     1 => empire.decree(if rng.below(2) == 0 { Mosaic.plain(glaze) } else { none })

@@ -1,8 +1,7 @@
 import random
 import ../land/sites { great_pass }
-import ../land/surveyor
 import ../rules/mosaic { Glaze, Mosaic }
-import ../testing/empires { site_named }
+import ../testing/empires { finish_roads, site_named }
 import ./edicts
 import ./empire { Empire }
 import ./works
@@ -174,10 +173,7 @@ test "three routes beat one faulty house, however quickly hunts and forgers come
   seed = each(0..4)
   var empire = Empire(u32(seed)), rng = random.new(seed)
   empire.decree(each<Mosaic?>(none, Mosaic.plain(:ink)))
-  for _ in 0..10 {
-    empire.build(surveyor.next_works(empire.atlas, empire.network))
-  }
-
+  finish_roads(edit empire)
   for _ in 0..200 {
     if empire.is_hunting() { _ = empire.end_hunt() }
     house = rng.choice(suspects.houses_on(empire.routes())) else panic("no routes")

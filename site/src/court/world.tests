@@ -48,8 +48,7 @@ fn play(edit world: World, move: Move) {
       world.toggle_mischief(pick(houses, number) else return, kind)
     }
     :tear_up(number) => {
-      used =
-        plans.flat_map(plan => plan.routes.flat_map(route => atlas.trails_along(route, plan.seat)))
+      used = plans.flat_map(plan => atlas.trails_ridden(plan))
       road = pick(used, number) else return
       works.between(world.empire, road.a, road.b).carry_out(edit world.empire)
     }

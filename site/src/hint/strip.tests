@@ -240,7 +240,7 @@ test "in a low window, the hint leaves every diamond and all of Goldreed's route
 
   plan = empire.province(site_named(atlas, "Goldreed")).plan
   expect plan.routes.size == 3
-  for road in plan.routes.flat_map(route => atlas.trails_along(route, plan.seat)) {
+  for road in atlas.trails_ridden(plan) {
     for quarter in 0..=4 {
       at = Course.between(atlas, road.a, road.b).point(F32(quarter) / 4)
       expect is_in_plain_view(tab, box_of(tab, at - 6, at + 6))

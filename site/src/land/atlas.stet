@@ -1,6 +1,7 @@
 // All that never changes about one empire: its land, its sites, and where a road could go.
 import shading { Vec2, saturate }
 import ../rules/network { Road, Site, capital }
+import ../rules/routes { Plan }
 import ./sites { Place, province_count }
 import ./terrain { Terrain }
 
@@ -83,6 +84,11 @@ pub fn Atlas.trails_along(self, route: [Site], seat: Site) -> List<Road> {
     stops.size - 1,
     leg => @trail_between(stops[leg], stops[leg + 1]) else panic("a route leaves the trails"),
   )
+}
+
+// The roads that a plan's riders take, route by route.
+pub fn Atlas.trails_ridden(self, plan: Plan) -> List<Road> {
+  plan.routes.flat_map(route => @trails_along(route, plan.seat))
 }
 
 pub fn Atlas.obstacle(self, a: Site, b: Site) -> Obstacle? {

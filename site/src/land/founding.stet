@@ -70,8 +70,7 @@ fn old_roads(atlas: Atlas) -> List<Road> {
     if not roads.any(road => clash(atlas, road, trail)) { roads.push(trail) }
   }
 
-  used = plans_for(paved(atlas, roads, 0))
-    .flat_map(plan => plan.routes.flat_map(route => atlas.trails_along(route, plan.seat)))
+  used = plans_for(paved(atlas, roads, 0)).flat_map(plan => atlas.trails_ridden(plan))
   for road in copy roads {
     if used.has(road) or atlas.places[road.a].is_pass or random(road.a * 131 + road.b) < 0.25 {
       continue

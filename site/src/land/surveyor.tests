@@ -100,7 +100,7 @@ test "on a real map, the surveyor's roads give three routes, and no rerouting wo
   for seat in 1..=province_count {
     roads = roads_needed(atlas, network, seat) else panic("there's no room for three")
     plan = Plan(with_roads(network, roads), seat)
-    ridden = plan.routes.flat_map(route => atlas.trails_along(route, seat))
+    ridden = atlas.trails_ridden(plan)
     expect plan.routes.size == 3 and roads.all(road => ridden.has(road))
     expect not can_save_stone(swaps_for(plan, atlas, network), network.kinds.size)
   }

@@ -1,19 +1,13 @@
 import ../court/edicts
 import ../land/founding
-import ../rules/mosaic { tile_count }
 import ../rules/network { Network }
-import ../rules/scribes { Fault, Faults }
+import ../rules/scribes { Faults, spill }
 
 // What's said of this seat when the first house on each of its first routes inks these tiles.
 fn said_of(seat: Size, spills: [List<Int>]) -> Text {
   plan = Plan(founding.found(1).1, seat)
   var faults = Faults()
-  for route, tiles in spills {
-    var fault = Fault { marks: [none; tile_count] }
-    for tile in tiles { fault.marks[tile] = :ink }
-    faults[plan.routes[route][0]] = fault
-  }
-
+  for route, tiles in spills { faults[plan.routes[route][0]] = spill(tiles) }
   about_belief(scribes.deliver(edicts.all[0].picture, plan, faults))
 }
 

@@ -15,7 +15,8 @@ fn plan_of(route_count: Size) -> Plan {
   Plan(network, 1)
 }
 
-fn spill(tiles: [Int], glaze: Glaze = :ink) -> Fault {
+// A fault that lays this glaze on just these tiles.
+pub fn spill(tiles: [Int], glaze: Glaze = :ink) -> Fault {
   var fault = Fault { marks: [none; tile_count] }
   for tile in tiles { fault.marks[tile] = glaze }
   fault
