@@ -3,7 +3,7 @@ import ../game
 import ../paint/marks
 import ../rules/network { Site }
 import ../rules/routes
-import ./picture { Picture, channels }
+import ./picture { Picture, css_color }
 import ./wording
 
 // A copy is underlined like its route's ribbon, or in gray if that route is no longer used.
@@ -21,8 +21,8 @@ pub view ProvinceReport() {
     <div class="vote">
       for index in 0..routes.wanted {
         if @report.copies.get(index) is some(received) {
-          (red, green, blue) = channels(color_code(@report.route_of(index, @plan)))
-          <div class="copy" style.border-color="rgb({red} {green} {blue})">
+          underline = css_color(color_code(@report.route_of(index, @plan)))
+          <div class="copy" style.border-color="{underline}">
             <Picture picture={received} label="Copy {index + 1}"/>
           </div>
         } else {

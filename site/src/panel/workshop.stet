@@ -3,7 +3,7 @@ import widgets/dialog
 import ../game
 import ../paint/tiles
 import ../rules/mosaic { Glaze, Mosaic, Tile, side }
-import ./picture { channels }
+import ./picture { css_color }
 
 // A gap is left out, so that it always means that the copies disagreed.
 const glazes: List<Glaze> = Glaze.all.filter(glaze => glaze != :bare)
@@ -69,6 +69,6 @@ pub view Workshop(start: Mosaic, on.close) {
 }
 
 view Swatch(glaze: Glaze, ...button) {
-  (red, green, blue) = channels(tiles.color_code(glaze))
-  <button class="swatch plain" style.background-color="rgb({red} {green} {blue})" ...></button>
+  color = css_color(tiles.color_code(glaze))
+  <button class="swatch plain" style.background-color="{color}" ...></button>
 }
