@@ -197,7 +197,7 @@ test "a drag's hint and its road go by where the mouse is now, even if the curso
   expect hint_in(tab).starts_with("Let go to tear up")
   for _ in 0..2 { tab.press("+") }
   expect not hint_in(tab).starts_with("Let go")
-  tab.pointer_up()
+  mouse.lift(tab)
   expect tab.is_visible("105 in store")
 }
 

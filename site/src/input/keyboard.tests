@@ -94,7 +94,7 @@ test "on a zoomed map, the keys do to any site or trail what a click or a drag w
       else panic("no trail")
     site = if turn % 6 == 0 { Site(rng.below(great_pass)) } else { trail.a }
     walk_to(tab, atlas, site)
-    expect tab.texts(css(".hint")) == [hints.about_site(world, site, :smudge)]
+    expect hint_in(tab) == hints.about_site(world, site, :smudge)
     expect tab.bounding_box(css(":focus")).overlaps(tab.bounding_box(css("canvas")))
 
     if turn % 3 == 0 {
@@ -122,11 +122,11 @@ test "a half-dragged road is dropped with the focus, and a new empire's cursor i
   set_time_limit(1200s)
   tab = open_undrawn()
   atlas = World(1).empire.atlas
-  hint = tab.texts(css(".hint"))
+  hint = hint_in(tab)
   tab.focus(css(".cursor"))
   walk_to(tab, atlas, atlas.places.size - 1)
   for key in ["r", "up", "tab"] { tab.press(key) }
-  expect tab.texts(css(".hint")) == hint
+  expect hint_in(tab) == hint
 
   tab.press_in("New empire", "enter")
   expect tab.name_of(css(".cursor")) == "Map cursor, on the capital"

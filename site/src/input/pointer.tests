@@ -194,24 +194,24 @@ test "a finger that's dragged from a province's name pans the map, and leaves no
   wait(50ms)
   tab.press("+")
   box = tab.bounding_box("Quince")
-  before = (standing(tab), tab.texts(css(".hint")))
+  before = (standing(tab), hint_in(tab))
   start = vec2(F32(box.x), F32(box.y)) + vec2(20, 5)
   finger.drag(tab, start, start + vec2(50, 0))
   expect (tab.bounding_box("Quince").x - box.x - 50.0).abs() < 1.0
-  expect (standing(tab), tab.texts(css(".hint"))) == before
+  expect (standing(tab), hint_in(tab)) == before
 }
 
 test "wherever a finger begins and however it goes, the hint is about the empire again afterward" {
   set_time_limit(1200s)
   tab = open_tablet()
-  (town, hint) = (World(1).empire.atlas.at(9), tab.texts(css(".hint")))
+  (town, hint) = (World(1).empire.atlas.at(9), hint_in(tab))
   (its_name, open_land) = (town + vec2(0, 26), vec2(1080, 20))
   for start in [town, open_land, its_name] {
     for is_interrupted in [false, true] {
       finger.put_down(tab, on_canvas(tab, start))
       finger.move_to(tab, on_canvas(tab, town - vec2(0, 30)))
       if is_interrupted { tab.cancel_touch() } else { finger.lift(tab) }
-      expect tab.texts(css(".hint")) == hint
+      expect hint_in(tab) == hint
     }
   }
 }

@@ -2,7 +2,7 @@
 import test_tabs { BrowserTab, TestColor, css, wait }
 import ../court/world { World }
 import ../testing/empires { site_named, spot_of }
-import ../testing/hands { point_to, sketch_road }
+import ../testing/hands { mouse, point_to, sketch_road }
 import ../testing/pixels { color_at, is_gold, is_paving, is_red }
 import ../testing/readings { hint_in }
 import ../testing/tabs { open_world, skip_ahead }
@@ -25,8 +25,8 @@ test "a drag sketches a road over the mountains, builds it, and tears it up" {
 
   sketch_road(tab, course.from, course.to)
   expect colors_along(tab, course).count(is_gold) >= 4
-  expect tab.texts(css(".hint")) == ["Let go to build this road, for {trail.cost} stone."]
-  tab.pointer_up()
+  expect hint_in(tab) == "Let go to build this road, for {trail.cost} stone."
+  mouse.lift(tab)
   tab.click("Pause")
   skip_ahead(tab, 5s)
   expect colors_along(tab, course).count(is_paving) >= 7
@@ -34,7 +34,7 @@ test "a drag sketches a road over the mountains, builds it, and tears it up" {
 
   sketch_road(tab, course.to, course.from)
   expect colors_along(tab, course).count(is_red) >= 4
-  tab.pointer_up()
+  mouse.lift(tab)
   wait(300ms)
   expect colors_along(tab, course).count(is_paving) == 0
   expect tab.texts(css(".stone")) == ["{stone} in store"]
